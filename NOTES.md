@@ -1,0 +1,18 @@
+# Notes
+
+## Open questions about the spec
+- **Does the first pass count toward "the number of forward steps"?** It does here, as it does in
+  Griewank's minimum. A run of n steps has n + 1 frames, so 1,000 steps take 4,290 in all: 1,000
+  while stirring and 3,290 while unstirring. The report gives all three numbers.
+- **Is the last frame shown once or twice at the turn?** "Exactly once" is read as once in each
+  direction, so the last frame ends the way forwards and also begins the way back.
+
+## Rules that must always hold
+1. Each frame that I see going backwards is, bit for bit, the one that I saw going forwards.
+2. I see every frame exactly once each way: first to last, and then last to first.
+3. The run takes the fewest forward steps that eight slots allow, and tells me how many it took.
+4. There are never more than eight snapshots, and one of them is the starting picture. A longer run
+   takes no more memory.
+5. The same seed and size give me the same marbling.
+6. A thousand steps on a terminal-sized bath reverse in a second or two without pauses.
+7. However I stop it, I get my terminal back as it was.
