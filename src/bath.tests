@@ -1,0 +1,33 @@
+const small = Shape { columns: 12, rows: 4 }
+
+test "a clear bath is all paper, until a cell is given an ink" {
+  var bath = Bath.clear(small)
+  bath.set_ink(23, 15, 3)
+  for y in 0..16 {
+    for x in 0..24 {
+      expect bath.strongest_ink(x, y) == if (x, y) == (23, 15) { 3 } else { 0 }
+    }
+  }
+
+  expect bath.amounts.sum(amount => Int(amount)) == 24 * 16 * full
+}
+
+test "a later drop pushes an earlier one out into a ring of the same area" {
+  drops = [
+    Drop { x: 0.0, y: 0.0, radius: 4.0, ink: 1 },
+    Drop { x: 0.0, y: 0.0, radius: 3.0, ink: 2 },
+  ]
+  expect [2.9, 3.1, 4.9, 5.1].map(x => ink_under(drops, x, 0.0)) == [2, 1, 1, 0]
+}
+
+test "the seed decides the starting picture" {
+  expect Bath.sprinkled(small, 1) == Bath.sprinkled(small, 1)
+  expect Bath.sprinkled(small, 1) != Bath.sprinkled(small, 2)
+}
+
+test "the fingerprint notices the lowest bit of any amount" (position: u16) {
+  original = Bath.sprinkled(small, 1)
+  var changed = copy original
+  changed.amounts[Int(position) % changed.amounts.size] ^= 1
+  expect changed.fingerprint() != original.fingerprint()
+}
