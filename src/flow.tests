@@ -1,0 +1,113 @@
+import random
+import ./bath { Shape }
+
+// The plain version works a cell at a time, from one whole grid into another, in Ints that can't
+// wrap.
+fn plain_carry(start: Bath, flow: Flow) -> Bath {
+  plain_pass(plain_pass(start, flow.across, 1, 0), flow.down, 0, 1)
+}
+
+fn plain_pass(from: Bath, current: Current, dx: Int, dy: Int) -> Bath {
+  var to = copy from
+  for y in 0..from.shape.height() {
+    for x in 0..from.shape.width() {
+      weights = plain_weights(product(current.by_column[x], current.by_row[y]))
+      for ink in 0..ink_count {
+        here = amount_at(from, x, y, ink)
+        var sum = here
+        for (offset, weight) in weights {
+          sum += product(amount_at(from, x + offset * dx, y + offset * dy, ink) - here, weight)
+        }
+
+        to.amounts[from.shape.start_of(y, ink) + x] = i16(sum.clamp(0, full))
+      }
+    }
+  }
+
+  to
+}
+
+fn product(a: Int, b: Int) -> Int { (a * b + 16384).floor_div(32768) }
+
+fn plain_weights(speed: Int) -> [(Int, Int); 4] {
+  squared = product(speed, speed)
+  inner = 4 * Int(sixth) - product(squared, sixth)
+  outer = product(squared, twenty_fourth) - twenty_fourth
+  [
+    (-2, product(squared, outer) + product(speed, 2 * outer)),
+    (-1, product(squared, inner) + product(speed, inner) + blur),
+    (1, product(squared, inner) - product(speed, inner) + blur),
+    (2, product(squared, outer) - product(speed, 2 * outer)),
+  ]
+}
+
+fn amount_at(grid: Bath, x: Int, y: Int, ink: Int) -> Int {
+  shape = grid.shape
+  grid.amounts[shape.start_of(y.floor_mod(shape.height()), ink) + x.floor_mod(shape.width())]
+}
+
+// Two values in three are extremes, since that's where a sum would wrap.
+fn harsh(edit rng: random.Rng, low: Int, high: Int) -> i16 {
+  i16([low, high, rng.between(low, high)][rng.below(3)])
+}
+
+fn harsh_current(edit rng: random.Rng, shape: Shape) -> Current {
+  Current {
+    by_column: List.filled_by(shape.width(), _ => Fraction(harsh(edit rng, -32767, 32767))),
+    by_row: List.filled_by(shape.height(), _ => Fraction(harsh(edit rng, -32767, 32767))),
+  }
+}
+
+fn steady(shape: Shape, speed: Fraction) -> Current {
+  Current {
+    by_column: List.filled(shape.width(), speed),
+    by_row: List.filled(shape.height(), Fraction(32767)),
+  }
+}
+
+type FewColumns = Int where 1 <= it <= 20
+type FewRows = Int where 1 <= it <= 3
+
+test "it gives the plain version's bits" (columns: FewColumns, rows: FewRows, seed: u64) {
+  shape = Shape { columns, rows }
+  var rng = random.new(seed), grid = Bath.clear(shape)
+  for edit amount in grid.amounts { amount = harsh(edit rng, 0, full) }
+  flow = Flow { across: harsh_current(edit rng, shape), down: harsh_current(edit rng, shape) }
+
+  expected = plain_carry(grid, flow)
+  carry(edit grid, flow)
+  expect grid == expected
+}
+
+test "the weights fit in 16 bits at every speed" {
+  for speed in -32767..=32767 {
+    expect plain_weights(speed).all(((_, weight)) => weight.abs() < 32767)
+  }
+}
+
+test "a current carries a spot of ink downstream, and over the edges" {
+  shape = Shape { columns: 4, rows: 2 }
+  var grid = Bath.clear(shape)
+  grid.set_ink(6, 1, 2)
+  flow = Flow { across: steady(shape, 32767), down: steady(shape, -32767) }
+  for _ in 0..3 { carry(edit grid, flow) }
+  expect grid.strongest_ink(1, 6) == 2 and grid.strongest_ink(6, 1) == 0
+}
+
+test "ink bleeds in still water, and a step loses information" {
+  shape = Shape { columns: 4, rows: 2 }
+  still = Flow { across: steady(shape, 0), down: steady(shape, 0) }
+  var spot = Bath.clear(shape)
+  spot.set_ink(3, 3, 1)
+  carry(edit spot, still)
+  expect amount_at(spot, 4, 3, 1) > 0 and amount_at(spot, 3, 3, 1) < full
+
+  // These two differ, and yet have the same next frame, so no arithmetic could undo the step.
+  var first = Bath.clear(shape), second = Bath.clear(shape)
+  start = shape.start_of(3, 1)
+  first.amounts[start..start + 3].copy_from([0, 129, 0])
+  second.amounts[start..start + 3].copy_from([1, 127, 1])
+  carry(edit first, still)
+  carry(edit second, still)
+  expect first == second
+}
