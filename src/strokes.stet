@@ -1,0 +1,165 @@
+// The seeded series of strokes. What a step does depends only on the seed, the step's number and
+// the bath's shape, so it can be taken again at any time, and no list of strokes has to be kept.
+import math { tau }
+import random
+import ./bath { Bath, Ink, Shape, ink_count }
+import ./flow { Current, Flow, Fraction }
+
+const steps_per_stroke = 40
+const steps_per_ring = 10
+
+pub table Tool | verb: Str {
+  rake         | "raking"    // pulls broad bands in opposite directions
+  comb         | "combing"   // draws fine teeth one way, with a sway
+  stylus       | "veining"   // drags one point along a curve
+  whirl        | "swirling"  // turns one big spiral
+  eddies       | "curling"   // turns a lattice of small ones
+  dropper      | "dropping"  // adds rings of fresh ink
+}
+
+data Stroke {
+  tool: Tool,
+  x: Int,
+  y: Int,
+  scale: F64,  // the size of the marks that it makes, in cells
+  sense: F64,  // 1 or -1, for which way it goes
+  is_upright: Bool,
+  ink: Ink,
+}
+
+// Takes the step that turns frame `step` into the next one.
+pub fn stir(edit bath: Bath, seed: u64, step: Int) {
+  require step >= 0
+
+  stroke = stroke_at(bath.shape, seed, step)
+  age = step % steps_per_stroke
+  flow.carry(edit bath, stroke.flow(bath.shape, F64(age) / F64(steps_per_stroke)))
+  if stroke.tool is :dropper { stroke.drip(edit bath, age) }
+}
+
+// The tools take turns in rounds, each shuffled afresh, so that none is long out of use.
+pub fn tool_at(seed: u64, step: Int) -> Tool {
+  number = step / steps_per_stroke
+  var tools = copy Tool.all[..]
+  var rng = random.stream(seed, -1 - number / tools.size)
+  rng.shuffle(edit tools)
+  tools[number % tools.size]
+}
+
+fn stroke_at(shape: Shape, seed: u64, step: Int) -> Stroke {
+  // Stream 0 made the starting picture, and the streams below it shuffle the tools.
+  var rng = random.stream(seed, 1 + step / steps_per_stroke)
+  (width, height) = (shape.width(), shape.height())
+  Stroke {
+    tool: tool_at(seed, step),
+    x: rng.between(width / 8, width * 7 / 8),
+    y: rng.between(height / 8, height * 7 / 8),
+    scale: F64(width * height).sqrt() * (0.12 + 0.05 * rng.float()),
+    sense: if rng.chance(0.5) { 1.0 } else { -1.0 },
+    is_upright: rng.chance(0.5),
+    ink: rng.below(ink_count),
+  }
+}
+
+// `progress` goes from 0 to 1 over the stroke.
+fn Stroke.flow(self, shape: Shape, progress: F64) -> Flow {
+  columns = Axis { cells: shape.width(), center: F64(@x), scale: @scale }
+  rows = Axis { cells: shape.height(), center: F64(@y), scale: @scale }
+  if not @is_upright { return @level_flow(columns, rows, progress) }
+
+  level = @level_flow(rows, columns, progress)
+  Flow { across: transposed(level.down), down: transposed(level.across) }
+}
+
+fn transposed(current: Current) -> Current {
+  Current { by_column: current.by_row, by_row: current.by_column }
+}
+
+// The flow as if the stroke ran from side to side. Every tool but the dropper moves the ink without
+// squeezing it.
+fn Stroke.level_flow(self, xs: Axis, ys: Axis, progress: F64) -> Flow {
+  speed = @sense * min(1.0, 0.2 + 8.0 * progress * (1.0 - progress))  // It eases in and out.
+  sway = (tau * progress).sin() * @scale
+  still = current(xs, _ => 0.0, ys, _ => 0.0)
+  match @tool {
+    :rake => {
+      bands = ys.frequency(3.0)
+      Flow { across: current(xs, _ => 0.5 * speed, ys, y => (y * bands).sin()), down: still }
+    }
+    :comb => {
+      teeth = ys.frequency(1.3)
+      across = current(xs, _ => 0.35 * speed, ys.moved(0.1 * sway), y => tooth(y * teeth))
+      Flow { across, down: still }
+    }
+    :stylus => {
+      tip_xs = xs.moved(@sense * F64(steps_per_stroke) * (progress - 0.5))
+      tip_ys = ys.moved(0.3 * sway)
+      Flow {
+        across: current(tip_xs, x => speed * bell(x), tip_ys, bend),
+        down: current(tip_xs, x => speed * slope(x) / (slope_gain * slope_gain), tip_ys, slope),
+      }
+    }
+    :whirl => Flow {
+      across: current(xs, x => speed * bell(x), ys, slope),
+      down: current(xs, x => -speed * slope(x), ys, bell),
+    }
+    :eddies => {
+      (a, b) = (xs.frequency(4.0), ys.frequency(4.0))
+      gain = 0.7 * speed / max(a, b)
+      Flow {
+        across: current(xs, x => gain * b * (x * a).sin(), ys, y => (y * b).cos()),
+        down: current(xs, x => -gain * a * (x * a).cos(), ys, y => (y * b).sin()),
+      }
+    }
+    :dropper => Flow {
+      across: current(xs, x => 0.7 * slope(x), ys, bell),
+      down: current(xs, bell, ys, y => 0.7 * slope(y)),
+    }
+  }
+}
+
+// Lays a growing disc of ink under the dropper. The flow pushes the earlier ones out into rings.
+fn Stroke.drip(self, edit bath: Bath, age: Int) {
+  ink = (@ink + 2 * (age / steps_per_ring)) % ink_count
+  radius = 0.4 * @scale * (F64(age % steps_per_ring + 1) / F64(steps_per_ring)).sqrt()
+  reach = radius.to_int() else panic("a drop is smaller than its bath")
+  (width, height) = (bath.shape.width(), bath.shape.height())
+  for dy in -reach..=reach {
+    for dx in -reach..=reach {
+      if F64(dx * dx + dy * dy) > radius * radius { continue }
+      bath.set_ink((@x + dx).floor_mod(width), (@y + dy).floor_mod(height), ink)
+    }
+  }
+}
+
+// These curves all stay between -1 and 1.
+const slope_gain = 1.64
+fn bell(x: F64) -> F64 { (-0.5 * x * x).exp() }
+fn slope(x: F64) -> F64 { slope_gain * x * bell(x) }
+fn bend(x: F64) -> F64 { (1.0 - x * x) * bell(x) }
+fn tooth(angle: F64) -> F64 { 1.0 - 1.5 * (0.5 * angle).sin().abs() }
+
+// One direction through the bath. Curves measure it from the center, in units of `scale` cells.
+data Axis { cells: Int, center: F64, scale: F64 }
+
+fn Axis.moved(self, cells: F64) -> Axis { Axis { ..self, center: @center + cells } }
+
+// Returns the radians per unit of the wave that's nearest this length and joins up at the edges.
+fn Axis.frequency(self, wavelength: F64) -> F64 {
+  length = F64(@cells) / @scale
+  tau * max((length / wavelength).round(), 1.0) / length
+}
+
+fn Axis.sample(self, curve: fn(F64) -> F64) -> List<Fraction> {
+  length = F64(@cells)
+  List.filled_by(@cells, cell => {
+    distance = F64(cell) - @center
+    shorter_way_round = distance - length * (distance / length).round()
+    units = curve(shorter_way_round / @scale) * 32767.0
+    Fraction(units.to_int(-32767, 32767) else panic("no stroke moves ink over a cell in a step"))
+  })
+}
+
+fn current(xs: Axis, by_x: fn(F64) -> F64, ys: Axis, by_y: fn(F64) -> F64) -> Current {
+  Current { by_column: xs.sample(by_x), by_row: ys.sample(by_y) }
+}
