@@ -62,6 +62,7 @@ pub fn best_split(frames: Int, slots: Slots) -> Int {
   var reaches = [1; slot_count + 1]
   spec var repeats = 0
   loop {
+    decreases frames - reaches[slots]
     invariant repeats >= 0 and reaches[slots] < frames
     invariant every i in 0..=slot_count { reaches[i] == reach(i, repeats) }
 

@@ -61,6 +61,12 @@ spec fn current_cost(snapshots: [Int], working: Int, stop: Int, due: Int) -> Int
   stop - working + known_minimum(stop - start, slots) + known_minimum(due + 1 - stop, slots - 1)
 }
 
+// A bound on the moves that can come before a frame is shown.
+pub spec fn Schedule.moves_to_next_frame(self) -> Int {
+  if @working > @due { return 2 * @due + 3 }
+  2 * (@due - @working) + if @working == @stop { 1 } else { 0 }
+}
+
 // The starting picture has to be in the working grid and in slot 0.
 pub fn Schedule.new(steps: Steps) -> Schedule {
   claim result.last_frame == steps and result.steps_taken == 0
@@ -84,6 +90,9 @@ pub fn Schedule.next(edit self) -> Move? {
   claim (result is none) == (old @due < 0)
   claim if result is none { @steps_taken == known_minimum(@last_frame + 1, slot_count) }
   claim @steps_taken == old @steps_taken + if result is some(:step) { 1 } else { 0 }
+  claim if result is some(move) and move is not :show(_) {
+    0 <= @moves_to_next_frame() < (old self).moves_to_next_frame()
+  }
 
   if @due < 0 { return none }
 

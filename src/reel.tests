@@ -1,0 +1,42 @@
+import ./bath { Shape }
+
+const tiny = Shape { columns: 3, rows: 1 }
+
+// The plain version keeps every frame.
+fn film(start: Bath, seed: u64, steps: Steps) -> List<Bath> {
+  var frames: List<Bath> = [start], grid = copy start
+  for step in 0..steps {
+    strokes.stir(edit grid, seed, step)
+    frames.push(grid)
+  }
+
+  frames
+}
+
+fn expect_the_film_both_ways(seed: u64, steps: Steps) {
+  start = Bath.sprinkled(tiny, seed)
+  frames = film(start, seed, steps)
+  var reel = Reel.new(start, seed, steps)
+  for number, expected in frames {
+    expect reel.next() == :forwards and reel.frame_number() == number
+    expect reel.working == expected
+  }
+
+  for number, expected in reverse frames {
+    expect reel.next() == :backwards and reel.frame_number() == number
+    expect reel.working == expected
+  }
+
+  expect reel.next() is none and reel.next() is none
+  expect reel.slots.size == 8 and reel.slots[0] == start
+}
+
+type FewSteps = Int where 0 <= it <= 12
+
+test "a short run plays the plain film both ways" (seed: u64, steps: FewSteps) {
+  expect_the_film_both_ways(seed, steps)
+}
+
+test "so does a run that uses every tool, and takes some steps four times" {
+  expect_the_film_both_ways(1, 240)
+}
