@@ -92,17 +92,21 @@ pub fn Bath.set_ink(edit self, x: Int, y: Int, pure: Ink) {
   }
 }
 
-// The ink that a cell has most of. A tie goes to the first.
-pub fn Bath.strongest_ink(self, x: Int, y: Int) -> Ink {
-  require 0 <= x < @shape.width() and 0 <= y < @shape.height()
+// Finds the ink that each of a row's first cells has most of. A tie goes to the first ink.
+pub simd fn Bath.find_strongest_inks(self, y: Int, edit strongest: [u8]) {
+  require 0 <= y < @shape.height() and strongest.size <= @shape.width()
 
-  var strongest: Ink = 0, most = @amounts[@shape.start_of(y, 0) + x]
-  for ink in 1..ink_count {
-    amount = @amounts[@shape.start_of(y, ink) + x]
-    if amount > most { (strongest, most) = (ink, amount) }
+  (width, count) = (@shape.width(), strongest.size)
+  row = @amounts[@shape.start_of(y, 0)..]
+  (ink0, ink1, ink2) = (row[..count], row[width..][..count], row[2 * width..][..count])
+  (ink3, ink4) = (row[3 * width..][..count], row[4 * width..][..count])
+  for x in 0..count {
+    most = max(max(max(ink0[x], ink1[x]), max(ink2[x], ink3[x])), ink4[x])
+    var ink: u8 = if ink3[x] == most { 3 } else { 4 }
+    ink = if ink2[x] == most { 2 } else { ink }
+    ink = if ink1[x] == most { 1 } else { ink }
+    strongest[x] = if ink0[x] == most { 0 } else { ink }
   }
-
-  strongest
 }
 
 // A hash of every amount, for telling frames apart.

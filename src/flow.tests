@@ -1,5 +1,6 @@
 import random
 import ./bath { Shape }
+import ./helpers { strongest_ink }
 
 // The plain version works a cell at a time, from one whole grid into another, in Ints that can't
 // wrap.
@@ -91,7 +92,7 @@ test "a current carries a spot of ink downstream, and over the edges" {
   grid.set_ink(6, 1, 2)
   flow = Flow { across: steady(shape, 32767), down: steady(shape, -32767) }
   for _ in 0..3 { carry(edit grid, flow) }
-  expect grid.strongest_ink(1, 6) == 2 and grid.strongest_ink(6, 1) == 0
+  expect strongest_ink(grid, 1, 6) == 2 and strongest_ink(grid, 6, 1) == 0
 }
 
 test "ink bleeds in still water, and a step loses information" {

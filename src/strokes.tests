@@ -1,3 +1,5 @@
+import ./helpers { strongest_ink }
+
 const small = Shape { columns: 10, rows: 3 }
 
 type FewColumns = Int where 1 <= it <= 12
@@ -38,7 +40,7 @@ test "the seed decides the strokes" {
 
 fn strongest_inks(grid: Bath) -> List<Ink> {
   width = grid.shape.width()
-  List.filled_by(width * grid.shape.height(), at => grid.strongest_ink(at % width, at / width))
+  List.filled_by(width * grid.shape.height(), at => strongest_ink(grid, at % width, at / width))
 }
 
 test "every tool visibly moves the ink" {
