@@ -1,0 +1,48 @@
+// The two lines under the bath: a timeline that shows where the snapshots are, and the counts.
+import ./binomial { slot_count }
+import ./reel { Reel }
+import ./schedule { Direction, Schedule }
+import ./strokes
+
+pub const rows = 2
+
+// The working frame is a dot and each snapshot is a diamond. The line is solid up to the dot.
+pub fn timeline(schedule: Schedule, columns: Int) -> Text {
+  require columns >= 1
+
+  here = column_of(schedule.working, schedule.last_frame, columns)
+  var marks = List.filled_by(columns, column => if column < here { "─" } else { "·" })
+  for frame in schedule.snapshots { marks[column_of(frame, schedule.last_frame, columns)] = "◆" }
+  marks[here] = "●"
+  marks.join("")
+}
+
+fn column_of(frame: Int, last_frame: Int, columns: Int) -> Int {
+  if last_frame == 0 { 0 } else { frame * (columns - 1) / last_frame }
+}
+
+// It's all ASCII, so it can be cut to fit at any byte.
+pub fn caption(reel: Reel, direction: Direction, is_paused: Bool, columns: Size) -> Text {
+  schedule = reel.schedule
+  (arrow, prefix) = match direction {
+    :forwards => (">>", "")
+    :backwards => ("<<", "un")
+  }
+
+  // A frame is named for the step that made it.
+  action = if schedule.working == 0 {
+    "still"
+  } else {
+    "{prefix}{strokes.tool_at(reel.seed, schedule.working - 1).verb}"
+  }
+
+  last = "{schedule.last_frame}"
+  parts = [
+    "{arrow} {"{schedule.working}".pad_start(last.size)}/{last} {action.pad_end(10)}",
+    "slots {schedule.snapshots.size}/{slot_count}",
+    "steps {schedule.steps_taken.with_commas().pad_end(5)}",
+    if is_paused { "[space] play [.] next [q] quit" } else { "[space] pause [q] quit" },
+  ]
+
+  parts.join("  ").first_bytes(columns)
+}

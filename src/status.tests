@@ -1,0 +1,27 @@
+import ./bath { Bath, Shape }
+
+fn reel_after(frames: Int, steps: Int) -> Reel {
+  var reel = Reel.new(Bath.clear(Shape { columns: 1, rows: 1 }), 1, steps)
+  for _ in 0..frames { _ = reel.next() }
+  reel
+}
+
+test "the timeline shows the snapshots being taken and used up" {
+  expect timeline(reel_after(1, 8).schedule, 9) == "●········"
+  expect timeline(reel_after(4, 8).schedule, 17) == "◆─◆─◆─●··········"
+  expect timeline(reel_after(9, 8).schedule, 9) == "◆◆◆◆◆◆◆◆●"
+  expect timeline(reel_after(16, 8).schedule, 9) == "◆◆●······"
+}
+
+test "the timeline fits one frame, or one column" {
+  expect timeline(reel_after(1, 0).schedule, 3) == "●··"
+  expect timeline(reel_after(5, 8).schedule, 1) == "●"
+}
+
+test "the caption gives the frame, the stroke and the counts, and is cut to fit" {
+  expect caption(reel_after(1, 20), :forwards, false, 80)
+    == ">>  0/20 still       slots 1/8  steps 0      [space] pause [q] quit"
+  expect caption(reel_after(22, 20), :backwards, true, 80)
+    == "<< 20/20 undropping  slots 8/8  steps 20     [space] play [.] next [q] quit"
+  expect caption(reel_after(1, 20), :forwards, false, 8) == ">>  0/20"
+}
