@@ -1,35 +1,86 @@
 // marbling [OPTIONS]
 //
-// Reads the options, plays the reel, and reports how many steps that took.
+// Reads the options, plays the reel on the terminal or lists it, and reports how many steps it
+// took.
 import cli
-import ./bath { Bath, Shape, Side }
+import io
+import terminal
+import ./bath { Bath, Shape, Side, max_side }
+import ./painter { Painter }
+import ./player
 import ./reel { Reel }
 import ./report
 import ./schedule { Steps }
+import ./status
+
+type Rate = Int where 1 <= it <= 1000
 
 // Swirls ink, and then plays the swirls backwards from eight snapshots.
 data Options {
   steps: Steps = 1000,  // how many steps to stir for
-  seed: u64?,           // repeat a marbling (default: a new one)
-  columns: Side = 80,   // the bath's width in characters
-  rows: Side = 22,      // the bath's height in characters
+  seed: u64?,           // repeat a marbling, where the default is a new one
+  columns: Side?,       // the bath's width, if it's not to fill the terminal
+  rows: Side?,          // the bath's height
+  fps: Rate = 40,       // frames per second
+  fast: Bool,           // play without pauses
+  list: Bool,           // list each frame's fingerprint instead of drawing it, as in a pipe
 }
 
-Options is cli.Cli { steps as "-n --steps N", seed as "-s --seed N" }
+Options is cli.Cli {
+  steps as "-n --steps N", seed as "-s --seed N", fast as "-f --fast"
+}
 
 // A seed that the program picks is short enough to type again.
 const fresh_seeds = 1_000_000
 
-fn list_frames(edit reel: Reel) {
+// A listing assumes this terminal, so that it's the same wherever it's made.
+const usual_window = (80, 24)
+
+// How long the program has to put the terminal back after a signal such as SIGTERM.
+const time_to_stop = 5s
+
+fn new_reel(options: Options, window: (Int, Int)) -> Reel {
+  seed = options.seed else u64(Random.below(fresh_seeds))
+  shape = Shape {
+    columns: options.columns else window.0.clamp(1, max_side),
+    rows: options.rows else (window.1 - status.rows).clamp(1, max_side),
+  }
+
+  Reel.new(Bath.sprinkled(shape, seed), seed, options.steps)
+}
+
+fn list_frames(options: Options) {
+  var reel = new_reel(options, usual_window)
   while reel.next() is some(direction) { Console.print(report.frame_line(reel, direction)) }
+  Console.print(report.summary(reel))
+}
+
+fn draw_frames(options: Options) -> u8 {
+  // Keys come from the terminal even if standard input is redirected.
+  if not Terminal.is_terminal(:input) { _ = terminal.take_over_input() }
+
+  window = if Terminal.size(:output) is :ok(columns, rows) { (columns, rows) } else { usual_window }
+  var reel = new_reel(options, window)
+  painter = Painter.new(reel.seed, terminal.palette(:output))
+  frame_time = if options.fast { none } else { 1s / options.fps }
+  (ending, received) = terminal.full_screen(time_to_stop, screen => {
+    player.play(edit reel, screen, painter, frame_time)
+  })
+
+  Console.print(if ending is :finished { report.summary(reel) } else { report.early_summary(reel) })
+  if received is some(signal) { Signals.exit_with_signal(signal) }
+  match ending {
+    :finished | :quit => 0
+    :interrupted => 130  // as a shell reports Ctrl-C
+  }
 }
 
 fn main() -> u8 {
   options = cli.read<Options>("marbling") catch e { return cli.report(e) }
-  seed = options.seed else u64(Random.below(fresh_seeds))
-  shape = Shape { columns: options.columns, rows: options.rows }
-  var reel = Reel.new(Bath.sprinkled(shape, seed), seed, options.steps)
-  list_frames(edit reel)
-  Console.print(report.summary(reel))
-  0
+  if options.list or terminal.palette(:output) is :plain {
+    list_frames(options)
+    return 0
+  }
+
+  draw_frames(options) catch e { io.report(1, "marbling: can't use the terminal: {e}") }
 }

@@ -1,5 +1,7 @@
 // These tests run the real main on a simulated machine.
-import server/scenarios { run_command }
+import tasks
+import extra/tui
+import server/scenarios { HostProcess, run_command, start_command }
 
 const tiny = "--columns 4 --rows 1"
 
@@ -50,9 +52,123 @@ test "the seed in the report repeats the run" with scenarios {
 
 test "a number that's out of range is refused" with scenarios {
   with_tool(() => {
-    for arguments in ["-n -1", "-n 4294967296", "--seed -1", "--columns 0", "--rows 1001", "-n x"] {
+    for arguments in [
+      "-n x", "-n -1", "-n 4294967296", "--seed -1", "--columns 0", "--rows 1001", "--fps 0",
+    ] {
       result = run_command(arguments)
       expect result.exit_code == 2 and result.stdout == "" and result.stderr != ""
+    }
+  })
+}
+
+const frame_start = "\x1b[?2026h"
+const leave_full_screen = "\x1b[?1049l"
+
+fn start_on_terminal(arguments: Str) -> HostProcess {
+  start_command("-s 5 --columns 12 --rows 2 {arguments}", has_terminal: true)
+}
+
+fn screen_lines(process: HostProcess) -> List<Text> {
+  var pane = tui.Pane.new(80, 24, 0)
+  _ = pane.push(process.terminal_output().bytes)
+  pane.frame(0).text().trim_end().lines().map(line => Text(line))
+}
+
+fn caption(process: HostProcess) -> Text { screen_lines(process).last() else "" }
+
+fn pass(time: Duration) { _ = tasks.sleep(time) }
+
+test "a terminal is sent the same pictures each way, and then the report" with scenarios {
+  with_tool(() => {
+    process = start_on_terminal("-n 20 --fast")
+    expect process.wait_for_exit(100ms) == 0
+
+    // A picture ends where the timeline begins, on the third row.
+    pictures = process.terminal_output()
+      .split_text(frame_start)
+      .list()[1..]
+      .map(frame => { frame.cut_text("\x1b[3H").0.replace("\x1b[2J", "") })
+
+    expect pictures.size == 42 and pictures == pictures.reversed() and pictures[0] != pictures[20]
+    expect screen_lines(process) == [
+      "Seed 5, 12 by 2: 21 frames each way.",
+      "Forward steps: 32 (20 to stir, 12 to unstir), the minimum for 8 slots.",
+    ]
+  })
+}
+
+test "it keeps to its frame rate, and rests at each end" with scenarios {
+  with_tool(() => {
+    process = start_on_terminal("-n 9 --fps 10")
+    pass(650ms)
+    expect caption(process).starts_with(">> 0/9")
+    pass(500ms)
+    expect caption(process).starts_with(">> 5/9")
+    pass(2s)
+    expect caption(process).starts_with("<< 6/9")
+    expect process.wait_for_exit(2s) == 0
+  })
+}
+
+test "space pauses, a period goes a frame at a time, and space plays on" with scenarios {
+  with_tool(() => {
+    process = start_on_terminal("-n 2")
+    pass(100ms)
+    process.type_text(" ")
+    pass(5s)
+    expect caption(process).starts_with(">> 0/2") and caption(process).contains("[space] play")
+
+    for expected in [">> 1/2", ">> 2/2", "<< 2/2", "<< 1/2"] {
+      process.type_text("x.")
+      pass(1s)
+      expect caption(process).starts_with(expected)
+    }
+
+    process.type_text(" ")
+    expect process.wait_for_exit(1s) == 0
+  })
+}
+
+test "stopping early puts the terminal back, and doesn't claim the minimum" with scenarios {
+  with_tool(() => {
+    for (keys, exit_code) in [("q", 0), ("\x03", 130), ("", 143)] {
+      process = start_on_terminal("--fps 10")
+      pass(950ms)
+      if keys == "" { process.signal(:term) } else { process.type_text(keys) }
+      expect process.wait_for_exit(1s) == exit_code
+      expect process.terminal_output().contains(leave_full_screen)
+      expect screen_lines(process)
+        == ["Seed 5, 12 by 2: stopped at frame 3.", "Forward steps so far: 3."]
+    }
+  })
+}
+
+test "the bath fills the terminal, and is cropped if the window shrinks" with scenarios {
+  with_tool(() => {
+    process = start_command("NO_COLOR=1 -s 5 -n 1", has_terminal: true)
+    pass(100ms)
+    process.type_text(" ")
+    pass(100ms)
+    whole = screen_lines(process)
+    expect whole.size == 24 and whole[22].char_count() == 80
+
+    process.resize(6, 5)
+    pass(1s)
+    expect screen_lines(process)
+      == whole[..3].map(line => Text(line.first_bytes(6).trim_end())) + ["●·····", ">> 0/1"]
+
+    process.resize(1, 1)
+    pass(1s)
+    process.type_text("q")
+    expect process.wait_for_exit(1s) == 0 and process.stdout().contains("80 by 22")
+  })
+}
+
+test "--list, or a dumb terminal, gets the listing" with scenarios {
+  with_tool(() => {
+    for arguments in ["--list", "TERM=dumb"] {
+      output = run_command("{arguments} -n 0 {tiny}", has_terminal: true).stdout
+      expect output.starts_with("forwards 0 ") and not output.contains("\x1b")
     }
   })
 }

@@ -1,4 +1,5 @@
 // What the program says about a run, in plain text.
+import ./binomial { slot_count }
 import ./reel { Reel }
 import ./schedule { Direction }
 
@@ -8,12 +9,25 @@ pub fn frame_line(reel: Reel, direction: Direction) -> Text {
   "{direction.name} {reel.frame_number()} {reel.working.fingerprint().hex(16)} slots {slots}"
 }
 
+// For a run that has ended.
 pub fn summary(reel: Reel) -> Text {
   (steps, taken) = (reel.schedule.last_frame, reel.schedule.steps_taken)
-  shape = reel.working.shape
   frames = (steps + 1).with_noun("frame", "frames")
+  shares = "{steps.with_commas()} to stir, {(taken - steps).with_commas()} to unstir"
   """
-    Seed {reel.seed}, {shape.columns} by {shape.rows}: {frames} each way.
-    Forward steps: {taken.with_commas()} ({steps.with_commas()} to stir, {(taken - steps).with_commas()} to unstir), the minimum for 8 slots.
+    {title(reel)}: {frames} each way.
+    Forward steps: {taken.with_commas()} ({shares}), the minimum for {slot_count} slots.
     """
+}
+
+// For a run that was cut short, whose count isn't the minimum of anything.
+pub fn early_summary(reel: Reel) -> Text {
+  """
+    {title(reel)}: stopped at frame {reel.frame_number().with_commas()}.
+    Forward steps so far: {reel.schedule.steps_taken.with_commas()}.
+    """
+}
+
+fn title(reel: Reel) -> Text {
+  "Seed {reel.seed}, {reel.working.shape.columns} by {reel.working.shape.rows}"
 }

@@ -1,0 +1,137 @@
+// Plays a reel on the terminal. No frame is ever skipped: if the terminal is slow, the reel is too.
+import io
+import tasks
+import terminal { Screen }
+import ./painter { Painter }
+import ./reel { Reel }
+import ./schedule { Direction }
+import ./status
+
+pub type Ending = finished | quit | interrupted
+
+// How long the first and last pictures stay, unless it's playing without pauses.
+const rest_at_ends = 700ms
+
+// How often a paused screen looks for a new window size.
+const resize_check = 100ms
+
+// Looking for a key takes a wait, which is too slow to do after every frame of a run with no
+// pauses.
+const key_check = 40ms
+const shortest_wait = 1ms
+
+const ctrl_c = 3
+const ctrl_z = 26
+
+// A terminal that knows these shows the bytes between them all at once.
+const begin_frame = "\x1b[?2026h\x1b[?25l"
+const end_frame = "\x1b[?2026l"
+const clear_screen = "\x1b[2J"
+
+type Player {
+  painter: Painter,
+  keys_read_at: MonotonicTime,
+  is_paused: Bool = false,
+  window: (Int, Int)? = none,  // the size that was last drawn for
+  output: Text = "",
+}
+
+// With no `frame_time`, it plays without pauses.
+pub fn play(
+  edit reel: Reel,
+  screen: Screen,
+  take painter: Painter,
+  frame_time: Duration?,
+) -> Ending {
+  var player = Player { painter, keys_read_at: Clock.monotonic() }
+  loop {
+    started = Clock.monotonic()
+    direction = reel.next() else return :finished
+    until = started + time_to_show(reel, frame_time)
+    ending = {
+      player.draw(reel, direction, screen)
+      player.wait(reel, direction, screen, until)
+    } catch io.Error { reason: :canceled, .. } {
+      Ending.interrupted
+    }
+
+    if ending is some(early) { return early }
+  }
+}
+
+fn time_to_show(reel: Reel, frame_time: Duration?) -> Duration {
+  usual = frame_time else return 0s
+  is_an_end = reel.frame_number() == 0 or reel.frame_number() == reel.schedule.last_frame
+  if is_an_end { max(usual, rest_at_ends) } else { usual }
+}
+
+fn Player.draw(edit self, reel: Reel, direction: Direction, screen: Screen) {
+  (columns, rows) = screen.size()
+  shape = reel.working.shape
+  @output.clear()
+  @output.add(begin_frame)
+  if @window != (columns, rows) { @output.add(clear_screen) }
+  @window = (columns, rows)
+
+  // The bath can't change size in the middle of a run, so a smaller window shows part of it.
+  has_status = rows > status.rows
+  bath_rows = min(shape.rows, if has_status { rows - status.rows } else { rows })
+  bath_columns = min(shape.columns, columns)
+  @painter.paint(reel.working, bath_columns, bath_rows, edit @output)
+  if has_status {
+    @output.add("\x1b[{bath_rows + 1}H{status.timeline(reel.schedule, bath_columns)}")
+    @output.add("\x1b[{bath_rows + 2}H\x1b[K{status.caption(reel, direction, @is_paused, columns)}")
+  }
+
+  @output.add(end_frame)
+  io.write_stdout(@output)
+}
+
+// Handles keys until it's time for the next frame, or returns why there won't be one.
+fn Player.wait(
+  edit self,
+  reel: Reel,
+  direction: Direction,
+  screen: Screen,
+  until: MonotonicTime,
+) -> Ending? {
+  loop {
+    now = Clock.monotonic()
+    if not @is_paused and now >= until and now < @keys_read_at + key_check { return none }
+
+    @keys_read_at = now
+    match read_key(if @is_paused { resize_check } else { max(until - now, shortest_wait) }) {
+      :key('q' | 'Q') => return :quit
+      :key(player.ctrl_c) | :stopped => return :interrupted
+      :key('.') => {
+        @is_paused = true
+        return none
+      }
+      :key(' ') => {
+        @is_paused = not @is_paused
+        if not @is_paused { return none }
+        @draw(reel, direction, screen)
+      }
+      :key(player.ctrl_z) => {
+        screen.suspend()
+        @window = none
+        @draw(reel, direction, screen)
+      }
+      :key(_) => {}
+      :nothing => {
+        if not @is_paused { return none }
+        if @window != screen.size() { @draw(reel, direction, screen) }
+      }
+    }
+  }
+}
+
+type Input = key(u8) | nothing | stopped
+
+fn read_key(patience: Duration) -> Input {
+  match tasks.limit_waits(patience, () => Stdin.read(1)) {
+    :ok([key]) => :key(key)
+    :timed_out => :nothing
+    else => :stopped
+  }
+}

@@ -1,0 +1,46 @@
+"""Runs the built program, $PROGRAM, on a real pseudo-terminal."""
+import fcntl
+import os
+import pty
+import struct
+import termios
+
+FRAME_START = b"\x1b[?2026h"
+LEAVE_FULL_SCREEN = b"\x1b[?1049l"
+SHOW_CURSOR = b"\x1b[?25h"
+
+
+class Run:
+    def __init__(self, arguments, columns=80, rows=24):
+        self.output = bytearray()
+        self.pid, self.terminal = pty.fork()
+        if self.pid == 0:
+            fcntl.ioctl(0, termios.TIOCSWINSZ, struct.pack("HHHH", rows, columns, 0, 0))
+            command = f'exec "$0" --seed 1 {arguments}'
+            variables = {"TERM": "xterm-256color", "COLORTERM": "truecolor"}
+            os.execve("/bin/sh", ["sh", "-c", command, os.environ["PROGRAM"]], variables)
+
+    def read_more(self):
+        try:
+            chunk = os.read(self.terminal, 1 << 16)
+        except OSError:  # Linux reports the end of a terminal's output as an error.
+            chunk = b""
+        self.output += chunk
+        return chunk != b""
+
+    def read_until(self, text):
+        searched = 0
+        while self.output.find(text, searched) < 0:
+            searched = max(len(self.output) - len(text), 0)
+            assert self.read_more(), f"never saw {text} in ...{self.output[-300:]}"
+
+    def finish(self):
+        """Returns the exit code, having checked that the terminal was put back."""
+        while self.read_more():
+            pass
+        modes = termios.tcgetattr(self.terminal)[3]
+        assert modes & termios.ECHO and modes & termios.ICANON
+        after_frames = self.output[self.output.rindex(FRAME_START):]
+        assert LEAVE_FULL_SCREEN in after_frames and SHOW_CURSOR in after_frames
+        os.close(self.terminal)
+        return os.waitstatus_to_exitcode(os.waitpid(self.pid, 0)[1])
