@@ -6,6 +6,11 @@
   while stirring and 3,290 while unstirring. The report gives all three numbers.
 - **Is the last frame shown once or twice at the turn?** "Exactly once" is read as once in each
   direction, so the last frame ends the way forwards and also begins the way back.
+- **Does the memory limit cover drawing?** It's read as a limit on grids of ink: eight slots, one
+  working grid, and a few rows while a step is taken. Drawing also keeps the text of the frame that's
+  being sent, and two bytes for each character on the screen, so that it only sends what changed.
+  That record is a fortieth of a grid, no frame can be rebuilt from it, and without it a terminal
+  such as tmux takes about four times as long.
 
 ## Rules that must always hold
 1. Each frame that I see going backwards is, bit for bit, the one that I saw going forwards.

@@ -1,3 +1,4 @@
+import extra/tui
 import ./bath { Bath, Ink, ink_count }
 
 // The plain version of `find_strongest_inks`, for one cell.
@@ -11,4 +12,12 @@ pub fn strongest_ink(grid: Bath, x: Int, y: Int) -> Ink {
   }
 
   strongest
+}
+
+// Each row's characters and colors, leaving out the foreground of a space, which can't be seen.
+pub fn looks(frame: tui.Frame) -> List<List<(Char, tui.Color, tui.Color?)>> {
+  frame.runs().map(runs => runs.flat_map(run => run.text.char_list().map(mark => {
+    foreground: tui.Color? = if mark == ' ' { none } else { run.style.color }
+    (mark, run.style.background, foreground)
+  })))
 }

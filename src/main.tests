@@ -2,6 +2,7 @@
 import tasks
 import extra/tui
 import server/scenarios { HostProcess, run_command, start_command }
+import ./helpers { looks }
 
 const tiny = "--columns 4 --rows 1"
 
@@ -78,16 +79,17 @@ fn caption(process: HostProcess) -> Text { screen_lines(process).last() else "" 
 
 fn pass(time: Duration) { _ = tasks.sleep(time) }
 
-test "a terminal is sent the same pictures each way, and then the report" with scenarios {
+test "a terminal shows the same pictures each way, and then the report" with scenarios {
   with_tool(() => {
     process = start_on_terminal("-n 20 --fast")
     expect process.wait_for_exit(100ms) == 0
 
     // A picture ends where the timeline begins, on the third row.
-    pictures = process.terminal_output()
-      .split_text(frame_start)
-      .list()[1..]
-      .map(frame => { frame.cut_text("\x1b[3H").0.replace("\x1b[2J", "") })
+    var pane = tui.Pane.new(12, 2, 0)
+    pictures = process.terminal_output().split_text(frame_start).list()[1..].map(frame => {
+      _ = pane.push(frame.cut_text("\x1b[3H").0)
+      looks(pane.frame(0))
+    })
 
     expect pictures.size == 42 and pictures == pictures.reversed() and pictures[0] != pictures[20]
     expect screen_lines(process) == [

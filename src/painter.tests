@@ -1,14 +1,28 @@
 import extra/tui
 import ./bath { Shape }
-import ./helpers { strongest_ink }
+import ./helpers { looks, strongest_ink }
+import ./strokes
 
 const small = Shape { columns: 16, rows: 4 }
 
+fn new_pane() -> tui.Pane { tui.Pane.new(small.columns, small.rows, 0) }
+
+fn new_painter(support: ColorSupport, columns: Int, rows: Int) -> Painter {
+  var painter = Painter.new(0, support)
+  painter.reset(columns, rows)
+  painter
+}
+
+fn painted(edit painter: Painter, grid: Bath) -> Text {
+  var out = ""
+  painter.paint(grid, edit out)
+  out
+}
+
 // What a terminal shows once it has read the painter's bytes.
 fn screen_of(grid: Bath, support: ColorSupport, columns: Int, rows: Int) -> tui.Frame {
-  var out = "", pane = tui.Pane.new(small.columns, small.rows, 0)
-  Painter.new(0, support).paint(grid, columns, rows, edit out)
-  _ = pane.push(out)
+  var painter = new_painter(support, columns, rows), pane = new_pane()
+  _ = pane.push(painted(edit painter, grid))
   pane.frame(0)
 }
 
@@ -47,8 +61,24 @@ test "without color each ink is a character, and a small window crops the bath" 
   expect screen_of(grid, :no_color, 3, 1).text().trim_end() == " @+"
 }
 
-test "a flat row sends its color once" {
-  var out = ""
-  Painter.new(0, :ansi16).paint(Bath.clear(small), 4, 1, edit out)
-  expect out == "\x1b[1H\x1b[47m    \x1b[m"
+test "a flat row sends its color once, and then only what changes" {
+  var painter = new_painter(:ansi16, 4, 1), grid = Bath.clear(small)
+  expect painted(edit painter, grid) == "\x1b[1;1H\x1b[47m    \x1b[m"
+  expect painted(edit painter, grid) == "\x1b[m"
+
+  for x in [2, 3, 6, 7] {
+    for y in [2, 3] { grid.set_ink(x, y, 3) }
+  }
+
+  expect painted(edit painter, grid) == "\x1b[1;2H\x1b[47;31m▄\x1b[1C▄\x1b[m"
+}
+
+test "a frame looks the same whatever was on the screen before it" {
+  support = each(ColorSupport.true_color, :ansi256, :ansi16, :no_color)
+  var painter = new_painter(support, 16, 4), pane = new_pane(), grid = Bath.sprinkled(small, 3)
+  for step in 30..50 {
+    strokes.stir(edit grid, 3, step)
+    _ = pane.push(painted(edit painter, grid))
+    expect looks(pane.frame(0)) == looks(screen_of(grid, support, 16, 4))
+  }
 }

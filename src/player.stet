@@ -68,16 +68,21 @@ fn time_to_show(reel: Reel, frame_time: Duration?) -> Duration {
 fn Player.draw(edit self, reel: Reel, direction: Direction, screen: Screen) {
   (columns, rows) = screen.size()
   shape = reel.working.shape
-  @output.clear()
-  @output.add(begin_frame)
-  if @window != (columns, rows) { @output.add(clear_screen) }
-  @window = (columns, rows)
 
   // The bath can't change size in the middle of a run, so a smaller window shows part of it.
   has_status = rows > status.rows
   bath_rows = min(shape.rows, if has_status { rows - status.rows } else { rows })
   bath_columns = min(shape.columns, columns)
-  @painter.paint(reel.working, bath_columns, bath_rows, edit @output)
+
+  @output.clear()
+  @output.add(begin_frame)
+  if @window != (columns, rows) {
+    @window = (columns, rows)
+    @output.add(clear_screen)
+    @painter.reset(bath_columns, bath_rows)
+  }
+
+  @painter.paint(reel.working, edit @output)
   if has_status {
     @output.add("\x1b[{bath_rows + 1}H{status.timeline(reel.schedule, bath_columns)}")
     @output.add("\x1b[{bath_rows + 2}H\x1b[K{status.caption(reel, direction, @is_paused, columns)}")
