@@ -166,6 +166,30 @@ test "the bath fills the terminal, and is cropped if the window shrinks" with sc
   })
 }
 
+test "the screen is drawn afresh at Ctrl-L, or if the window changes and changes back"
+    with scenarios {
+  with_tool(() => {
+    process = start_on_terminal("-n 1")
+    pass(100ms)
+    process.type_text(" ")
+    pass(100ms)
+    (before, clears) = (screen_lines(process), process.terminal_output().count("\x1b[2J"))
+
+    process.type_text("\x0c")
+    pass(100ms)
+    expect process.terminal_output().count("\x1b[2J") == clears + 1
+
+    process.resize(5, 5)
+    process.resize(80, 24)
+    pass(100ms)
+    expect process.terminal_output().count("\x1b[2J") > clears + 1
+    expect screen_lines(process) == before
+
+    process.signal(:term)
+    expect process.wait_for_exit(1s) == 143
+  })
+}
+
 test "--list, or a dumb terminal, gets the listing" with scenarios {
   with_tool(() => {
     for arguments in ["--list", "TERM=dumb"] {

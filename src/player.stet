@@ -12,15 +12,13 @@ pub type Ending = finished | quit | interrupted
 // How long the first and last pictures stay, unless it's playing without pauses.
 const rest_at_ends = 700ms
 
-// How often a paused screen looks for a new window size.
-const resize_check = 100ms
-
 // Looking for a key takes a wait, which is too slow to do after every frame of a run with no
 // pauses.
 const key_check = 40ms
 const shortest_wait = 1ms
 
 const ctrl_c = 3
+const ctrl_l = 12
 const ctrl_z = 26
 
 // A terminal that knows these shows the bytes between them all at once.
@@ -105,7 +103,11 @@ fn Player.wait(
     if not @is_paused and now >= until and now < @keys_read_at + key_check { return none }
 
     @keys_read_at = now
-    match read_key(if @is_paused { resize_check } else { max(until - now, shortest_wait) }) {
+    patience = if @is_paused { forever } else { max(until - now, shortest_wait) }
+    (input, was_disturbed) = next_input(screen, patience)
+    if was_disturbed { @redraw(reel, direction, screen) }
+
+    match input {
       :key('q' | 'Q') => return :quit
       :key(player.ctrl_c) | :stopped => return :interrupted
       :key('.') => {
@@ -119,24 +121,34 @@ fn Player.wait(
       }
       :key(player.ctrl_z) => {
         screen.suspend()
-        @window = none
-        @draw(reel, direction, screen)
+        @redraw(reel, direction, screen)
       }
+      :key(player.ctrl_l) => @redraw(reel, direction, screen)
       :key(_) => {}
-      :nothing => {
-        if not @is_paused { return none }
-        if @window != screen.size() { @draw(reel, direction, screen) }
-      }
+      :nothing => if not @is_paused and not was_disturbed { return none }
     }
   }
 }
 
+fn Player.redraw(edit self, reel: Reel, direction: Direction, screen: Screen) {
+  @window = none
+  @draw(reel, direction, screen)
+}
+
+// It's stopped if a signal came, or the terminal has gone.
 type Input = key(u8) | nothing | stopped
 
-fn read_key(patience: Duration) -> Input {
-  match tasks.limit_waits(patience, () => Stdin.read(1)) {
-    :ok([key]) => :key(key)
-    :timed_out => :nothing
-    else => :stopped
+// Also returns whether the screen was disturbed, by a resize or by the program being stopped.
+fn next_input(screen: Screen, patience: Duration) -> (Input, Bool) {
+  (typed, was_disturbed) = tasks.race(
+    () => tasks.limit_waits(patience, () => Stdin.read(1)),
+    () => screen.wait_for_resize(),
+  )
+
+  if tasks.is_canceled() { return (:stopped, false) }
+  match typed {
+    :ok([key]) => (:key(key), was_disturbed)
+    :timed_out | :canceled => (:nothing, was_disturbed)
+    else => (:stopped, false)
   }
 }
