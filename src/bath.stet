@@ -53,14 +53,15 @@ pub fn Bath.sprinkled(shape: Shape, seed: u64) -> Bath {
 fn sprinkle(shape: Shape, seed: u64) -> List<Drop> {
   var rng = random.new(seed), drops = List<Drop>()
   (width, height) = (F64(shape.width()), F64(shape.height()))
-  for _ in 0..16 {
-    (x, y) = (rng.float() * width, rng.float() * height)
-    radius = (width * height).sqrt() * (0.06 + 0.05 * rng.float())
-    var ink = rng.below(ink_count)
-    for _ in 0..3 {
-      drops.push(Drop { x, y, radius, ink })
-      ink = (ink + rng.between(1, ink_count - 1)) % ink_count
-    }
+  for stone in 0..24 {
+    // They fall a little past the edges too, and get smaller as the bath fills.
+    (x, y) = ((1.2 * rng.float() - 0.1) * width, (1.2 * rng.float() - 0.1) * height)
+    radius = (width * height).sqrt() * (0.12 - 0.003 * F64(stone) + 0.02 * rng.float())
+
+    // There's paper enough between the stones, so each is three different inks.
+    var inks: [Ink; 4] = [1, 2, 3, 4]
+    rng.shuffle(edit inks)
+    for ink in inks[..3] { drops.push(Drop { x, y, radius, ink }) }
   }
 
   drops
