@@ -21,3 +21,18 @@
 5. The same seed and size give me the same marbling.
 6. A thousand steps on a terminal-sized bath reverse in a second or two without pauses.
 7. However I stop it, I get my terminal back as it was.
+
+## Other rules that a user would notice
+- A run has from 0 to 4,294,967,295 steps. A bath has from 1 to 1,000 columns and rows, so it doesn't
+  fill a larger terminal. The largest takes about 720 MB.
+- The bath keeps its size for the whole run. A window that's smaller shows its top left, and one of
+  under three rows leaves out the timeline and the caption.
+- A listing's bath is 80 by 22 unless the options say otherwise. A dumb terminal gets the listing.
+- It plays at 40 frames a second, and rests on the first and last frames. `--fast` overrides both,
+  and `--fps` too.
+- The seed also picks one of four sets of inks. They're shown in full color, 256 colors or 16, as the
+  terminal allows, and as characters under NO_COLOR.
+- A run that's stopped early reports its frame and its steps so far, and doesn't call them a minimum.
+- Ctrl-L redraws the current frame, as a resize does, and Ctrl-Z suspends.
+- It exits with 0 at the end or after `q`, 130 after Ctrl-C, 2 for a bad option, and 1 if the terminal
+  can't be used.
