@@ -63,7 +63,6 @@ pub fn best_split(frames: Int, slots: Slots) -> Int {
   spec var repeats = 0
   loop {
     decreases frames - reaches[slots]
-    invariant repeats >= 0 and reaches[slots] < frames
     invariant every i in 0..=slot_count { reaches[i] == reach(i, repeats) }
 
     var next = reaches

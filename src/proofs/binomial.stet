@@ -66,6 +66,8 @@ proof fn minimum_is_highest_line(frames: Int, slots: Int, repeats: Int) {
   }
 }
 
+// This is the heart of it, and is just Pascal's rule. A split is exact when both parts are on their
+// highest lines, and otherwise it costs more.
 proof fn lines_add_up(frames: Int, slots: Int, repeats: Int, distance: Int) {
   require slots >= 1 and repeats >= 0
   claim distance + line(frames - distance, slots - 1, repeats + 1) + line(distance, slots, repeats)
@@ -79,13 +81,10 @@ proof fn split_is_exact(frames: Int, slots: Int, repeats: Int, distance: Int) {
   claim can_split(frames, slots, distance)
   claim split_cost(frames, slots, distance) == known_minimum(frames, slots)
 
-  reach_grows(slots, repeats - 1, repeats)
-  reach_grows(slots - 1, repeats, repeats + 1)
-  prove can_split(frames, slots, distance)
   minimum_is_highest_line(frames, slots, repeats + 1)
   minimum_is_highest_line(distance, slots, repeats)
   minimum_is_highest_line(frames - distance, slots - 1, repeats + 1)
-  lines_add_up(frames, slots, repeats, distance)
+  lines_add_up(frames, slots, repeats, distance)  // This joins the two parts.
 }
 
 proof fn one_slot_splits_at_the_end(frames: Int) {
@@ -102,10 +101,9 @@ pub proof fn no_split_does_better(frames: Int, slots: Int, distance: Int) {
   require slots >= 1 and can_split(frames, slots, distance)
   claim split_cost(frames, slots, distance) >= known_minimum(frames, slots)
 
-  repeats_are_just_enough(frames, slots)
   no_repeats_reach_one(slots)
   repeats = repeats_needed(frames, slots) - 1
   minimum_is_highest_line(distance, slots, repeats)
   minimum_is_highest_line(frames - distance, slots - 1, repeats + 1)
-  lines_add_up(frames, slots, repeats, distance)
+  lines_add_up(frames, slots, repeats, distance)  // This joins the two parts.
 }
