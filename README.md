@@ -20,7 +20,8 @@ that are in the slots. Either way, it ends with a report:
     Forward steps: 4,290 (1,000 to stir, 3,290 to unstir), the minimum for 8 slots.
 
 Without pauses, a thousand steps reverse in about 0.3 s at 80 by 24, and 1.7 s at 200 by 50. No frame
-is skipped, so a slow terminal adds its own time. tmux makes those about 1 s and 4 s.
+is skipped, so a slow terminal adds its own time. Through tmux, the whole trip there and back
+takes 2 to 3 s at the first size, and 6 to 11 s at the second.
 
 ## How it works
 | In src/ | What it has |
