@@ -4,7 +4,6 @@
 // A step moves the ink across and then down, by less than a cell. Each cell takes what was just
 // upstream of it, from a quartic through its five nearest cells. Straight lines between two cells
 // would turn the bath to mud within a stroke or two, so the blur is mixed in separately.
-import arrays
 import ./bath { Bath, full, ink_count }
 
 // A number between -1 and 1, in units of 2^-15.
@@ -60,8 +59,10 @@ fn carry_down(edit bath: Bath, current: Current, edit weights: Weights) {
   ring.grow_by(row_size, 0)
 
   for y in 0..height {
-    places = [y % 5, (y + 1) % 5, (y + 2) % 5, (y + 3) % 5, (y + 4) % 5]
-    edit incoming = ring[places[4] * row_size..][..row_size]
+    var starts = [0; 5]
+    for i in 0..5 { starts[i] = (y + i) % 5 * row_size }
+
+    edit incoming = ring[starts[4]..][..row_size]
     if y + 2 < height {
       incoming.copy_from(bath.amounts[(y + 2) * row_size..][..row_size])
     } else {
@@ -69,7 +70,6 @@ fn carry_down(edit bath: Bath, current: Current, edit weights: Weights) {
     }
 
     weights.set(current.by_column, current.by_row[y])
-    starts = arrays.map(places, place => place * row_size)
     for ink in 0..ink_count {
       start = bath.shape.start_of(y, ink)
       blend(edit bath.amounts[start..start + width], weights, ring[ink * width..], starts)
