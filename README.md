@@ -21,7 +21,7 @@ that are in the slots. Either way, it ends with a report:
 
 Without pauses, a thousand steps reverse in about 0.3 s at 80 by 24, and 1.7 s at 200 by 50. No frame
 is skipped, so a slow terminal adds its own time. Through tmux, the whole trip there and back
-takes 2 to 3 s at the first size, and 6 to 11 s at the second.
+takes 3 to 4 s at the first size, and 11 to 13 s at the second.
 
 ## How it works
 | In src/ | What it has |
