@@ -19,9 +19,10 @@ that are in the slots. Either way, it ends with a report:
     Seed 5, 80 by 22: 1,001 frames each way.
     Forward steps: 4,290 (1,000 to stir, 3,290 to unstir), the minimum for 8 slots.
 
-Without pauses, a thousand steps reverse in about 0.3 s at 80 by 24, and 1.7 s at 200 by 50. No frame
-is skipped, so a slow terminal adds its own time. Through tmux, the whole trip there and back
-takes 3 to 4 s at the first size, and 11 to 13 s at the second.
+Without pauses, a thousand steps reverse in 0.3 s at 80 by 24, 0.9 s at 120 by 40 and 1.7 s at 200 by
+50. On a busy machine, those were up to 1 s, 2.4 s and 3.8 s. No frame is skipped, so a slow terminal
+adds its own time: through tmux, the whole trip there and back took 3 to 4 s at 80 by 24, and 11 to
+13 s at 200 by 50.
 
 ## How it works
 | In src/ | What it has |
@@ -50,4 +51,5 @@ memory.
 - The ink's arithmetic and the painter, each against a plain version. Their indexes, and the speed
   of each stroke, are checked as the program runs.
 - The keys, resizing, and getting the terminal back after `q`, Ctrl-C or SIGTERM.
-- Time and memory, by `PROGRAM=tmp/main slow/limits.py`, which takes a few minutes.
+- Time and memory, by `PROGRAM=tmp/main slow/limits.py`, which takes a few minutes and needs a
+  quiet machine.
