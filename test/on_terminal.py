@@ -8,23 +8,26 @@ import termios
 FRAME_START = b"\x1b[?2026h"
 LEAVE_FULL_SCREEN = b"\x1b[?1049l"
 SHOW_CURSOR = b"\x1b[?25h"
+FULL_COLOR = {"TERM": "xterm-256color", "COLORTERM": "truecolor"}
 
 
 class Run:
-    def __init__(self, arguments, columns=80, rows=24):
+    def __init__(self, arguments, columns=80, rows=24, seed=1, variables=FULL_COLOR):
         self.output = bytearray()
         self.pid, self.terminal = pty.fork()
         if self.pid == 0:
             fcntl.ioctl(0, termios.TIOCSWINSZ, struct.pack("HHHH", rows, columns, 0, 0))
-            command = f'exec "$0" --seed 1 {arguments}'
-            variables = {"TERM": "xterm-256color", "COLORTERM": "truecolor"}
+            command = f'exec "$0" --seed {seed} {arguments}'
             os.execve("/bin/sh", ["sh", "-c", command, os.environ["PROGRAM"]], variables)
 
-    def read_more(self):
+    def read_chunk(self):
         try:
-            chunk = os.read(self.terminal, 1 << 16)
+            return os.read(self.terminal, 1 << 16)
         except OSError:  # Linux reports the end of a terminal's output as an error.
-            chunk = b""
+            return b""
+
+    def read_more(self):
+        chunk = self.read_chunk()
         self.output += chunk
         return chunk != b""
 
@@ -42,5 +45,8 @@ class Run:
         assert modes & termios.ECHO and modes & termios.ICANON
         after_frames = self.output[self.output.rindex(FRAME_START):]
         assert LEAVE_FULL_SCREEN in after_frames and SHOW_CURSOR in after_frames
+        return self.wait()
+
+    def wait(self):
         os.close(self.terminal)
         return os.waitstatus_to_exitcode(os.waitpid(self.pid, 0)[1])

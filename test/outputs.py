@@ -1,0 +1,35 @@
+"""Runs the built program, $PROGRAM, and passes on all that it writes."""
+import hashlib
+import os
+import subprocess
+
+from on_terminal import Run
+
+
+def listed(arguments):
+    """Returns the process's id, and what it writes to a pipe."""
+    process = subprocess.Popen([os.environ["PROGRAM"], *arguments.split()], stdout=subprocess.PIPE)
+
+    def chunks():
+        yield from iter(lambda: os.read(process.stdout.fileno(), 1 << 16), b"")
+        assert process.wait() == 0
+
+    return process.pid, chunks()
+
+
+def drawn(arguments, columns, rows, **options):
+    """Returns the process's id, and what it writes to a terminal when it doesn't pause."""
+    run = Run(f"--fast {arguments}", columns, rows, **options)
+
+    def chunks():
+        yield from iter(run.read_chunk, b"")
+        assert run.wait() == 0
+
+    return run.pid, chunks()
+
+
+def digest(chunks):
+    hashed = hashlib.sha256()
+    for chunk in chunks:
+        hashed.update(chunk)
+    return hashed.hexdigest()[:16]
