@@ -1,10 +1,13 @@
-// Moves and blurs the ink. This is the hot loop, so it's all 16-bit fixed-point arithmetic on whole
-// rows, which runs in vectors and gives the same bits every time.
+// Moves and blurs the ink. This is the hot loop, so it's all 16-bit fixed-point arithmetic, which
+// runs in vectors and gives the same bits every time.
 //
 // A step moves the ink across and then down, by less than a cell. Each cell takes what was just
 // upstream of it, from a quartic through its five nearest cells. Straight lines between two cells
 // would turn the bath to mud within a stroke or two, so the blur is mixed in separately.
-import ./bath { Bath, full, ink_count }
+//
+// Both moves are made in one sweep from top to bottom, so each amount is read and written once.
+import cpu/simd512
+import ./bath { Bath, cells_per_column, full, ink_count, max_side }
 
 // A number between -1 and 1, in units of 2^-15.
 pub type Fraction = i16 where it > -32768
@@ -21,103 +24,298 @@ const quartic_share = 32768 - 4 * Int(blur)
 const sixth = i16(quartic_share / 6)
 const twenty_fourth = i16(quartic_share / 24)
 
-// For each cell of a row, how far it moves toward the amounts two before it, one before it, and so
-// on. All the inks share these.
-type Weights { before2: List<i16>, before1: List<i16>, after1: List<i16>, after2: List<i16> }
+// Up to this speed, the outer two cells' weights are too small to change any amount.
+const slow_speed = 18
+
+// The bath is cut into strips of this many columns. The first is the seam, which has the last half
+// strip of columns and then the first, so it's the only one that wraps around. The last strip may
+// overlap the one before it.
+const lanes = 32
+const half = lanes / 2
+
+type Lanes = [i16; lanes]
+type Inks = [Lanes; ink_count]
+
+// A narrower bath is repeated sideways until it's this wide, which changes nothing as it wraps.
+const min_width = 2 * lanes
+type Width = Int where min_width <= it <= max_side * cells_per_column
+
+// `recent` has the last four rows that have been moved across, each at its number modulo four.
+type Strip { across: Lanes, down: Lanes, recent: [Inks; 4] }
+
+// The largest of a strip's entries in each current, whatever its sign.
+type Peaks { across: u16, down: u16 }
+
+// A sweep is given the bath's rows in order, and gives back each one's next frame two rows later.
+type Sweep {
+  width: Width,
+  strips: List<Strip>,
+  peaks: List<Peaks>,
+  seam: List<[i16; 2 * lanes]>,  // the end of each ink's line, and then its beginning
+  rows_read: Size = 0,
+}
 
 pub fn carry(edit bath: Bath, flow: Flow) {
-  zeros = List.filled(bath.shape.width(), i16(0))
-  var weights = Weights { before2: zeros, before1: zeros, after1: zeros, after2: zeros }
-  carry_across(edit bath, flow.across, edit weights)
-  carry_down(edit bath, flow.down, edit weights)
+  size = ink_count * bath.shape.width()
+  above = copy bath.amounts[bath.amounts.size - 2 * size..]
+  below = copy bath.amounts[..2 * size]
+  carry_band(edit bath.amounts, 0, above, below, flow)
 }
 
-fn carry_across(edit bath: Bath, current: Current, edit weights: Weights) {
-  width = bath.shape.width()
-  var padded = List.filled(width + 4, i16(0))
-  for y in 0..bath.shape.height() {
-    weights.set(current.by_column, current.by_row[y])
-    for ink in 0..ink_count {
-      start = bath.shape.start_of(y, ink)
-      edit line = bath.amounts[start..start + width]
-      (padded[0], padded[1]) = (line[width - 2], line[width - 1])
-      padded[2..width + 2].copy_from(line)
-      (padded[width + 2], padded[width + 3]) = (line[0], line[1])
-      blend(edit line, weights, padded, [0, 1, 2, 3, 4])
-    }
+// Carries some whole rows, which begin at row `top`. It needs the two rows on each side of them.
+fn carry_band(edit band: [i16], top: Int, above: [i16], below: [i16], flow: Flow) {
+  (width, height) = (flow.across.by_column.size, flow.across.by_row.size)
+  size = ink_count * width
+  rows = band.size / size
+  var sweep = Sweep.new(flow)
+  for y in -2..2 {
+    row = if y < 0 { above[(y + 2) * size..] } else { band[y * size..] }
+    sweep.read(row[..size], flow.across.by_row[(top + y).floor_mod(height)])
   }
-}
 
-// This works in place, so it keeps the five rows around the one that it's writing in a ring. It
-// also keeps the top two, which the bottom two need after they've been overwritten.
-fn carry_down(edit bath: Bath, current: Current, edit weights: Weights) {
-  (width, height) = (bath.shape.width(), bath.shape.height())
-  row_size = ink_count * width
-  top = copy bath.amounts[..2 * row_size]
-  var ring = copy bath.amounts[(height - 2) * row_size..]
-  ring.extend(top)
-  ring.grow_by(row_size, 0)
-
-  for y in 0..height {
-    var starts = [0; 5]
-    for i in 0..5 { starts[i] = (y + i) % 5 * row_size }
-
-    edit incoming = ring[starts[4]..][..row_size]
-    if y + 2 < height {
-      incoming.copy_from(bath.amounts[(y + 2) * row_size..][..row_size])
+  for y in 0..rows {
+    (across, down) = (flow.across.by_row[(top + y + 2) % height], flow.down.by_row[top + y])
+    if y + 2 < rows {
+      next = (y + 2) * size
+      sweep.advance(band[next..][..size], across, down, edit band[..next][y * size..][..size])
     } else {
-      incoming.copy_from(top[(y + 2 - height) * row_size..][..row_size])
-    }
-
-    weights.set(current.by_column, current.by_row[y])
-    for ink in 0..ink_count {
-      start = bath.shape.start_of(y, ink)
-      blend(edit bath.amounts[start..start + width], weights, ring[ink * width..], starts)
+      sweep.advance(
+        below[(y + 2 - rows) * size..][..size],
+        across,
+        down,
+        edit band[y * size..][..size],
+      )
     }
   }
+}
+
+fn Sweep.new(flow: Flow) -> Sweep {
+  columns = flow.across.by_column.size
+  width = Width(min_width.round_up(columns))
+  if width == columns {
+    return Sweep.for_columns(flow.across.by_column, flow.down.by_column)
+  }
+
+  Sweep.for_columns(
+    List.filled_by(width, x => flow.across.by_column[x % columns]),
+    List.filled_by(width, x => flow.down.by_column[x % columns]),
+  )
+}
+
+simd fn Sweep.for_columns(across: [Fraction], down: [Fraction]) -> Sweep {
+  width = Width(across.size)
+  count = width.ceil_div(lanes)
+  blank = Strip { across: [0; lanes], down: [0; lanes], recent: [[[0; lanes]; ink_count]; 4] }
+  var strips = List.filled(count, blank)
+  for number, edit strip in strips {
+    strip.across = strip_of(across, number, width)
+    strip.down = strip_of(down, number, width)
+  }
+
+  peaks = strips.map(strip => Peaks { across: peak(strip.across), down: peak(strip.down) })
+  Sweep { width, strips, peaks, seam: List.filled(ink_count, [0; 2 * lanes]) }
+}
+
+// Where a strip other than the seam begins.
+inline fn left_edge(number: Int, width: Width) -> Int {
+  min(number * lanes - half, width - lanes - half)
+}
+
+inline fn strip_of(by_column: [Fraction], number: Int, width: Width) -> Lanes {
+  var entries: Lanes = [0; lanes]
+  if number == 0 {
+    (end, beginning) = (by_column[width - half..][..half], by_column[..half])
+    for k in 0..half { (entries[k], entries[half + k]) = (end[k], beginning[k]) }
+  } else {
+    part = by_column[left_edge(number, width)..][..lanes]
+    for k in 0..lanes { entries[k] = part[k] }
+  }
+
+  entries
+}
+
+inline fn peak(entries: Lanes) -> u16 {
+  var most: u16 = 0
+  for k in 0..lanes { most = max(most, entries[k].abs()) }
+  most
+}
+
+// Takes in one of the four rows that come before any can be given back.
+fn Sweep.read(edit self, row: [i16], across: Fraction) {
+  if row.size == ink_count * @width {
+    @read_wide(row, across)
+  } else {
+    @read_wide(resized(row, @width), across)
+  }
+}
+
+// Takes in a row, and writes the one that's two above it. `across` is the incoming row's entry in
+// that current, and `down` is the outgoing row's.
+fn Sweep.advance(edit self, row: [i16], across: Fraction, down: Fraction, edit out: [i16]) {
+  if row.size == ink_count * @width { return @advance_wide(row, across, down, edit out) }
+
+  var wide = List.filled(ink_count * @width, i16(0))
+  @advance_wide(resized(row, @width), across, down, edit wide)
+  width = row.size / ink_count
+  for ink in 0..ink_count {
+    out[ink * width..][..width].copy_from(wide[ink * @width..][..width])
+  }
+}
+
+// Repeats each ink's line until it has this width.
+fn resized(row: [i16], width: Width) -> List<i16> {
+  narrow = row.size / ink_count
+  var wide = List.filled(ink_count * width, i16(0))
+  for ink in 0..ink_count {
+    edit line = wide[ink * width..][..width]
+    line[..narrow].copy_from(row[ink * narrow..][..narrow])
+    var filled = narrow
+    while filled < width {
+      count = min(filled, width - filled)
+      line.copy_items(0, filled, count)
+      filled += count
+    }
+  }
+
+  wide
+}
+
+simd fn Sweep.read_wide(edit self, row: [i16], across: Fraction) {
+  require row.size == ink_count * @width
+
+  simd512.enable()
+  newest = @rows_read % 4
+  @move_across(row, across, (edit strip, _, _, moved) => { strip.recent[newest] = moved })
+}
+
+simd fn Sweep.advance_wide(
+  edit self,
+  row: [i16],
+  across: Fraction,
+  down: Fraction,
+  edit out: [i16],
+) {
+  require row.size == ink_count * @width and out.size == row.size
+
+  simd512.enable()
+  (width, count) = (@width, @rows_read)
+  @move_across(row, across, (edit strip, peaks, left, moved) => {
+    next = blend(strip.down, peaks.down, down, (ink, i) => {
+      if i == 4 { moved[ink] } else { strip.recent[(count + i) % 4][ink] }
+    })
+
+    for ink in 0..ink_count {
+      strip.recent[count % 4][ink] = moved[ink]
+      if left is some(x) {
+        for k in 0..lanes { out[ink * width + x + k] = next[ink][k] }
+      } else {
+        for k in 0..half { out[ink * width + width - half + k] = next[ink][k] }
+        for k in 0..half { out[ink * width + k] = next[ink][half + k] }
+      }
+    }
+  })
+}
+
+// Moves a row across, and passes each strip's amounts to `use`, with its left edge unless it's the
+// seam. That comes last, since a load that spans two recent stores has to wait for them.
+inline fn Sweep.move_across(
+  edit self,
+  row: [i16],
+  factor: Fraction,
+  use: fn(edit Strip, Peaks, Int?, Inks),
+) {
+  width = @width
+  edit strips = @strips[..]
+  peaks = @peaks[..strips.size]
+  edit seam = @seam[..ink_count]
+  for ink in 0..ink_count {
+    for k in 0..lanes { seam[ink][k] = row[ink * width + width - lanes + k] }
+    for k in 0..lanes { seam[ink][lanes + k] = row[ink * width + k] }
+  }
+
+  for number in 1..strips.size {
+    left = left_edge(number, width)
+    moved = blend(strips[number].across, peaks[number].across, factor, (ink, i) => {
+      load(row, ink * width + left - 2 + i)
+    })
+
+    use(edit strips[number], peaks[number], left, moved)
+  }
+
+  moved =
+    blend(strips[0].across, peaks[0].across, factor, (ink, i) => load(seam[ink], half - 2 + i))
+  use(edit strips[0], peaks[0], none, moved)
+  @rows_read += 1
+}
+
+inline fn load(amounts: [i16], at: Int) -> Lanes {
+  var loaded: Lanes = [0; lanes]
+  for k in 0..lanes { loaded[k] = amounts[at + k] }
+  loaded
 }
 
 // Multiplies by a fraction, and rounds. Only -1 times -1 would wrap.
 inline fn times(a: i16, b: i16) -> i16 { i16.wrap((i32(a) * i32(b) + (1 << 14)) >> 15) }
 
-// These are Lagrange's weights for the point `speed` cells upstream. The outer two are below 0.05
-// and the inner two below 0.99, so none of the sums wraps.
-simd fn Weights.set(edit self, by_column: [Fraction], row_factor: Fraction) {
-  require @before2.size == by_column.size and @before1.size == by_column.size
-  require @after1.size == by_column.size and @after2.size == by_column.size
+// Blends five neighbors of each ink in a strip, which `neighbor` gives by their place from 0 to 4.
+// It adds up differences from the middle one, so flat color stays exactly flat. Amounts have 14
+// bits, which leaves room for the quartic to overshoot at a sharp edge without wrapping, and the
+// overshoot is then cut off.
+inline fn blend(
+  by_column: Lanes,
+  most: u16,
+  factor: Fraction,
+  neighbor: fn(Int, Int) -> Lanes,
+) -> Inks {
+  if Int(most) * factor.abs() <= slow_speed << 15 { return blend_slow(by_column, factor, neighbor) }
 
-  for x in 0..by_column.size {
-    speed = times(by_column[x], row_factor)
+  // These are Lagrange's weights for the point `speed` cells upstream. The outer two are below 0.05
+  // and the inner two below 0.99, so none of the sums wraps. All the inks share them.
+  var weights = [[i16(0); lanes]; 4]
+  for k in 0..lanes {
+    speed = times(by_column[k], factor)
     squared = times(speed, speed)
     inner = 4 * sixth -% times(squared, sixth)
     outer = times(squared, twenty_fourth) -% twenty_fourth
     (inner_even, inner_odd) = (times(squared, inner) +% blur, times(speed, inner))
-    (outer_even, outer_odd) = (times(squared, outer), times(speed, 2 *% outer))
-    @before2[x] = outer_even +% outer_odd
-    @before1[x] = inner_even +% inner_odd
-    @after1[x] = inner_even -% inner_odd
-    @after2[x] = outer_even -% outer_odd
+    (outer_even, outer_odd) = (times(squared, outer), times(speed, outer +% outer))
+    weights[0][k] = outer_even +% outer_odd
+    weights[1][k] = inner_even +% inner_odd
+    weights[2][k] = inner_even -% inner_odd
+    weights[3][k] = outer_even -% outer_odd
   }
+
+  var blended: Inks = [[0; lanes]; ink_count]
+  for ink in 0..ink_count {
+    (before2, before1, middle) = (neighbor(ink, 0), neighbor(ink, 1), neighbor(ink, 2))
+    (after1, after2) = (neighbor(ink, 3), neighbor(ink, 4))
+    for k in 0..lanes {
+      amount = middle[k]
+      before =
+        times(before2[k] -% amount, weights[0][k]) +% times(before1[k] -% amount, weights[1][k])
+      after = times(after1[k] -% amount, weights[2][k]) +% times(after2[k] -% amount, weights[3][k])
+      blended[ink][k] = (amount +% before +% after).clamp(0, full)
+    }
+  }
+
+  blended
 }
 
-// Fills a line from five lines of the source, which begin at `starts`. It adds up differences from
-// the middle one, so flat color stays exactly flat. Amounts have 14 bits, which leaves room for the
-// quartic to overshoot at a sharp edge without wrapping, and the overshoot is then cut off.
-simd fn blend(edit line: [i16], weights: Weights, source: [i16], starts: [Int; 5]) {
-  require weights.before2.size == line.size and weights.before1.size == line.size
-  require weights.after1.size == line.size and weights.after2.size == line.size
+// In slow water the speed's square rounds to 0, and the two weights that are left are small and
+// positive, so nothing overshoots.
+inline fn blend_slow(by_column: Lanes, factor: Fraction, neighbor: fn(Int, Int) -> Lanes) -> Inks {
+  var odd: Lanes = [0; lanes]
+  for k in 0..lanes { odd[k] = times(times(by_column[k], factor), 4 * sixth) }
 
-  width = line.size
-  (before2, before1) = (source[starts[0]..][..width], source[starts[1]..][..width])
-  middle = source[starts[2]..][..width]
-  (after1, after2) = (source[starts[3]..][..width], source[starts[4]..][..width])
-  for x in 0..width {
-    amount = middle[x]
-    blended = amount
-      +% times(before2[x] -% amount, weights.before2[x])
-      +% times(before1[x] -% amount, weights.before1[x])
-      +% times(after1[x] -% amount, weights.after1[x])
-      +% times(after2[x] -% amount, weights.after2[x])
-    line[x] = blended.clamp(0, full)
+  var blended: Inks = [[0; lanes]; ink_count]
+  for ink in 0..ink_count {
+    (before, middle, after) = (neighbor(ink, 1), neighbor(ink, 2), neighbor(ink, 3))
+    for k in 0..lanes {
+      blended[ink][k] = middle[k]
+        +% times(before[k] -% middle[k], blur +% odd[k])
+        +% times(after[k] -% middle[k], blur -% odd[k])
+    }
   }
+
+  blended
 }

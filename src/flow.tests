@@ -80,6 +80,46 @@ test "it gives the plain version's bits" (columns: FewColumns, rows: FewRows, se
   expect grid == expected
 }
 
+type ManyColumns = Int where 31 <= it <= 82
+
+// Each column's entry is below a limit that changes now and then, so that some strips are slow.
+fn gentle_current(edit rng: random.Rng, shape: Shape) -> Current {
+  var current = harsh_current(edit rng, shape), limit = slow_speed
+  for edit entry in current.by_column {
+    if rng.below(40) == 0 { limit = [0, slow_speed, slow_speed + 1, 200][rng.below(4)] }
+    entry = Fraction(harsh(edit rng, -limit, limit))
+  }
+
+  current
+}
+
+test "so do wide baths, in fast and slow water" (columns: ManyColumns, seed: u64) {
+  shape = Shape { columns, rows: 1 }
+  var rng = random.new(seed), grid = Bath.clear(shape)
+  for edit amount in grid.amounts { amount = harsh(edit rng, 0, full) }
+  (harsh_one, gentle_one) = (harsh_current(edit rng, shape), gentle_current(edit rng, shape))
+  flow = if rng.chance(0.5) {
+    Flow { across: harsh_one, down: gentle_one }
+  } else {
+    Flow { across: gentle_one, down: harsh_one }
+  }
+
+  expected = plain_carry(grid, flow)
+  carry(edit grid, flow)
+  expect grid == expected
+}
+
+test "in slow water the outer cells add nothing, and nothing overshoots" {
+  for speed in -slow_speed..=slow_speed {
+    [(_, before2), (_, before1), (_, after1), (_, after2)] = plain_weights(speed)
+    expect [before2, after2].all(weight => product(full, weight) == 0 == product(-full, weight))
+    for amount in 0..=full by 3 {
+      expect amount + product(-amount, before1) + product(-amount, after1) >= 0
+      expect amount + product(full - amount, before1) + product(full - amount, after1) <= full
+    }
+  }
+}
+
 test "the weights fit in 16 bits at every speed" {
   for speed in -32767..=32767 {
     expect plain_weights(speed).all(((_, weight)) => weight.abs() < 32767)
