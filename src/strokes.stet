@@ -3,7 +3,8 @@
 import math { tau }
 import random
 import ./bath { Bath, Ink, Shape, ink_count }
-import ./flow { Current, Flow, Fraction }
+import ./curves { Axis, Curve, slope_gain }
+import ./flow { Current, Flow }
 
 const steps_per_stroke = 40
 const steps_per_ring = 10
@@ -80,43 +81,43 @@ fn transposed(current: Current) -> Current {
 fn Stroke.level_flow(self, xs: Axis, ys: Axis, progress: F64) -> Flow {
   speed = @sense * min(1.0, 0.2 + 8.0 * progress * (1.0 - progress))  // It eases in and out.
   sway = (tau * progress).sin() * @scale
-  still = current(xs, _ => 0.0, ys, _ => 0.0)
   match @tool {
-    :rake => {
-      bands = ys.frequency(3.0)
-      Flow { across: current(xs, _ => 0.5 * speed, ys, y => (y * bands).sin()), down: still }
+    :rake => Flow {
+      across: current(xs.curve(:flat, 0.5 * speed), ys.curve(:sine(ys.frequency(3.0)))),
+      down: still(xs, ys),
     }
     :comb => {
-      teeth = ys.frequency(1.3)
-      across = current(xs, _ => 0.35 * speed, ys.moved(0.1 * sway), y => tooth(y * teeth))
-      Flow { across, down: still }
+      teeth = ys.moved(0.1 * sway).curve(:teeth(ys.frequency(1.3)))
+      Flow { across: current(xs.curve(:flat, 0.35 * speed), teeth), down: still(xs, ys) }
     }
     :stylus => {
       tip_xs = xs.moved(@sense * F64(steps_per_stroke) * (progress - 0.5))
       tip_ys = ys.moved(0.3 * sway)
       Flow {
-        across: current(tip_xs, x => speed * bell(x), tip_ys, bend),
-        down: current(tip_xs, x => speed * slope(x) / (slope_gain * slope_gain), tip_ys, slope),
+        across: current(tip_xs.curve(:bell, speed), tip_ys.curve(:bend)),
+        down: current(tip_xs.curve(:slope, speed, slope_gain * slope_gain), tip_ys.curve(:slope)),
       }
     }
     :whirl => Flow {
-      across: current(xs, x => speed * bell(x), ys, slope),
-      down: current(xs, x => -speed * slope(x), ys, bell),
+      across: current(xs.curve(:bell, speed), ys.curve(:slope)),
+      down: current(xs.curve(:slope, -speed), ys.curve(:bell)),
     }
     :eddies => {
       (a, b) = (xs.frequency(4.0), ys.frequency(4.0))
       gain = 0.7 * speed / max(a, b)
       Flow {
-        across: current(xs, x => gain * b * (x * a).sin(), ys, y => (y * b).cos()),
-        down: current(xs, x => -gain * a * (x * a).cos(), ys, y => (y * b).sin()),
+        across: current(xs.curve(:sine(a), gain * b), ys.curve(:cosine(b))),
+        down: current(xs.curve(:cosine(a), -gain * a), ys.curve(:sine(b))),
       }
     }
     :dropper => Flow {
-      across: current(xs, x => 0.7 * slope(x), ys, bell),
-      down: current(xs, bell, ys, y => 0.7 * slope(y)),
+      across: current(xs.curve(:slope, 0.7), ys.curve(:bell)),
+      down: current(xs.curve(:bell), ys.curve(:slope, 0.7)),
     }
   }
 }
+
+fn still(xs: Axis, ys: Axis) -> Current { current(xs.curve(:flat, 0.0), ys.curve(:flat, 0.0)) }
 
 // Lays a growing disc of ink under the dropper. The flow pushes the earlier ones out into rings.
 fn Stroke.drip(self, edit bath: Bath, age: Int) {
@@ -132,34 +133,6 @@ fn Stroke.drip(self, edit bath: Bath, age: Int) {
   }
 }
 
-// These curves all stay between -1 and 1.
-const slope_gain = 1.64
-fn bell(x: F64) -> F64 { (-0.5 * x * x).exp() }
-fn slope(x: F64) -> F64 { slope_gain * x * bell(x) }
-fn bend(x: F64) -> F64 { (1.0 - x * x) * bell(x) }
-fn tooth(angle: F64) -> F64 { 1.0 - 1.5 * (0.5 * angle).sin().abs() }
-
-// One direction through the bath. Curves measure it from the center, in units of `scale` cells.
-data Axis { cells: Int, center: F64, scale: F64 }
-
-fn Axis.moved(self, cells: F64) -> Axis { Axis { ..self, center: @center + cells } }
-
-// Returns the radians per unit of the wave that's nearest this length and joins up at the edges.
-fn Axis.frequency(self, wavelength: F64) -> F64 {
-  length = F64(@cells) / @scale
-  tau * max((length / wavelength).round(), 1.0) / length
-}
-
-fn Axis.sample(self, curve: fn(F64) -> F64) -> List<Fraction> {
-  length = F64(@cells)
-  List.filled_by(@cells, cell => {
-    distance = F64(cell) - @center
-    shorter_way_round = distance - length * (distance / length).round()
-    units = curve(shorter_way_round / @scale) * 32767.0
-    Fraction(units.to_int(-32767, 32767) else panic("no stroke moves ink over a cell in a step"))
-  })
-}
-
-fn current(xs: Axis, by_x: fn(F64) -> F64, ys: Axis, by_y: fn(F64) -> F64) -> Current {
-  Current { by_column: xs.sample(by_x), by_row: ys.sample(by_y) }
+fn current(by_column: Curve, by_row: Curve) -> Current {
+  Current { by_column: by_column.sample(), by_row: by_row.sample() }
 }
