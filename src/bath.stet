@@ -1,6 +1,5 @@
 // The grid of ink. It wraps around, so what's combed off one edge comes back in at the other.
 import random
-import xxh
 
 pub const ink_count = 5
 pub const max_side = 1000
@@ -108,16 +107,4 @@ pub simd fn Bath.find_strongest_inks(self, y: Int, edit strongest: [u8]) {
     ink = if ink1[x] == most { 1 } else { ink }
     strongest[x] = if ink0[x] == most { 0 } else { ink }
   }
-}
-
-// A hash of every amount, for telling frames apart.
-pub fn Bath.fingerprint(self) -> u64 {
-  width = @shape.width()
-  var hash = xxh.Xxh64.new(), bytes = List.filled(2 * width, u8(0))
-  for start in 0..@amounts.size by width {
-    for x, amount in @amounts[start..start + width] { bytes.store_le16(2 * x, u16.wrap(amount)) }
-    hash.add(bytes)
-  }
-
-  hash.digest()
 }

@@ -27,13 +27,6 @@ test "the seed decides the starting picture" {
   expect Bath.sprinkled(small, 1) != Bath.sprinkled(small, 2)
 }
 
-test "the fingerprint notices the lowest bit of any amount" (position: u16) {
-  original = Bath.sprinkled(small, 1)
-  var changed = copy original
-  changed.amounts[Int(position) % changed.amounts.size] ^= 1
-  expect changed.fingerprint() != original.fingerprint()
-}
-
 test "a row's strongest inks are the plain version's, even in ties" (seed: u64) {
   var rng = random.new(seed), bath = Bath.clear(Shape { columns: 19, rows: 1 })
   for edit amount in bath.amounts { amount = [i16(0), 1, full][rng.below(3)] }

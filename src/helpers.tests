@@ -1,3 +1,4 @@
+import xxh
 import extra/tui
 import ./bath { Bath, Ink, ink_count }
 
@@ -12,6 +13,13 @@ pub fn strongest_ink(grid: Bath, x: Int, y: Int) -> Ink {
   }
 
   strongest
+}
+
+// The plain version of `fingerprint.of`.
+pub fn plain_fingerprint(grid: Bath) -> u64 {
+  var bytes = List<u8>()
+  for amount in grid.amounts { bytes.put_le16(u16(amount)) }
+  xxh.xxh64(bytes)
 }
 
 // Each row's characters and colors, leaving out the foreground of a space, which can't be seen.

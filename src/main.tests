@@ -2,7 +2,7 @@
 import tasks
 import extra/tui
 import server/scenarios { HostProcess, run_command, start_command }
-import ./helpers { looks }
+import ./helpers { looks, plain_fingerprint }
 
 const tiny = "--columns 4 --rows 1"
 
@@ -33,7 +33,7 @@ test "it lists the frames both ways, and reports the steps" with scenarios {
 
 test "a run of no steps shows the starting picture once each way" with scenarios {
   with_tool(() => {
-    start = Bath.sprinkled(Shape { columns: 4, rows: 1 }, 5).fingerprint().hex(16)
+    start = plain_fingerprint(Bath.sprinkled(Shape { columns: 4, rows: 1 }, 5)).hex(16)
     expect run_command("-s 5 -n 0 {tiny}").stdout.lines() == [
       "forwards 0 {start} slots 0",
       "backwards 0 {start} slots 0",

@@ -1,12 +1,13 @@
 // What the program says about a run, in plain text.
 import ./binomial { slot_count }
+import ./fingerprint
 import ./reel { Reel }
 import ./schedule { Direction }
 
 // Describes the frame that's being shown, and the snapshots that are left.
 pub fn frame_line(reel: Reel, direction: Direction) -> Text {
   slots = reel.schedule.snapshots.map(frame => "{frame}").join(",")
-  "{direction.name} {reel.frame_number()} {reel.working.fingerprint().hex(16)} slots {slots}"
+  "{direction.name} {reel.frame_number()} {fingerprint.of(reel.working).hex(16)} slots {slots}"
 }
 
 // For a run that has ended.
