@@ -63,7 +63,7 @@ pub fn carry(edit bath: Bath, flow: Flow) {
 }
 
 // Carries some whole rows, which begin at row `top`. It needs the two rows on each side of them.
-fn carry_band(edit band: [i16], top: Int, above: [i16], below: [i16], flow: Flow) {
+pub fn carry_band(edit band: [i16], top: Int, above: [i16], below: [i16], flow: Flow) {
   (width, height) = (flow.across.by_column.size, flow.across.by_row.size)
   size = ink_count * width
   rows = band.size / size

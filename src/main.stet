@@ -3,6 +3,7 @@
 // Reads the options, plays the reel on the terminal or lists it, and reports how many steps it
 // took.
 import cli
+import cores
 import io
 import terminal
 import ./bath { Bath, Shape, Side, max_side }
@@ -46,7 +47,7 @@ fn new_reel(options: Options, window: (Int, Int)) -> Reel {
     rows: options.rows else (window.1 - status.rows).clamp(1, max_side),
   }
 
-  Reel.new(Bath.sprinkled(shape, seed), seed, options.steps)
+  Reel.new(Bath.sprinkled(shape, seed), seed, options.steps, cores.count())
 }
 
 fn list_frames(options: Options) {

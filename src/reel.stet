@@ -3,6 +3,7 @@
 import ./bath { Bath }
 import ./binomial { known_minimum, slot_count }
 import ./schedule { Direction, Move, Schedule, Steps }
+import ./stirrer { Bands, Stirrer }
 import ./strokes
 
 pub type Reel {
@@ -10,12 +11,13 @@ pub type Reel {
   pub readonly schedule: Schedule,
   pub readonly working: Bath,
   pub readonly slots: List<Bath>,
+  stirrer: Stirrer,
 }
   claim @slots.size == slot_count and @slots.all(slot => slot.shape == @working.shape)
 
   // Each grid holds exactly the frame that the schedule takes it for.
-  claim @working == frame(@slots[0], @seed, @schedule.working)
-  claim every slot in 0..@schedule.snapshots.size {
+  tested claim @working == frame(@slots[0], @seed, @schedule.working)
+  tested claim every slot in 0..@schedule.snapshots.size {
     @slots[slot] == frame(@slots[0], @seed, @schedule.snapshots[slot])
   }
 
@@ -30,12 +32,14 @@ fn stirred(before: Bath, seed: u64, step: Int) -> Bath {
   after
 }
 
-pub fn Reel.new(take start: Bath, seed: u64, steps: Steps) -> Reel {
+pub fn Reel.new(take start: Bath, seed: u64, steps: Steps, cores: Int = 1) -> Reel {
   claim result.slots[0] == old start and result.seed == seed
   claim result.schedule.last_frame == steps and result.shown() == 0
 
   slots = List.filled(slot_count, start)
-  Reel { seed, schedule: Schedule.new(steps), slots, working: start }
+  var stirrer = Stirrer.new(Bands.for_cores(start.shape, cores))
+  stirrer.take_up(start)
+  Reel { seed, schedule: Schedule.new(steps), slots, stirrer, working: start }
 }
 
 // How many frames have been shown, in both directions together.
@@ -61,16 +65,16 @@ pub fn Reel.next(edit self) -> Direction? {
   claim if count > 2 * last + 1 { result is none }
 
   // A frame depends only on its number, so it's the same in both directions.
-  claim @working == frame(old @slots[0], @seed, @frame_number())
+  tested claim @working == frame(old @slots[0], @seed, @frame_number())
 
   // Every step is counted, and the count ends at the minimum.
-  claim strokes.stir.calls.size == @schedule.steps_taken - old @schedule.steps_taken
+  claim Stirrer.stir.calls.size == @schedule.steps_taken - old @schedule.steps_taken
   claim if result is none { @schedule.steps_taken == known_minimum(last + 1, slot_count) }
 
   loop {
     decreases max(@schedule.moves_to_next_frame(), 0)
     invariant @shown() == count and @slots[0] == old @slots[0] and @schedule.last_frame == last
-    invariant strokes.stir.calls.size == @schedule.steps_taken - old @schedule.steps_taken
+    invariant Stirrer.stir.calls.size == @schedule.steps_taken - old @schedule.steps_taken
 
     move = try @make_move()
     if move is :show(direction) { return direction }
@@ -87,19 +91,16 @@ fn Reel.make_move(edit self) -> Move? {
   step = @schedule.working
   move = try @schedule.next()
   match move {
-    :step => take_step(edit @working, @seed, step)
+    :step => @stirrer.stir(edit @working, @seed, step)
     :save(slot) => overwrite(edit @slots[slot], @working)
-    :restore(slot) => overwrite(edit @working, @slots[slot])
+    :restore(slot) => {
+      overwrite(edit @working, @slots[slot])
+      @stirrer.take_up(@working)
+    }
     :show(_) => {}
   }
 
   move
-}
-
-fn take_step(edit grid: Bath, seed: u64, step: Int) {
-  claim grid == stirred(old grid, seed, step) and grid.shape == old grid.shape
-
-  strokes.stir(edit grid, seed, step)
 }
 
 // This copies in place, since an assignment would briefly need one more grid.

@@ -2,7 +2,7 @@
 // the bath's shape, so it can be taken again at any time, and no list of strokes has to be kept.
 import math { tau }
 import random
-import ./bath { Bath, Ink, Shape, ink_count }
+import ./bath { Bath, Ink, Shape, full, ink_count }
 import ./curves { Axis, Curve, slope_gain }
 import ./flow { Current, Flow }
 
@@ -28,14 +28,37 @@ data Stroke {
   ink: Ink,
 }
 
-// Takes the step that turns frame `step` into the next one.
+// What one step does: it carries the ink along a flow, and then may lay a disc of fresh ink.
+pub data Motion { flow: Flow, disc: Disc? }
+
+pub data Disc { x: Int, y: Int, radius: F64, ink: Ink }
+
+pub fn motion_at(shape: Shape, seed: u64, step: Int) -> Motion {
+  require step >= 0
+
+  stroke = stroke_at(shape, seed, step)
+  age = step % steps_per_stroke
+  Motion {
+    flow: stroke.flow(shape, F64(age) / F64(steps_per_stroke)),
+    disc: if stroke.tool is :dropper { stroke.disc(age) } else { none },
+  }
+}
+
+// Takes the step that turns frame `step` into the next one. This says what a step is, and a
+// Stirrer does the same on several cores.
 pub fn stir(edit bath: Bath, seed: u64, step: Int) {
   require step >= 0
 
-  stroke = stroke_at(bath.shape, seed, step)
-  age = step % steps_per_stroke
-  flow.carry(edit bath, stroke.flow(bath.shape, F64(age) / F64(steps_per_stroke)))
-  if stroke.tool is :dropper { stroke.drip(edit bath, age) }
+  motion = motion_at(bath.shape, seed, step)
+  flow.carry(edit bath, motion.flow)
+  some(disc) = motion.disc else return
+  (width, height) = (bath.shape.width(), bath.shape.height())
+  for dy in -disc.reach()..=disc.reach() {
+    for dx in -disc.reach()..=disc.reach() {
+      if F64(dx * dx + dy * dy) > disc.radius * disc.radius { continue }
+      bath.set_ink((disc.x + dx).floor_mod(width), (disc.y + dy).floor_mod(height), disc.ink)
+    }
+  }
 }
 
 // The tools take turns in rounds, each shuffled afresh, so that none is long out of use.
@@ -119,16 +142,33 @@ fn Stroke.level_flow(self, xs: Axis, ys: Axis, progress: F64) -> Flow {
 
 fn still(xs: Axis, ys: Axis) -> Current { current(xs.curve(:flat, 0.0), ys.curve(:flat, 0.0)) }
 
-// Lays a growing disc of ink under the dropper. The flow pushes the earlier ones out into rings.
-fn Stroke.drip(self, edit bath: Bath, age: Int) {
+// A disc grows under the dropper, and the flow pushes the earlier ones out into rings.
+fn Stroke.disc(self, age: Int) -> Disc {
   ink = (@ink + 2 * (age / steps_per_ring)) % ink_count
   radius = 0.4 * @scale * (F64(age % steps_per_ring + 1) / F64(steps_per_ring)).sqrt()
-  reach = radius.to_int() else panic("a drop is smaller than its bath")
-  (width, height) = (bath.shape.width(), bath.shape.height())
+  Disc { x: @x, y: @y, radius, ink }
+}
+
+fn Disc.reach(self) -> Int {
+  @radius.to_int() else panic("a drop is smaller than its bath")
+}
+
+// Lays the part of the disc that falls on some whole rows, which begin at row `top`.
+pub fn Disc.lay(self, edit band: [i16], top: Int, shape: Shape) {
+  (width, reach) = (shape.width(), @reach())
+  squared = (@radius * @radius).to_int() else panic("a drop is smaller than its bath")
   for dy in -reach..=reach {
-    for dx in -reach..=reach {
-      if F64(dx * dx + dy * dy) > radius * radius { continue }
-      bath.set_ink((@x + dx).floor_mod(width), (@y + dy).floor_mod(height), ink)
+    y = (@y + dy).floor_mod(shape.height()) - top
+    if not (0 <= shape.start_of(y, 0) < band.size) { continue }
+
+    half = min((squared - dy * dy).isqrt(), reach)
+    left = (@x - half).floor_mod(width)
+    right = left + min(2 * half + 1, width)
+    for ink in 0..ink_count {
+      amount: i16 = if ink == @ink { full } else { 0 }
+      edit line = band[shape.start_of(y, ink)..][..width]
+      line[left..min(right, width)].fill(amount)
+      line[..max(right - width, 0)].fill(amount)
     }
   }
 }
