@@ -1,5 +1,4 @@
 // The grid of ink. It wraps around, so what's combed off one edge comes back in at the other.
-import random
 
 pub const ink_count = 5
 pub const max_side = 1000
@@ -24,8 +23,10 @@ pub fn Shape.height(self) -> Int { @rows * cells_per_row }
 // of long runs of the same arithmetic. Each is from 0 to `full`.
 pub data Bath { shape: Shape, amounts: List<i16> }
 
-// A round drop of ink, measured in cells.
-pub data Drop { x: F64, y: F64, radius: F64, ink: Ink }
+// A bath with no ink at all, not even paper. It takes no memory until it's written to.
+pub fn Bath.empty(shape: Shape) -> Bath {
+  Bath { shape, amounts: List.filled(shape.height() * ink_count * shape.width(), 0) }
+}
 
 // A bath of ink 0, which is the color of the paper.
 pub fn Bath.clear(shape: Shape) -> Bath {
@@ -35,49 +36,6 @@ pub fn Bath.clear(shape: Shape) -> Bath {
   })
 
   Bath { shape, amounts }
-}
-
-// The starting picture, which marblers call a stone pattern. Drops fall one inside another, and
-// each pushes the earlier ones aside.
-pub fn Bath.sprinkled(shape: Shape, seed: u64) -> Bath {
-  drops = sprinkle(shape, seed)
-  var bath = Bath.clear(shape)
-  for y in 0..shape.height() {
-    for x in 0..shape.width() { bath.set_ink(x, y, ink_under(drops, F64(x), F64(y))) }
-  }
-
-  bath
-}
-
-fn sprinkle(shape: Shape, seed: u64) -> List<Drop> {
-  var rng = random.new(seed), drops = List<Drop>()
-  (width, height) = (F64(shape.width()), F64(shape.height()))
-  for stone in 0..24 {
-    // They fall a little past the edges too, and get smaller as the bath fills.
-    (x, y) = ((1.2 * rng.float() - 0.1) * width, (1.2 * rng.float() - 0.1) * height)
-    radius = (width * height).sqrt() * (0.12 - 0.003 * F64(stone) + 0.02 * rng.float())
-
-    // There's paper enough between the stones, so each is three different inks.
-    var inks: [Ink; 4] = [1, 2, 3, 4]
-    rng.shuffle(edit inks)
-    for ink in inks[..3] { drops.push(Drop { x, y, radius, ink }) }
-  }
-
-  drops
-}
-
-// Follows a point back through the drops, newest first, until it's inside one of them.
-fn ink_under(drops: [Drop], cell_x: F64, cell_y: F64) -> Ink {
-  var x = cell_x, y = cell_y
-  for drop in reverse drops {
-    (dx, dy) = (x - drop.x, y - drop.y)
-    (distance_squared, radius_squared) = (dx * dx + dy * dy, drop.radius * drop.radius)
-    if distance_squared <= radius_squared { return drop.ink }
-    shrink = (1.0 - radius_squared / distance_squared).sqrt()
-    (x, y) = (drop.x + dx * shrink, drop.y + dy * shrink)
-  }
-
-  0
 }
 
 // Where one ink's amounts for a row begin.

@@ -1,3 +1,4 @@
+import random
 import ./helpers { strongest_ink }
 
 const small = Shape { columns: 12, rows: 4 }
@@ -12,19 +13,6 @@ test "a clear bath is all paper, until a cell is given an ink" {
   }
 
   expect bath.amounts.sum(amount => Int(amount)) == 24 * 16 * full
-}
-
-test "a later drop pushes an earlier one out into a ring of the same area" {
-  drops = [
-    Drop { x: 0.0, y: 0.0, radius: 4.0, ink: 1 },
-    Drop { x: 0.0, y: 0.0, radius: 3.0, ink: 2 },
-  ]
-  expect [2.9, 3.1, 4.9, 5.1].map(x => ink_under(drops, x, 0.0)) == [2, 1, 1, 0]
-}
-
-test "the seed decides the starting picture" {
-  expect Bath.sprinkled(small, 1) == Bath.sprinkled(small, 1)
-  expect Bath.sprinkled(small, 1) != Bath.sprinkled(small, 2)
 }
 
 test "a row's strongest inks are the plain version's, even in ties" (seed: u64) {

@@ -1,6 +1,7 @@
 import random
 import ./bath { Shape, full }
 import ./helpers { plain_fingerprint }
+import ./pattern { Pattern }
 
 type FewColumns = Int where 1 <= it <= 40
 type FewRows = Int where 1 <= it <= 3
@@ -12,7 +13,7 @@ test "it's the library's XXH64" (columns: FewColumns, rows: FewRows, seed: u64) 
 }
 
 test "the fingerprint notices the lowest bit of any amount" (position: u16) {
-  original = Bath.sprinkled(Shape { columns: 12, rows: 4 }, 1)
+  original = Pattern.sprinkled(Shape { columns: 12, rows: 4 }, 1).bath()
   var changed = copy original
   changed.amounts[Int(position) % changed.amounts.size] ^= 1
   expect of(changed) != of(original)

@@ -6,8 +6,9 @@ import cli
 import cores
 import io
 import terminal
-import ./bath { Bath, Shape, Side, max_side }
+import ./bath { Shape, Side, max_side }
 import ./painter { Painter }
+import ./pattern { Pattern }
 import ./player
 import ./reel { Reel }
 import ./report
@@ -47,7 +48,7 @@ fn new_reel(options: Options, window: (Int, Int)) -> Reel {
     rows: options.rows else (window.1 - status.rows).clamp(1, max_side),
   }
 
-  Reel.new(Bath.sprinkled(shape, seed), seed, options.steps, cores.count())
+  Reel.new(Pattern.sprinkled(shape, seed).bath(), seed, options.steps, cores.count())
 }
 
 fn list_frames(options: Options) {

@@ -33,7 +33,7 @@ test "it lists the frames both ways, and reports the steps" with scenarios {
 
 test "a run of no steps shows the starting picture once each way" with scenarios {
   with_tool(() => {
-    start = plain_fingerprint(Bath.sprinkled(Shape { columns: 4, rows: 1 }, 5)).hex(16)
+    start = plain_fingerprint(Pattern.sprinkled(Shape { columns: 4, rows: 1 }, 5).bath()).hex(16)
     expect run_command("-s 5 -n 0 {tiny}").stdout.lines() == [
       "forwards 0 {start} slots 0",
       "backwards 0 {start} slots 0",

@@ -1,6 +1,7 @@
 import extra/tui
 import ./bath { Shape }
 import ./helpers { looks, strongest_ink }
+import ./pattern { Pattern }
 import ./strokes
 
 const small = Shape { columns: 16, rows: 4 }
@@ -36,7 +37,7 @@ fn plain_pixel(grid: Bath, x: Int, y: Int) -> tui.Color {
 }
 
 test "each pixel on the terminal is the average of its cells' strongest inks" {
-  grid = Bath.sprinkled(small, u64(each(0..4)))
+  grid = Pattern.sprinkled(small, u64(each(0..4))).bath()
   for row, runs in screen_of(grid, :true_color, 16, 4).runs() {
     var column = 0
     for run in runs {
@@ -75,7 +76,9 @@ test "a flat row sends its color once, and then only what changes" {
 
 test "a frame looks the same whatever was on the screen before it" {
   support = each(ColorSupport.true_color, :ansi256, :ansi16, :no_color)
-  var painter = new_painter(support, 16, 4), pane = new_pane(), grid = Bath.sprinkled(small, 3)
+  var painter = new_painter(support, 16, 4)
+  var pane = new_pane()
+  var grid = Pattern.sprinkled(small, 3).bath()
   for step in 30..50 {
     strokes.stir(edit grid, 3, step)
     _ = pane.push(painted(edit painter, grid))

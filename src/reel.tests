@@ -1,4 +1,5 @@
 import ./bath { Shape }
+import ./pattern { Pattern }
 
 const tiny = Shape { columns: 3, rows: 1 }
 
@@ -14,7 +15,7 @@ fn film(start: Bath, seed: u64, steps: Steps) -> List<Bath> {
 }
 
 fn expect_the_film_both_ways(seed: u64, steps: Steps) {
-  start = Bath.sprinkled(tiny, seed)
+  start = Pattern.sprinkled(tiny, seed).bath()
   frames = film(start, seed, steps)
   var reel = Reel.new(start, seed, steps)
   for number, expected in frames {

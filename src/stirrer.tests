@@ -1,8 +1,10 @@
+import ./pattern { Pattern }
+
 type FewColumns = Int where 1 <= it <= 36
 type FewRows = Int where 1 <= it <= 5
 
 fn expect_plain_steps(bands: Bands, seed: u64, first: Int, count: Int) {
-  var expected = Bath.sprinkled(bands.shape, seed), grid = copy expected
+  var expected = Pattern.sprinkled(bands.shape, seed).bath(), grid = copy expected
   var stirrer = Stirrer.new(bands)
   stirrer.take_up(grid)
   for step in first..first + count {

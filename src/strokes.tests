@@ -1,4 +1,5 @@
 import ./helpers { strongest_ink }
+import ./pattern { Pattern }
 
 const small = Shape { columns: 10, rows: 3 }
 
@@ -45,7 +46,7 @@ fn strongest_inks(grid: Bath) -> List<Ink> {
 
 test "every tool visibly moves the ink" {
   first = each(0..Tool.all.size) * steps_per_stroke
-  var grid = Bath.sprinkled(small, 1)
+  var grid = Pattern.sprinkled(small, 1).bath()
   before = strongest_inks(grid)
   for step in first..first + 10 { stir(edit grid, 1, step) }
   after = strongest_inks(grid)
