@@ -59,32 +59,37 @@ pub fn carry(edit bath: Bath, flow: Flow) {
   size = ink_count * bath.shape.width()
   above = copy bath.amounts[bath.amounts.size - 2 * size..]
   below = copy bath.amounts[..2 * size]
-  carry_band(edit bath.amounts, 0, above, below, flow)
+  carry_band(edit bath.amounts, 0, Source { above, rows: none, below }, flow)
 }
 
-// Carries some whole rows, which begin at row `top`. It needs the two rows on each side of them.
-pub fn carry_band(edit band: [i16], top: Int, above: [i16], below: [i16], flow: Flow) {
+// What a band of whole rows was before the step, and the two rows on each side of it. It has no
+// `rows` if they're in the band itself.
+pub data Source { above: [i16], rows: [i16]?, below: [i16] }
+
+// Writes the next frame of a band, which begins at row `top`.
+pub fn carry_band(edit band: [i16], top: Int, source: Source, flow: Flow) {
   (width, height) = (flow.across.by_column.size, flow.across.by_row.size)
   size = ink_count * width
-  rows = band.size / size
   var sweep = Sweep.new(flow)
   for y in -2..2 {
-    row = if y < 0 { above[(y + 2) * size..] } else { band[y * size..] }
-    sweep.read(row[..size], flow.across.by_row[(top + y).floor_mod(height)])
+    rows = if y < 0 {
+      source.above[(y + 2) * size..]
+    } else {
+      (source.rows else band[..])[y * size..]
+    }
+
+    sweep.read(rows[..size], flow.across.by_row[(top + y).floor_mod(height)])
   }
 
-  for y in 0..rows {
+  for y in 0..band.size / size {
     (across, down) = (flow.across.by_row[(top + y + 2) % height], flow.down.by_row[top + y])
-    if y + 2 < rows {
-      next = (y + 2) * size
-      sweep.advance(band[next..][..size], across, down, edit band[..next][y * size..][..size])
+    (at, next) = (y * size, (y + 2) * size)
+    if next >= band.size {
+      sweep.advance(source.below[next - band.size..][..size], across, down, edit band[at..][..size])
+    } else if source.rows is some(rows) {
+      sweep.advance(rows[next..][..size], across, down, edit band[at..][..size])
     } else {
-      sweep.advance(
-        below[(y + 2 - rows) * size..][..size],
-        across,
-        down,
-        edit band[y * size..][..size],
-      )
+      sweep.advance(band[next..][..size], across, down, edit band[..next][at..][..size])
     }
   }
 }

@@ -48,7 +48,7 @@ fn new_reel(options: Options, window: (Int, Int)) -> Reel {
     rows: options.rows else (window.1 - status.rows).clamp(1, max_side),
   }
 
-  Reel.new(Pattern.sprinkled(shape, seed).bath(), seed, options.steps, cores.count())
+  Reel.new(Pattern.sprinkled(shape, seed), seed, options.steps, cores.count())
 }
 
 fn list_frames(options: Options) {

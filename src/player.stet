@@ -65,7 +65,7 @@ fn time_to_show(reel: Reel, frame_time: Duration?) -> Duration {
 
 fn Player.draw(edit self, reel: Reel, direction: Direction, screen: Screen) {
   (columns, rows) = screen.size()
-  shape = reel.working.shape
+  shape = reel.start.shape
 
   // The bath can't change size in the middle of a run, so a smaller window shows part of it.
   has_status = rows > status.rows
@@ -80,7 +80,7 @@ fn Player.draw(edit self, reel: Reel, direction: Direction, screen: Screen) {
     @painter.reset(bath_columns, bath_rows)
   }
 
-  @painter.paint(reel.working, edit @output)
+  @painter.paint(reel.working(), edit @output)
   if has_status {
     @output.add("\x1b[{bath_rows + 1}H{status.timeline(reel.schedule, bath_columns)}")
     @output.add("\x1b[{bath_rows + 2}H\x1b[K{status.caption(reel, direction, @is_paused, columns)}")

@@ -1,24 +1,34 @@
-// Makes the schedule's moves on real ink, and stops at each frame that's to be shown. The eight
-// slots and the working grid here are the only grids in the program.
+// Makes the schedule's moves on real ink, and stops at each frame that's to be shown.
+//
+// The first slot holds the starting picture. The other seven and the working frame share eight
+// grids, which are the only ones in the program. No grid is ever copied: a save or a restore only
+// notes which grid has the frame, and the next step reads that grid and writes a free one.
 import ./bath { Bath }
 import ./binomial { known_minimum, slot_count }
+import ./pattern { Pattern }
 import ./schedule { Direction, Move, Schedule, Steps }
 import ./stirrer { Bands, Stirrer }
 import ./strokes
 
+const grid_count = slot_count
+
+type GridNumber = Int where 0 <= it < grid_count
+
 pub type Reel {
   pub readonly seed: u64,
   pub readonly schedule: Schedule,
-  pub readonly working: Bath,
-  pub readonly slots: List<Bath>,
+  pub readonly start: Pattern,
+  grids: List<Bath>,
+  saved: List<GridNumber>,  // where each snapshot after the first is
+  current: GridNumber,      // where the working frame is, which may be a snapshot's grid
   stirrer: Stirrer,
 }
-  claim @slots.size == slot_count and @slots.all(slot => slot.shape == @working.shape)
+  claim @grids.size == grid_count and @saved.size == @schedule.snapshots.size - 1
 
   // Each grid holds exactly the frame that the schedule takes it for.
-  tested claim @working == frame(@slots[0], @seed, @schedule.working)
-  tested claim every slot in 0..@schedule.snapshots.size {
-    @slots[slot] == frame(@slots[0], @seed, @schedule.snapshots[slot])
+  tested claim @grids[@current] == frame(@start.bath(), @seed, @schedule.working)
+  tested claim every i in 0..@saved.size {
+    @grids[@saved[i]] == frame(@start.bath(), @seed, @schedule.snapshots[i + 1])
   }
 
 // What's left in the bath after stirring straight through from the start, with no snapshots.
@@ -32,28 +42,32 @@ fn stirred(before: Bath, seed: u64, step: Int) -> Bath {
   after
 }
 
-pub fn Reel.new(take start: Bath, seed: u64, steps: Steps, cores: Int = 1) -> Reel {
-  claim result.slots[0] == old start and result.seed == seed
+pub fn Reel.new(take start: Pattern, seed: u64, steps: Steps, cores: Int = 1) -> Reel {
+  require cores >= 1
+  claim result.start == old start and result.seed == seed
   claim result.schedule.last_frame == steps and result.shown() == 0
 
-  slots = List.filled(slot_count, start)
+  var grids = List.filled_by(grid_count, _ => Bath.empty(start.shape))
   var stirrer = Stirrer.new(Bands.for_cores(start.shape, cores))
-  stirrer.take_up(start)
-  Reel { seed, schedule: Schedule.new(steps), slots, stirrer, working: start }
+  start.pour(edit grids[0])
+  stirrer.take_up(grids[0])
+  Reel { seed, schedule: Schedule.new(steps), start, grids, saved: [], current: 0, stirrer }
 }
+
+pub fn Reel.working(self) -> read Bath { @grids[@current] }
 
 // How many frames have been shown, in both directions together.
 pub spec fn Reel.shown(self) -> Int { @schedule.unseen + @schedule.last_frame - @schedule.due }
 
 pub fn Reel.frame_number(self) -> Int { @schedule.working }
 
-// Puts the next frame in the working grid, and returns which way the reel is going. Returns none
+// Makes the next frame the working one, and returns which way the reel is going. Returns none
 // when the run is over.
 pub fn Reel.next(edit self) -> Direction? {
   spec last = old @schedule.last_frame
   spec count = (old self).shown()
   claim terminates
-  claim @slots[0] == old @slots[0] and @seed == old @seed and @schedule.last_frame == last
+  claim @start == old @start and @seed == old @seed and @schedule.last_frame == last
 
   // The frames come first to last and then last to first, once each way, and then no more come.
   claim @shown() == count + if result is none { 0 } else { 1 }
@@ -65,16 +79,16 @@ pub fn Reel.next(edit self) -> Direction? {
   claim if count > 2 * last + 1 { result is none }
 
   // A frame depends only on its number, so it's the same in both directions.
-  tested claim @working == frame(old @slots[0], @seed, @frame_number())
+  tested claim @working() == frame(@start.bath(), @seed, @frame_number())
 
   // Every step is counted, and the count ends at the minimum.
-  claim Stirrer.stir.calls.size == @schedule.steps_taken - old @schedule.steps_taken
+  claim strokes.motion_at.calls.size == @schedule.steps_taken - old @schedule.steps_taken
   claim if result is none { @schedule.steps_taken == known_minimum(last + 1, slot_count) }
 
   loop {
     decreases max(@schedule.moves_to_next_frame(), 0)
-    invariant @shown() == count and @slots[0] == old @slots[0] and @schedule.last_frame == last
-    invariant Stirrer.stir.calls.size == @schedule.steps_taken - old @schedule.steps_taken
+    invariant @shown() == count and @start == old @start and @schedule.last_frame == last
+    invariant strokes.motion_at.calls.size == @schedule.steps_taken - old @schedule.steps_taken
 
     move = try @make_move()
     if move is :show(direction) { return direction }
@@ -82,7 +96,7 @@ pub fn Reel.next(edit self) -> Direction? {
 }
 
 fn Reel.make_move(edit self) -> Move? {
-  claim @slots[0] == old @slots[0] and @seed == old @seed
+  claim @start == old @start and @seed == old @seed
   claim @shown() == (old self).shown() + if result is some(:show(_)) { 1 } else { 0 }
   claim if result is some(made) and made is not :show(_) {
     0 <= @schedule.moves_to_next_frame() < (old @schedule).moves_to_next_frame()
@@ -91,23 +105,39 @@ fn Reel.make_move(edit self) -> Move? {
   step = @schedule.working
   move = try @schedule.next()
   match move {
-    :step => @stirrer.stir(edit @working, @seed, step)
-    :save(slot) => overwrite(edit @slots[slot], @working)
-    :restore(slot) => {
-      overwrite(edit @working, @slots[slot])
-      @stirrer.take_up(@working)
+    :step => {
+      source = @current
+      if @saved.has(source) {
+        @current = free_grid(@saved)
+        edit stirrer = @stirrer
+        seed = @seed
+        @grids.edit_two(
+          source,
+          @current,
+          (edit from, edit to) => stirrer.stir_from(from, edit to, seed, step),
+        )
+      } else {
+        @stirrer.stir(edit @grids[source], @seed, step)
+      }
     }
-    :show(_) => {}
+    :save(_) => @saved.push(@current)
+    :restore(0) => {
+      @current = 0
+      @start.pour(edit @grids[0])
+      @stirrer.take_up(@grids[0])
+    }
+    :restore(slot) => @current = @saved[slot - 1]
+    :show(_) => @saved.truncate(@schedule.snapshots.size - 1)
   }
 
   move
 }
 
-// This copies in place, since an assignment would briefly need one more grid.
-fn overwrite(edit grid: Bath, source: Bath) {
-  proved require grid.shape == source.shape
-  claim grid == source
-  claim never allocates
+// This gives the first, so a short run touches little memory and a long one stays in the cache.
+fn free_grid(in_use: [GridNumber]) -> GridNumber {
+  for number in 0..grid_count {
+    if not in_use.has(number) { return number }
+  }
 
-  grid.amounts.copy_from(source.amounts)
+  panic("there's a grid more than the snapshots need")
 }

@@ -1,5 +1,4 @@
 import ./bath { Shape }
-import ./pattern { Pattern }
 
 const tiny = Shape { columns: 3, rows: 1 }
 
@@ -15,21 +14,21 @@ fn film(start: Bath, seed: u64, steps: Steps) -> List<Bath> {
 }
 
 fn expect_the_film_both_ways(seed: u64, steps: Steps) {
-  start = Pattern.sprinkled(tiny, seed).bath()
-  frames = film(start, seed, steps)
+  start = Pattern.sprinkled(tiny, seed)
+  frames = film(start.bath(), seed, steps)
   var reel = Reel.new(start, seed, steps)
   for number, expected in frames {
     expect reel.next() == :forwards and reel.frame_number() == number
-    expect reel.working == expected
+    expect reel.working() == expected
   }
 
   for number, expected in reverse frames {
     expect reel.next() == :backwards and reel.frame_number() == number
-    expect reel.working == expected
+    expect reel.working() == expected
   }
 
   expect reel.next() is none and reel.next() is none
-  expect reel.slots.size == 8 and reel.slots[0] == start
+  expect reel.grids.size == 8 and reel.start == start
 }
 
 type FewSteps = Int where 0 <= it <= 12

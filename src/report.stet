@@ -7,7 +7,7 @@ import ./schedule { Direction }
 // Describes the frame that's being shown, and the snapshots that are left.
 pub fn frame_line(reel: Reel, direction: Direction) -> Text {
   slots = reel.schedule.snapshots.map(frame => "{frame}").join(",")
-  "{direction.name} {reel.frame_number()} {fingerprint.of(reel.working).hex(16)} slots {slots}"
+  "{direction.name} {reel.frame_number()} {fingerprint.of(reel.working()).hex(16)} slots {slots}"
 }
 
 // For a run that has ended.
@@ -30,5 +30,5 @@ pub fn early_summary(reel: Reel) -> Text {
 }
 
 fn title(reel: Reel) -> Text {
-  "Seed {reel.seed}, {reel.working.shape.columns} by {reel.working.shape.rows}"
+  "Seed {reel.seed}, {reel.start.shape.columns} by {reel.start.shape.rows}"
 }

@@ -1,7 +1,8 @@
-import ./bath { Bath, Shape }
+import ./bath { Shape }
+import ./pattern { Pattern }
 
 fn reel_after(frames: Int, steps: Int) -> Reel {
-  var reel = Reel.new(Bath.clear(Shape { columns: 1, rows: 1 }), 1, steps)
+  var reel = Reel.new(Pattern.sprinkled(Shape { columns: 1, rows: 1 }, 1), 1, steps)
   for _ in 0..frames { _ = reel.next() }
   reel
 }

@@ -2,7 +2,7 @@
 // the same band each time, so that little but the bands' edges has to pass between their caches.
 import parallel
 import ./bath { Bath, Shape, cells_per_row, ink_count }
-import ./flow
+import ./flow { Source }
 import ./strokes
 
 // A smaller band is stirred in less time than it takes to hand it to another core.
@@ -44,8 +44,19 @@ pub fn Stirrer.take_up(edit self, bath: Bath) {
   }
 }
 
-// Does what `strokes.stir` does, to the bath that was last stirred or taken up.
+// Does what `strokes.stir` does, to the bath that was last written or taken up.
 pub fn Stirrer.stir(edit self, edit bath: Bath, seed: u64, step: Int) {
+  @stir_bands(none, edit bath, seed, step)
+}
+
+// Does the same to a copy of any bath, which it writes over another.
+pub fn Stirrer.stir_from(edit self, source: Bath, edit bath: Bath, seed: u64, step: Int) {
+  require source.shape == bath.shape
+
+  @stir_bands(source.amounts[..], edit bath, seed, step)
+}
+
+fn Stirrer.stir_bands(edit self, source: [i16]?, edit bath: Bath, seed: u64, step: Int) {
   require bath.shape == @bands.shape and step >= 0
 
   (shape, count, size) = (bath.shape, @bands.count(), @bands.size())
@@ -56,9 +67,17 @@ pub fn Stirrer.stir(edit self, edit bath: Bath, seed: u64, step: Int) {
   edit amounts = bath.amounts[..]
   parallel.each_index(count, number => {
     edit band = amounts.chunk_up_to(number, size)
-    above = edges.chunk((2 * number - 1).floor_mod(2 * count), edge)
-    below = edges.chunk((2 * number + 2) % (2 * count), edge)
-    flow.carry_band(edit band, number * band_height, above, below, motion.flow)
+    before = if source is some(whole) {
+      start = number * size
+      above = whole[(start - edge).floor_mod(whole.size)..][..edge]
+      below = whole[(start + band.size) % whole.size..][..edge]
+      Source { above, rows: whole[start..][..band.size], below }
+    } else {
+      above = edges.chunk((2 * number - 1).floor_mod(2 * count), edge)
+      Source { above, rows: none, below: edges.chunk((2 * number + 2) % (2 * count), edge) }
+    }
+
+    flow.carry_band(edit band, number * band_height, before, motion.flow)
     if motion.disc is some(disc) { disc.lay(edit band, number * band_height, shape) }
     copy_edges(band, edit next_edges.chunk(number, 2 * edge))
   })

@@ -9,7 +9,13 @@ fn expect_plain_steps(bands: Bands, seed: u64, first: Int, count: Int) {
   stirrer.take_up(grid)
   for step in first..first + count {
     strokes.stir(edit expected, seed, step)
-    stirrer.stir(edit grid, seed, step)
+    if (step - first) % 2 == 0 {
+      stirrer.stir(edit grid, seed, step)
+    } else {
+      source = replace(edit grid, Bath.empty(bands.shape))
+      stirrer.stir_from(source, edit grid, seed, step)
+    }
+
     expect grid == expected
   }
 }
