@@ -2,6 +2,7 @@
 // read the amounts where they are, and do half of its multiplying in vectors.
 import cpu/simd512
 import ./bath { Bath }
+import ./stirrer { Bands }
 
 const prime1: u64 = 0x9e37_79b1_85eb_ca87
 const prime2: u64 = 0xc2b2_ae3d_27d4_eb4f
@@ -15,9 +16,34 @@ const stripe_size = 4 * word_size
 type Sums = [u64; 4]
 const first_sums: Sums = [prime1 +% prime2, prime2, 0, 0 -% prime1]
 
-// A hash of every amount, for telling frames apart.
-pub fn of(bath: Bath) -> u64 {
-  finish(absorb(first_sums, bath.amounts[..bath.amounts.size.round_down(stripe_size)]), bath)
+// Returns a hash of every amount in each of these baths, for telling frames apart.
+//
+// A hash has to go through a bath in order, but it's slow to bring a band over from the core that
+// stirred it, and slower still to take it back. So the sums are passed along as in a relay: in each
+// leg, every band's core adds its part of one bath, while the band before it starts on the next.
+pub fn of_each(baths: [read Bath], bands: Bands) -> List<u64> {
+  count = bands.count()
+  var sums = List.filled(baths.size, first_sums), batons = List.filled(count, first_sums)
+  for leg in 0..baths.size + count - 1 {
+    batons.parallel_each((band, edit baton) => {
+      turn = leg - band
+      if 0 <= turn < baths.size {
+        baton = absorb(sums[turn], stripes_in(baths[turn], band, bands))
+      }
+    })
+
+    for band, baton in batons {
+      if 0 <= leg - band < baths.size { sums[leg - band] = baton }
+    }
+  }
+
+  List.filled_by(baths.size, turn => finish(sums[turn], baths[turn]))
+}
+
+// The stripes that end in a band.
+fn stripes_in(bath: Bath, band: Int, bands: Bands) -> [i16] {
+  end = min((band + 1) * bands.size(), bath.amounts.size)
+  bath.amounts[(band * bands.size()).round_down(stripe_size)..end.round_down(stripe_size)]
 }
 
 // Words are multiplied a block at a time, this many blocks before they're added to the sums. That

@@ -53,7 +53,12 @@ fn new_reel(options: Options, window: (Int, Int)) -> Reel {
 
 fn list_frames(options: Options) {
   var reel = new_reel(options, usual_window)
-  while reel.next() is some(direction) { Console.print(report.frame_line(reel, direction)) }
+  loop {
+    frames = reel.next_frames()
+    if frames.is_empty() { break }
+    for line in report.frame_lines(reel, frames) { Console.print(line) }
+  }
+
   Console.print(report.summary(reel))
 }
 

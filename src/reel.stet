@@ -12,16 +12,16 @@ import ./strokes
 
 const grid_count = slot_count
 
-type GridNumber = Int where 0 <= it < grid_count
+pub type GridNumber = Int where 0 <= it < grid_count
 
 pub type Reel {
   pub readonly seed: u64,
   pub readonly schedule: Schedule,
   pub readonly start: Pattern,
-  grids: List<Bath>,
+  pub readonly grids: List<Bath>,
   saved: List<GridNumber>,  // where each snapshot after the first is
   current: GridNumber,      // where the working frame is, which may be a snapshot's grid
-  stirrer: Stirrer,
+  pub readonly stirrer: Stirrer,
 }
   claim @grids.size == grid_count and @saved.size == @schedule.snapshots.size - 1
 
@@ -63,7 +63,7 @@ pub fn Reel.frame_number(self) -> Int { @schedule.working }
 
 // Makes the next frame the working one, and returns which way the reel is going. Returns none
 // when the run is over.
-pub fn Reel.next(edit self) -> Direction? {
+pub fn Reel.next(edit self, spared: [GridNumber] = []) -> Direction? {
   spec last = old @schedule.last_frame
   spec count = (old self).shown()
   claim terminates
@@ -90,12 +90,36 @@ pub fn Reel.next(edit self) -> Direction? {
     invariant @shown() == count and @start == old @start and @schedule.last_frame == last
     invariant strokes.motion_at.calls.size == @schedule.steps_taken - old @schedule.steps_taken
 
-    move = try @make_move()
+    move = try @make_move(spared)
     if move is :show(direction) { return direction }
   }
 }
 
-fn Reel.make_move(edit self) -> Move? {
+// A frame that's been shown, with the snapshots that there were then.
+pub data Frame { direction: Direction, number: Int, snapshots: List<Int>, grid: GridNumber }
+
+// Goes through the next frames, for as long as that overwrites none of them, so that they can be
+// looked at together. It returns an empty list when the run is over.
+pub fn Reel.next_frames(edit self) -> List<Frame> {
+  var frames = List<Frame>(), spared = List<GridNumber>()
+  while frames.is_empty() or @can_spare(spared) {
+    direction = @next(spared) else break
+    snapshots = copy @schedule.snapshots
+    frames.push(Frame { direction, number: @frame_number(), snapshots, grid: @current })
+    spared.push(@current)
+  }
+
+  frames
+}
+
+// Going forwards takes a free grid. Going backwards, the frame has to be in a grid already.
+fn Reel.can_spare(self, spared: [GridNumber]) -> Bool {
+  if @schedule.unseen <= @schedule.last_frame { return free_grid(@saved, spared) is not none }
+  due = @schedule.due
+  due == @schedule.working or (due > 0 and @schedule.snapshots.has(due))
+}
+
+fn Reel.make_move(edit self, spared: [GridNumber]) -> Move? {
   claim @start == old @start and @seed == old @seed
   claim @shown() == (old self).shown() + if result is some(:show(_)) { 1 } else { 0 }
   claim if result is some(made) and made is not :show(_) {
@@ -107,8 +131,8 @@ fn Reel.make_move(edit self) -> Move? {
   match move {
     :step => {
       source = @current
-      if @saved.has(source) {
-        @current = free_grid(@saved)
+      if @saved.has(source) or spared.has(source) {
+        @current = free_grid(@saved, spared) else panic("the snapshots always leave a grid free")
         edit stirrer = @stirrer
         seed = @seed
         @grids.edit_two(
@@ -134,10 +158,10 @@ fn Reel.make_move(edit self) -> Move? {
 }
 
 // This gives the first, so a short run touches little memory and a long one stays in the cache.
-fn free_grid(in_use: [GridNumber]) -> GridNumber {
+fn free_grid(saved: [GridNumber], spared: [GridNumber]) -> GridNumber? {
   for number in 0..grid_count {
-    if not in_use.has(number) { return number }
+    if not saved.has(number) and not spared.has(number) { return number }
   }
 
-  panic("there's a grid more than the snapshots need")
+  none
 }

@@ -40,3 +40,20 @@ test "a short run plays the plain film both ways" (seed: u64, steps: FewSteps) {
 test "so does a run that uses every tool, and takes some steps four times" {
   expect_the_film_both_ways(1, 240)
 }
+
+test "frames that come together are all still there, and are the ones that come singly" {
+  steps = each(0, 1, 2, 8, 9, 20, 70)
+  start = Pattern.sprinkled(tiny, 1)
+  var singly = Reel.new(start, 1, steps), together = Reel.new(start, 1, steps)
+  loop {
+    frames = together.next_frames()
+    if frames.is_empty() { break }
+    for shown in frames {
+      expect singly.next() == shown.direction and singly.frame_number() == shown.number
+      expect singly.schedule.snapshots == shown.snapshots
+      expect singly.working() == together.grids[shown.grid]
+    }
+  }
+
+  expect singly.next() is none and singly.schedule.steps_taken == together.schedule.steps_taken
+}

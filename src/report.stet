@@ -1,13 +1,18 @@
 // What the program says about a run, in plain text.
+import ./bath { Bath }
 import ./binomial { slot_count }
 import ./fingerprint
-import ./reel { Reel }
-import ./schedule { Direction }
+import ./reel { Reel, Frame }
 
-// Describes the frame that's being shown, and the snapshots that are left.
-pub fn frame_line(reel: Reel, direction: Direction) -> Text {
-  slots = reel.schedule.snapshots.map(frame => "{frame}").join(",")
-  "{direction.name} {reel.frame_number()} {fingerprint.of(reel.working()).hex(16)} slots {slots}"
+// Describes each frame, and the snapshots that were left when it was shown.
+pub fn frame_lines(reel: Reel, frames: [Frame]) -> List<Text> {
+  var baths = List<read Bath>()
+  for frame in frames { baths.push(reel.grids[frame.grid]) }
+  hashes = fingerprint.of_each(baths, reel.stirrer.bands)
+  List.filled_by(frames.size, i => {
+    slots = frames[i].snapshots.map(frame => "{frame}").join(",")
+    "{frames[i].direction.name} {frames[i].number} {hashes[i].hex(16)} slots {slots}"
+  })
 }
 
 // For a run that has ended.
