@@ -1,4 +1,5 @@
 // The grid of ink. It wraps around, so what's combed off one edge comes back in at the other.
+import cpu/simd512
 
 pub const ink_count = 5
 pub const max_side = 1000
@@ -54,15 +55,29 @@ pub fn Bath.set_ink(edit self, x: Int, y: Int, pure: Ink) {
 pub simd fn Bath.find_strongest_inks(self, y: Int, edit strongest: [u8]) {
   require 0 <= y < @shape.height() and strongest.size <= @shape.width()
 
+  simd512.enable()
   (width, count) = (@shape.width(), strongest.size)
-  row = @amounts[@shape.start_of(y, 0)..]
-  (ink0, ink1, ink2) = (row[..count], row[width..][..count], row[2 * width..][..count])
-  (ink3, ink4) = (row[3 * width..][..count], row[4 * width..][..count])
-  for x in 0..count {
-    most = max(max(max(ink0[x], ink1[x]), max(ink2[x], ink3[x])), ink4[x])
-    var ink: u8 = if ink3[x] == most { 3 } else { 4 }
-    ink = if ink2[x] == most { 2 } else { ink }
-    ink = if ink1[x] == most { 1 } else { ink }
-    strongest[x] = if ink0[x] == most { 0 } else { ink }
+  row = @amounts[@shape.start_of(y, 0)..][..ink_count * width]
+  if count < lanes {
+    for x in 0..count { strongest[x] = strongest_of(ink => row[ink * width + x]) }
+    return
   }
+
+  // The last vector may overlap the one before it.
+  for first in 0..count by lanes {
+    at = min(first, count - lanes)
+    for k in 0..lanes {
+      strongest[at + k] = strongest_of(ink => row[ink * width + at + k])
+    }
+  }
+}
+
+const lanes = 32
+
+inline fn strongest_of(amount: fn(Ink) -> i16) -> u8 {
+  most = max(max(max(amount(0), amount(1)), max(amount(2), amount(3))), amount(4))
+  var ink: u8 = if amount(3) == most { 3 } else { 4 }
+  ink = if amount(2) == most { 2 } else { ink }
+  ink = if amount(1) == most { 1 } else { ink }
+  if amount(0) == most { 0 } else { ink }
 }

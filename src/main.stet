@@ -7,7 +7,7 @@ import cores
 import io
 import terminal
 import ./bath { Shape, Side, max_side }
-import ./painter { Painter }
+import ./palette { Palette }
 import ./pattern { Pattern }
 import ./player
 import ./reel { Reel }
@@ -68,10 +68,10 @@ fn draw_frames(options: Options) -> u8 {
 
   window = if Terminal.size(:output) is :ok(columns, rows) { (columns, rows) } else { usual_window }
   var reel = new_reel(options, window)
-  painter = Painter.new(reel.seed, terminal.palette(:output))
+  palette = Palette.for_terminal(reel.seed, terminal.palette(:output))
   frame_time = if options.fast { none } else { 1s / options.fps }
   (ending, received) = terminal.full_screen(time_to_stop, screen => {
-    player.play(edit reel, screen, painter, frame_time)
+    player.play(edit reel, screen, palette, frame_time)
   })
 
   Console.print(if ending is :finished { report.summary(reel) } else { report.early_summary(reel) })

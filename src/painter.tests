@@ -1,23 +1,31 @@
+import colors { ColorSupport }
+import random
 import extra/tui
-import ./bath { Shape }
+import ./bath { Bath, Shape }
 import ./helpers { looks, strongest_ink }
 import ./pattern { Pattern }
+import ./stirrer { Bands }
 import ./strokes
 
 const small = Shape { columns: 16, rows: 4 }
 
 fn new_pane() -> tui.Pane { tui.Pane.new(small.columns, small.rows, 0) }
 
-fn new_painter(support: ColorSupport, columns: Int, rows: Int) -> Painter {
-  var painter = Painter.new(0, support)
+type Easel { palette: Palette?, painter: Painter }
+
+fn new_painter(support: ColorSupport, columns: Int, rows: Int) -> Easel {
+  palette = Palette.for_terminal(0, support)
+  var painter = Painter.new(palette)
   painter.reset(columns, rows)
-  painter
+  Easel { palette, painter }
 }
 
-fn painted(edit painter: Painter, grid: Bath) -> Text {
-  var out = ""
-  painter.paint(grid, edit out)
-  out
+fn painted(edit easel: Easel, grid: Bath) -> Text {
+  (columns, rows) = (easel.painter.on_screen.columns, easel.painter.on_screen.rows)
+  picture = Picture.of(grid, Bands { shape: grid.shape, rows: 3 }, easel.palette, columns, rows)
+  var out = List<u8>()
+  easel.painter.paint(picture, edit out)
+  out.into_text() else panic("it writes UTF-8")
 }
 
 // What a terminal shows once it has read the painter's bytes.
@@ -83,5 +91,72 @@ test "a frame looks the same whatever was on the screen before it" {
     strokes.stir(edit grid, 3, step)
     _ = pane.push(painted(edit painter, grid))
     expect looks(pane.frame(0)) == looks(screen_of(grid, support, 16, 4))
+  }
+}
+
+fn plain_glyph(grid: Bath, palette: Palette?, column: Int, row: Int) -> (Int, Int) {
+  some(colors) = palette else return (strongest_ink(grid, 2 * column, 4 * row + 1), 0)
+  pens = [4 * row, 4 * row + 2].map(y => {
+    var mix = 0
+    for (dx, dy) in [(0, 0), (1, 0), (0, 1), (1, 1)] {
+      mix = 5 * mix + strongest_ink(grid, 2 * column + dx, y + dy)
+    }
+
+    Int(colors.pen_of_mix[mix])
+  })
+
+  (pens[0], pens[1])
+}
+
+// The plain version looks at one character at a time, and asks what it needs.
+fn plain_painted(grid: Bath, before: Bath?, palette: Palette?, columns: Int, rows: Int) -> Text {
+  var out = "", background = -1, foreground = -1
+  for row in 0..rows {
+    var cursor: Int? = none
+    for column in 0..columns {
+      (upper, lower) = plain_glyph(grid, palette, column, row)
+      if before is some(last) and plain_glyph(last, palette, column, row) == (upper, lower) {
+        continue
+      }
+
+      match cursor {
+        none => out.add("\x1b[{row + 1};{column + 1}H")
+        some(from) => if from < column { out.add("\x1b[{column - from}C") }
+      }
+
+      cursor = column + 1
+      some(colors) = palette else {
+        out.push(" @+#."[upper])
+        continue
+      }
+
+      var codes = List<Str>()
+      if upper != background { codes.push(colors.pens[upper].background) }
+      if upper != lower and lower != foreground { codes.push(colors.pens[lower].foreground) }
+      if not codes.is_empty() { out.add("\x1b[{codes.join(";")}m") }
+      out.add(if upper == lower { " " } else { "▄" })
+      background = upper
+      if upper != lower { foreground = lower }
+    }
+  }
+
+  out + "\x1b[m"
+}
+
+type ManyColumns = Int where 1 <= it <= 140
+
+test "it writes the plain version's bytes" (columns: ManyColumns, seed: u64) {
+  var rng = random.new(seed), before: Bath? = none
+  var grid = Bath.clear(Shape { columns: columns + rng.below(2), rows: rng.between(1, 4) })
+  rows = rng.between(1, grid.shape.rows)
+  support = [ColorSupport.true_color, :ansi256, :ansi16, :no_color][rng.below(4)]
+  var easel = new_painter(support, columns, rows)
+  for changes in [grid.amounts.size / 5, 100, 3] {
+    for _ in 0..changes {
+      grid.set_ink(rng.below(grid.shape.width()), rng.below(grid.shape.height()), rng.below(5))
+    }
+
+    expect painted(edit easel, grid) == plain_painted(grid, before, easel.palette, columns, rows)
+    before = grid
   }
 }

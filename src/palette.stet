@@ -23,6 +23,11 @@ pub data Pen { foreground: Text, background: Text }
 // Mixes that look alike share a pen, so that the painter doesn't change to it twice.
 pub type Palette { pub readonly pens: List<Pen>, pub readonly pen_of_mix: List<u8> }
 
+// There's none if the terminal has no colors.
+pub fn Palette.for_terminal(seed: u64, support: ColorSupport) -> Palette? {
+  if support is :no_color | :plain { none } else { Palette.new(seed, support) }
+}
+
 pub fn Palette.new(seed: u64, support: ColorSupport) -> Palette {
   ink_set = ink_sets[Int(seed % u64(ink_sets.size))]
   var pens = List<Pen>(), pen_of_mix = List<u8>()

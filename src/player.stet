@@ -3,6 +3,8 @@ import io
 import tasks
 import terminal { Screen }
 import ./painter { Painter }
+import ./palette { Palette }
+import ./picture { Picture }
 import ./reel { Reel }
 import ./schedule { Direction }
 import ./status
@@ -27,21 +29,17 @@ const end_frame = "\x1b[?2026l"
 const clear_screen = "\x1b[2J"
 
 type Player {
+  palette: Palette?,
   painter: Painter,
   keys_read_at: MonotonicTime,
   is_paused: Bool = false,
   window: (Int, Int)? = none,  // the size that was last drawn for
-  output: Text = "",
+  output: List<u8> = [],
 }
 
 // With no `frame_time`, it plays without pauses.
-pub fn play(
-  edit reel: Reel,
-  screen: Screen,
-  take painter: Painter,
-  frame_time: Duration?,
-) -> Ending {
-  var player = Player { painter, keys_read_at: Clock.monotonic() }
+pub fn play(edit reel: Reel, screen: Screen, palette: Palette?, frame_time: Duration?) -> Ending {
+  var player = Player { palette, painter: Painter.new(palette), keys_read_at: Clock.monotonic() }
   loop {
     started = Clock.monotonic()
     direction = reel.next() else return :finished
@@ -73,20 +71,23 @@ fn Player.draw(edit self, reel: Reel, direction: Direction, screen: Screen) {
   bath_columns = min(shape.columns, columns)
 
   @output.clear()
-  @output.add(begin_frame)
+  @output.extend(begin_frame)
   if @window != (columns, rows) {
     @window = (columns, rows)
-    @output.add(clear_screen)
+    @output.extend(clear_screen)
     @painter.reset(bath_columns, bath_rows)
   }
 
-  @painter.paint(reel.working(), edit @output)
+  picture = Picture.of(reel.working(), reel.stirrer.bands, @palette, bath_columns, bath_rows)
+  @painter.paint(picture, edit @output)
   if has_status {
-    @output.add("\x1b[{bath_rows + 1}H{status.timeline(reel.schedule, bath_columns)}")
-    @output.add("\x1b[{bath_rows + 2}H\x1b[K{status.caption(reel, direction, @is_paused, columns)}")
+    @output.extend("\x1b[{bath_rows + 1}H{status.timeline(reel.schedule, bath_columns)}")
+    @output.extend(
+      "\x1b[{bath_rows + 2}H\x1b[K{status.caption(reel, direction, @is_paused, columns)}"
+    )
   }
 
-  @output.add(end_frame)
+  @output.extend(end_frame)
   io.write_stdout(@output)
 }
 
