@@ -11,10 +11,19 @@ pub fn timeline(schedule: Schedule, columns: Int) -> Text {
   require columns >= 1
 
   here = column_of(schedule.working, schedule.last_frame, columns)
-  var marks = List.filled_by(columns, column => if column < here { "─" } else { "·" })
-  for frame in schedule.snapshots { marks[column_of(frame, schedule.last_frame, columns)] = "◆" }
-  marks[here] = "●"
-  marks.join("")
+  var line = "", drawn = 0
+
+  // The snapshots are in order, and none is past the working frame.
+  for frame in schedule.snapshots {
+    column = column_of(frame, schedule.last_frame, columns)
+    if drawn <= column < here {
+      line.add("{"─".repeat(column - drawn)}◆")
+      drawn = column + 1
+    }
+  }
+
+  line.add("{"─".repeat(here - drawn)}●{"·".repeat(columns - here - 1)}")
+  line
 }
 
 fn column_of(frame: Int, last_frame: Int, columns: Int) -> Int {

@@ -26,3 +26,21 @@ test "the caption gives the frame, the stroke and the counts, and is cut to fit"
     == "<< 20/20 undropping  slots 8/8  steps 20     [space] play [.] next [q] quit"
   expect caption(reel_after(1, 20), :forwards, false, 8) == ">>  0/20"
 }
+
+fn plain_timeline(schedule: Schedule, columns: Int) -> Text {
+  here = column_of(schedule.working, schedule.last_frame, columns)
+  var marks = List.filled_by(columns, column => if column < here { "─" } else { "·" })
+  for frame in schedule.snapshots { marks[column_of(frame, schedule.last_frame, columns)] = "◆" }
+  marks[here] = "●"
+  marks.join("")
+}
+
+type FewSteps = Int where 0 <= it <= 60
+type FewColumns = Int where 1 <= it <= 90
+
+test "the timeline is the plain version's at every move" (steps: FewSteps, columns: FewColumns) {
+  var schedule = Schedule.new(steps)
+  while schedule.next() is not none {
+    expect timeline(schedule, columns) == plain_timeline(schedule, columns)
+  }
+}
