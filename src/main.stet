@@ -11,8 +11,9 @@ import ./palette { Palette }
 import ./pattern { Pattern }
 import ./player
 import ./reel { Reel }
-import ./report
+import ./report { Tally }
 import ./schedule { Steps }
+import ./sender { Receipt, Receipts, Update, Updates }
 import ./status
 
 type Rate = Int where 1 <= it <= 1000
@@ -41,8 +42,13 @@ const usual_window = (80, 24)
 // How long the program has to put the terminal back after a signal such as SIGTERM.
 const time_to_stop = 5s
 
-fn new_reel(options: Options, window: (Int, Int)) -> Reel {
-  seed = options.seed else u64(Random.below(fresh_seeds))
+// Writing to the terminal, and its reading, keep about this many cores busy. If the stirring used
+// them too, every step would wait for whichever band had been interrupted.
+const cores_for_terminal = 2
+
+fn choose_seed(options: Options) -> u64 { options.seed else u64(Random.below(fresh_seeds)) }
+
+fn new_reel(options: Options, seed: u64, window: (Int, Int)) -> Reel {
   shape = Shape {
     columns: options.columns else window.0.clamp(1, max_side),
     rows: options.rows else (window.1 - status.rows).clamp(1, max_side),
@@ -52,14 +58,14 @@ fn new_reel(options: Options, window: (Int, Int)) -> Reel {
 }
 
 fn list_frames(options: Options) {
-  var reel = new_reel(options, usual_window)
+  var reel = new_reel(options, choose_seed(options), usual_window)
   loop {
     frames = reel.next_frames()
     if frames.is_empty() { break }
     for line in report.frame_lines(reel, frames) { Console.print(line) }
   }
 
-  Console.print(report.summary(reel))
+  Console.print(Tally.of(reel).summary())
 }
 
 fn draw_frames(options: Options) -> u8 {
@@ -67,14 +73,20 @@ fn draw_frames(options: Options) -> u8 {
   if not Terminal.is_terminal(:input) { _ = terminal.take_over_input() }
 
   window = if Terminal.size(:output) is :ok(columns, rows) { (columns, rows) } else { usual_window }
-  var reel = new_reel(options, window)
-  palette = Palette.for_terminal(reel.seed, terminal.palette(:output))
+  seed = choose_seed(options)
+  palette = Palette.for_terminal(seed, terminal.palette(:output))
   frame_time = if options.fast { none } else { 1s / options.fps }
-  (ending, received) = terminal.full_screen(time_to_stop, screen => {
-    player.play(edit reel, screen, palette, frame_time)
+  cores.at_most(max(cores.count() - cores_for_terminal, 1))
+  ((ending, tally), received) = terminal.full_screen(time_to_stop, screen => {
+    with Updates = sender.new_queue<Update>(), Receipts = sender.new_queue<Receipt>() {
+      sender.with_sender(palette, (take to_terminal) => {
+        var reel = new_reel(options, seed, window)
+        (player.play(edit reel, screen, to_terminal, palette, frame_time), Tally.of(reel))
+      })
+    }
   })
 
-  Console.print(if ending is :finished { report.summary(reel) } else { report.early_summary(reel) })
+  Console.print(if ending is :finished { tally.summary() } else { tally.early_summary() })
   if received is some(signal) { Signals.exit_with_signal(signal) }
   match ending {
     :finished | :quit => 0

@@ -1,12 +1,11 @@
 // Plays a reel on the terminal. No frame is ever skipped: if the terminal is slow, the reel is too.
-import io
 import tasks
 import terminal { Screen }
-import ./painter { Painter }
 import ./palette { Palette }
 import ./picture { Picture }
 import ./reel { Reel }
 import ./schedule { Direction }
+import ./sender { Canceled, Sender, Update, most_unsent }
 import ./status
 
 pub type Ending = finished | quit | interrupted
@@ -23,36 +22,45 @@ const ctrl_c = 3
 const ctrl_l = 12
 const ctrl_z = 26
 
-// A terminal that knows these shows the bytes between them all at once.
-const begin_frame = "\x1b[?2026h\x1b[?25l"
-const end_frame = "\x1b[?2026l"
-const clear_screen = "\x1b[2J"
-
 type Player {
   palette: Palette?,
-  painter: Painter,
+  sender: Sender,
   keys_read_at: MonotonicTime,
   is_paused: Bool = false,
   window: (Int, Int)? = none,  // the size that was last drawn for
-  output: List<u8> = [],
+
+  // It only gets ahead of the terminal by as many frames as went by between the last two looks for
+  // a key. So on a slow terminal, a key doesn't have to wait for a long backlog.
+  backlog: Size = 0,
+  frames_since_keys: Size = 0,
 }
 
 // With no `frame_time`, it plays without pauses.
-pub fn play(edit reel: Reel, screen: Screen, palette: Palette?, frame_time: Duration?) -> Ending {
-  var player = Player { palette, painter: Painter.new(palette), keys_read_at: Clock.monotonic() }
+pub fn play(
+  edit reel: Reel,
+  screen: Screen,
+  take sender: Sender,
+  palette: Palette?,
+  frame_time: Duration?,
+) -> Ending {
+  var player = Player { palette, sender, keys_read_at: Clock.monotonic() }
+  player.show_frames(edit reel, screen, frame_time) catch Canceled(_) { Ending.interrupted }
+}
+
+fn Player.show_frames(edit self, edit reel: Reel, screen: Screen, frame_time: Duration?) -> Ending {
   loop {
     started = Clock.monotonic()
-    direction = reel.next() else return :finished
+    direction = reel.next() else break
     until = started + time_to_show(reel, frame_time)
-    ending = {
-      player.draw(reel, direction, screen)
-      player.wait(reel, direction, screen, until)
-    } catch io.Error { reason: :canceled, .. } {
-      Ending.interrupted
+    @draw(reel, direction, screen)
+    if @wait(reel, direction, screen, until) is some(early) {
+      @sender.flush()
+      return early
     }
-
-    if ending is some(early) { return early }
   }
+
+  @sender.flush()
+  :finished
 }
 
 fn time_to_show(reel: Reel, frame_time: Duration?) -> Duration {
@@ -70,25 +78,16 @@ fn Player.draw(edit self, reel: Reel, direction: Direction, screen: Screen) {
   bath_rows = min(shape.rows, if has_status { rows - status.rows } else { rows })
   bath_columns = min(shape.columns, columns)
 
-  @output.clear()
-  @output.extend(begin_frame)
-  if @window != (columns, rows) {
-    @window = (columns, rows)
-    @output.extend(clear_screen)
-    @painter.reset(bath_columns, bath_rows)
-  }
-
+  clears = @window != (columns, rows)
+  @window = (columns, rows)
   picture = Picture.of(reel.working(), reel.stirrer.bands, @palette, bath_columns, bath_rows)
-  @painter.paint(picture, edit @output)
+  var lines = ""
   if has_status {
-    @output.extend("\x1b[{bath_rows + 1}H{status.timeline(reel.schedule, bath_columns)}")
-    @output.extend(
-      "\x1b[{bath_rows + 2}H\x1b[K{status.caption(reel, direction, @is_paused, columns)}"
-    )
+    lines.add("\x1b[{bath_rows + 1}H{status.timeline(reel.schedule, bath_columns)}")
+    lines.add("\x1b[{bath_rows + 2}H\x1b[K{status.caption(reel, direction, @is_paused, columns)}")
   }
 
-  @output.extend(end_frame)
-  io.write_stdout(@output)
+  @sender.send(Update { clears, picture, status: lines }, @backlog)
 }
 
 // Handles keys until it's time for the next frame, or returns why there won't be one.
@@ -101,9 +100,13 @@ fn Player.wait(
 ) -> Ending? {
   loop {
     now = Clock.monotonic()
-    if not @is_paused and now >= until and now < @keys_read_at + key_check { return none }
+    if not @is_paused and now >= until and now < @keys_read_at + key_check {
+      @frames_since_keys += 1
+      return none
+    }
 
     @keys_read_at = now
+    @backlog = min(replace(edit @frames_since_keys, 0), most_unsent)
     patience = if @is_paused { forever } else { max(until - now, shortest_wait) }
     (input, was_disturbed) = next_input(screen, patience)
     if was_disturbed { @redraw(reel, direction, screen) }
@@ -121,6 +124,7 @@ fn Player.wait(
         @draw(reel, direction, screen)
       }
       :key(player.ctrl_z) => {
+        @sender.flush()
         screen.suspend()
         @redraw(reel, direction, screen)
       }

@@ -1,5 +1,5 @@
 // What the program says about a run, in plain text.
-import ./bath { Bath }
+import ./bath { Bath, Shape }
 import ./binomial { slot_count }
 import ./fingerprint
 import ./reel { Reel, Frame }
@@ -15,25 +15,37 @@ pub fn frame_lines(reel: Reel, frames: [Frame]) -> List<Text> {
   })
 }
 
+// How far a run got.
+pub data Tally { seed: u64, shape: Shape, last_frame: Int, frame: Int, steps_taken: Int }
+
+pub fn Tally.of(reel: Reel) -> Tally {
+  (last_frame, steps_taken) = (reel.schedule.last_frame, reel.schedule.steps_taken)
+  Tally {
+    seed: reel.seed,
+    shape: reel.start.shape,
+    last_frame,
+    frame: reel.frame_number(),
+    steps_taken,
+  }
+}
+
 // For a run that has ended.
-pub fn summary(reel: Reel) -> Text {
-  (steps, taken) = (reel.schedule.last_frame, reel.schedule.steps_taken)
+pub fn Tally.summary(self) -> Text {
+  (steps, taken) = (@last_frame, @steps_taken)
   frames = (steps + 1).with_noun("frame", "frames")
   shares = "{steps.with_commas()} to stir, {(taken - steps).with_commas()} to unstir"
   """
-    {title(reel)}: {frames} each way.
+    {@title()}: {frames} each way.
     Forward steps: {taken.with_commas()} ({shares}), the minimum for {slot_count} slots.
     """
 }
 
 // For a run that was cut short, whose count isn't the minimum of anything.
-pub fn early_summary(reel: Reel) -> Text {
+pub fn Tally.early_summary(self) -> Text {
   """
-    {title(reel)}: stopped at frame {reel.frame_number().with_commas()}.
-    Forward steps so far: {reel.schedule.steps_taken.with_commas()}.
+    {@title()}: stopped at frame {@frame.with_commas()}.
+    Forward steps so far: {@steps_taken.with_commas()}.
     """
 }
 
-fn title(reel: Reel) -> Text {
-  "Seed {reel.seed}, {reel.start.shape.columns} by {reel.start.shape.rows}"
-}
+fn Tally.title(self) -> Text { "Seed {@seed}, {@shape.columns} by {@shape.rows}" }

@@ -1,7 +1,10 @@
 #!/usr/bin/env python3
 """Plays the built program on a real pseudo-terminal, and stops it in each way."""
 import os
+import re
 import signal
+import termios
+import time
 
 from on_terminal import FRAME_START, Run
 
@@ -23,6 +26,31 @@ for keys, expected in [(b"q", 0), (b"\x03", 130), (None, -signal.SIGTERM)]:
         os.kill(run.pid, signal.SIGTERM)
     assert run.finish() == expected
     assert b"stopped at frame" in run.output
+
+# Frames wait their turn on the way to the terminal, but the report is of the last that got there.
+run = Run("--fast --steps 4294967295")
+run.read_until(b" 500/4294967295")
+os.write(run.terminal, b"q")
+assert run.finish() == 0
+stopped_at = int(re.search(rb"stopped at frame ([0-9,]+)", run.output)[1].replace(b",", b""))
+assert run.output.count(FRAME_START) == stopped_at + 1
+
+# On a slow terminal, a key doesn't wait behind many frames.
+run = Run("--fast --steps 4294967295", 200, 50)
+while run.output.count(FRAME_START) < 5:
+    run.read_more()
+    time.sleep(0.02)
+os.write(run.terminal, b"q")
+assert run.finish() == 0 and run.output.count(FRAME_START) < 16
+
+# A signal gives the keyboard back even if the terminal has stopped reading.
+run = Run("--fast --steps 4294967295", 200, 50)
+run.read_until(b" 300/4294967295")
+time.sleep(0.5)
+os.kill(run.pid, signal.SIGTERM)
+while not termios.tcgetattr(run.terminal)[3] & termios.ECHO:
+    time.sleep(0.1)
+assert run.finish() == -signal.SIGTERM
 
 # It still plays when standard input isn't the terminal.
 run = Run("--fast --steps 3 < /dev/null")
