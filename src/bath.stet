@@ -24,7 +24,7 @@ pub fn Shape.height(self) -> Int { @rows * cells_per_row }
 // of long runs of the same arithmetic. Each is from 0 to `full`.
 pub data Bath { shape: Shape, amounts: List<i16> }
 
-// A bath with no ink at all, not even paper. It takes no memory until it's written to.
+// A bath with no ink at all, not even paper.
 pub fn Bath.empty(shape: Shape) -> Bath {
   Bath { shape, amounts: List.filled(shape.height() * ink_count * shape.width(), 0) }
 }

@@ -40,8 +40,20 @@ type Inks = [Lanes; ink_count]
 const min_width = 2 * lanes
 type Width = Int where min_width <= it <= max_side * cells_per_column
 
+// How far each cell moves toward the amounts two before it, one before it, one after it and two
+// after it. All the inks share these.
+type Weights = [Lanes; 4]
+
+// A strip's entries in one current, and its weights in the row that's being moved that way.
+type Stream { by_column: Lanes, weights: Weights }
+
 // `recent` has the last four rows that have been moved across, each at its number modulo four.
-type Strip { across: Lanes, down: Lanes, recent: [Inks; 4] }
+type Strip { across: Stream, down: Stream, recent: [Inks; 4] }
+
+// Memory that one sweep leaves for the next, which doesn't depend on what's in it.
+pub type Scratch { strips: List<Strip> }
+
+pub fn Scratch.new() -> Scratch { Scratch { strips: [] } }
 
 // The largest of a strip's entries in each current, whatever its sign.
 type Peaks { across: u16, down: u16 }
@@ -53,13 +65,18 @@ type Sweep {
   peaks: List<Peaks>,
   seam: List<[i16; 2 * lanes]>,  // the end of each ink's line, and then its beginning
   rows_read: Size = 0,
+
+  // The rows' entries that the strips' weights are for. Many strokes have the same in every row.
+  across: Fraction? = none,
+  down: Fraction? = none,
 }
 
 pub fn carry(edit bath: Bath, flow: Flow) {
   size = ink_count * bath.shape.width()
   above = copy bath.amounts[bath.amounts.size - 2 * size..]
   below = copy bath.amounts[..2 * size]
-  carry_band(edit bath.amounts, 0, Source { above, rows: none, below }, flow)
+  var scratch = Scratch.new()
+  carry_band(edit bath.amounts, 0, Source { above, rows: none, below }, flow, edit scratch)
 }
 
 // What a band of whole rows was before the step, and the two rows on each side of it. It has no
@@ -67,10 +84,11 @@ pub fn carry(edit bath: Bath, flow: Flow) {
 pub data Source { above: [i16], rows: [i16]?, below: [i16] }
 
 // Writes the next frame of a band, which begins at row `top`.
-pub fn carry_band(edit band: [i16], top: Int, source: Source, flow: Flow) {
+pub fn carry_band(edit band: [i16], top: Int, source: Source, flow: Flow, edit scratch: Scratch) {
   (width, height) = (flow.across.by_column.size, flow.across.by_row.size)
   size = ink_count * width
-  var sweep = Sweep.new(flow)
+  prefetch(source.above)
+  var sweep = Sweep.new(flow, replace(edit scratch.strips, []))
   for y in -2..2 {
     rows = if y < 0 {
       source.above[(y + 2) * size..]
@@ -84,6 +102,7 @@ pub fn carry_band(edit band: [i16], top: Int, source: Source, flow: Flow) {
   for y in 0..band.size / size {
     (across, down) = (flow.across.by_row[(top + y + 2) % height], flow.down.by_row[top + y])
     (at, next) = (y * size, (y + 2) * size)
+    if next + 2 * size == band.size { prefetch(source.below) }
     if next >= band.size {
       sweep.advance(source.below[next - band.size..][..size], across, down, edit band[at..][..size])
     } else if source.rows is some(rows) {
@@ -92,32 +111,47 @@ pub fn carry_band(edit band: [i16], top: Int, source: Source, flow: Flow) {
       sweep.advance(band[next..][..size], across, down, edit band[..next][at..][..size])
     }
   }
+
+  scratch.strips = take sweep.strips
 }
 
-fn Sweep.new(flow: Flow) -> Sweep {
+// The rows beside a band are in another core's cache.
+fn prefetch(rows: [i16]) {
+  for at in 0..rows.size by lanes { rows.prefetch(at) }
+}
+
+fn Sweep.new(flow: Flow, take strips: List<Strip>) -> Sweep {
   columns = flow.across.by_column.size
   width = Width(min_width.round_up(columns))
   if width == columns {
-    return Sweep.for_columns(flow.across.by_column, flow.down.by_column)
+    return Sweep.for_columns(flow.across.by_column, flow.down.by_column, strips)
   }
 
   Sweep.for_columns(
     List.filled_by(width, x => flow.across.by_column[x % columns]),
     List.filled_by(width, x => flow.down.by_column[x % columns]),
+    strips,
   )
 }
 
-simd fn Sweep.for_columns(across: [Fraction], down: [Fraction]) -> Sweep {
+simd fn Sweep.for_columns(across: [Fraction], down: [Fraction], take strips: List<Strip>) -> Sweep {
   width = Width(across.size)
-  count = width.ceil_div(lanes)
-  blank = Strip { across: [0; lanes], down: [0; lanes], recent: [[[0; lanes]; ink_count]; 4] }
-  var strips = List.filled(count, blank)
-  for number, edit strip in strips {
-    strip.across = strip_of(across, number, width)
-    strip.down = strip_of(down, number, width)
+  if strips.size != width.ceil_div(lanes) {
+    still = Stream { by_column: [0; lanes], weights: [[0; lanes]; 4] }
+    blank = Strip { across: still, down: still, recent: [[[0; lanes]; ink_count]; 4] }
+    strips = List.filled(width.ceil_div(lanes), blank)
   }
 
-  peaks = strips.map(strip => Peaks { across: peak(strip.across), down: peak(strip.down) })
+  for number, edit strip in strips {
+    strip.across.by_column = strip_of(across, number, width)
+    strip.down.by_column = strip_of(down, number, width)
+  }
+
+  peaks = strips.map(strip => Peaks {
+    across: peak(strip.across.by_column),
+    down: peak(strip.down.by_column),
+  })
+
   Sweep { width, strips, peaks, seam: List.filled(ink_count, [0; 2 * lanes]) }
 }
 
@@ -203,9 +237,14 @@ simd fn Sweep.advance_wide(
   require row.size == ink_count * @width and out.size == row.size
 
   simd512.enable()
+  if @down != down {
+    @down = down
+    for number, edit strip in @strips { strip.down.weigh(@peaks[number].down, down) }
+  }
+
   (width, count) = (@width, @rows_read)
   @move_across(row, across, (edit strip, peaks, left, moved) => {
-    next = blend(strip.down, peaks.down, down, (ink, i) => {
+    next = blend(strip.down.weights, is_slow(peaks.down, down), (ink, i) => {
       if i == 4 { moved[ink] } else { strip.recent[(count + i) % 4][ink] }
     })
 
@@ -232,6 +271,11 @@ inline fn Sweep.move_across(
   width = @width
   edit strips = @strips[..]
   peaks = @peaks[..strips.size]
+  if @across != factor {
+    @across = factor
+    for number, edit strip in strips { strip.across.weigh(peaks[number].across, factor) }
+  }
+
   edit seam = @seam[..ink_count]
   for ink in 0..ink_count {
     for k in 0..lanes { seam[ink][k] = row[ink * width + width - lanes + k] }
@@ -240,15 +284,19 @@ inline fn Sweep.move_across(
 
   for number in 1..strips.size {
     left = left_edge(number, width)
-    moved = blend(strips[number].across, peaks[number].across, factor, (ink, i) => {
-      load(row, ink * width + left - 2 + i)
-    })
+    moved = blend(
+      strips[number].across.weights,
+      is_slow(peaks[number].across, factor),
+      (ink, i) => { load(row, ink * width + left - 2 + i) },
+    )
 
     use(edit strips[number], peaks[number], left, moved)
   }
 
-  moved =
-    blend(strips[0].across, peaks[0].across, factor, (ink, i) => load(seam[ink], half - 2 + i))
+  moved = blend(strips[0].across.weights, is_slow(peaks[0].across, factor), (ink, i) => {
+    load(seam[ink], half - 2 + i)
+  })
+
   use(edit strips[0], peaks[0], none, moved)
   @rows_read += 1
 }
@@ -262,33 +310,44 @@ inline fn load(amounts: [i16], at: Int) -> Lanes {
 // Multiplies by a fraction, and rounds. Only -1 times -1 would wrap.
 inline fn times(a: i16, b: i16) -> i16 { i16.wrap((i32(a) * i32(b) + (1 << 14)) >> 15) }
 
-// Blends five neighbors of each ink in a strip, which `neighbor` gives by their place from 0 to 4.
-// It adds up differences from the middle one, so flat color stays exactly flat. Amounts have 14
-// bits, which leaves room for the quartic to overshoot at a sharp edge without wrapping, and the
-// overshoot is then cut off.
-inline fn blend(
-  by_column: Lanes,
-  most: u16,
-  factor: Fraction,
-  neighbor: fn(Int, Int) -> Lanes,
-) -> Inks {
-  if Int(most) * factor.abs() <= slow_speed << 15 { return blend_slow(by_column, factor, neighbor) }
+inline fn is_slow(most: u16, factor: Fraction) -> Bool {
+  Int(most) * factor.abs() <= slow_speed << 15
+}
 
-  // These are Lagrange's weights for the point `speed` cells upstream. The outer two are below 0.05
-  // and the inner two below 0.99, so none of the sums wraps. All the inks share them.
-  var weights = [[i16(0); lanes]; 4]
+// These are Lagrange's weights for the point `speed` cells upstream. The outer two are below 0.05
+// and the inner two below 0.99, so none of the sums wraps. In slow water the speed's square rounds
+// to 0, and only the inner two are used.
+inline fn Stream.weigh(edit self, most: u16, factor: Fraction) {
+  if is_slow(most, factor) {
+    for k in 0..lanes {
+      inner_odd = times(times(@by_column[k], factor), 4 * sixth)
+      @weights[1][k] = blur +% inner_odd
+      @weights[2][k] = blur -% inner_odd
+    }
+
+    return
+  }
+
   for k in 0..lanes {
-    speed = times(by_column[k], factor)
+    speed = times(@by_column[k], factor)
     squared = times(speed, speed)
     inner = 4 * sixth -% times(squared, sixth)
     outer = times(squared, twenty_fourth) -% twenty_fourth
     (inner_even, inner_odd) = (times(squared, inner) +% blur, times(speed, inner))
     (outer_even, outer_odd) = (times(squared, outer), times(speed, outer +% outer))
-    weights[0][k] = outer_even +% outer_odd
-    weights[1][k] = inner_even +% inner_odd
-    weights[2][k] = inner_even -% inner_odd
-    weights[3][k] = outer_even -% outer_odd
+    @weights[0][k] = outer_even +% outer_odd
+    @weights[1][k] = inner_even +% inner_odd
+    @weights[2][k] = inner_even -% inner_odd
+    @weights[3][k] = outer_even -% outer_odd
   }
+}
+
+// Blends five neighbors of each ink in a strip, which `neighbor` gives by their place from 0 to 4.
+// It adds up differences from the middle one, so flat color stays exactly flat. Amounts have 14
+// bits, which leaves room for the quartic to overshoot at a sharp edge without wrapping, and the
+// overshoot is then cut off.
+inline fn blend(weights: Weights, is_slow_water: Bool, neighbor: fn(Int, Int) -> Lanes) -> Inks {
+  if is_slow_water { return blend_slow(weights, neighbor) }
 
   var blended: Inks = [[0; lanes]; ink_count]
   for ink in 0..ink_count {
@@ -306,19 +365,15 @@ inline fn blend(
   blended
 }
 
-// In slow water the speed's square rounds to 0, and the two weights that are left are small and
-// positive, so nothing overshoots.
-inline fn blend_slow(by_column: Lanes, factor: Fraction, neighbor: fn(Int, Int) -> Lanes) -> Inks {
-  var odd: Lanes = [0; lanes]
-  for k in 0..lanes { odd[k] = times(times(by_column[k], factor), 4 * sixth) }
-
+// The two weights are small and positive, so nothing overshoots.
+inline fn blend_slow(weights: Weights, neighbor: fn(Int, Int) -> Lanes) -> Inks {
   var blended: Inks = [[0; lanes]; ink_count]
   for ink in 0..ink_count {
     (before, middle, after) = (neighbor(ink, 1), neighbor(ink, 2), neighbor(ink, 3))
     for k in 0..lanes {
       blended[ink][k] = middle[k]
-        +% times(before[k] -% middle[k], blur +% odd[k])
-        +% times(after[k] -% middle[k], blur -% odd[k])
+        +% times(before[k] -% middle[k], weights[1][k])
+        +% times(after[k] -% middle[k], weights[2][k])
     }
   }
 

@@ -157,7 +157,7 @@ fn Reel.make_move(edit self, spared: [GridNumber]) -> Move? {
   move
 }
 
-// This gives the first, so a short run touches little memory and a long one stays in the cache.
+// This gives the first, so that the busiest grids stay in the cache.
 fn free_grid(saved: [GridNumber], spared: [GridNumber]) -> GridNumber? {
   for number in 0..grid_count {
     if not saved.has(number) and not spared.has(number) { return number }

@@ -2,7 +2,7 @@
 // the same band each time, so that little but the bands' edges has to pass between their caches.
 import parallel
 import ./bath { Bath, Shape, cells_per_row, ink_count }
-import ./flow { Source }
+import ./flow { Scratch, Source }
 import ./strokes
 
 // A smaller band is stirred in less time than it takes to hand it to another core.
@@ -25,11 +25,17 @@ pub fn Bands.size(self) -> Int { @rows * cells_per_row * ink_count * @shape.widt
 
 // A band needs the two rows on each side of it as they were before the step, while other cores are
 // overwriting them. So `edges` has a copy of each band's top two rows, and then its bottom two.
-pub type Stirrer { pub readonly bands: Bands, edges: List<i16>, next_edges: List<i16> }
+pub type Stirrer {
+  pub readonly bands: Bands,
+  edges: List<i16>,
+  next_edges: List<i16>,
+  scratch: List<Scratch>,
+}
 
 pub fn Stirrer.new(bands: Bands) -> Stirrer {
   size = bands.count() * 2 * edge_size(bands.shape)
-  Stirrer { bands, edges: List.filled(size, 0), next_edges: List.filled(size, 0) }
+  scratch = List.filled(bands.count(), Scratch.new())
+  Stirrer { bands, edges: List.filled(size, 0), next_edges: List.filled(size, 0), scratch }
 }
 
 fn edge_size(shape: Shape) -> Int { 2 * ink_count * shape.width() }
@@ -64,6 +70,7 @@ fn Stirrer.stir_bands(edit self, source: [i16]?, edit bath: Bath, seed: u64, ste
   motion = strokes.motion_at(shape, seed, step)
   edges = @edges[..]
   edit next_edges = @next_edges[..]
+  edit scratch = @scratch[..]
   edit amounts = bath.amounts[..]
   parallel.each_index(count, number => {
     edit band = amounts.chunk_up_to(number, size)
@@ -77,7 +84,7 @@ fn Stirrer.stir_bands(edit self, source: [i16]?, edit bath: Bath, seed: u64, ste
       Source { above, rows: none, below: edges.chunk((2 * number + 2) % (2 * count), edge) }
     }
 
-    flow.carry_band(edit band, number * band_height, before, motion.flow)
+    flow.carry_band(edit band, number * band_height, before, motion.flow, edit scratch[number])
     if motion.disc is some(disc) { disc.lay(edit band, number * band_height, shape) }
     copy_edges(band, edit next_edges.chunk(number, 2 * edge))
   })
