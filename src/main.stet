@@ -13,7 +13,7 @@ import ./player
 import ./reel { Reel }
 import ./report { Tally }
 import ./schedule { Steps }
-import ./sender { Receipt, Receipts, Update, Updates }
+import ./sender { Pictures, Receipt, Receipts, Shelf, Update, Updates }
 import ./status
 
 type Rate = Int where 1 <= it <= 1000
@@ -78,7 +78,9 @@ fn draw_frames(options: Options) -> u8 {
   frame_time = if options.fast { none } else { 1s / options.fps }
   cores.at_most(max(cores.count() - cores_for_terminal, 1))
   ((ending, tally), received) = terminal.full_screen(time_to_stop, screen => {
-    with Updates = sender.new_queue<Update>(), Receipts = sender.new_queue<Receipt>() {
+    with Pictures = Shelf.new(),
+        Updates = sender.new_queue<Update>(),
+        Receipts = sender.new_queue<Receipt>() {
       sender.with_sender(palette, (take to_terminal) => {
         var reel = new_reel(options, seed, window)
         (player.play(edit reel, screen, to_terminal, palette, frame_time), Tally.of(reel))

@@ -36,7 +36,7 @@ const most_per_glyph = 48
 pub type Painter {
   pens: List<(Piece<16>, Piece<16>)>,  // each one's background and foreground, if there's color
   skips: List<Piece<8>> = [],          // what moves the cursor right, by each number of columns
-  on_screen: Picture = Picture { columns: 0, rows: 0, glyphs: [] },
+  on_screen: Picture = Picture.empty(),
   line: List<u8> = [],
 }
 
@@ -57,7 +57,7 @@ pub fn Painter.reset(edit self, columns: Size, rows: Size) {
   @line = List.filled((columns + 1) * most_per_glyph, 0)
 }
 
-pub simd fn Painter.paint(edit self, take picture: Picture, edit out: List<u8>) {
+pub simd fn Painter.paint(edit self, picture: Picture, edit out: List<u8>) {
   require picture.columns == @on_screen.columns and picture.rows == @on_screen.rows
 
   var brush = Brush {}
@@ -81,7 +81,7 @@ pub simd fn Painter.paint(edit self, take picture: Picture, edit out: List<u8>) 
   }
 
   out.extend("\x1b[m")
-  @on_screen = picture
+  @on_screen.overwrite(picture)
 }
 
 inline fn for_each_change(glyphs: [Glyph], before: [Glyph], visit: fn(Int)) {

@@ -14,6 +14,15 @@ pub inline fn lower_pen(glyph: Glyph) -> u8 { u8(glyph >> 8) }
 // A window at the top left of the bath.
 pub data Picture { columns: Size, rows: Size, glyphs: List<Glyph> }
 
+pub fn Picture.empty() -> Picture { Picture { columns: 0, rows: 0, glyphs: [] } }
+
+// Unlike an assignment, this reuses the memory.
+pub fn Picture.overwrite(edit self, other: Picture) {
+  (@columns, @rows) = (other.columns, other.rows)
+  @glyphs.clear()
+  @glyphs.extend(other.glyphs)
+}
+
 // Each band is read by the core that stirred it.
 pub fn Picture.of(
   bath: Bath,

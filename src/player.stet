@@ -87,7 +87,7 @@ fn Player.draw(edit self, reel: Reel, direction: Direction, screen: Screen) {
     lines.add("\x1b[{bath_rows + 2}H\x1b[K{status.caption(reel, direction, @is_paused, columns)}")
   }
 
-  @sender.send(Update { clears, picture, status: lines }, @backlog)
+  @sender.send(picture, Update { clears, status: lines }, @backlog)
 }
 
 // Handles keys until it's time for the next frame, or returns why there won't be one.

@@ -16,12 +16,31 @@ const begin_frame = "\x1b[?2026h\x1b[?25l"
 const end_frame = "\x1b[?2026l"
 const clear_screen = "\x1b[2J"
 
-// `status` is written as it is, after the picture.
-pub data Update { clears: Bool, picture: Picture, status: Text }
+// What's sent with a picture. `status` is written as it is, after it.
+pub data Update { clears: Bool, status: Text }
+
+// The pictures that are waiting, in order. They're copied in and out of buffers that stay here,
+// since lists that passed between the threads left several megabytes in their heaps.
+pub type Shelf { waiting: Deque<Picture>, spare: List<Picture> }
+
+pub fn Shelf.new() -> Shelf { Shelf { waiting: Deque(), spare: [] } }
+
+pub fn Shelf.add(edit self, picture: Picture) {
+  var buffer = @spare.pop() else Picture.empty()
+  buffer.overwrite(picture)
+  @waiting.push_back(buffer)
+}
+
+pub fn Shelf.take_oldest(edit self, edit picture: Picture) {
+  buffer = @waiting.pop_front() else panic("a picture is shelved before its update is sent")
+  picture.overwrite(buffer)
+  @spare.push(buffer)
+}
 
 // Each update gets a receipt, which has the reason if it couldn't be written.
 pub type Receipt = written | failed(io.Error)
 
+pub locked port Pictures = Shelf { add, take_oldest }
 pub locked port Updates = Queue<Update> { handle }
 pub locked port Receipts = Queue<Receipt> { handle }
 locked port Writers = cores.Crew<Palette?>
@@ -50,9 +69,10 @@ pub fn with_sender<R: Copy + Owned, E: Copy>(
 }
 
 fn write_updates(take palette: Palette?) {
-  var writer = Writer.new(palette)
+  var writer = Writer.new(palette), picture = Picture.empty()
   while queue.pop(updates) is :ok(update) {
-    receipt = writer.write(update)
+    Pictures.take_oldest(edit picture)
+    receipt = writer.write(picture, update)
     if not queue.put(receipts, receipt) or receipt is :failed(_) { return }
   }
 }
@@ -61,10 +81,11 @@ fn write_updates(take palette: Palette?) {
 pub type Canceled {}
 
 // If that leaves more than `backlog` updates unsent, it waits for some to go.
-pub fn Sender.send(edit self, take update: Update, backlog: Size) {
+pub fn Sender.send(edit self, picture: Picture, take update: Update, backlog: Size) {
   require backlog <= most_unsent
 
-  if edit @own_writer is some(writer) { return check(writer.write(update)) }
+  if edit @own_writer is some(writer) { return check(writer.write(picture, update)) }
+  Pictures.add(picture)
   if not queue.put(updates, update) { fail Canceled {} }
   @unsent += 1
   @wait_for(backlog)
@@ -91,17 +112,16 @@ type Writer { painter: Painter, output: List<u8> = [] }
 
 fn Writer.new(palette: Palette?) -> Writer { Writer { painter: Painter.new(palette) } }
 
-fn Writer.write(edit self, take update: Update) -> Receipt {
-  Update { clears, picture, status } = take update
+fn Writer.write(edit self, picture: Picture, update: Update) -> Receipt {
   @output.clear()
   @output.extend(begin_frame)
-  if clears {
+  if update.clears {
     @output.extend(clear_screen)
     @painter.reset(picture.columns, picture.rows)
   }
 
   @painter.paint(picture, edit @output)
-  @output.extend(status)
+  @output.extend(update.status)
   @output.extend(end_frame)
   io.write_stdout(@output) catch e { return :failed(e) }
   :written
