@@ -94,8 +94,10 @@ inline fn Curve.sample_by(self, estimate: fn(F64) -> F64) -> List<Fraction> {
   estimates.truncate(@axis.cells)
   var from = 0
   while estimates[from..].find_where(entry => entry == unsure) is some(skipped) {
-    from += skipped
-    estimates[from] = @exact_at(from)
+    decreases estimates.size - from
+
+    estimates[from + skipped] = @exact_at(from + skipped)
+    from += skipped + 1
   }
 
   estimates.map(entry => Fraction(entry))

@@ -203,6 +203,8 @@ fn Sweep.advance(edit self, row: [i16], across: Fraction, down: Fraction, edit o
 
 // Repeats each ink's line until it has this width.
 fn resized(row: [i16], width: Width) -> List<i16> {
+  require row.size >= ink_count
+
   narrow = row.size / ink_count
   var wide = List.filled(ink_count * width, i16(0))
   for ink in 0..ink_count {
@@ -210,6 +212,8 @@ fn resized(row: [i16], width: Width) -> List<i16> {
     line[..narrow].copy_from(row[ink * narrow..][..narrow])
     var filled = narrow
     while filled < width {
+      decreases width - filled
+
       count = min(filled, width - filled)
       line.copy_items(0, filled, count)
       filled += count

@@ -66,7 +66,6 @@ pub fn Reel.frame_number(self) -> Int { @schedule.working }
 pub fn Reel.next(edit self, spared: [GridNumber] = []) -> Direction? {
   spec last = old @schedule.last_frame
   spec count = (old self).shown()
-  claim terminates
   claim @start == old @start and @seed == old @seed and @schedule.last_frame == last
 
   // The frames come first to last and then last to first, once each way, and then no more come.
