@@ -83,6 +83,7 @@ fn Player.draw(edit self, reel: Reel, direction: Direction, screen: Screen) {
   picture = Picture.of(reel.working(), reel.stirrer.bands, @palette, bath_columns, bath_rows)
   var lines = ""
   if has_status {
+    lines.reserve(status.rows * status.most_per_column * bath_columns)
     lines.add("\x1b[{bath_rows + 1}H{status.timeline(reel.schedule, bath_columns)}")
     lines.add("\x1b[{bath_rows + 2}H\x1b[K{status.caption(reel, direction, @is_paused, columns)}")
   }

@@ -6,23 +6,32 @@ import ./strokes
 
 pub const rows = 2
 
+// The most bytes that one of the timeline's marks takes. A text that's given its room at once
+// always takes the same size of block, where one that grew would leave the heap with some of every
+// size.
+pub const most_per_column = 3
+
 // The working frame is a dot and each snapshot is a diamond. The line is solid up to the dot.
 pub fn timeline(schedule: Schedule, columns: Int) -> Text {
   require columns >= 1
 
   here = column_of(schedule.working, schedule.last_frame, columns)
   var line = "", drawn = 0
+  line.reserve(most_per_column * columns)
 
   // The snapshots are in order, and none is past the working frame.
   for frame in schedule.snapshots {
     column = column_of(frame, schedule.last_frame, columns)
     if drawn <= column < here {
-      line.add("{"─".repeat(column - drawn)}◆")
+      for _ in drawn..column { line.add("─") }
+      line.add("◆")
       drawn = column + 1
     }
   }
 
-  line.add("{"─".repeat(here - drawn)}●{"·".repeat(columns - here - 1)}")
+  for _ in drawn..here { line.add("─") }
+  line.add("●")
+  for _ in here + 1..columns { line.add("·") }
   line
 }
 
