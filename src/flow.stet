@@ -36,8 +36,11 @@ const half = lanes / 2
 type Lanes = [i16; lanes]
 type Inks = [Lanes; ink_count]
 
-// A narrower bath is repeated sideways until it's this wide, which changes nothing as it wraps.
+// A narrower bath is put at the left of one that has `padded_width`, with a copy of the two columns
+// that it would wrap around to on each side.
 const min_width = 2 * lanes
+const padded_width = min_width + 2
+type PaddedRow = [i16; ink_count * padded_width]
 type Width = Int where min_width <= it <= max_side * cells_per_column
 
 // How far each cell moves toward the amounts two before it, one before it, one after it and two
@@ -121,17 +124,13 @@ fn prefetch(rows: [i16]) {
 }
 
 fn Sweep.new(flow: Flow, take strips: List<Strip>) -> Sweep {
-  columns = flow.across.by_column.size
-  width = Width(min_width.round_up(columns))
-  if width == columns {
-    return Sweep.for_columns(flow.across.by_column, flow.down.by_column, strips)
-  }
+  (across, down) = (flow.across.by_column[..], flow.down.by_column[..])
+  if across.size >= min_width { return Sweep.for_columns(across, down, strips) }
 
-  Sweep.for_columns(
-    List.filled_by(width, x => flow.across.by_column[x % columns]),
-    List.filled_by(width, x => flow.down.by_column[x % columns]),
-    strips,
-  )
+  var padded_across = [Fraction(0); padded_width], padded_down = [Fraction(0); padded_width]
+  padded_across[..across.size].copy_from(across)
+  padded_down[..down.size].copy_from(down)
+  Sweep.for_columns(padded_across, padded_down, strips)
 }
 
 simd fn Sweep.for_columns(across: [Fraction], down: [Fraction], take strips: List<Strip>) -> Sweep {
@@ -184,7 +183,7 @@ fn Sweep.read(edit self, row: [i16], across: Fraction) {
   if row.size == ink_count * @width {
     @read_wide(row, across)
   } else {
-    @read_wide(resized(row, @width), across)
+    @read_wide(padded(row), across)
   }
 }
 
@@ -193,31 +192,23 @@ fn Sweep.read(edit self, row: [i16], across: Fraction) {
 fn Sweep.advance(edit self, row: [i16], across: Fraction, down: Fraction, edit out: [i16]) {
   if row.size == ink_count * @width { return @advance_wide(row, across, down, edit out) }
 
-  var wide = List.filled(ink_count * @width, i16(0))
-  @advance_wide(resized(row, @width), across, down, edit wide)
+  var wide: PaddedRow = [0; ink_count * padded_width]
+  @advance_wide(padded(row), across, down, edit wide)
   width = row.size / ink_count
   for ink in 0..ink_count {
     out[ink * width..][..width].copy_from(wide[ink * @width..][..width])
   }
 }
 
-// Repeats each ink's line until it has this width.
-fn resized(row: [i16], width: Width) -> List<i16> {
-  require row.size >= ink_count
-
-  narrow = row.size / ink_count
-  var wide = List.filled(ink_count * width, i16(0))
+inline fn padded(row: [i16]) -> PaddedRow {
+  width = row.size / ink_count
+  var wide: PaddedRow = [0; ink_count * padded_width]
   for ink in 0..ink_count {
-    edit line = wide[ink * width..][..width]
-    line[..narrow].copy_from(row[ink * narrow..][..narrow])
-    var filled = narrow
-    while filled < width {
-      decreases width - filled
-
-      count = min(filled, width - filled)
-      line.copy_items(0, filled, count)
-      filled += count
-    }
+    line = row[ink * width..][..width]
+    edit wide_line = wide[ink * padded_width..][..padded_width]
+    wide_line[..width].copy_from(line)
+    wide_line[width..][..2].copy_from(line[..2])
+    wide_line[padded_width - 2..].copy_from(line[width - 2..])
   }
 
   wide

@@ -80,7 +80,7 @@ test "it gives the plain version's bits" (columns: FewColumns, rows: FewRows, se
   expect grid == expected
 }
 
-type ManyColumns = Int where 31 <= it <= 82
+type ManyColumns = Int where 29 <= it <= 82
 
 // Each column's entry is below a limit that changes now and then, so that some strips are slow.
 fn gentle_current(edit rng: random.Rng, shape: Shape) -> Current {
