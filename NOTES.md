@@ -7,10 +7,14 @@
 - **Is the last frame shown once or twice at the turn?** "Exactly once" is read as once in each
   direction, so the last frame ends the way forwards and also begins the way back.
 - **Does the memory limit cover drawing?** It's read as a limit on grids of ink: eight slots, one
-  working grid, and a few rows while a step is taken. Drawing also keeps the text of the frame that's
-  being sent, and two bytes for each character on the screen, so that it only sends what changed.
-  That record is a fortieth of a grid, no frame can be rebuilt from it, and without it a terminal
-  such as tmux takes about four times as long.
+  working grid, and a few rows for each core while a step is taken. Drawing also keeps the text of
+  the frame that's being sent, and two bytes for each character on the screen, so that it only sends
+  what changed. That picture is a fortieth of a grid, and no frame can be rebuilt from it. With
+  `--fast`, up to 32 more wait their turn to be sent, and each is shown once and dropped. All of them
+  together are smaller than the grid that's saved by keeping the first slot as one ink for each cell.
+- **Do the terminal's bytes have to stay the same, or only its pictures?** Tuning kept every byte.
+  Sending each frame's characters grouped by color would show the same pictures in about half as
+  many, and on a fast run the terminal is now much of the time.
 
 ## Rules that must always hold
 1. Each frame that I see going backwards is, bit for bit, the one that I saw going forwards.
@@ -24,12 +28,16 @@
 
 ## Other rules that a user would notice
 - A run has from 0 to 4,294,967,295 steps. A bath has from 1 to 1,000 columns and rows, so it doesn't
-  fill a larger terminal. The largest takes about 720 MB.
+  fill a larger terminal. The largest takes about 650 MB.
 - The bath keeps its size for the whole run. A window that's smaller shows its top left, and one of
   under three rows leaves out the timeline and the caption.
 - A listing's bath is 80 by 22 unless the options say otherwise. A dumb terminal gets the listing.
 - It plays at 40 frames a second, and rests on the first and last frames. `--fast` overrides both,
   and `--fps` too.
+- It uses every core on a bath that's large enough, but leaves two for the terminal while it draws.
+  STET_CORES lowers the number, and the output is the same on any number.
+- With `--fast`, the screen may be up to 32 frames behind the stirring, or fewer on a slow terminal.
+  They're all shown before a pause or `q` takes effect, but a signal drops them.
 - The seed also picks one of four sets of inks. They're shown in full color, 256 colors or 16, as the
   terminal allows, and as characters under NO_COLOR.
 - A run that's stopped early reports its frame and its steps so far, and doesn't call them a minimum.

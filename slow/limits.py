@@ -52,6 +52,7 @@ for columns, rows in [(80, 24), (120, 40), (200, 50)]:
 # A run that's fifty times as long takes no more memory, give or take a few pages.
 assert peak_kb(80, 22, 100_000) < peak_kb(80, 22, 2_000) + 256
 
-# The largest bath takes nine grids, and not ten. A character is 8 cells of 5 inks, of 2 bytes each.
+# The largest bath takes eight grids and the starting picture, and not nine grids. A character is 8
+# cells of 5 inks, of 2 bytes each.
 grid_kb = 1000 * 1000 * 80 / 1024
-assert 9 * grid_kb <= peak_kb(1000, 1000, 200) < 9.5 * grid_kb
+assert 8 * grid_kb <= peak_kb(1000, 1000, 200) < 8.5 * grid_kb
