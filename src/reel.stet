@@ -86,6 +86,8 @@ pub fn Reel.next(edit self, spared: [GridNumber] = []) -> Direction? {
 
   loop {
     decreases max(@schedule.moves_to_next_frame(), 0)
+
+    // The moves that come before a frame show nothing, and leave the start and the length alone.
     invariant @shown() == count and @start == old @start and @schedule.last_frame == last
     invariant strokes.motion_at.calls.size == @schedule.steps_taken - old @schedule.steps_taken
 
