@@ -19,11 +19,17 @@ that are in the slots. Either way, it ends with a report:
     Seed 5, 80 by 22: 1,001 frames each way.
     Forward steps: 4,290 (1,000 to stir, 3,290 to unstir), the minimum for 8 slots.
 
-On four cores with AVX-512, 5,000 steps there and back at 200 by 50 take 1.4 s in a pipe, in 8.5 MB,
-and 3 to 4 s on a pseudo-terminal that's read at once, in 9.7 MB. When other work loaded the machine
-heavily, they took about 4 s and 5 to 10 s, and a thousand steps reversed in 0.2 s at 80 by 24, 0.5 s
-at 120 by 40 and 1.1 s at 200 by 50. No frame is skipped, so a slow terminal adds its own time. That
-run sends it about 450 MB.
+These times are for 5,000 steps there and back at 200 by 50, on four cores with AVX-512. Other work
+was loading the machine, and the version before tuning was timed in the same few minutes.
+
+| | Now | Before tuning |
+|-|-|-|
+| Drawn on a pseudo-terminal that's read at once | 4.8 s, 9.8 MB | 14 s, 8.6 MB |
+| Listed into a pipe | 3.4 s, 8.6 MB | 10.7 s, 8.5 MB |
+
+Under a like load, a thousand steps reversed in 0.2 s at 80 by 24, 0.5 s at 120 by 40 and 1.1 s at
+200 by 50. No frame is skipped, so a slow terminal adds its own time. The long run sends it about
+450 MB.
 
 ## How it works
 | In src/ | What it has |
