@@ -5,7 +5,7 @@
 // few that come close to a boundary, and those are worked out exactly.
 import math { tau }
 import cpu/simd512
-import ./flow { Fraction }
+import ./blend { Fraction }
 
 // These all stay between -1 and 1. A wave holds its frequency.
 pub type Form = flat | sine(F64) | cosine(F64) | teeth(F64) | bell | slope | bend

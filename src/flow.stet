@@ -1,40 +1,19 @@
-// Moves and blurs the ink. This is the hot loop, so it's all 16-bit fixed-point arithmetic, which
-// runs in vectors and gives the same bits every time.
-//
-// A step moves the ink across and then down, by less than a cell. Each cell takes what was just
-// upstream of it, from a quartic through its five nearest cells. Straight lines between two cells
-// would turn the bath to mud within a stroke or two, so the blur is mixed in separately.
-//
-// Both moves are made in one sweep from top to bottom, so each amount is read and written once.
+// Moves and blurs the ink, which is the hot loop. A step moves it across and then down, by less
+// than a cell. Both moves are made in one sweep from top to bottom, so each amount is read and
+// written once.
 import cpu/simd512
-import ./bath { Bath, cells_per_column, full, ink_count, max_side }
-
-// A number between -1 and 1, in units of 2^-15.
-pub type Fraction = i16 where it > -32768
+import ./bath { Bath, cells_per_column, ink_count, max_side }
+import ./blend { Fraction, Inks, Lanes, Near, Stream, lanes, peak }
 
 // The speed at a cell, in cells per step, is its column's entry times its row's.
 pub data Current { by_column: List<Fraction>, by_row: List<Fraction> }
 
 pub data Flow { across: Current, down: Current }
 
-// The share of each neighbor that bleeds into a cell in every step, even in still water. The
-// quartic gets what's left after twice that goes to each side, so that no ripple can grow.
-const blur: i16 = 128
-const quartic_share = 32768 - 4 * Int(blur)
-const sixth = i16(quartic_share / 6)
-const twenty_fourth = i16(quartic_share / 24)
-
-// Up to this speed, the outer two cells' weights are too small to change any amount.
-const slow_speed = 18
-
-// The bath is cut into strips of this many columns. The first is the seam, which has the last half
+// The bath is cut into strips of `lanes` columns. The first is the seam, which has the last half
 // strip of columns and then the first, so it's the only one that wraps around. The last strip may
 // overlap the one before it.
-const lanes = 32
 const half = lanes / 2
-
-type Lanes = [i16; lanes]
-type Inks = [Lanes; ink_count]
 
 // A narrower bath is put at the left of one that has `padded_width`, with a copy of the two columns
 // that it would wrap around to on each side.
@@ -42,13 +21,6 @@ const min_width = 2 * lanes
 const padded_width = min_width + 2
 type PaddedRow = [i16; ink_count * padded_width]
 type Width = Int where min_width <= it <= max_side * cells_per_column
-
-// How far each cell moves toward the amounts two before it, one before it, one after it and two
-// after it. All the inks share these.
-type Weights = [Lanes; 4]
-
-// A strip's entries in one current, and its weights in the row that's being moved that way.
-type Stream { by_column: Lanes, weights: Weights }
 
 // `recent` has the last four rows that have been moved across, each at its number modulo four.
 type Strip { across: Stream, down: Stream, recent: [Inks; 4] }
@@ -172,12 +144,6 @@ inline fn strip_of(by_column: [Fraction], number: Int, width: Width) -> Lanes {
   entries
 }
 
-inline fn peak(entries: Lanes) -> u16 {
-  var most: u16 = 0
-  for k in 0..lanes { most = max(most, entries[k].abs()) }
-  most
-}
-
 // Takes in one of the four rows that come before any can be given back.
 fn Sweep.read(edit self, row: [i16], across: Fraction) {
   if row.size == ink_count * @width {
@@ -239,9 +205,13 @@ simd fn Sweep.advance_wide(
 
   (width, count) = (@width, @rows_read)
   @move_across(row, across, (edit strip, peaks, left, moved) => {
-    next = blend(strip.down.weights, is_slow(peaks.down, down), (ink, i) => {
-      if i == 4 { moved[ink] } else { strip.recent[(count + i) % 4][ink] }
-    })
+    next = strip.down.blend(peaks.down, down, ink => [
+      strip.recent[count % 4][ink],
+      strip.recent[(count + 1) % 4][ink],
+      strip.recent[(count + 2) % 4][ink],
+      strip.recent[(count + 3) % 4][ink],
+      moved[ink],
+    ])
 
     for ink in 0..ink_count {
       strip.recent[count % 4][ink] = moved[ink]
@@ -279,98 +249,33 @@ inline fn Sweep.move_across(
 
   for number in 1..strips.size {
     left = left_edge(number, width)
-    moved = blend(
-      strips[number].across.weights,
-      is_slow(peaks[number].across, factor),
-      (ink, i) => { load(row, ink * width + left - 2 + i) },
+    moved = strips[number].across.blend(
+      peaks[number].across,
+      factor,
+      ink => load_near(row, ink * width + left),
     )
 
     use(edit strips[number], peaks[number], left, moved)
   }
 
-  moved = blend(strips[0].across.weights, is_slow(peaks[0].across, factor), (ink, i) => {
-    load(seam[ink], half - 2 + i)
-  })
-
+  moved = strips[0].across.blend(peaks[0].across, factor, ink => load_near(seam[ink], half))
   use(edit strips[0], peaks[0], none, moved)
   @rows_read += 1
+}
+
+// Loads the lanes that begin at `at`, and those that are one and two cells to each side.
+inline fn load_near(amounts: [i16], at: Int) -> Near {
+  [
+    load(amounts, at - 2),
+    load(amounts, at - 1),
+    load(amounts, at),
+    load(amounts, at + 1),
+    load(amounts, at + 2),
+  ]
 }
 
 inline fn load(amounts: [i16], at: Int) -> Lanes {
   var loaded: Lanes = [0; lanes]
   for k in 0..lanes { loaded[k] = amounts[at + k] }
   loaded
-}
-
-// Multiplies by a fraction, and rounds. Only -1 times -1 would wrap.
-inline fn times(a: i16, b: i16) -> i16 { i16.wrap((i32(a) * i32(b) + (1 << 14)) >> 15) }
-
-inline fn is_slow(most: u16, factor: Fraction) -> Bool {
-  Int(most) * factor.abs() <= slow_speed << 15
-}
-
-// These are Lagrange's weights for the point `speed` cells upstream. The outer two are below 0.05
-// and the inner two below 0.99, so none of the sums wraps. In slow water the speed's square rounds
-// to 0, and only the inner two are used.
-inline fn Stream.weigh(edit self, most: u16, factor: Fraction) {
-  if is_slow(most, factor) {
-    for k in 0..lanes {
-      inner_odd = times(times(@by_column[k], factor), 4 * sixth)
-      @weights[1][k] = blur +% inner_odd
-      @weights[2][k] = blur -% inner_odd
-    }
-
-    return
-  }
-
-  for k in 0..lanes {
-    speed = times(@by_column[k], factor)
-    squared = times(speed, speed)
-    inner = 4 * sixth -% times(squared, sixth)
-    outer = times(squared, twenty_fourth) -% twenty_fourth
-    (inner_even, inner_odd) = (times(squared, inner) +% blur, times(speed, inner))
-    (outer_even, outer_odd) = (times(squared, outer), times(speed, outer +% outer))
-    @weights[0][k] = outer_even +% outer_odd
-    @weights[1][k] = inner_even +% inner_odd
-    @weights[2][k] = inner_even -% inner_odd
-    @weights[3][k] = outer_even -% outer_odd
-  }
-}
-
-// Blends five neighbors of each ink in a strip, which `neighbor` gives by their place from 0 to 4.
-// It adds up differences from the middle one, so flat color stays exactly flat. Amounts have 14
-// bits, which leaves room for the quartic to overshoot at a sharp edge without wrapping, and the
-// overshoot is then cut off.
-inline fn blend(weights: Weights, is_slow_water: Bool, neighbor: fn(Int, Int) -> Lanes) -> Inks {
-  if is_slow_water { return blend_slow(weights, neighbor) }
-
-  var blended: Inks = [[0; lanes]; ink_count]
-  for ink in 0..ink_count {
-    (before2, before1, middle) = (neighbor(ink, 0), neighbor(ink, 1), neighbor(ink, 2))
-    (after1, after2) = (neighbor(ink, 3), neighbor(ink, 4))
-    for k in 0..lanes {
-      amount = middle[k]
-      before =
-        times(before2[k] -% amount, weights[0][k]) +% times(before1[k] -% amount, weights[1][k])
-      after = times(after1[k] -% amount, weights[2][k]) +% times(after2[k] -% amount, weights[3][k])
-      blended[ink][k] = (amount +% before +% after).clamp(0, full)
-    }
-  }
-
-  blended
-}
-
-// The two weights are small and positive, so nothing overshoots.
-inline fn blend_slow(weights: Weights, neighbor: fn(Int, Int) -> Lanes) -> Inks {
-  var blended: Inks = [[0; lanes]; ink_count]
-  for ink in 0..ink_count {
-    (before, middle, after) = (neighbor(ink, 1), neighbor(ink, 2), neighbor(ink, 3))
-    for k in 0..lanes {
-      blended[ink][k] = middle[k]
-        +% times(before[k] -% middle[k], weights[1][k])
-        +% times(after[k] -% middle[k], weights[2][k])
-    }
-  }
-
-  blended
 }

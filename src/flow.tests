@@ -1,5 +1,6 @@
 import random
-import ./bath { Shape }
+import ./bath { Shape, full }
+import ./blend { blur, sixth, slow_speed, twenty_fourth }
 import ./helpers { strongest_ink }
 
 // The plain version works a cell at a time, from one whole grid into another, in Ints that can't
