@@ -1,5 +1,6 @@
 // The grid of ink. It wraps around, so what's combed off one edge comes back in at the other.
 import cpu/simd512
+import ./model
 
 pub const ink_count = 5
 pub const max_side = 1000
@@ -20,14 +21,20 @@ pub data Shape { columns: Side, rows: Side }
 pub fn Shape.width(self) -> Int { @columns * cells_per_column }
 pub fn Shape.height(self) -> Int { @rows * cells_per_row }
 
+// How many amounts a row of cells has, and the whole bath.
+pub fn Shape.row_size(self) -> Int { ink_count * @width() }
+pub fn Shape.size(self) -> Int { @height() * @row_size() }
+
 // The amounts are stored a row at a time, and within a row an ink at a time, so that a step is made
 // of long runs of the same arithmetic. Each is from 0 to `full`.
 pub data Bath { shape: Shape, amounts: List<i16> }
 
-// A bath with no ink at all, not even paper.
-pub fn Bath.empty(shape: Shape) -> Bath {
-  Bath { shape, amounts: List.filled(shape.height() * ink_count * shape.width(), 0) }
+pub spec fn Bath.is_sound(self) -> Bool {
+  @amounts.size == @shape.size() and model.is_ink(@amounts)
 }
+
+// A bath with no ink at all, not even paper.
+pub fn Bath.empty(shape: Shape) -> Bath { Bath { shape, amounts: List.filled(shape.size(), 0) } }
 
 // A bath of ink 0, which is the color of the paper.
 pub fn Bath.clear(shape: Shape) -> Bath {

@@ -15,10 +15,10 @@ fn plain_pass(from: Bath, current: Current, dx: Int, dy: Int) -> Bath {
     for x in 0..from.shape.width() {
       weights = plain_weights(product(current.by_column[x], current.by_row[y]))
       for ink in 0..ink_count {
-        here = amount_at(from, x, y, ink)
+        here = ink_at(from, x, y, ink)
         var sum = here
         for (offset, weight) in weights {
-          sum += product(amount_at(from, x + offset * dx, y + offset * dy, ink) - here, weight)
+          sum += product(ink_at(from, x + offset * dx, y + offset * dy, ink) - here, weight)
         }
 
         to.amounts[from.shape.start_of(y, ink) + x] = i16(sum.clamp(0, full))
@@ -43,7 +43,7 @@ fn plain_weights(speed: Int) -> [(Int, Int); 4] {
   ]
 }
 
-fn amount_at(grid: Bath, x: Int, y: Int, ink: Int) -> Int {
+fn ink_at(grid: Bath, x: Int, y: Int, ink: Int) -> Int {
   shape = grid.shape
   grid.amounts[shape.start_of(y.floor_mod(shape.height()), ink) + x.floor_mod(shape.width())]
 }
@@ -142,7 +142,7 @@ test "ink bleeds in still water, and a step loses information" {
   var spot = Bath.clear(shape)
   spot.set_ink(3, 3, 1)
   carry(edit spot, still)
-  expect amount_at(spot, 4, 3, 1) > 0 and amount_at(spot, 3, 3, 1) < full
+  expect ink_at(spot, 4, 3, 1) > 0 and ink_at(spot, 3, 3, 1) < full
 
   // These two differ, and yet have the same next frame, so no arithmetic could undo the step.
   var first = Bath.clear(shape), second = Bath.clear(shape)

@@ -68,6 +68,7 @@ fn Stirrer.stir_bands(edit self, source: [i16]?, edit bath: Bath, seed: u64, ste
   (shape, count, size) = (bath.shape, @bands.count(), @bands.size())
   (edge, band_height) = (edge_size(shape), @bands.rows * cells_per_row)
   motion = strokes.motion_at(shape, seed, step)
+  whole_before: ProofOnly<Bath> = proof_only(bath)
   edges = @edges[..]
   edit next_edges = @next_edges[..]
   edit scratch = @scratch[..]
@@ -84,7 +85,14 @@ fn Stirrer.stir_bands(edit self, source: [i16]?, edit bath: Bath, seed: u64, ste
       Source { above, rows: none, below: edges.chunk((2 * number + 2) % (2 * count), edge) }
     }
 
-    flow.carry_band(edit band, number * band_height, before, motion.flow, edit scratch[number])
+    flow.carry_band(
+      edit band,
+      number * band_height,
+      before,
+      motion.flow,
+      edit scratch[number],
+      whole_before,
+    )
     if motion.disc is some(disc) { disc.lay(edit band, number * band_height, shape) }
     copy_edges(band, edit next_edges.chunk(number, 2 * edge))
   })

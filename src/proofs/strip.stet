@@ -1,0 +1,89 @@
+// Why a strip's lanes have the amounts that the model gives for their columns.
+part of strip
+
+// Whether these are the strip's amounts of one ink.
+spec fn Place.has_line(self, line: Lanes, row: [i16], ink: Int) -> Bool {
+  every k in 0..lanes { line[k] == amount_at(row, ink * @width + @column(k)) }
+}
+
+spec fn Place.has_lines(self, near: Near, rows: [List<i16>], ink: Int) -> Bool {
+  rows.size == 5 and every i in 0..5 { @has_line(near[i], rows[i], ink) }
+}
+
+// Whether all that changed in a row was changed to what `right` has.
+spec fn only_mends(before: [i16], after: [i16], right: [i16]) -> Bool {
+  after.size == before.size
+    and every at in 0..after.size { after[at] == before[at] or after[at] == amount_at(right, at) }
+}
+
+proof fn line_moves_across(
+  place: Place,
+  row: [i16],
+  stream: Stream,
+  factor: Int,
+  by_column: [Fraction],
+  ink: Int,
+  near: Near,
+  line: Lanes,
+) {
+  require 0 <= ink < ink_count and place.has_entries(stream.by_column, by_column)
+  require stream.is_blend(line, factor, near)
+  require every i in 0..5 {
+    every k in 0..lanes {
+      near[i][k]
+        == amount_at(row, ink * place.width + wrapped(place.column(k) + i - 2, place.width))
+    }
+  }
+
+  claim place.has_line(line, moved_across(row, by_column, factor), ink)
+
+  prove every k in 0..lanes {
+    line[k] == amount_at(moved_across(row, by_column, factor), ink * place.width + place.column(k))
+  } by {
+    model.cell_moves_across(row, by_column, factor, ink, place.column(k))
+  }
+}
+
+proof fn recent_lines_are_near(
+  place: Place,
+  recent: Recent,
+  newest: Inks,
+  count: Size,
+  rows: [List<i16>],
+  ink: Ink,
+) {
+  require count >= 4 and rows.size == count + 1 and place.remembers(recent, rows[..count])
+  require is_ink(rows[count]) and place.has_amounts(newest, rows[count])
+  claim place.has_lines(near_rows(recent, newest, count, ink), rows[count - 4..], ink)
+  claim are_ink(near_rows(recent, newest, count, ink))
+
+  prove every y in count - 4..count {
+    is_ink(rows[y]) and place.has_amounts(recent[y % 4], rows[y])
+  }
+
+  prove place.has_line(recent[count % 4][ink], rows[count - 4], ink)
+  prove place.has_line(recent[(count + 1) % 4][ink], rows[count - 3], ink)
+  prove place.has_line(recent[(count + 2) % 4][ink], rows[count - 2], ink)
+  prove place.has_line(recent[(count + 3) % 4][ink], rows[count - 1], ink)
+}
+
+proof fn line_moves_down(
+  place: Place,
+  rows: [List<i16>],
+  stream: Stream,
+  factor: Int,
+  by_column: [Fraction],
+  ink: Int,
+  near: Near,
+  line: Lanes,
+) {
+  require 0 <= ink < ink_count and place.has_entries(stream.by_column, by_column)
+  require stream.is_blend(line, factor, near) and place.has_lines(near, rows, ink)
+  claim place.has_line(line, moved_down(rows, by_column, factor), ink)
+
+  prove every k in 0..lanes {
+    line[k] == amount_at(moved_down(rows, by_column, factor), ink * place.width + place.column(k))
+  } by {
+    model.cell_moves_down(rows, by_column, factor, ink, place.column(k))
+  }
+}
