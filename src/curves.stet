@@ -54,6 +54,8 @@ fn bell(x: F64) -> F64 { (-0.5 * x * x).exp() }
 
 // Gives `exact_at` for every cell.
 pub simd fn Curve.sample(self) -> List<Fraction> {
+  claim result.size == @axis.cells
+
   simd512.enable()
   match @form {
     :flat => List.filled(@axis.cells, @exact_at(0))

@@ -3,9 +3,11 @@
 // numbers.
 part proofs/model
 
-import ./bath { Bath, full, ink_count }
+import ./bath { Bath, Shape, full, ink_count }
 import ./blend { Fraction }
+import ./disc { Disc }
 import ./flow { Flow }
+import ./strokes { Motion }
 
 // Multiplies by a fraction in units of 2^-15, and rounds.
 pub spec fn product(a: Int, b: Int) -> Int { (a * b + 16384).floor_div(32768) }
@@ -129,6 +131,41 @@ pub spec fn carried(bath: Bath, flow: Flow) -> [i16] {
   size = bath.shape.row_size()
   range_list(0, bath.shape.size())
     .map(at => amount_at(carried_row(bath, flow, at / size), at % size))
+}
+
+// How far apart two cells are along one side of the bath, by the shorter way round.
+pub spec fn distance(a: Int, b: Int, length: Int) -> Int {
+  apart = max(a - b, b - a)
+  min(apart, length - apart)
+}
+
+pub spec fn covers(disc: Disc, shape: Shape, x: Int, y: Int) -> Bool {
+  (dx, dy) = (distance(x, disc.x, shape.width()), distance(y, disc.y, shape.height()))
+  dx * dx + dy * dy <= disc.radius_squared
+}
+
+// Some amounts, with pure ink in each cell that a disc covers.
+pub spec fn laid(amounts: [i16], shape: Shape, disc: Disc) -> [i16] {
+  opaque
+
+  claim result.size == shape.size() and if is_ink(amounts) { is_ink(result) } else { true }
+
+  range_list(0, shape.size()).map(at => {
+    (line, x) = (at / shape.width(), at % shape.width())
+    pure: i16 = if line % ink_count == disc.ink { full } else { 0 }
+    if covers(disc, shape, x, line / ink_count) { pure } else { amount_at(amounts, at) }
+  })
+}
+
+// The bath after a whole step.
+pub spec fn stirred(bath: Bath, motion: Motion) -> Bath {
+  claim result.shape == bath.shape and result.is_sound()
+
+  amounts = carried(bath, motion.flow)
+  Bath {
+    shape: bath.shape,
+    amounts: if motion.disc is some(disc) { laid(amounts, bath.shape, disc) } else { amounts },
+  }
 }
 
 // Whether `whole` has these amounts, from `start` on.

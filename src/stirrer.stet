@@ -3,6 +3,7 @@
 import parallel
 import ./bath { Bath, Shape, cells_per_row, ink_count }
 import ./flow { Scratch, Source }
+import ./model
 import ./strokes
 
 // A smaller band is stirred in less time than it takes to hand it to another core.
@@ -69,6 +70,7 @@ fn Stirrer.stir_bands(edit self, source: [i16]?, edit bath: Bath, seed: u64, ste
   (edge, band_height) = (edge_size(shape), @bands.rows * cells_per_row)
   motion = strokes.motion_at(shape, seed, step)
   whole_before: ProofOnly<Bath> = proof_only(bath)
+  carried: ProofOnly<List<i16>> = proof_only(model.carried(whole_before, motion.flow))
   edges = @edges[..]
   edit next_edges = @next_edges[..]
   edit scratch = @scratch[..]
@@ -93,7 +95,7 @@ fn Stirrer.stir_bands(edit self, source: [i16]?, edit bath: Bath, seed: u64, ste
       edit scratch[number],
       whole_before,
     )
-    if motion.disc is some(disc) { disc.lay(edit band, number * band_height, shape) }
+    if motion.disc is some(disc) { disc.lay(edit band, number * band_height, shape, carried) }
     copy_edges(band, edit next_edges.chunk(number, 2 * edge))
   })
 

@@ -2,8 +2,9 @@
 // the bath's shape, so it can be taken again at any time, and no list of strokes has to be kept.
 import math { tau }
 import random
-import ./bath { Bath, Ink, Shape, full, ink_count }
+import ./bath { Bath, Ink, Shape, ink_count }
 import ./curves { Axis, Curve, slope_gain }
+import ./disc { Disc }
 import ./flow { Current, Flow }
 
 const steps_per_stroke = 40
@@ -31,10 +32,14 @@ data Stroke {
 // What one step does: it carries the ink along a flow, and then may lay a disc of fresh ink.
 pub data Motion { flow: Flow, disc: Disc? }
 
-pub data Disc { x: Int, y: Int, radius: F64, ink: Ink }
+pub spec fn Motion.fits(self, shape: Shape) -> Bool {
+  @flow.fits(shape.width(), shape.height())
+    and if @disc is some(disc) { disc.fits(shape) } else { true }
+}
 
 pub fn motion_at(shape: Shape, seed: u64, step: Int) -> Motion {
   require step >= 0
+  claim result.fits(shape)
 
   stroke = stroke_at(shape, seed, step)
   age = step % steps_per_stroke
@@ -53,9 +58,10 @@ pub fn stir(edit bath: Bath, seed: u64, step: Int) {
   flow.carry(edit bath, motion.flow)
   some(disc) = motion.disc else return
   (width, height) = (bath.shape.width(), bath.shape.height())
-  for dy in -disc.reach()..=disc.reach() {
-    for dx in -disc.reach()..=disc.reach() {
-      if F64(dx * dx + dy * dy) > disc.radius * disc.radius { continue }
+  reach = disc.radius_squared.isqrt()
+  for dy in -reach..=reach {
+    for dx in -reach..=reach {
+      if dx * dx + dy * dy > disc.radius_squared { continue }
       bath.set_ink((disc.x + dx).floor_mod(width), (disc.y + dy).floor_mod(height), disc.ink)
     }
   }
@@ -71,6 +77,8 @@ pub fn tool_at(seed: u64, step: Int) -> Tool {
 }
 
 fn stroke_at(shape: Shape, seed: u64, step: Int) -> Stroke {
+  claim 0 <= result.x < shape.width() and 0 <= result.y < shape.height()
+
   // Stream 0 made the starting picture, and the streams below it shuffle the tools.
   var rng = random.stream(seed, 1 + step / steps_per_stroke)
   (width, height) = (shape.width(), shape.height())
@@ -87,6 +95,8 @@ fn stroke_at(shape: Shape, seed: u64, step: Int) -> Stroke {
 
 // `progress` goes from 0 to 1 over the stroke.
 fn Stroke.flow(self, shape: Shape, progress: F64) -> Flow {
+  claim result.fits(shape.width(), shape.height())
+
   columns = Axis { cells: shape.width(), center: F64(@x), scale: @scale }
   rows = Axis { cells: shape.height(), center: F64(@y), scale: @scale }
   if not @is_upright { return @level_flow(columns, rows, progress) }
@@ -102,6 +112,8 @@ fn transposed(current: Current) -> Current {
 // The flow as if the stroke ran from side to side. Every tool but the dropper moves the ink without
 // squeezing it.
 fn Stroke.level_flow(self, xs: Axis, ys: Axis, progress: F64) -> Flow {
+  claim result.fits(xs.cells, ys.cells)
+
   speed = @sense * min(1.0, 0.2 + 8.0 * progress * (1.0 - progress))  // It eases in and out.
   sway = (tau * progress).sin() * @scale
   match @tool {
@@ -146,31 +158,8 @@ fn still(xs: Axis, ys: Axis) -> Current { current(xs.curve(:flat, 0.0), ys.curve
 fn Stroke.disc(self, age: Int) -> Disc {
   ink = (@ink + 2 * (age / steps_per_ring)) % ink_count
   radius = 0.4 * @scale * (F64(age % steps_per_ring + 1) / F64(steps_per_ring)).sqrt()
-  Disc { x: @x, y: @y, radius, ink }
-}
-
-fn Disc.reach(self) -> Int {
-  @radius.to_int() else panic("a drop is smaller than its bath")
-}
-
-// Lays the part of the disc that falls on some whole rows, which begin at row `top`.
-pub fn Disc.lay(self, edit band: [i16], top: Int, shape: Shape) {
-  (width, reach) = (shape.width(), @reach())
-  squared = (@radius * @radius).to_int() else panic("a drop is smaller than its bath")
-  for dy in -reach..=reach {
-    y = (@y + dy).floor_mod(shape.height()) - top
-    if not (0 <= shape.start_of(y, 0) < band.size) { continue }
-
-    half = min((squared - dy * dy).isqrt(), reach)
-    left = (@x - half).floor_mod(width)
-    right = left + min(2 * half + 1, width)
-    for ink in 0..ink_count {
-      amount: i16 = if ink == @ink { full } else { 0 }
-      edit line = band[shape.start_of(y, ink)..][..width]
-      line[left..min(right, width)].fill(amount)
-      line[..max(right - width, 0)].fill(amount)
-    }
-  }
+  radius_squared = (radius * radius).to_int() else panic("a drop is smaller than its bath")
+  Disc { x: @x, y: @y, radius_squared, ink }
 }
 
 fn current(by_column: Curve, by_row: Curve) -> Current {

@@ -85,3 +85,22 @@ pub proof fn carried_has_row(bath: Bath, flow: Flow, y: Int) {
     unfold carried(bath, flow)
   }
 }
+
+pub proof fn cell_is_laid(amounts: [i16], shape: Shape, disc: Disc, x: Int, y: Int, ink: Int) {
+  spec at = (y * ink_count + ink) * shape.width() + x
+
+  require 0 <= x < shape.width() and 0 <= y < shape.height() and 0 <= ink < ink_count
+
+  claim amount_at(laid(amounts, shape, disc), at)
+    == if not covers(disc, shape, x, y) {
+      amount_at(amounts, at)
+    } else if ink == disc.ink {
+      full
+    } else {
+      0
+    }
+
+  index_splits(y * ink_count + ink, x, shape.width())
+  prove 0 <= at < shape.size()
+  unfold laid(amounts, shape, disc)
+}
