@@ -1,15 +1,5 @@
 import ./bath { Bath }
-
-// The plain version goes through the square around the disc, a cell at a time.
-fn plain_lay(disc: Disc, edit grid: Bath) {
-  (width, height, reach) = (grid.shape.width(), grid.shape.height(), disc.radius_squared.isqrt())
-  for dy in -reach..=reach {
-    for dx in -reach..=reach {
-      if dx * dx + dy * dy > disc.radius_squared { continue }
-      grid.set_ink((disc.x + dx).floor_mod(width), (disc.y + dy).floor_mod(height), disc.ink)
-    }
-  }
-}
+import ./helpers { plain_lay }
 
 type Few = Int where 1 <= it <= 5
 

@@ -69,15 +69,6 @@ type Sweep {
       and place.remembers(@strips[n].recent, @rows)
   }
 
-pub fn carry(edit bath: Bath, flow: Flow) {
-  size = ink_count * bath.shape.width()
-  above = copy bath.amounts[bath.amounts.size - 2 * size..]
-  below = copy bath.amounts[..2 * size]
-  before: ProofOnly<Bath> = proof_only(bath)
-  var scratch = Scratch.new()
-  carry_band(edit bath.amounts, 0, Source { above, rows: none, below }, flow, edit scratch, before)
-}
-
 // What a band of whole rows was before the step, and the two rows on each side of it. It has no
 // `rows` if they're in the band itself.
 pub data Source { above: [i16], rows: [i16]?, below: [i16] }

@@ -1,7 +1,7 @@
 import random
 import ./bath { Shape, full }
 import ./blend { blur, sixth, slow_speed, twenty_fourth }
-import ./helpers { strongest_ink }
+import ./helpers { carry, strongest_ink }
 
 // The plain version works a cell at a time, from one whole grid into another, in Ints that can't
 // wrap.

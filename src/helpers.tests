@@ -1,6 +1,44 @@
 import xxh
 import extra/tui
 import ./bath { Bath, Ink, ink_count }
+import ./disc { Disc }
+import ./flow { Flow, Scratch, Source }
+import ./strokes
+
+// Moves a whole bath as one band, with nothing left from an earlier step.
+pub fn carry(edit grid: Bath, currents: Flow) {
+  size = grid.shape.row_size()
+  above = copy grid.amounts[grid.amounts.size - 2 * size..]
+  below = copy grid.amounts[..2 * size]
+  before: ProofOnly<Bath> = proof_only(grid)
+  var scratch = Scratch.new()
+  flow.carry_band(
+    edit grid.amounts,
+    0,
+    Source { above, rows: none, below },
+    currents,
+    edit scratch,
+    before,
+  )
+}
+
+// The plain version of `Disc.lay` goes through the square around the disc, a cell at a time.
+pub fn plain_lay(disc: Disc, edit grid: Bath) {
+  (width, height, reach) = (grid.shape.width(), grid.shape.height(), disc.radius_squared.isqrt())
+  for dy in -reach..=reach {
+    for dx in -reach..=reach {
+      if dx * dx + dy * dy > disc.radius_squared { continue }
+      grid.set_ink((disc.x + dx).floor_mod(width), (disc.y + dy).floor_mod(height), disc.ink)
+    }
+  }
+}
+
+// Turns frame `step` into the next one, with no bands.
+pub fn stir(edit grid: Bath, seed: u64, step: Int) {
+  motion = strokes.motion_at(grid.shape, seed, step)
+  carry(edit grid, motion.flow)
+  if motion.disc is some(drop) { plain_lay(drop, edit grid) }
+}
 
 // The plain version of `find_strongest_inks`, for one cell.
 pub fn strongest_ink(grid: Bath, x: Int, y: Int) -> Ink {

@@ -5,6 +5,7 @@
 // notes which grid has the frame, and the next step reads that grid and writes a free one.
 import ./bath { Bath }
 import ./binomial { known_minimum, slot_count }
+import ./model { stirred }
 import ./pattern { Pattern }
 import ./schedule { Direction, Move, Schedule, Steps }
 import ./stirrer { Bands, Stirrer }
@@ -33,13 +34,11 @@ pub type Reel {
 
 // What's left in the bath after stirring straight through from the start, with no snapshots.
 pub spec fn frame(start: Bath, seed: u64, number: Int) -> Bath {
-  if number <= 0 { start } else { stirred(frame(start, seed, number - 1), seed, number - 1) }
-}
-
-fn stirred(before: Bath, seed: u64, step: Int) -> Bath {
-  var after = copy before
-  strokes.stir(edit after, seed, step)
-  after
+  if number <= 0 {
+    start
+  } else {
+    stirred(frame(start, seed, number - 1), strokes.motion_at(start.shape, seed, number - 1))
+  }
 }
 
 pub fn Reel.new(take start: Pattern, seed: u64, steps: Steps, cores: Int = 1) -> Reel {
@@ -131,18 +130,17 @@ fn Reel.make_move(edit self, spared: [GridNumber]) -> Move? {
   move = try @schedule.next()
   match move {
     :step => {
-      source = @current
+      (source, motion) = (@current, strokes.motion_at(@start.shape, @seed, step))
       if @saved.has(source) or spared.has(source) {
         @current = free_grid(@saved, spared) else panic("the snapshots always leave a grid free")
         edit stirrer = @stirrer
-        seed = @seed
         @grids.edit_two(
           source,
           @current,
-          (edit from, edit to) => stirrer.stir_from(from, edit to, seed, step),
+          (edit from, edit to) => stirrer.stir_from(from, edit to, motion),
         )
       } else {
-        @stirrer.stir(edit @grids[source], @seed, step)
+        @stirrer.stir(edit @grids[source], motion)
       }
     }
     :save(_) => @saved.push(@current)

@@ -1,4 +1,5 @@
 import ./bath { Shape }
+import ./helpers { stir }
 
 const tiny = Shape { columns: 3, rows: 1 }
 
@@ -6,7 +7,7 @@ const tiny = Shape { columns: 3, rows: 1 }
 fn film(start: Bath, seed: u64, steps: Steps) -> List<Bath> {
   var frames: List<Bath> = [start], grid = copy start
   for step in 0..steps {
-    strokes.stir(edit grid, seed, step)
+    stir(edit grid, seed, step)
     frames.push(grid)
   }
 

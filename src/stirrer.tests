@@ -1,3 +1,4 @@
+import ./helpers { stir }
 import ./pattern { Pattern }
 
 type FewColumns = Int where 1 <= it <= 36
@@ -8,12 +9,13 @@ fn expect_plain_steps(bands: Bands, seed: u64, first: Int, count: Int) {
   var stirrer = Stirrer.new(bands)
   stirrer.take_up(grid)
   for step in first..first + count {
-    strokes.stir(edit expected, seed, step)
+    stir(edit expected, seed, step)
+    motion = strokes.motion_at(bands.shape, seed, step)
     if (step - first) % 2 == 0 {
-      stirrer.stir(edit grid, seed, step)
+      stirrer.stir(edit grid, motion)
     } else {
       source = replace(edit grid, Bath.empty(bands.shape))
-      stirrer.stir_from(source, edit grid, seed, step)
+      stirrer.stir_from(source, edit grid, motion)
     }
 
     expect grid == expected

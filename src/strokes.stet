@@ -2,7 +2,7 @@
 // the bath's shape, so it can be taken again at any time, and no list of strokes has to be kept.
 import math { tau }
 import random
-import ./bath { Bath, Ink, Shape, ink_count }
+import ./bath { Ink, Shape, ink_count }
 import ./curves { Axis, Curve, slope_gain }
 import ./disc { Disc }
 import ./flow { Current, Flow }
@@ -46,24 +46,6 @@ pub fn motion_at(shape: Shape, seed: u64, step: Int) -> Motion {
   Motion {
     flow: stroke.flow(shape, F64(age) / F64(steps_per_stroke)),
     disc: if stroke.tool is :dropper { stroke.disc(age) } else { none },
-  }
-}
-
-// Takes the step that turns frame `step` into the next one. This says what a step is, and a
-// Stirrer does the same on several cores.
-pub fn stir(edit bath: Bath, seed: u64, step: Int) {
-  require step >= 0
-
-  motion = motion_at(bath.shape, seed, step)
-  flow.carry(edit bath, motion.flow)
-  some(disc) = motion.disc else return
-  (width, height) = (bath.shape.width(), bath.shape.height())
-  reach = disc.radius_squared.isqrt()
-  for dy in -reach..=reach {
-    for dx in -reach..=reach {
-      if dx * dx + dy * dy > disc.radius_squared { continue }
-      bath.set_ink((disc.x + dx).floor_mod(width), (disc.y + dy).floor_mod(height), disc.ink)
-    }
   }
 }
 

@@ -1,4 +1,5 @@
-import ./helpers { strongest_ink }
+import ./bath { Bath }
+import ./helpers { stir, strongest_ink }
 import ./pattern { Pattern }
 
 const small = Shape { columns: 10, rows: 3 }

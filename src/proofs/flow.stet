@@ -208,5 +208,5 @@ proof fn source_has_row(source: Source, before: Bath, band: [i16], top: Int, cou
       and source.below[y * size - band.size..][..size] == row_at(before, top + y)
   }
 
-  if 0 <= y < count { model.row_is_inside(before, top + y) }
+  if 0 <= y < count { model.row_wraps_once(before, top + y) }
 }

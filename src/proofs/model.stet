@@ -62,11 +62,14 @@ pub proof fn cell_moves_down(
   unfold moved_down(rows, by_column, factor)
 }
 
-pub proof fn row_is_inside(bath: Bath, y: Int) {
-  require 0 <= y < bath.shape.height()
-  claim is_part(row_at(bath, y), bath.amounts, y * bath.shape.row_size())
+pub proof fn row_wraps_once(bath: Bath, y: Int) {
+  spec height = bath.shape.height()
 
-  wraps_once(y, bath.shape.height())
+  require -height <= y < 2 * height
+
+  claim is_part(row_at(bath, y), bath.amounts, wrapped(y, height) * bath.shape.row_size())
+
+  wraps_once(y, height)
   unfold row_at(bath, y)
 }
 
