@@ -15,6 +15,7 @@ import ./report { Tally }
 import ./schedule { Steps }
 import ./sender { Pictures, Receipt, Receipts, Shelf, Update, Updates }
 import ./status
+import ./stirrer { Bands }
 
 type Rate = Int where 1 <= it <= 1000
 
@@ -54,7 +55,12 @@ fn new_reel(options: Options, seed: u64, window: (Int, Int)) -> Reel {
     rows: options.rows else (window.1 - status.rows).clamp(1, max_side),
   }
 
-  Reel.new(Pattern.sprinkled(shape, seed), seed, options.steps, cores.count())
+  Reel.new(
+    Pattern.sprinkled(shape, seed),
+    seed,
+    options.steps,
+    Bands.for_cores(shape, cores.count()),
+  )
 }
 
 fn list_frames(options: Options) {

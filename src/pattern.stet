@@ -3,6 +3,7 @@
 import random
 import cpu/simd512
 import ./bath { Bath, Ink, Shape, full, ink_count }
+import ./model
 
 // Nothing has mixed yet, so each cell has one pure ink, and this takes a tenth of a bath's memory.
 pub data Pattern { shape: Shape, inks: List<u8> } where inks.size == shape.width() * shape.height()
@@ -73,19 +74,69 @@ simd fn find_inks(drops: [Drop], width: Int, start: Int, edit inks: [u8]) {
   }
 }
 
+// The bath that has each cell full of its ink.
+pub spec fn Pattern.poured(self) -> Bath {
+  opaque
+
+  claim result.shape == @shape and result.is_sound()
+
+  width = @shape.width()
+  amounts = range_list(0, @shape.size()).map(at => {
+    line = at / width
+    pure(@inks.get(line / ink_count * width + at % width) else 0, line % ink_count)
+  })
+
+  Bath { shape: @shape, amounts }
+}
+
+spec fn pure(cell: Int, ink: Int) -> i16 {
+  if cell == ink { full } else { 0 }
+}
+
 // Replaces all that's in the bath.
 pub simd fn Pattern.pour(self, edit bath: Bath) {
   require bath.shape == @shape
+  proved require bath.amounts.size == @shape.size()
+  claim never panics
+  claim bath == @poured()
 
   width = @shape.width()
+  spec goal = @poured().amounts
   for y in 0..@shape.height() {
+    invariant bath.shape == @shape and bath.amounts.size == goal.size
+    invariant every at in 0..y * ink_count * width { bath.amounts[at] == goal[at] }
+
     cells = @inks[y * width..][..width]
     for ink in 0..ink_count {
+      invariant bath.shape == @shape and bath.amounts.size == goal.size
+      invariant every at in 0..(y * ink_count + ink) * width { bath.amounts[at] == goal[at] }
+
+      spec start = (y * ink_count + ink) * width
+      proof line_is_poured(self, y, ink)
       edit line = bath.amounts[@shape.start_of(y, ink)..][..width]
       for x in 0..width {
+        invariant line.size == width and every done in 0..x { line[done] == pure(cells[done], ink) }
+
         line[x] = if cells[x] == u8(ink) { full } else { 0 }
       }
+
+      prove line == goal[start..start + width]
     }
+  }
+}
+
+proof fn line_is_poured(pattern: Pattern, y: Int, ink: Int) {
+  spec width = pattern.shape.width()
+  spec start = (y * ink_count + ink) * width
+
+  require 0 <= y < pattern.shape.height() and 0 <= ink < ink_count
+
+  claim (y + 1) * width <= pattern.inks.size and start + width <= pattern.shape.size()
+  claim every x in 0..width {
+    pattern.poured().amounts[start + x] == pure(pattern.inks[y * width + x], ink)
+  } by {
+    model.index_splits(y * ink_count + ink, x, width)
+    unfold pattern.poured()
   }
 }
 

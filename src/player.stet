@@ -71,7 +71,7 @@ fn time_to_show(reel: Reel, frame_time: Duration?) -> Duration {
 
 fn Player.draw(edit self, reel: Reel, direction: Direction, screen: Screen) {
   (columns, rows) = screen.size()
-  shape = reel.start.shape
+  shape = reel.shape()
 
   // The bath can't change size in the middle of a run, so a smaller window shows part of it.
   has_status = rows > status.rows
@@ -80,7 +80,7 @@ fn Player.draw(edit self, reel: Reel, direction: Direction, screen: Screen) {
 
   clears = @window != (columns, rows)
   @window = (columns, rows)
-  picture = Picture.of(reel.working(), reel.stirrer.bands, @palette, bath_columns, bath_rows)
+  picture = Picture.of(reel.working(), reel.grids.bands(), @palette, bath_columns, bath_rows)
   var lines = ""
   if has_status {
     lines.reserve(status.rows * status.most_per_column * bath_columns)

@@ -1,59 +1,42 @@
 // Makes the schedule's moves on real ink, and stops at each frame that's to be shown.
-//
-// The first slot holds the starting picture. The other seven and the working frame share eight
-// grids, which are the only ones in the program. No grid is ever copied: a save or a restore only
-// notes which grid has the frame, and the next step reads that grid and writes a free one.
-import ./bath { Bath }
+import ./bath { Bath, Shape }
 import ./binomial { known_minimum, slot_count }
+import ./grids { GridNumber, Grids }
 import ./model { stirred }
 import ./pattern { Pattern }
 import ./schedule { Direction, Move, Schedule, Steps }
-import ./stirrer { Bands, Stirrer }
+import ./stirrer { Bands }
 import ./strokes
 
-const grid_count = slot_count
-
-pub type GridNumber = Int where 0 <= it < grid_count
-
-pub type Reel {
-  pub readonly seed: u64,
-  pub readonly schedule: Schedule,
-  pub readonly start: Pattern,
-  pub readonly grids: List<Bath>,
-  saved: List<GridNumber>,  // where each snapshot after the first is
-  current: GridNumber,      // where the working frame is, which may be a snapshot's grid
-  pub readonly stirrer: Stirrer,
-}
-  claim @grids.size == grid_count and @saved.size == @schedule.snapshots.size - 1
-
-  // Each grid holds exactly the frame that the schedule takes it for.
-  tested claim @grids[@current] == frame(@start.bath(), @seed, @schedule.working)
-  tested claim every i in 0..@saved.size {
-    @grids[@saved[i]] == frame(@start.bath(), @seed, @schedule.snapshots[i + 1])
+pub type Reel { pub readonly seed: u64, pub readonly schedule: Schedule, pub readonly grids: Grids }
+  // The working grid and each slot hold exactly the frame that the schedule takes them for.
+  claim @grids.working() == frame(@grids.start, @seed, @schedule.working)
+  claim @grids.slots_used == @schedule.snapshots.size
+  claim every slot in 0..@schedule.snapshots.size {
+    @grids.snapshot(slot) == frame(@grids.start, @seed, @schedule.snapshots[slot])
   }
 
-// What's left in the bath after stirring straight through from the start, with no snapshots.
-pub spec fn frame(start: Bath, seed: u64, number: Int) -> Bath {
-  if number <= 0 {
-    start
-  } else {
-    stirred(frame(start, seed, number - 1), strokes.motion_at(start.shape, seed, number - 1))
-  }
+  // If there's no restore to come first, it's ready for a step.
+  claim @schedule.working > @schedule.due or @grids.can_step()
+
+// What's left in the bath after stirring straight through from the start, with no snapshots and no
+// bands.
+pub spec fn frame(start: Pattern, seed: u64, number: Int) -> Bath {
+  if number <= 0 { return start.poured() }
+  stirred(frame(start, seed, number - 1), strokes.motion_at(start.shape, seed, number - 1))
 }
 
-pub fn Reel.new(take start: Pattern, seed: u64, steps: Steps, cores: Int = 1) -> Reel {
-  require cores >= 1
-  claim result.start == old start and result.seed == seed
+pub fn Reel.new(take start: Pattern, seed: u64, steps: Steps, bands: Bands) -> Reel {
+  require bands.shape == start.shape
+  claim result.grids.start == old start and result.seed == seed
   claim result.schedule.last_frame == steps and result.shown() == 0
 
-  var grids = List.filled_by(grid_count, _ => Bath.empty(start.shape))
-  var stirrer = Stirrer.new(Bands.for_cores(start.shape, cores))
-  start.pour(edit grids[0])
-  stirrer.take_up(grids[0])
-  Reel { seed, schedule: Schedule.new(steps), start, grids, saved: [], current: 0, stirrer }
+  Reel { seed, schedule: Schedule.new(steps), grids: Grids.new(start, bands) }
 }
 
-pub fn Reel.working(self) -> read Bath { @grids[@current] }
+pub fn Reel.shape(self) -> Shape { @grids.start.shape }
+
+pub fn Reel.working(self) -> read Bath { @grids.working() }
 
 // How many frames have been shown, in both directions together.
 pub spec fn Reel.shown(self) -> Int { @schedule.unseen + @schedule.last_frame - @schedule.due }
@@ -61,11 +44,13 @@ pub spec fn Reel.shown(self) -> Int { @schedule.unseen + @schedule.last_frame - 
 pub fn Reel.frame_number(self) -> Int { @schedule.working }
 
 // Makes the next frame the working one, and returns which way the reel is going. Returns none
-// when the run is over.
+// when the run is over. It doesn't overwrite any of the `spared` grids.
 pub fn Reel.next(edit self, spared: [GridNumber] = []) -> Direction? {
   spec last = old @schedule.last_frame
   spec count = (old self).shown()
-  claim @start == old @start and @seed == old @seed and @schedule.last_frame == last
+  proved require @spares(spared)
+  claim terminates
+  claim @grids.start == old @grids.start and @seed == old @seed and @schedule.last_frame == last
 
   // The frames come first to last and then last to first, once each way, and then no more come.
   claim @shown() == count + if result is none { 0 } else { 1 }
@@ -77,7 +62,8 @@ pub fn Reel.next(edit self, spared: [GridNumber] = []) -> Direction? {
   claim if count > 2 * last + 1 { result is none }
 
   // A frame depends only on its number, so it's the same in both directions.
-  tested claim @working() == frame(@start.bath(), @seed, @frame_number())
+  claim @working() == frame(@grids.start, @seed, @frame_number())
+  claim every number in spared { @grids.all[number] == old @grids.all[number] }
 
   // Every step is counted, and the count ends at the minimum.
   claim strokes.motion_at.calls.size == @schedule.steps_taken - old @schedule.steps_taken
@@ -87,8 +73,12 @@ pub fn Reel.next(edit self, spared: [GridNumber] = []) -> Direction? {
     decreases max(@schedule.moves_to_next_frame(), 0)
 
     // The moves that come before a frame show nothing, and leave the start and the length alone.
-    invariant @shown() == count and @start == old @start and @schedule.last_frame == last
+    invariant @shown() == count
+      and @grids.start == old @grids.start
+      and @schedule.last_frame == last
     invariant strokes.motion_at.calls.size == @schedule.steps_taken - old @schedule.steps_taken
+    invariant @spares(spared)
+      and every number in spared { @grids.all[number] == old @grids.all[number] }
 
     move = try @make_move(spared)
     if move is :show(direction) { return direction }
@@ -103,10 +93,12 @@ pub data Frame { direction: Direction, number: Int, snapshots: List<Int>, grid: 
 pub fn Reel.next_frames(edit self) -> List<Frame> {
   var frames = List<Frame>(), spared = List<GridNumber>()
   while frames.is_empty() or @can_spare(spared) {
+    invariant spared.size == frames.size and (spared.is_empty() or spared.has(@grids.current))
+
     direction = @next(spared) else break
     snapshots = copy @schedule.snapshots
-    frames.push(Frame { direction, number: @frame_number(), snapshots, grid: @current })
-    spared.push(@current)
+    frames.push(Frame { direction, number: @frame_number(), snapshots, grid: @grids.current })
+    spared.push(@grids.current)
   }
 
   frames
@@ -114,53 +106,36 @@ pub fn Reel.next_frames(edit self) -> List<Frame> {
 
 // Going forwards takes a free grid. Going backwards, the frame has to be in a grid already.
 fn Reel.can_spare(self, spared: [GridNumber]) -> Bool {
-  if @schedule.unseen <= @schedule.last_frame { return free_grid(@saved, spared) is not none }
+  if @schedule.unseen <= @schedule.last_frame { return @grids.free_grid(spared) is not none }
   due = @schedule.due
-  due == @schedule.working or (due > 0 and @schedule.snapshots.has(due))
+  due == @schedule.working or (due > 0 and @schedule.snapshots.last() == due)
+}
+
+// Whether it can get to the next frame without overwriting these grids.
+pub spec fn Reel.spares(self, spared: [GridNumber]) -> Bool {
+  spared.is_empty()
+    or @schedule.working == @schedule.unseen
+    or (@can_spare(spared)
+      and (@schedule.unseen > @schedule.last_frame or spared.has(@grids.current)))
 }
 
 fn Reel.make_move(edit self, spared: [GridNumber]) -> Move? {
-  claim @start == old @start and @seed == old @seed
+  proved require @spares(spared)
+  claim @grids.start == old @grids.start and @seed == old @seed
   claim @shown() == (old self).shown() + if result is some(:show(_)) { 1 } else { 0 }
+  claim every number in spared { @grids.all[number] == old @grids.all[number] }
   claim if result is some(made) and made is not :show(_) {
-    0 <= @schedule.moves_to_next_frame() < (old @schedule).moves_to_next_frame()
+    0 <= @schedule.moves_to_next_frame() < (old @schedule).moves_to_next_frame() and @spares(spared)
   }
 
   step = @schedule.working
   move = try @schedule.next()
   match move {
-    :step => {
-      (source, motion) = (@current, strokes.motion_at(@start.shape, @seed, step))
-      if @saved.has(source) or spared.has(source) {
-        @current = free_grid(@saved, spared) else panic("the snapshots always leave a grid free")
-        edit stirrer = @stirrer
-        @grids.edit_two(
-          source,
-          @current,
-          (edit from, edit to) => stirrer.stir_from(from, edit to, motion),
-        )
-      } else {
-        @stirrer.stir(edit @grids[source], motion)
-      }
-    }
-    :save(_) => @saved.push(@current)
-    :restore(0) => {
-      @current = 0
-      @start.pour(edit @grids[0])
-      @stirrer.take_up(@grids[0])
-    }
-    :restore(slot) => @current = @saved[slot - 1]
-    :show(_) => @saved.truncate(@schedule.snapshots.size - 1)
+    :step => @grids.step(strokes.motion_at(@grids.start.shape, @seed, step), spared)
+    :save(_) => @grids.save()
+    :restore(slot) => @grids.restore(slot)
+    :show(_) => @grids.keep_slots(@schedule.snapshots.size)
   }
 
   move
-}
-
-// This gives the first, so that the busiest grids stay in the cache.
-fn free_grid(saved: [GridNumber], spared: [GridNumber]) -> GridNumber? {
-  for number in 0..grid_count {
-    if not saved.has(number) and not spared.has(number) { return number }
-  }
-
-  none
 }

@@ -7,8 +7,8 @@ import ./reel { Reel, Frame }
 // Describes each frame, and the snapshots that were left when it was shown.
 pub fn frame_lines(reel: Reel, frames: [Frame]) -> List<Text> {
   var baths = List<read Bath>()
-  for frame in frames { baths.push(reel.grids[frame.grid]) }
-  hashes = fingerprint.of_each(baths, reel.stirrer.bands)
+  for frame in frames { baths.push(reel.grids.all[frame.grid]) }
+  hashes = fingerprint.of_each(baths, reel.grids.bands())
   List.filled_by(frames.size, i => {
     slots = frames[i].snapshots.map(frame => "{frame}").join(",")
     "{frames[i].direction.name} {frames[i].number} {hashes[i].hex(16)} slots {slots}"
@@ -22,7 +22,7 @@ pub fn Tally.of(reel: Reel) -> Tally {
   (last_frame, steps_taken) = (reel.schedule.last_frame, reel.schedule.steps_taken)
   Tally {
     seed: reel.seed,
-    shape: reel.start.shape,
+    shape: reel.shape(),
     last_frame,
     frame: reel.frame_number(),
     steps_taken,

@@ -33,6 +33,9 @@ pub type Schedule {
   claim @working <= @unseen <= @last_frame + 1 and @working <= @last_frame
   claim @due == @last_frame or @unseen == @last_frame + 1
 
+  // Until then, each frame is shown as soon as it's made.
+  claim @unseen > @last_frame or @unseen <= @working + 1
+
   // A run of steps ends at the frame that's due, or at a new frame for which there's a free slot.
   claim if @working <= @due {
     @working <= @stop <= @due

@@ -1,8 +1,10 @@
 import ./bath { Shape }
 import ./pattern { Pattern }
+import ./stirrer { Bands }
 
 fn reel_after(frames: Int, steps: Int) -> Reel {
-  var reel = Reel.new(Pattern.sprinkled(Shape { columns: 1, rows: 1 }, 1), 1, steps)
+  shape = Shape { columns: 1, rows: 1 }
+  var reel = Reel.new(Pattern.sprinkled(shape, 1), 1, steps, Bands { shape, rows: 1 })
   for _ in 0..frames { _ = reel.next() }
   reel
 }
