@@ -7,6 +7,7 @@ import cores
 import io
 import terminal
 import ./bath { Shape, Side, max_side }
+import ./binomial { known_minimum, slot_count }
 import ./palette { Palette }
 import ./pattern { Pattern }
 import ./player
@@ -50,6 +51,8 @@ const cores_for_terminal = 2
 fn choose_seed(options: Options) -> u64 { options.seed else u64(Random.below(fresh_seeds)) }
 
 fn new_reel(options: Options, seed: u64, window: (Int, Int)) -> Reel {
+  claim result.seed == seed and result.schedule.last_frame == options.steps and result.shown() == 0
+
   shape = Shape {
     columns: options.columns else window.0.clamp(1, max_side),
     rows: options.rows else (window.1 - status.rows).clamp(1, max_side),
@@ -64,8 +67,22 @@ fn new_reel(options: Options, seed: u64, window: (Int, Int)) -> Reel {
 }
 
 fn list_frames(options: Options) {
+  // There's a line for each frame each way, and then the report, which has the minimum.
+  claim Console.print.calls.size == 2 * (options.steps + 1) + 1
+  claim before report.frame_lines(_, frames) {
+    every i in 0..frames.size {
+      frames[i].comes_after(Console.print.calls.size + i, options.steps)
+    }
+  }
+
+  claim before Tally.summary(tally) {
+    tally.steps_taken == known_minimum(options.steps + 1, slot_count)
+  }
+
   var reel = new_reel(options, choose_seed(options), usual_window)
   loop {
+    invariant reel.schedule.last_frame == options.steps and Console.print.calls.size == reel.shown()
+
     frames = reel.next_frames()
     if frames.is_empty() { break }
     for line in report.frame_lines(reel, frames) { Console.print(line) }

@@ -88,12 +88,44 @@ pub fn Reel.next(edit self, spared: [GridNumber] = []) -> Direction? {
 // A frame that's been shown, with the snapshots that there were then.
 pub data Frame { direction: Direction, number: Int, snapshots: List<Int>, grid: GridNumber }
 
+// Whether it's the one that has to be shown after `count` others.
+pub spec fn Frame.comes_after(self, count: Int, last: Int) -> Bool {
+  if count <= last {
+    @direction == :forwards and @number == count
+  } else {
+    @direction == :backwards and @number == 2 * last + 1 - count and @number >= 0
+  }
+}
+
+// Whether a frame's grid still has it.
+pub spec fn Reel.holds(self, shown: Frame) -> Bool {
+  @grids.all[shown.grid] == frame(@grids.start, @seed, shown.number)
+}
+
 // Goes through the next frames, for as long as that overwrites none of them, so that they can be
 // looked at together. It returns an empty list when the run is over.
 pub fn Reel.next_frames(edit self) -> List<Frame> {
+  spec last = old @schedule.last_frame
+  spec count = (old self).shown()
+  claim terminates
+  claim @grids.start == old @grids.start and @seed == old @seed and @schedule.last_frame == last
+
+  // It passes on each frame once and in order, and only runs out at the end.
+  claim @shown() == count + result.size and result.is_empty() == (count > 2 * last + 1)
+  claim every i in 0..result.size { result[i].comes_after(count + i, last) and @holds(result[i]) }
+  claim if result.is_empty() { @schedule.steps_taken == known_minimum(last + 1, slot_count) }
+
   var frames = List<Frame>(), spared = List<GridNumber>()
   while frames.is_empty() or @can_spare(spared) {
+    decreases 2 * last + 2 - @shown()
+    invariant @grids.start == old @grids.start
+      and @seed == old @seed
+      and @schedule.last_frame == last
+    invariant @shown() == count + frames.size
     invariant spared.size == frames.size and (spared.is_empty() or spared.has(@grids.current))
+    invariant every i in 0..frames.size {
+      frames[i].comes_after(count + i, last) and @holds(frames[i]) and spared[i] == frames[i].grid
+    }
 
     direction = @next(spared) else break
     snapshots = copy @schedule.snapshots

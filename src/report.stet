@@ -2,17 +2,35 @@
 import ./bath { Bath, Shape }
 import ./binomial { slot_count }
 import ./fingerprint
-import ./reel { Reel, Frame }
+import ./reel { Frame, Reel, frame }
 
 // Describes each frame, and the snapshots that were left when it was shown.
 pub fn frame_lines(reel: Reel, frames: [Frame]) -> List<Text> {
+  proved require every shown in frames { reel.holds(shown) }
+
+  // What's hashed is each line's own frame.
+  claim before fingerprint.of_each(baths, _) {
+    baths.size == frames.size and every i in 0..frames.size {
+      baths[i] == frame(reel.grids.start, reel.seed, frames[i].number)
+    }
+  }
+
+  claim result.size == frames.size
+  claim any fingerprint.of_each(_, _) returned hashes {
+    every i in 0..frames.size {
+      hashes.get(i) is some(hash) and result[i] == frame_line(frames[i], hash)
+    }
+  }
+
   var baths = List<read Bath>()
-  for frame in frames { baths.push(reel.grids.all[frame.grid]) }
+  for shown in frames { baths.push(reel.grids.all[shown.grid]) }
   hashes = fingerprint.of_each(baths, reel.grids.bands())
-  List.filled_by(frames.size, i => {
-    slots = frames[i].snapshots.map(frame => "{frame}").join(",")
-    "{frames[i].direction.name} {frames[i].number} {hashes[i].hex(16)} slots {slots}"
-  })
+  List.filled_by(frames.size, i => frame_line(frames[i], hashes[i]))
+}
+
+fn frame_line(shown: Frame, hash: u64) -> Text {
+  slots = shown.snapshots.map(number => "{number}").join(",")
+  "{shown.direction.name} {shown.number} {hash.hex(16)} slots {slots}"
 }
 
 // How far a run got.
