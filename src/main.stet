@@ -14,7 +14,7 @@ import ./player
 import ./reel { Reel }
 import ./report { Tally }
 import ./schedule { Steps }
-import ./sender { Pictures, Receipt, Receipts, Shelf, Update, Updates }
+import ./sender { Notice, Notices, Pictures, Receipt, Receipts, Shelf }
 import ./status
 import ./stirrer { Bands }
 
@@ -102,7 +102,7 @@ fn draw_frames(options: Options) -> u8 {
   cores.at_most(max(cores.count() - cores_for_terminal, 1))
   ((ending, tally), received) = terminal.full_screen(time_to_stop, screen => {
     with Pictures = Shelf.new(),
-        Updates = sender.new_queue<Update>(),
+        Notices = sender.new_queue<Notice>(),
         Receipts = sender.new_queue<Receipt>() {
       sender.with_sender(palette, (take to_terminal) => {
         var reel = new_reel(options, seed, window)

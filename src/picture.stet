@@ -18,6 +18,8 @@ pub fn Picture.empty() -> Picture { Picture { columns: 0, rows: 0, glyphs: [] } 
 
 // Unlike an assignment, this reuses the memory.
 pub fn Picture.overwrite(edit self, other: Picture) {
+  claim self == other
+
   (@columns, @rows) = (other.columns, other.rows)
   @glyphs.clear()
   @glyphs.extend(other.glyphs)

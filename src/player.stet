@@ -1,11 +1,12 @@
 // Plays a reel on the terminal. No frame is ever skipped: if the terminal is slow, the reel is too.
 import tasks
 import terminal { Screen }
+import ./binomial { known_minimum, slot_count }
 import ./palette { Palette }
 import ./picture { Picture }
 import ./reel { Reel }
 import ./schedule { Direction }
-import ./sender { Canceled, Sender, Update, most_unsent }
+import ./sender { Backlog, Canceled, Sender, Update, most_unsent }
 import ./status
 
 pub type Ending = finished | quit | interrupted
@@ -31,7 +32,7 @@ type Player {
 
   // It only gets ahead of the terminal by as many frames as went by between the last two looks for
   // a key. So on a slow terminal, a key doesn't have to wait for a long backlog.
-  backlog: Size = 0,
+  backlog: Backlog = 0,
   frames_since_keys: Size = 0,
 }
 
@@ -43,12 +44,34 @@ pub fn play(
   palette: Palette?,
   frame_time: Duration?,
 ) -> Ending {
+  proved require sender.unsent == 0
+
   var player = Player { palette, sender, keys_read_at: Clock.monotonic() }
   player.show_frames(edit reel, screen, frame_time) catch Canceled(_) { Ending.interrupted }
 }
 
 fn Player.show_frames(edit self, edit reel: Reel, screen: Screen, frame_time: Duration?) -> Ending {
+  proved require @sender.unsent <= most_unsent
+
+  // Each frame is drawn before the reel moves on, and with the direction that the reel gave.
+  claim before Reel.next(_) {
+    after Reel.next returned some(_) { Player.draw returned _ }
+  }
+
+  claim before Player.draw(_, _, direction) {
+    last Reel.next returned some(latest) and latest == direction
+  }
+
+  // It has only finished if the reel has, and all that it drew has been written.
+  claim if succeeds { @sender.unsent == 0 }
+  claim if succeeds and result is :finished {
+    reel.shown() == 2 * (reel.schedule.last_frame + 1)
+      and reel.schedule.steps_taken == known_minimum(reel.schedule.last_frame + 1, slot_count)
+  }
+
   loop {
+    invariant @sender.unsent <= most_unsent
+
     started = Clock.monotonic()
     direction = reel.next() else break
     until = started + time_to_show(reel, frame_time)
@@ -70,6 +93,19 @@ fn time_to_show(reel: Reel, frame_time: Duration?) -> Duration {
 }
 
 fn Player.draw(edit self, reel: Reel, direction: Direction, screen: Screen) {
+  proved require @sender.unsent <= most_unsent
+  claim if succeeds { @sender.unsent <= most_unsent }
+
+  // It sends one picture, of the reel's working frame, with that frame's caption.
+  claim if succeeds { Sender.send.calls.size == 1 }
+  claim before Picture.of(grid) { grid == reel.working() }
+  claim before status.lines(shown, way) { shown.schedule == reel.schedule and way == direction }
+  claim before Sender.send(_, picture, update) {
+    last Picture.of returned made
+      and made == picture
+      and (update.status == "" or (last status.lines returned lines and lines == update.status))
+  }
+
   (columns, rows) = screen.size()
   shape = reel.shape()
 
@@ -81,11 +117,10 @@ fn Player.draw(edit self, reel: Reel, direction: Direction, screen: Screen) {
   clears = @window != (columns, rows)
   @window = (columns, rows)
   picture = Picture.of(reel.working(), reel.grids.bands(), @palette, bath_columns, bath_rows)
-  var lines = ""
-  if has_status {
-    lines.reserve(status.rows * status.most_per_column * bath_columns)
-    lines.add("\x1b[{bath_rows + 1}H{status.timeline(reel.schedule, bath_columns)}")
-    lines.add("\x1b[{bath_rows + 2}H\x1b[K{status.caption(reel, direction, @is_paused, columns)}")
+  lines = if has_status {
+    status.lines(reel, direction, @is_paused, bath_rows, bath_columns, columns)
+  } else {
+    ""
   }
 
   @sender.send(picture, Update { clears, status: lines }, @backlog)
@@ -99,7 +134,13 @@ fn Player.wait(
   screen: Screen,
   until: MonotonicTime,
 ) -> Ending? {
+  proved require @sender.unsent <= most_unsent
+  claim if succeeds { @sender.unsent <= most_unsent }
+  claim if succeeds { result != :finished }
+
   loop {
+    invariant @sender.unsent <= most_unsent
+
     now = Clock.monotonic()
     if not @is_paused and now >= until and now < @keys_read_at + key_check {
       @frames_since_keys += 1
@@ -137,6 +178,9 @@ fn Player.wait(
 }
 
 fn Player.redraw(edit self, reel: Reel, direction: Direction, screen: Screen) {
+  proved require @sender.unsent <= most_unsent
+  claim if succeeds { @sender.unsent <= most_unsent }
+
   @window = none
   @draw(reel, direction, screen)
 }

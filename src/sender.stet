@@ -19,39 +19,59 @@ const clear_screen = "\x1b[2J"
 // What's sent with a picture. `status` is written as it is, after it.
 pub data Update { clears: Bool, status: Text }
 
+pub type Backlog = Size where it <= most_unsent
+
+// A picture stays with its update, so it can't be sent with another's caption.
+pub data Shelved { picture: Picture, update: Update }
+
 // The pictures that are waiting, in order. They're copied in and out of buffers that stay here,
 // since lists that passed between the threads left several megabytes in their heaps.
-pub type Shelf { waiting: Deque<Picture>, spare: List<Picture> }
+pub type Shelf { pub readonly waiting: Deque<Shelved>, spare: List<Picture> }
+  // It has buffers for the backlog and the picture that's about to be written, and never more.
+  claim @waiting.size + @spare.size <= most_unsent + 1
 
-pub fn Shelf.new() -> Shelf { Shelf { waiting: Deque(), spare: [] } }
+pub fn Shelf.new() -> Shelf {
+  claim result.waiting.size == 0
 
-pub fn Shelf.add(edit self, picture: Picture) {
+  Shelf { waiting: Deque(), spare: [] }
+}
+
+pub fn Shelf.add(edit self, picture: Picture, take update: Update) {
+  require @waiting.size <= most_unsent
+  claim @waiting.items() == (old @waiting).items() + [Shelved { picture, update }]
+
   var buffer = @spare.pop() else Picture.empty()
   buffer.overwrite(picture)
-  @waiting.push_back(buffer)
+  @waiting.push_back(Shelved { picture: buffer, update })
 }
 
-pub fn Shelf.take_oldest(edit self, edit picture: Picture) {
-  buffer = @waiting.pop_front() else panic("a picture is shelved before its update is sent")
-  picture.overwrite(buffer)
-  @spare.push(buffer)
+pub fn Shelf.take_oldest(edit self, edit picture: Picture) -> Update {
+  claim (old @waiting).items() == [Shelved { picture, update: result }] + @waiting.items()
+
+  oldest = @waiting.pop_front() else panic("a picture is shelved before its notice is sent")
+  picture.overwrite(oldest.picture)
+  @spare.push(take oldest.picture)
+  take oldest.update
 }
 
-// Each update gets a receipt, which has the reason if it couldn't be written.
+// Tells the writing thread that there's one more picture on the shelf.
+pub data Notice {}
+
+// Each picture gets a receipt, which has the reason if it couldn't be written.
 pub type Receipt = written | failed(io.Error)
 
 pub locked port Pictures = Shelf { add, take_oldest }
-pub locked port Updates = Queue<Update> { handle }
+pub locked port Notices = Queue<Notice> { handle }
 pub locked port Receipts = Queue<Receipt> { handle }
 locked port Writers = cores.Crew<Palette?>
 
 pub fn new_queue<T>() -> Queue<T> { Queue<T>.new(most_unsent + 1) }
 
-fn updates(take request: Request<Update>) -> Response<Update> { Updates.handle(request) }
+fn notices(take request: Request<Notice>) -> Response<Notice> { Notices.handle(request) }
 fn receipts(take request: Request<Receipt>) -> Response<Receipt> { Receipts.handle(request) }
 
 // If the system refuses a thread, the sender has the writer itself.
-pub type Sender { own_writer: Writer?, unsent: Size = 0 }
+pub type Sender { own_writer: Writer?, pub readonly unsent: Size = 0 }
 
 // Calls `body`, and returns once all that it sent has been written or given up on.
 pub fn with_sender<R: Copy + Owned, E: Copy>(
@@ -62,43 +82,102 @@ pub fn with_sender<R: Copy + Owned, E: Copy>(
     cores.with_threads(Writers, () => {
       result =
         body(Sender { own_writer: if Writers.start(palette) { none } else { Writer.new(palette) } })
-      queue.close(updates)
+      queue.close(notices)
       result
     }, write_updates)
   }
 }
 
 fn write_updates(take palette: Palette?) {
+  // Each picture that it takes is written once, with its own update, before it takes another.
+  claim before Pictures.take_oldest(_) {
+    Writer.write.calls.size == Pictures.take_oldest.calls.size
+  }
+
+  claim before Writer.write(_, picture, update) {
+    Writer.write.calls.size + 1 == Pictures.take_oldest.calls.size
+      and last Pictures.take_oldest(taken) returned own
+      and taken == picture
+      and own == update
+  }
+
+  // A receipt is only for a picture that it has taken and tried to write, and says how that went.
+  claim before send_receipt(receipt) {
+    send_receipt.calls.size + 1 == Writer.write.calls.size
+      and last Writer.write returned outcome
+      and identical(outcome, receipt)
+  }
+
   var writer = Writer.new(palette), picture = Picture.empty()
-  while queue.pop(updates) is :ok(update) {
-    Pictures.take_oldest(edit picture)
+  while queue.pop(notices) is :ok(_) {
+    invariant Pictures.take_oldest.calls.size == Writer.write.calls.size == send_receipt.calls.size
+
+    update = Pictures.take_oldest(edit picture)
     receipt = writer.write(picture, update)
-    if not queue.put(receipts, receipt) or receipt is :failed(_) { return }
+    if not send_receipt(receipt) or receipt is :failed(_) { return }
   }
 }
+
+fn send_receipt(take receipt: Receipt) -> Bool { queue.put(receipts, receipt) }
 
 // The task was canceled, as it is by a signal.
 pub type Canceled {}
 
-// If that leaves more than `backlog` updates unsent, it waits for some to go.
-pub fn Sender.send(edit self, picture: Picture, take update: Update, backlog: Size) {
-  require backlog <= most_unsent
+// If that leaves more than `backlog` pictures unsent, it waits for some to go.
+pub fn Sender.send(edit self, picture: Picture, take update: Update, backlog: Backlog) {
+  proved require @unsent <= most_unsent
+
+  // It passes on just this picture and this update, once.
+  claim before Pictures.add(shelved, own) { shelved == picture and own == update }
+  claim before Writer.write(_, written, own) { written == picture and own == update }
+  claim if succeeds { Pictures.add.calls.size + Writer.write.calls.size == 1 }
+  claim if succeeds { send_notice.calls.size == Pictures.add.calls.size }
+  claim before send_notice() { Pictures.add returned _ }
+
+  // It counts those that have no receipt yet, and doesn't go on with more than 32.
+  claim if succeeds {
+    @unsent == old @unsent + Pictures.add.calls.size - take_receipt.calls.size
+  }
+
+  claim if succeeds { @unsent <= 32 }
 
   if edit @own_writer is some(writer) { return check(writer.write(picture, update)) }
-  Pictures.add(picture)
-  if not queue.put(updates, update) { fail Canceled {} }
+  Pictures.add(picture, update)
+  send_notice()
   @unsent += 1
   @wait_for(backlog)
 }
 
-pub fn Sender.flush(edit self) { @wait_for(0) }
+// Waits until every picture has been written.
+pub fn Sender.flush(edit self) {
+  claim if succeeds { @unsent == 0 and take_receipt.calls.size == old @unsent }
+
+  @wait_for(0)
+}
 
 fn Sender.wait_for(edit self, backlog: Size) {
+  claim if succeeds {
+    @unsent == min(old @unsent, backlog) and take_receipt.calls.size == old @unsent - @unsent
+  }
+
+  claim if succeeds { take_receipt never failed }
+
   while @unsent > backlog {
-    :ok(receipt) = queue.pop(receipts) else fail Canceled {}
-    check(receipt)
+    invariant take_receipt.calls.size == old @unsent - @unsent and take_receipt never failed
+
+    take_receipt()
     @unsent -= 1
   }
+}
+
+fn send_notice() {
+  if not queue.put(notices, Notice {}) { fail Canceled {} }
+}
+
+// It fails unless the oldest unsent picture gets written.
+fn take_receipt() {
+  :ok(receipt) = queue.pop(receipts) else fail Canceled {}
+  check(receipt)
 }
 
 fn check(receipt: Receipt) {
@@ -113,6 +192,8 @@ type Writer { painter: Painter, output: List<u8> = [] }
 fn Writer.new(palette: Palette?) -> Writer { Writer { painter: Painter.new(palette) } }
 
 fn Writer.write(edit self, picture: Picture, update: Update) -> Receipt {
+  claim io.write_stdout.calls.size == 1 and (result is :written) == (io.write_stdout returned _)
+
   @output.clear()
   @output.extend(begin_frame)
   if update.clears {

@@ -9,10 +9,26 @@ pub const rows = 2
 // The most bytes that one of the timeline's marks takes. A text that's given its room at once
 // always takes the same size of block, where one that grew would leave the heap with some of every
 // size.
-pub const most_per_column = 3
+const most_per_column = 3
+
+// Draws both lines under a bath of this many rows and columns. The caption may be wider than that.
+pub fn lines(
+  reel: Reel,
+  direction: Direction,
+  is_paused: Bool,
+  bath_rows: Int,
+  bath_columns: Size,
+  columns: Size,
+) -> Text {
+  var text = ""
+  text.reserve(rows * most_per_column * bath_columns)
+  text.add("\x1b[{bath_rows + 1}H{timeline(reel.schedule, bath_columns)}")
+  text.add("\x1b[{bath_rows + 2}H\x1b[K{caption(reel, direction, is_paused, columns)}")
+  text
+}
 
 // The working frame is a dot and each snapshot is a diamond. The line is solid up to the dot.
-pub fn timeline(schedule: Schedule, columns: Int) -> Text {
+fn timeline(schedule: Schedule, columns: Int) -> Text {
   require columns >= 1
 
   here = column_of(schedule.working, schedule.last_frame, columns)
@@ -40,7 +56,7 @@ fn column_of(frame: Int, last_frame: Int, columns: Int) -> Int {
 }
 
 // It's all ASCII, so it can be cut to fit at any byte.
-pub fn caption(reel: Reel, direction: Direction, is_paused: Bool, columns: Size) -> Text {
+fn caption(reel: Reel, direction: Direction, is_paused: Bool, columns: Size) -> Text {
   schedule = reel.schedule
   (arrow, prefix) = match direction {
     :forwards => (">>", "")
