@@ -32,11 +32,16 @@ pub fn Axis.curve(self, form: Form, gain: F64 = 1.0, divisor: F64 = 1.0) -> Curv
 const units_in_one = 32767.0
 
 fn Curve.exact_at(self, cell: Int) -> Fraction {
+  units = @gain * @height_at(cell) / @divisor * units_in_one
+  Fraction(units.to_int(-32767, 32767) else panic("no stroke moves ink over a cell in a step"))
+}
+
+fn Curve.height_at(self, cell: Int) -> F64 {
   length = F64(@axis.cells)
   distance = F64(cell) - @axis.center
   shorter_way_round = distance - length * (distance / length).round()
   x = shorter_way_round / @axis.scale
-  height = match @form {
+  match @form {
     :flat => 1.0
     :sine(frequency) => (x * frequency).sin()
     :cosine(frequency) => (x * frequency).cos()
@@ -45,9 +50,6 @@ fn Curve.exact_at(self, cell: Int) -> Fraction {
     :slope => slope_gain * x * bell(x)
     :bend => (1.0 - x * x) * bell(x)
   }
-
-  units = @gain * height / @divisor * units_in_one
-  Fraction(units.to_int(-32767, 32767) else panic("no stroke moves ink over a cell in a step"))
 }
 
 fn bell(x: F64) -> F64 { (-0.5 * x * x).exp() }

@@ -38,3 +38,50 @@ test "the estimates are a hundred times closer than the margin" {
     expect max(bell_error, sine_error) * units_in_one < margin / 100.0
   }
 }
+
+// An estimate that's outside its margin only gives a wrong answer near a boundary, where few cells
+// fall by chance. So this sets the gain to put a cell just under one, and then just over it.
+fn expect_exact_at_a_boundary(axis: Axis, form: Form, cell: Int) {
+  full_gain = axis.curve(form).height_at(cell) * units_in_one
+  if full_gain.abs() < 2.0 { return }
+
+  boundary = full_gain.abs().floor() - 1.0
+  for nudge in [-margin / 1000.0, margin / 1000.0] {
+    curve = axis.curve(form, (boundary + nudge) / full_gain.abs())
+    exact = curve.exact_at(cell)
+    expect F64(exact.abs()) == if nudge < 0.0 { boundary - 1.0 } else { boundary }
+    expect curve.sample()[cell] == exact
+  }
+}
+
+// Its scale, its center and its waves are any that a stroke could have.
+fn expect_exact_in_a_stroke(cells: Size, other_side: Size, edit rng: random.Rng) {
+  scale = F64(cells * other_side).sqrt() * (0.12 + 0.05 * rng.float())
+  center = F64(rng.below(cells)) + (2.0 * rng.float() - 1.0) * [20.0, 0.3 * scale][rng.below(2)]
+  axis = Axis { cells, center, scale }
+  frequency = axis.frequency([1.3, 3.0, 4.0][rng.below(3)])
+  for form in [Form.sine(frequency), :cosine(frequency), :teeth(frequency)] {
+    expect_exact_at_a_boundary(axis, form, rng.below(cells))
+  }
+
+  // These are all but 0 beyond five units.
+  for form in [Form.bell, :slope, :bend] {
+    near = (center + scale * (10.0 * rng.float() - 5.0)).to_int_clamped(-100_000, 100_000)
+    expect_exact_at_a_boundary(axis, form, near.floor_mod(cells))
+  }
+}
+
+test "a cell that's a hair from a boundary is rounded the exact way" (
+  cells: Cells,
+  other_side: Cells,
+  seed: u64,
+) {
+  var rng = random.new(seed)
+  expect_exact_in_a_stroke(cells, other_side, edit rng)
+}
+
+test "so is one in the longest, thinnest or smallest bath" {
+  (cells, other_side) = each((4000, 2), (2000, 4), (4000, 2000), (2, 4000), (2, 4))
+  var rng = random.new(1)
+  for _ in 0..3 { expect_exact_in_a_stroke(cells, other_side, edit rng) }
+}
