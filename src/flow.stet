@@ -37,6 +37,8 @@ type Strip { across: Stream, down: Stream, recent: Recent }
 
 // Memory that one sweep leaves for the next, which doesn't depend on what's in it.
 pub type Scratch { strips: List<Strip> }
+  // However long the run is, it doesn't grow past one row of strips.
+  claim @strips.size <= max_width.ceil_div(lanes)
 
 pub fn Scratch.new() -> Scratch { Scratch { strips: [] } }
 

@@ -1,6 +1,6 @@
 // Says what a step does to the ink, in exact arithmetic. None of this runs. The tuned code is
-// proved to give the same answers, so it shares no functions with that code, and has its own
-// numbers.
+// proved to give the same answers, so this has its own arithmetic and numbers, and only shares the
+// bath's measurements with that code.
 part proofs/model
 
 import ./bath { Bath, Shape, full, ink_count }

@@ -171,11 +171,19 @@ fn Sender.wait_for(edit self, backlog: Size) {
 }
 
 fn send_notice() {
+  claim if succeeds {
+    queue.put.calls.size == 1 and queue.put<Notice> returned true
+  }
+
   if not queue.put(notices, Notice {}) { fail Canceled {} }
 }
 
 // It fails unless the oldest unsent picture gets written.
 fn take_receipt() {
+  claim if succeeds {
+    queue.pop.calls.size == 1 and queue.pop<Receipt> returned :ok(:written)
+  }
+
   :ok(receipt) = queue.pop(receipts) else fail Canceled {}
   check(receipt)
 }
