@@ -103,15 +103,6 @@ pub inline fn Stream.weigh(edit self, most: u16, factor: Fraction) {
   }
 
   for k in 0..lanes {
-    invariant every j in 0..k {
-      speed = @speed(j, factor)
-      -32767 <= speed <= 32767
-        and @weights[0][j] == weight(speed, -2)
-        and @weights[1][j] == weight(speed, -1)
-        and @weights[2][j] == weight(speed, 1)
-        and @weights[3][j] == weight(speed, 2)
-    }
-
     (@weights[0][k], @weights[1][k], @weights[2][k], @weights[3][k]) =
       weights_at(times(@by_column[k], factor))
   }
@@ -189,8 +180,6 @@ inline fn Stream.blend_fast(self, _most: u16, _factor: Fraction, near: Near) -> 
 
   var blended: Lanes = [0; lanes]
   for k in 0..lanes {
-    invariant every j in 0..k { blended[j] == @moved_at(j, _factor, near) }
-
     proof sum_fits(@speed(k, _factor), near, k)
     here = near[2][k]
     before = @pull(0, k, near[0][k], here) +% @pull(1, k, near[1][k], here)
@@ -209,8 +198,6 @@ inline fn Stream.blend_slow(self, _most: u16, _factor: Fraction, near: Near) -> 
 
   var blended: Lanes = [0; lanes]
   for k in 0..lanes {
-    invariant every j in 0..k { blended[j] == @moved_at(j, _factor, near) }
-
     proof slow_water_needs_two(@speed(k, _factor), near, k)
     here = near[2][k]
     blended[k] = here +% @pull(1, k, near[1][k], here) +% @pull(2, k, near[3][k], here)

@@ -20,10 +20,6 @@ pub fn Disc.lay(self, edit band: [i16], top: Int, shape: Shape, whole: ProofOnly
 
   size = shape.row_size()
   for y in 0..band.size / size {
-    invariant is_part(band[..y * size], laid(whole, shape, self), top * size)
-    invariant every at in y * size..band.size { band[at] == (old band)[at] }
-
-    prove (y + 1) * size <= band.size
     @lay_row(edit band[y * size..][..size], top + y, shape, whole)
   }
 }
@@ -67,18 +63,8 @@ inline fn Disc.columns_in(self, y: Int, shape: Shape) -> (Int, Int) {
   if dy * dy > @radius_squared { return (0, 0) }
 
   reach = (@radius_squared - dy * dy).isqrt()
-  prove every x in 0..width {
-    covers(self, shape, x, y) == (distance(x, @x, width) <= reach)
-  } by {
-    is_within_root(distance(x, @x, width), reach, @radius_squared - dy * dy)
-  }
 
   if 2 * reach >= width { return (0, width) }
   left = if @x >= reach { @x - reach } else { @x - reach + width }
   (left, left + 2 * reach + 1)
-}
-
-proof fn is_within_root(n: Int, root: Int, square: Int) {
-  require 0 <= n and 0 <= root and root * root <= square < (root + 1) * (root + 1)
-  claim (n * n <= square) == (n <= root)
 }

@@ -127,6 +127,8 @@ pub fn carry_band(
 
   for y in 0..count {
     invariant sweep.rows_read == y + 4 and sweep.follows(job)
+
+    // The rows above are finished, and those that are still to be read are as they were.
     invariant model.is_part(band[..y * size], carried(before, flow), top * size)
     invariant every at in y * size..band.size { band[at] == (old band)[at] }
 
@@ -186,13 +188,6 @@ simd fn Sweep.for_columns(across: [Fraction], down: [Fraction], take strips: Lis
 
   var peaks = List.filled(strips.size, Peaks { across: 0, down: 0 })
   for number, edit strip in strips {
-    invariant peaks.size == strips.size == width.ceil_div(lanes)
-    invariant every n in 0..number {
-      place = Place { number: n, width }
-      is_ready(strips[n].across, peaks[n].across, place, across, none)
-        and is_ready(strips[n].down, peaks[n].down, place, down, none)
-    }
-
     strip.across.by_column = Place { number, width }.entries_in(across)
     strip.down.by_column = Place { number, width }.entries_in(down)
     peaks[number] = Peaks { across: peak(strip.across.by_column), down: peak(strip.down.by_column) }
@@ -243,7 +238,6 @@ fn Sweep.advance(
 
   if row.size == ink_count * @width {
     @advance_wide(row, across, down, edit out)
-    prove @follows(job)
     proof last_rows_move_down(self, job, down)
     proof same_width_is_equal(job.row(@rows_read - 5), out, @width)
     return
@@ -253,7 +247,6 @@ fn Sweep.advance(
   wide = padded(row)
   proof padding_moves_across(row, wide, job.flow.across.by_column, @across_columns, across)
   @advance_wide(wide, across, down, edit wide_out)
-  prove @follows(job)
   proof last_rows_move_down(self, job, down)
   crop(wide_out, edit out, proof_only(job.row(@rows_read - 5)))
 }
@@ -267,8 +260,6 @@ inline fn padded(row: [i16]) -> PaddedRow {
   width = row.size / ink_count
   var wide: PaddedRow = [0; ink_count * padded_width]
   for ink in 0..ink_count {
-    invariant is_ink(wide) and every done in 0..ink { is_padded(wide, row, width, done) }
-
     pad(row[ink * width..][..width], edit wide[ink * padded_width..][..padded_width])
   }
 
@@ -299,9 +290,6 @@ inline fn crop(wide: PaddedRow, edit out: [i16], row: ProofOnly<List<i16>>) {
 
   width = out.size / ink_count
   for ink in 0..ink_count {
-    invariant every at in 0..ink * width { out[at] == row[at] }
-
-    prove wide[ink * padded_width..][..width] == row[ink * width..][..width]
     out[ink * width..][..width].copy_from(wide[ink * padded_width..][..width])
   }
 }
@@ -316,7 +304,6 @@ simd fn Sweep.read_wide(edit self, row: [i16], across: Fraction) {
   @weigh_across(across)
   (width, count, columns) = (@width, @rows_read, @across_columns)
   rows: ProofOnly<List<List<i16>>> = proof_only(@rows + [moved_across(row, columns, across)])
-  prove rows[..count] == @rows
   edit strips = @strips[..]
   peaks = @peaks[..strips.size]
   edit seams = @seams[..ink_count]
@@ -364,12 +351,12 @@ simd fn Sweep.advance_wide(
   (width, count, columns, down_columns) = (@width, @rows_read, @across_columns, @down_columns)
   rows: ProofOnly<List<List<i16>>> = proof_only(@rows + [moved_across(row, columns, across)])
   goal: ProofOnly<List<i16>> = proof_only(moved_down(rows[count - 4..], down_columns, down))
-  prove rows[..count] == @rows
   edit strips = @strips[..]
   peaks = @peaks[..strips.size]
   edit seams = @seams[..ink_count]
   find_seams(row, width, edit seams)
   for number in 1..strips.size {
+    // The strips to the left have written their columns and taken in the new row.
     invariant agree(out, goal, width, half, written_to(number, width))
     invariant every n in 0..strips.size {
       place = Place { number: n, width }
@@ -414,22 +401,7 @@ inline fn Sweep.weigh_across(edit self, factor: Fraction) {
   claim @across == factor
 
   if @across == factor { return }
-  for number, edit strip in @strips {
-    invariant @strips.size == @peaks.size and every n in 0..@strips.size {
-      place = Place { number: n, width: @width }
-      is_ready(
-        @strips[n].across,
-        @peaks[n].across,
-        place,
-        @across_columns,
-        if n < number { factor } else { none },
-      )
-        and is_ready(@strips[n].down, @peaks[n].down, place, @down_columns, @down)
-        and place.remembers(@strips[n].recent, @rows)
-    }
-
-    strip.across.weigh(@peaks[number].across, factor)
-  }
+  for number, edit strip in @strips { strip.across.weigh(@peaks[number].across, factor) }
 
   @across = factor
 }
@@ -439,22 +411,7 @@ inline fn Sweep.weigh_down(edit self, factor: Fraction) {
   claim @down == factor
 
   if @down == factor { return }
-  for number, edit strip in @strips {
-    invariant @strips.size == @peaks.size and every n in 0..@strips.size {
-      place = Place { number: n, width: @width }
-      is_ready(@strips[n].across, @peaks[n].across, place, @across_columns, @across)
-        and is_ready(
-          @strips[n].down,
-          @peaks[n].down,
-          place,
-          @down_columns,
-          if n < number { factor } else { none },
-        )
-        and place.remembers(@strips[n].recent, @rows)
-    }
-
-    strip.down.weigh(@peaks[number].down, factor)
-  }
+  for number, edit strip in @strips { strip.down.weigh(@peaks[number].down, factor) }
 
   @down = factor
 }

@@ -103,24 +103,15 @@ pub simd fn Pattern.pour(self, edit bath: Bath) {
   width = @shape.width()
   spec goal = @poured().amounts
   for y in 0..@shape.height() {
-    invariant bath.shape == @shape and bath.amounts.size == goal.size
-    invariant every at in 0..y * ink_count * width { bath.amounts[at] == goal[at] }
-
     cells = @inks[y * width..][..width]
     for ink in 0..ink_count {
-      invariant bath.shape == @shape and bath.amounts.size == goal.size
       invariant every at in 0..(y * ink_count + ink) * width { bath.amounts[at] == goal[at] }
 
-      spec start = (y * ink_count + ink) * width
       proof line_is_poured(self, y, ink)
       edit line = bath.amounts[@shape.start_of(y, ink)..][..width]
       for x in 0..width {
-        invariant line.size == width and every done in 0..x { line[done] == pure(cells[done], ink) }
-
         line[x] = if cells[x] == u8(ink) { full } else { 0 }
       }
-
-      prove line == goal[start..start + width]
     }
   }
 }
@@ -134,9 +125,6 @@ proof fn line_is_poured(pattern: Pattern, y: Int, ink: Int) {
   claim (y + 1) * width <= pattern.inks.size and start + width <= pattern.shape.size()
   claim every x in 0..width {
     pattern.poured().amounts[start + x] == pure(pattern.inks[y * width + x], ink)
-  } by {
-    model.index_splits(y * ink_count + ink, x, width)
-    unfold pattern.poured()
   }
 }
 

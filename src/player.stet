@@ -70,8 +70,6 @@ fn Player.show_frames(edit self, edit reel: Reel, screen: Screen, frame_time: Du
   }
 
   loop {
-    invariant @sender.unsent <= most_unsent
-
     started = Clock.monotonic()
     direction = reel.next() else break
     until = started + time_to_show(reel, frame_time)
@@ -139,8 +137,6 @@ fn Player.wait(
   claim if succeeds { result != :finished }
 
   loop {
-    invariant @sender.unsent <= most_unsent
-
     now = Clock.monotonic()
     if not @is_paused and now >= until and now < @keys_read_at + key_check {
       @frames_since_keys += 1

@@ -118,9 +118,6 @@ pub fn Reel.next_frames(edit self) -> List<Frame> {
   var frames = List<Frame>(), spared = List<GridNumber>()
   while frames.is_empty() or @can_spare(spared) {
     decreases 2 * last + 2 - @shown()
-    invariant @grids.start == old @grids.start
-      and @seed == old @seed
-      and @schedule.last_frame == last
     invariant @shown() == count + frames.size
     invariant spared.size == frames.size and (spared.is_empty() or spared.has(@grids.current))
     invariant every i in 0..frames.size {

@@ -110,8 +110,6 @@ fn write_updates(take palette: Palette?) {
 
   var writer = Writer.new(palette), picture = Picture.empty()
   while queue.pop(notices) is :ok(_) {
-    invariant Pictures.take_oldest.calls.size == Writer.write.calls.size == send_receipt.calls.size
-
     update = Pictures.take_oldest(edit picture)
     receipt = writer.write(picture, update)
     if not send_receipt(receipt) or receipt is :failed(_) { return }
@@ -163,8 +161,6 @@ fn Sender.wait_for(edit self, backlog: Size) {
   claim if succeeds { take_receipt never failed }
 
   while @unsent > backlog {
-    invariant take_receipt.calls.size == old @unsent - @unsent and take_receipt never failed
-
     take_receipt()
     @unsent -= 1
   }

@@ -64,14 +64,11 @@ pub fn Stirrer.take_up(edit self, bath: Bath) {
 
   (bands, edge) = (@bands, edge_size(bath.shape))
   for number in 0..bands.count() {
-    invariant @edges.size == (old @edges).size
     invariant every done in 0..number { bands.has_edges(@edges, bath, done) }
 
     proof band_is_inside(bands, number)
-    spec before = @edges
     band = bath.amounts.chunk_up_to(number, bands.size())
     copy_edges(band, edit @edges.chunk(number, 2 * edge))
-    proof edges_are_added(bands, before, @edges, bath, band, number)
   }
 }
 
@@ -121,8 +118,6 @@ fn Stirrer.stir_bands(
   edit scratch = @scratch[..]
   edit amounts = bath.amounts[..]
   spec unstirred = amounts
-  prove source is not none
-    or every number in 0..bands.count() { bands.has_edges(edges, before, number) }
   parallel.each_index(bands.count(), number => {
     invariant every at in 0..min(number * size, amounts.size) { amounts[at] == after.amounts[at] }
     invariant every at in number * size..amounts.size { amounts[at] == unstirred[at] }
@@ -193,7 +188,6 @@ inline fn Bands.source_in(self, whole: [i16], number: Int, before: ProofOnly<Bat
   claim never panics
   claim result.rows is some(rows) and result.is_from(before, rows, @top(number), @height(number))
 
-  proof band_is_inside(self, number)
   (start, edge) = (number * @size(), edge_size(@shape))
   end = min(start + @size(), whole.size)
   above = whole[if start == 0 { whole.size - edge } else { start - edge }..][..edge]
@@ -220,11 +214,9 @@ inline fn Bands.source_at_edges(
   next = if number + 1 == @count() { 0 } else { number + 1 }
   proof {
     band_is_inside(self, previous)
-    band_is_inside(self, number)
     band_is_inside(self, next)
   }
 
-  prove @has_edges(edges, before, previous) and @has_edges(edges, before, next)
   (above, below) = (edges.chunk(previous, 2 * edge)[edge..], edges.chunk(next, 2 * edge)[..edge])
   proof edges_are_around(self, before, number, above, below)
   Source { above, rows: none, below }

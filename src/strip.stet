@@ -78,11 +78,7 @@ pub inline fn find_seams(row: [i16], width: Width, edit seams: [Seam]) {
   claim never panics
   claim are_seams_of(seams, row, width)
 
-  for ink in 0..ink_count {
-    invariant every done in 0..ink { is_seam_of(seams[done], row, done * width, width) }
-
-    find_seam(row, ink * width, width, edit seams[ink])
-  }
+  for ink in 0..ink_count { find_seam(row, ink * width, width, edit seams[ink]) }
 }
 
 inline fn find_seam(row: [i16], start: Int, width: Width, edit seam: Seam) {
@@ -297,9 +293,6 @@ pub inline fn Place.store(self, inks: Inks, edit out: [i16], row: ProofOnly<List
   (left, width) = (@left(), @width)
   for ink in 0..ink_count {
     invariant only_mends(old out, out, row)
-    invariant every done in 0..ink {
-      agree_between(out, row, done * width + left, done * width + left + lanes)
-    }
 
     store(inks[ink], edit out, ink * width + left, row)
   }

@@ -72,7 +72,5 @@ proof fn slow_water_needs_two(speed: Int, near: Near, k: Int) {
 
   slow_weights_are_small(speed)
   least_pull_is_none(near[0][k] - here, weight(speed, -2))
-  least_pull_is_none(near[4][k] - here, weight(speed, 2))
   slow_pull_is_small(near[1][k] - here, weight(speed, -1))
-  slow_pull_is_small(near[3][k] - here, weight(speed, 1))
 }

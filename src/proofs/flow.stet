@@ -138,13 +138,6 @@ proof fn last_rows_move_down(sweep: Sweep, job: Job, down: Fraction) {
   )
 
   rows = model.rows_around(job.before, job.flow, y)
-  prove every i in 0..5 {
-    is_moved_row(wide[i], sweep.width, job.before, job.flow, y - 2 + i)
-  }
-
-  prove every i in 0..5 {
-    is_left_of(rows[i], job.before.shape.width(), wide[i], sweep.width)
-  }
 
   left_part_moves_down(rows, wide, job.flow.down.by_column, sweep.down_columns, down)
 }
@@ -175,22 +168,13 @@ proof fn left_part_moves_down(
         == amount_at(moved_down(wide, wide_columns, factor), ink * width + x)
     }
   } by {
-    model.cell_moves_down(rows, by_column, factor, ink, x)
     model.cell_moves_down(wide, wide_columns, factor, ink, x)
-    prove every i in 0..5 {
-      amount_at(rows[i], ink * narrow + x) == amount_at(wide[i], ink * width + x)
-    }
   }
 }
 
 proof fn same_width_is_equal(a: [i16], b: [i16], width: Int) {
   require width > 0 and a.size == b.size == ink_count * width and is_left_of(a, width, b, width)
   claim a == b
-
-  prove every at in 0..a.size { a[at] == b[at] } by {
-    prove amount_at(a, at / width * width + at % width)
-      == amount_at(b, at / width * width + at % width)
-  }
 }
 
 proof fn source_has_row(source: Source, before: Bath, band: [i16], top: Int, count: Int, y: Int) {
@@ -207,6 +191,4 @@ proof fn source_has_row(source: Source, before: Bath, band: [i16], top: Int, cou
     y * size >= band.size
       and source.below[y * size - band.size..][..size] == row_at(before, top + y)
   }
-
-  if 0 <= y < count { model.row_wraps_once(before, top + y) }
 }

@@ -32,10 +32,6 @@ pub proof fn cell_moves_across(row: [i16], by_column: [Fraction], factor: Int, i
 
   index_splits(ink, x, width)
   wraps_once(x - 2, width)
-  wraps_once(x - 1, width)
-  wraps_once(x + 1, width)
-  wraps_once(x + 2, width)
-  unfold moved_across(row, by_column, factor)
 }
 
 pub proof fn cell_moves_down(
@@ -59,7 +55,6 @@ pub proof fn cell_moves_down(
   )
 
   index_splits(ink, x, by_column.size)
-  unfold moved_down(rows, by_column, factor)
 }
 
 pub proof fn row_wraps_once(bath: Bath, y: Int) {
@@ -68,9 +63,6 @@ pub proof fn row_wraps_once(bath: Bath, y: Int) {
   require -height <= y < 2 * height
 
   claim is_part(row_at(bath, y), bath.amounts, wrapped(y, height) * bath.shape.row_size())
-
-  wraps_once(y, height)
-  unfold row_at(bath, y)
 }
 
 pub proof fn carried_has_row(bath: Bath, flow: Flow, y: Int) {
@@ -79,14 +71,6 @@ pub proof fn carried_has_row(bath: Bath, flow: Flow, y: Int) {
   require 0 <= y < bath.shape.height() and flow.fits(bath.shape.width(), bath.shape.height())
 
   claim is_part(carried_row(bath, flow, y), carried(bath, flow), y * size)
-
-  prove (y + 1) * size <= bath.shape.size()
-  prove every at in 0..size {
-    amount_at(carried_row(bath, flow, y), at) == amount_at(carried(bath, flow), y * size + at)
-  } by {
-    index_splits(y, at, size)
-    unfold carried(bath, flow)
-  }
 }
 
 pub proof fn cell_is_laid(amounts: [i16], shape: Shape, disc: Disc, x: Int, y: Int, ink: Int) {
@@ -102,8 +86,4 @@ pub proof fn cell_is_laid(amounts: [i16], shape: Shape, disc: Disc, x: Int, y: I
     } else {
       0
     }
-
-  index_splits(y * ink_count + ink, x, shape.width())
-  prove 0 <= at < shape.size()
-  unfold laid(amounts, shape, disc)
 }

@@ -31,12 +31,6 @@ spec fn Bands.are_around(self, bath: Bath, number: Int, above: [i16], below: [i1
 
 proof fn bands_cover_the_bath(bands: Bands) {
   claim bands.count() >= 1 and bands.count() * bands.size() >= bands.shape.size()
-
-  mul_monotonic(
-    bands.shape.rows,
-    bands.count() * bands.rows,
-    cells_per_row * bands.shape.row_size(),
-  )
 }
 
 proof fn band_is_inside(bands: Bands, number: Int) {
@@ -53,16 +47,6 @@ proof fn band_is_inside(bands: Bands, number: Int) {
   claim (start == 0) == (number == 0)
     and (end == bands.shape.size()) == (number + 1 == bands.count())
   claim (number + 1) * 2 * edge_size(bands.shape) <= bands.count() * 2 * edge_size(bands.shape)
-
-  mul_monotonic(number, bands.count() - 1, bands.rows)
-  if number + 1 < bands.count() { mul_monotonic(number + 1, bands.count() - 1, bands.rows) }
-  prove 4 <= height and top + height <= bands.shape.height()
-  mul_monotonic(4, height, row_size)
-  if number + 1 < bands.count() {
-    mul_monotonic(bands.top(number + 1) + 1, bands.shape.height(), row_size)
-  } else {
-    mul_monotonic(bands.shape.height(), bands.top(number + 1), row_size)
-  }
 }
 
 proof fn edges_are_added(
@@ -84,13 +68,6 @@ proof fn edges_are_added(
     and after[at..at + 2 * edge] == band[..edge] + band[band.size - edge..]
 
   claim every done in 0..number + 1 { bands.has_edges(after, bath, done) }
-
-  prove every done in 0..number { bands.has_edges(after, bath, done) } by {
-    mul_monotonic(done + 1, number, 2 * edge)
-    prove bands.has_edges(before, bath, done)
-  }
-
-  prove bands.has_edges(after, bath, number)
 }
 
 proof fn edges_are_around(bands: Bands, bath: Bath, number: Int, above: [i16], below: [i16]) {
@@ -110,10 +87,8 @@ proof fn edges_are_around(bands: Bands, bath: Bath, number: Int, above: [i16], b
 
   band_is_inside(bands, number)
   bottom = top + bands.height(number)
-  prove top == 0 or top >= 4
   prove bottom == height or bottom + 4 <= height
   edge_is_two_rows(bath, above, top - 2)
-  edge_is_two_rows(bath, below, bottom)
 }
 
 proof fn edge_is_two_rows(bath: Bath, edge: [i16], y: Int) {
@@ -125,5 +100,4 @@ proof fn edge_is_two_rows(bath: Bath, edge: [i16], y: Int) {
   claim edge == row_at(bath, y) + row_at(bath, y + 1)
 
   model.row_wraps_once(bath, y)
-  model.row_wraps_once(bath, y + 1)
 }

@@ -56,15 +56,6 @@ proof fn recent_lines_are_near(
   require is_ink(rows[count]) and place.has_amounts(newest, rows[count])
   claim place.has_lines(near_rows(recent, newest, count, ink), rows[count - 4..], ink)
   claim are_ink(near_rows(recent, newest, count, ink))
-
-  prove every y in count - 4..count {
-    is_ink(rows[y]) and place.has_amounts(recent[y % 4], rows[y])
-  }
-
-  prove place.has_line(recent[count % 4][ink], rows[count - 4], ink)
-  prove place.has_line(recent[(count + 1) % 4][ink], rows[count - 3], ink)
-  prove place.has_line(recent[(count + 2) % 4][ink], rows[count - 2], ink)
-  prove place.has_line(recent[(count + 3) % 4][ink], rows[count - 1], ink)
 }
 
 proof fn line_moves_down(
@@ -80,10 +71,4 @@ proof fn line_moves_down(
   require 0 <= ink < ink_count and place.has_entries(stream.by_column, by_column)
   require stream.is_blend(line, factor, near) and place.has_lines(near, rows, ink)
   claim place.has_line(line, moved_down(rows, by_column, factor), ink)
-
-  prove every k in 0..lanes {
-    line[k] == amount_at(moved_down(rows, by_column, factor), ink * place.width + place.column(k))
-  } by {
-    model.cell_moves_down(rows, by_column, factor, ink, place.column(k))
-  }
 }
