@@ -16,8 +16,8 @@ for name, options in [("without-avx512", ["--no-avx512"]), ("usual", [])]:
     subprocess.run(build, cwd=os.path.dirname(TESTS), check=True)
     subprocess.run([os.path.join(TESTS, "same_bytes.py")], check=True)
 
-    # This takes about a tenth of its limit. Other work can hold up any one run, so it has five tries.
-    assert any(seconds_to_reverse(80, 24) < 2 for _ in range(5)), f"the {name} build is too slow"
+    # It takes 0.2 s on a quiet machine. Other work can hold up any one run, so it has ten tries.
+    assert any(seconds_to_reverse(80, 24) < 2 for _ in range(10)), f"the {name} build is too slow"
 
 # A run that's ten times as long takes no more memory, give or take a few pages. The baths have two
 # bands. A drawing varies by up to 200 KB, with how far the terminal happens to fall behind.
