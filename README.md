@@ -36,33 +36,75 @@ Under a like load, a thousand steps reversed in 0.2 s at 80 by 24, 0.5 s at 120 
 |-|-|
 | binomial.stet | The minimum, and where the next snapshot goes |
 | schedule.stet | The moves: step, save, restore and show |
-| reel.stet | The eight slots and the working frame, which make those moves |
+| reel.stet, grids.stet | The making of those moves, and the eight slots and the working frame |
 | bath.stet, pattern.stet | Five inks on a grid, and the starting picture |
-| strokes.stet, curves.stet | The six tools that stir the inks, and the curves of their flows |
-| flow.stet, stirrer.stet | One step's moving and blurring, in 16-bit vectors, with a band for each core |
+| strokes.stet, curves.stet, disc.stet | The six tools that stir the inks, their flows' curves, and the dropper's ink |
+| model.stet | What a step does, in exact arithmetic. Only the proofs use it |
+| stirrer.stet, flow.stet | One step, as a band for each core and a sweep down each band |
+| strip.stet, blend.stet | A sweep's strips of 32 columns, and their arithmetic in 16-bit vectors |
 | fingerprint.stet, report.stet | The listing's hash, and its lines |
 | palette.stet, picture.stet, painter.stet, status.stet | What the screen shows, and the bytes for it |
 | player.stet, sender.stet | The keys and the pace, and the thread that writes to the terminal |
 
 ## What's proved
-These hold of the reel, for every seed, size and length of run, whenever it gives an answer.
-- It gives the frames' numbers first to last and then last to first, each exactly once each way.
-- It has at most eight snapshots, in eight grids and a starting picture that never changes.
-- It counts every step that it takes, and the count ends at Griewank's minimum,
+These are about the code that main runs, for every seed, size and length of run, and any number of
+cores. They assume the claims of Stet's libraries, that the compiler is right, and that memory doesn't
+run out.
+
+**The frames**
+- Frame n is, bit for bit, what n of model.stet's steps make of the starting picture, so it's the
+  same in both directions. Each snapshot holds its frame too.
+- The tuned step gives the model's answer however the bath is cut into bands, even just after a
+  restore. None of its wrapping sums changes an amount by wrapping, and it never panics.
+- The reel gives the frames first to last and then last to first, each exactly once each way. It
+  always gets to the next one, unless it panics on the way (see the checks below).
+- The model is given the same strokes and the same starting inks as the code. So these proofs don't
+  say that those are the right ones, but only that each step gets the same stroke every time.
+
+**The steps and the slots**
+- The reel counts every step that it takes, and the count ends at Griewank's minimum,
   r × frames − C(8 + r, 9), where r is the least number with C(8 + r, 8) ≥ frames.
 - Putting any of its snapshots somewhere else in its stretch wouldn't save a step. That no other
   kind of schedule does better either is Griewank's theorem, which isn't proved again here.
+- There are at most eight snapshots, in eight grids of one size and a starting picture that never
+  changes. The bands' edges and strips have limits that don't depend on the run's length.
+- Saving a frame in a slot or restoring it never allocates. The schedule's own list of up to eight
+  frame numbers may, and so does a step, for a while.
+
+**The listing**
+- It prints one line for each frame each way, and then a report that's given the minimum.
+- The lines are made in the frames' order. Each frame's grid still holds that frame when it's
+  hashed, and its line is given the hash that comes back for it. The hash itself, the lines'
+  wording and their printing in order are only tested.
+
+**The terminal**
+- Each frame is drawn before the reel moves on. A drawing sends one picture, made from that frame,
+  and any caption with it is made from the same frame. Unless a write fails or a signal comes, the
+  player doesn't stop until it has a receipt for all that it sent.
+- A picture and its caption go on the shelf together, once, and come off it oldest first. The thread
+  writes each that it takes once, before it takes another.
+- The player doesn't go on while more than 32 pictures have no receipt.
+- Those are proved a part at a time. That the two queues join the parts up is only tested.
+
+## What's checked as it runs
+A failed check is a panic, which stops the program and never gives a wrong frame.
+- The indexes and the sums in the schedule, the strokes, the starting picture, the hash and the
+  drawing, and that no stroke moves ink more than a cell in a step.
+- That the shelf never has more than 33 pictures, which is the 32 and the one to be written next.
 
 ## What's only tested
-- That frame n is bit for bit what n steps straight from the starting picture give, in both
-  directions, and that the reel always gets to its next frame. Both were proved before the steps
-  were spread over cores, and haven't been proved again.
-- That each of the reel's frames reaches the screen or the listing, and that the report prints its
-  count. The pictures are compared in both directions on an emulated terminal.
-- The starting picture, the curves, the ink's arithmetic, the bands, the hash and the painter, each
-  against a plain version. Their indexes, and the speed of each stroke, are checked as the program
-  runs.
-- That a few runs on one, three and four cores write every byte that they did before any tuning.
+- The starting picture's inks, the curves, the hash, the pictures and the painter, each against a
+  plain version.
+- That the curves' estimates stay inside their margin, by putting cells a hair from a boundary. If
+  one didn't, a seed would give another marbling than it used to, but still the same both ways.
+- That a few runs on one, three and four cores write every byte that they did before any tuning. It's
+  checked on a build with no vector code, one without AVX-512, and the usual one, which only uses
+  AVX-512 if the machine has it. No other kind of processor has been tried.
+- That the screen gets each frame just once unless it's redrawn, and that the report prints its
+  count. The pictures are compared in both directions on an emulated terminal, and the sender and its
+  thread are run in many orders, with a full backlog and with a write that fails.
 - The keys, resizing, and getting the terminal back after `q`, Ctrl-C or SIGTERM.
-- Time and memory, by `PROGRAM=tmp/main slow/limits.py` and `slow/load.py`, which take a few minutes
-  and need a quiet machine.
+- That a thousand steps at 80 by 24 reverse in under two seconds, and that a run ten times as long
+  takes no more memory, by test/optimized.py. Larger baths and longer runs are left to
+  `PROGRAM=tmp/main slow/limits.py` and `slow/load.py`, which take a few minutes and need a quiet
+  machine.
