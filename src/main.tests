@@ -145,6 +145,19 @@ test "stopping early puts the terminal back, and doesn't claim the minimum" with
   })
 }
 
+test "F2 isn't taken for the Q that its sequence ends with" with scenarios {
+  with_tool(() => {
+    process = start_on_terminal("--fps 10")
+    for f2 in ["\x1bOQ", "\x1b[1;2Q"] {
+      process.type_text(f2)
+      expect process.wait_for_exit(1s) is none
+    }
+
+    process.type_text("Q")
+    expect process.wait_for_exit(1s) == 0
+  })
+}
+
 test "the bath fills the terminal, and is cropped if the window shrinks" with scenarios {
   with_tool(() => {
     process = start_command("NO_COLOR=1 -s 5 -n 1", has_terminal: true)
