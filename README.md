@@ -44,7 +44,7 @@ Under a like load, a thousand steps reversed in 0.2 s at 80 by 24, 0.5 s at 120 
 | strip.stet, blend.stet | A sweep's strips of 32 columns, and their arithmetic in 16-bit vectors |
 | fingerprint.stet, report.stet | The listing's hash, and its lines |
 | palette.stet, picture.stet, painter.stet, status.stet | What the screen shows, and the bytes for it |
-| player.stet, sender.stet | The keys and the pace, and the thread that writes to the terminal |
+| keys.stet, player.stet, sender.stet | The keys, the pace, and the thread that writes to the terminal |
 
 ## What's proved
 These are about the code that main runs, for every seed, size and length of run, and any number of

@@ -158,6 +158,18 @@ test "F2 isn't taken for the Q that its sequence ends with" with scenarios {
   })
 }
 
+test "a key that only begins like a sequence doesn't swallow a later q" with scenarios {
+  with_tool(() => {
+    for beginning in ["\x1b", "\x1bO", "\x1b[", "\x1b]", "\x1bP", "\x1b[1;"] {
+      process = start_on_terminal("--fps 10")
+      process.type_text(" {beginning}")
+      pass(2s)
+      process.type_text("q")
+      expect process.wait_for_exit(10ms) == 0
+    }
+  })
+}
+
 test "the bath fills the terminal, and is cropped if the window shrinks" with scenarios {
   with_tool(() => {
     process = start_command("NO_COLOR=1 -s 5 -n 1", has_terminal: true)

@@ -1,7 +1,7 @@
 // Plays a reel on the terminal. No frame is ever skipped: if the terminal is slow, the reel is too.
-import tasks
 import terminal { Screen }
 import ./binomial { known_minimum, slot_count }
+import ./keys { Keyboard }
 import ./palette { Palette }
 import ./picture { Picture }
 import ./reel { Reel }
@@ -17,15 +17,11 @@ const rest_at_ends = 700ms
 // Looking for a key takes a wait, which is too slow to do after every frame of a run with no
 // pauses.
 const key_check = 40ms
-const shortest_wait = 1ms
-
-const ctrl_c = 3
-const ctrl_l = 12
-const ctrl_z = 26
 
 type Player {
   palette: Palette?,
   sender: Sender,
+  keyboard: Keyboard,
   keys_read_at: MonotonicTime,
   is_paused: Bool = false,
   window: (Int, Int)? = none,  // the size that was last drawn for
@@ -46,7 +42,7 @@ pub fn play(
 ) -> Ending {
   proved require sender.unsent == 0
 
-  var player = Player { palette, sender, keys_read_at: Clock.monotonic() }
+  var player = Player { palette, sender, keyboard: Keyboard.new(), keys_read_at: Clock.monotonic() }
   player.show_frames(edit reel, screen, frame_time) catch Canceled(_) { Ending.interrupted }
 }
 
@@ -137,40 +133,47 @@ fn Player.wait(
   claim if succeeds { result != :finished }
 
   loop {
-    now = Clock.monotonic()
-    if not @is_paused and now >= until and now < @keys_read_at + key_check {
-      @frames_since_keys += 1
-      return none
+    if not @keyboard.has_commands() {
+      now = Clock.monotonic()
+      if not @is_paused and now >= until and now < @keys_read_at + key_check {
+        @frames_since_keys += 1
+        return none
+      }
+
+      @listen(screen, if @is_paused { forever } else { until - now })
     }
 
-    @keys_read_at = now
-    @backlog = min(replace(edit @frames_since_keys, 0), most_unsent)
-    patience = if @is_paused { forever } else { max(until - now, shortest_wait) }
-    (input, was_disturbed) = next_input(screen, patience)
-    if was_disturbed { @redraw(reel, direction, screen) }
+    some(command) = @keyboard.next_command() else {
+      if not @is_paused and Clock.monotonic() >= until { return none }
+      continue
+    }
 
-    match input {
-      :key('q' | 'Q') => return :quit
-      :key(player.ctrl_c) | :stopped => return :interrupted
-      :key('.') => {
+    match command {
+      :quit => return :quit
+      :interrupt => return :interrupted
+      :step => {
         @is_paused = true
         return none
       }
-      :key(' ') => {
+      :pause => {
         @is_paused = not @is_paused
         if not @is_paused { return none }
         @draw(reel, direction, screen)
       }
-      :key(player.ctrl_z) => {
+      :suspend => {
         @sender.flush()
         screen.suspend()
         @redraw(reel, direction, screen)
       }
-      :key(player.ctrl_l) => @redraw(reel, direction, screen)
-      :key(_) => {}
-      :nothing => if not @is_paused and not was_disturbed { return none }
+      :redraw => @redraw(reel, direction, screen)
     }
   }
+}
+
+fn Player.listen(edit self, screen: Screen, patience: Duration) {
+  @keys_read_at = Clock.monotonic()
+  @backlog = min(replace(edit @frames_since_keys, 0), most_unsent)
+  @keyboard.listen(screen, patience)
 }
 
 fn Player.redraw(edit self, reel: Reel, direction: Direction, screen: Screen) {
@@ -179,22 +182,4 @@ fn Player.redraw(edit self, reel: Reel, direction: Direction, screen: Screen) {
 
   @window = none
   @draw(reel, direction, screen)
-}
-
-// It's stopped if a signal came, or the terminal has gone.
-type Input = key(u8) | nothing | stopped
-
-// Also returns whether the screen was disturbed, by a resize or by the program being stopped.
-fn next_input(screen: Screen, patience: Duration) -> (Input, Bool) {
-  (typed, was_disturbed) = tasks.race(
-    () => tasks.limit_waits(patience, () => Stdin.read(1)),
-    () => screen.wait_for_resize(),
-  )
-
-  if tasks.is_canceled() { return (:stopped, false) }
-  match typed {
-    :ok([key]) => (:key(key), was_disturbed)
-    :timed_out | :canceled => (:nothing, was_disturbed)
-    else => (:stopped, false)
-  }
 }

@@ -1,0 +1,80 @@
+// Turns what's typed into commands. A key such as F2 or an arrow is several bytes, and means
+// nothing here, whatever letters those are.
+import tasks
+import terminal { Screen }
+import extra/tui
+
+pub type Command = quit | interrupt | suspend | redraw | pause | step
+
+table command_for(key: tui.Key, mods: tui.Mods) -> Command? {
+  :char('q' | 'Q') | :plain => :quit
+  :char('c')       | :ctrl  => :interrupt
+  :char('z')       | :ctrl  => :suspend
+  :char('l')       | :ctrl  => :redraw
+  :char(' ')       | :plain => :pause
+  :char('.')       | :plain => :step
+  _                | _      => none
+}
+
+// No key's sequence is this long.
+const longest_sequence = 256
+
+pub type Keyboard {
+  parser: tui.InputParser,
+  waiting: Deque<Command>,
+  unfinished_until: MonotonicTime? = none,  // when to give up on the rest of a sequence
+}
+
+pub fn Keyboard.new() -> Keyboard {
+  Keyboard { parser: tui.InputParser.new(longest_sequence), waiting: Deque() }
+}
+
+pub fn Keyboard.has_commands(self) -> Bool { not @waiting.is_empty() }
+
+pub fn Keyboard.next_command(edit self) -> Command? { @waiting.pop_front() }
+
+// Waits for something to happen, for no longer than `patience`. A signal or the terminal's going
+// counts as an interrupt, and a resize or the program's being stopped as a redraw.
+pub fn Keyboard.listen(edit self, screen: Screen, patience: Duration) {
+  limit = if @unfinished_until is some(time) {
+    min(patience, time - Clock.monotonic())
+  } else {
+    patience
+  }
+
+  (typed, was_disturbed) = tasks.race(
+    () => tasks.limit_waits(max(limit, shortest_wait), () => Stdin.read(1)),
+    () => screen.wait_for_resize(),
+  )
+
+  if tasks.is_canceled() { return @waiting.push_back(:interrupt) }
+  if was_disturbed { @waiting.push_back(:redraw) }
+  match typed {
+    :ok(bytes) => {
+      @parser.push(bytes)
+      @decode()
+    }
+    :timed_out | :canceled => if @unfinished_until is some(time) and Clock.monotonic() >= time {
+      @parser.flush()
+      @decode()
+    }
+    :closed | :failed(_) | :malformed => @waiting.push_back(:interrupt)
+  }
+}
+
+// A wait of no time at all wouldn't read a key that's already there.
+const shortest_wait = 1ms
+
+fn Keyboard.decode(edit self) {
+  while @parser.next_without_alt() is some(event) {
+    if event is :key(key, mods) and command_for(key, mods) is some(command) {
+      @waiting.push_back(command)
+    }
+  }
+
+  @unfinished_until = if @parser.next_timeout() is some(time) {
+    Clock.monotonic() + time
+  } else {
+    none
+  }
+}
