@@ -1,0 +1,60 @@
+// A simulated step takes no time, so the player would never be late. These tests give it a clock
+// that moves on whenever it's read.
+import sim
+import sockets { FakeSignals }
+import system { FakeStdin, FakeStdout }
+import unix { FakeTerminal }
+import ./bath { Shape }
+import ./pattern { Pattern }
+import ./report { Tally }
+import ./sender { Notice, Notices, Pictures, Receipt, Receipts, Shelf }
+import ./stirrer { Bands }
+
+const tick = 5ms
+
+shared type BusyClock { time: MonotonicTime }
+
+BusyClock is Clock {
+  fn now(self) -> Moment { panic("the player doesn't need the date") }
+
+  fn monotonic(edit self) -> MonotonicTime {
+    @time += tick
+    @time
+  }
+
+  fn monotonic_micros(self) -> Int { panic("the player doesn't use it") }
+}
+
+with Stdout = FakeStdout.new(), Terminal = FakeTerminal.new(), Signals = FakeSignals.new()
+
+// Plays a run of the smallest bath without pauses, and returns how it ended and how far it got.
+fn play_busily(steps: Int) -> (Ending, Tally) {
+  // Otherwise a simulated read would outlast the shortest wait for a key.
+  sim.set_max_delay(0s)
+
+  (shape, start) = (Shape { columns: 1, rows: 1 }, Clock.monotonic())
+  (outcome, _) = terminal.full_screen(1s, screen => {
+    with Pictures = Shelf.new(),
+        Notices = sender.new_queue<Notice>(),
+        Receipts = sender.new_queue<Receipt>() {
+      sender.with_sender(none, (take to_terminal) => {
+        var reel = Reel.new(Pattern.sprinkled(shape, 1), 1, steps, Bands { shape, rows: 1 })
+        with Clock = BusyClock { time: start } {
+          (play(edit reel, screen, to_terminal, none, none), Tally.of(reel))
+        }
+      })
+    }
+  })
+
+  outcome
+}
+
+fn play_with_typed(typed: Str) -> (Ending, Tally) {
+  with Stdin = FakeStdin { input: copy typed.bytes, stays_open: true } { play_busily(200) }
+}
+
+test "Ctrl-C isn't held up by a turn of the mouse wheel, which types arrows" {
+  alone = play_with_typed("\x03")
+  expect alone.0 is :interrupted and alone.1.frame < 10
+  expect play_with_typed("{"\x1b[B".repeat(30)}\x03") == alone
+}
