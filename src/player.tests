@@ -58,3 +58,22 @@ test "Ctrl-C isn't held up by a turn of the mouse wheel, which types arrows" {
   expect alone.0 is :interrupted and alone.1.frame < 10
   expect play_with_typed("{"\x1b[B".repeat(30)}\x03") == alone
 }
+
+table OtherKey | typed: Str {
+  letter       | "x"
+  accent       | "é"
+  escape       | "\x1b"
+  arrow        | "\x1b[A"
+  f2           | "\x1bOQ"
+  ctrl_l       | "\x0c"
+  space        | " "
+  period       | "."
+}
+
+test "a key that stops the run is acted on as soon, whatever was typed before it" (
+  before: List<OtherKey>,
+) {
+  (stop, ending) = each(("q", Ending.quit), ("\x03", Ending.interrupted))
+  (_, tally) = play_with_typed(stop)
+  expect play_with_typed(before.map(key => key.typed).join("") + stop) == (ending, tally)
+}
