@@ -41,6 +41,7 @@
 - The seed also picks one of four sets of inks. They're shown in full color, 256 colors or 16, as the
   terminal allows, and as characters under NO_COLOR.
 - A run that's stopped early reports its frame and its steps so far, and doesn't call them a minimum.
-- Ctrl-L redraws the current frame, as a resize does, and Ctrl-Z suspends.
+- Ctrl-L redraws the current frame, as a resize does, and Ctrl-Z suspends. Other keys do nothing.
+- `q`, Ctrl-C and Ctrl-Z go ahead of any keys that are still waiting their turn.
 - It exits with 0 at the end or after `q`, 130 after Ctrl-C, 2 for a bad option, and 1 if the terminal
   can't be used.

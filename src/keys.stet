@@ -4,7 +4,15 @@ import tasks
 import terminal { Screen }
 import extra/tui
 
-pub type Command = quit | interrupt | suspend | redraw | pause | step
+// An urgent command goes ahead of any others that are waiting.
+pub table Command | is_urgent: Bool {
+  quit            | true
+  interrupt       | true
+  suspend         | true
+  redraw          | false
+  pause           | false
+  step            | false
+}
 
 table command_for(key: tui.Key, mods: tui.Mods) -> Command? {
   :char('q' | 'Q') | :plain => :quit
@@ -18,6 +26,12 @@ table command_for(key: tui.Key, mods: tui.Mods) -> Command? {
 
 // No key's sequence is this long.
 const longest_sequence = 256
+
+// A terminal holds no more unread bytes than this, so one read gets all that's been typed.
+const most_typed = 4096
+
+// A wait of no time at all wouldn't read a key that's already there.
+const shortest_wait = 1ms
 
 pub type Keyboard {
   parser: tui.InputParser,
@@ -43,12 +57,12 @@ pub fn Keyboard.listen(edit self, screen: Screen, patience: Duration) {
   }
 
   (typed, was_disturbed) = tasks.race(
-    () => tasks.limit_waits(max(limit, shortest_wait), () => Stdin.read(1)),
+    () => tasks.limit_waits(max(limit, shortest_wait), () => Stdin.read(most_typed)),
     () => screen.wait_for_resize(),
   )
 
-  if tasks.is_canceled() { return @waiting.push_back(:interrupt) }
-  if was_disturbed { @waiting.push_back(:redraw) }
+  if tasks.is_canceled() { return @add(:interrupt) }
+  if was_disturbed { @add(:redraw) }
   match typed {
     :ok(bytes) => {
       @parser.push(bytes)
@@ -58,18 +72,13 @@ pub fn Keyboard.listen(edit self, screen: Screen, patience: Duration) {
       @parser.flush()
       @decode()
     }
-    :closed | :failed(_) | :malformed => @waiting.push_back(:interrupt)
+    :closed | :failed(_) | :malformed => @add(:interrupt)
   }
 }
 
-// A wait of no time at all wouldn't read a key that's already there.
-const shortest_wait = 1ms
-
 fn Keyboard.decode(edit self) {
   while @parser.next_without_alt() is some(event) {
-    if event is :key(key, mods) and command_for(key, mods) is some(command) {
-      @waiting.push_back(command)
-    }
+    if event is :key(key, mods) and command_for(key, mods) is some(command) { @add(command) }
   }
 
   @unfinished_until = if @parser.next_timeout() is some(time) {
@@ -77,4 +86,8 @@ fn Keyboard.decode(edit self) {
   } else {
     none
   }
+}
+
+fn Keyboard.add(edit self, command: Command) {
+  if command.is_urgent { @waiting.push_front(command) } else { @waiting.push_back(command) }
 }

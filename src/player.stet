@@ -133,7 +133,9 @@ fn Player.wait(
   claim if succeeds { result != :finished }
 
   loop {
-    if not @keyboard.has_commands() {
+    if @keyboard.has_commands() {
+      @check_keys(screen)
+    } else {
       now = Clock.monotonic()
       if not @is_paused and now >= until and now < @keys_read_at + key_check {
         @frames_since_keys += 1
@@ -168,6 +170,11 @@ fn Player.wait(
       :redraw => @redraw(reel, direction, screen)
     }
   }
+}
+
+// Reads what's been typed, unless it did that only a moment ago.
+fn Player.check_keys(edit self, screen: Screen) {
+  if Clock.monotonic() >= @keys_read_at + key_check { @listen(screen, 0s) }
 }
 
 fn Player.listen(edit self, screen: Screen, patience: Duration) {
