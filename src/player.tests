@@ -77,3 +77,25 @@ test "a key that stops the run is acted on as soon, whatever was typed before it
   (_, tally) = play_with_typed(stop)
   expect play_with_typed(before.map(key => key.typed).join("") + stop) == (ending, tally)
 }
+
+// Only a look for keys takes simulated time, so each of these times falls in the next look.
+test "q is noticed within a few steps, even while a long stretch is being stepped through again" {
+  var steps_before = 0, time = 0ms
+  loop {
+    (ending, tally) = with Stdin = FakeStdin { input: [], stays_open: true },
+        Stdout = FakeStdout.new() {
+      Stdin.after(time, "q")
+      outcome = play_busily(100)
+
+      // The report is of the frame that's on the screen.
+      screen = Stdout.out.utf8_lossy()
+      (_, caption) = screen.cut_last('K')
+      expect caption is some(text) and text.contains(" {outcome.1.frame}/100 ")
+      outcome
+    }
+
+    expect tally.steps_taken - steps_before <= key_check.ms() / tick.ms()
+    if ending is :finished { break }
+    (steps_before, time) = (tally.steps_taken, time + 1ms)
+  }
+}
