@@ -58,6 +58,9 @@ fn Player.show_frames(edit self, edit reel: Reel, screen: Screen, frame_time: Du
     last Reel.next returned some(latest) and latest == direction
   }
 
+  // It never leaves the reel to take steps on its own, when no key or signal could get through.
+  claim before Reel.next(asked) { asked.schedule.is_ready() }
+
   // It has only finished if the reel has, and all that it drew has been written.
   claim if succeeds { @sender.unsent == 0 }
   claim if succeeds and result is :finished {

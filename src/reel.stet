@@ -69,8 +69,12 @@ pub fn Reel.next(edit self, spared: [GridNumber] = []) -> Direction? {
   claim strokes.motion_at.calls.size == @schedule.steps_taken - old @schedule.steps_taken
   claim if result is none { @schedule.steps_taken == known_minimum(last + 1, slot_count) }
 
+  // If it's ready, it takes no steps.
+  claim if (old @schedule).is_ready() { @schedule.steps_taken == old @schedule.steps_taken }
+
   loop {
     decreases max(@schedule.moves_to_next_frame(), 0)
+    invariant if (old @schedule).is_ready() { @schedule == old @schedule }
 
     // The moves that come before a frame show nothing, and leave the start and the length alone.
     invariant @shown() == count
@@ -153,6 +157,7 @@ fn Reel.make_move(edit self, spared: [GridNumber]) -> Move? {
   claim @grids.start == old @grids.start and @seed == old @seed
   claim @shown() == (old self).shown() + if result is some(:show(_)) { 1 } else { 0 }
   claim every number in spared { @grids.all[number] == old @grids.all[number] }
+  claim (old @schedule).is_ready() == (result is none or result is some(:show(_)))
   claim if result is some(made) and made is not :show(_) {
     0 <= @schedule.moves_to_next_frame() < (old @schedule).moves_to_next_frame() and @spares(spared)
   }

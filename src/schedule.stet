@@ -64,6 +64,9 @@ spec fn current_cost(snapshots: [Int], working: Int, stop: Int, due: Int) -> Int
   stop - working + known_minimum(stop - start, slots) + known_minimum(due + 1 - stop, slots - 1)
 }
 
+// Whether the next move shows a frame, or there's none left.
+pub fn Schedule.is_ready(self) -> Bool { @due < 0 or @working == @unseen or @working == @due }
+
 // A bound on the moves that can come before a frame is shown.
 pub spec fn Schedule.moves_to_next_frame(self) -> Int {
   if @working > @due { return 2 * @due + 3 }
