@@ -42,6 +42,8 @@
   terminal allows, and as characters under NO_COLOR.
 - A run that's stopped early reports its frame and its steps so far, and doesn't call them a minimum.
 - Ctrl-L redraws the current frame, as a resize does, and Ctrl-Z suspends. Other keys do nothing.
-- `q`, Ctrl-C and Ctrl-Z go ahead of any keys that are still waiting their turn.
+- `q`, Ctrl-C and Ctrl-Z go ahead of any keys that are still waiting their turn. They and signals
+  also get through while a frame is being worked out, which can take seconds on the way back. Other
+  keys and a resize wait for that frame.
 - It exits with 0 at the end or after `q`, 130 after Ctrl-C, 2 for a bad option, and 1 if the terminal
   can't be used.

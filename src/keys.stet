@@ -47,6 +47,10 @@ pub fn Keyboard.has_commands(self) -> Bool { not @waiting.is_empty() }
 
 pub fn Keyboard.next_command(edit self) -> Command? { @waiting.pop_front() }
 
+pub fn Keyboard.next_urgent_command(edit self) -> Command? {
+  if @waiting.first() is some(command) and command.is_urgent { @next_command() } else { none }
+}
+
 // Waits for something to happen, for no longer than `patience`. A signal or the terminal's going
 // counts as an interrupt, and a resize or the program's being stopped as a redraw.
 pub fn Keyboard.listen(edit self, screen: Screen, patience: Duration) {

@@ -14,7 +14,7 @@ pub type Ending = finished | quit | interrupted
 // How long the first and last pictures stay, unless it's playing without pauses.
 const rest_at_ends = 700ms
 
-// Looking for a key takes a wait, which is too slow to do after every frame of a run with no
+// Looking for a key takes a wait, which is too slow to do after every step of a run with no
 // pauses.
 const key_check = 40ms
 
@@ -70,6 +70,11 @@ fn Player.show_frames(edit self, edit reel: Reel, screen: Screen, frame_time: Du
 
   loop {
     started = Clock.monotonic()
+    if @get_ready(edit reel, screen) is some(early) {
+      @sender.flush()
+      return early
+    }
+
     direction = reel.next() else break
     until = started + time_to_show(reel, frame_time)
     @draw(reel, direction, screen)
@@ -81,6 +86,35 @@ fn Player.show_frames(edit self, edit reel: Reel, screen: Screen, frame_time: Du
 
   @sender.flush()
   :finished
+}
+
+// Makes the moves that come before the next frame, or returns why there won't be one. On the way
+// back, they can be many seconds' work. The frame on the screen is no longer in the working grid,
+// so a command that would draw it waits for the next.
+fn Player.get_ready(edit self, edit reel: Reel, screen: Screen) -> Ending? {
+  proved require @sender.unsent <= most_unsent
+  claim if succeeds { @sender.unsent <= most_unsent }
+  claim if succeeds {
+    result != :finished and (result is none) == reel.schedule.is_ready()
+  }
+
+  // It shows no frame, and checks for keys before every move.
+  claim reel.shown() == (old reel).shown() and Reel.next never called
+  claim before Reel.move_toward_next(_) {
+    Reel.move_toward_next.calls.size < Player.check_keys.calls.size
+  }
+
+  while not reel.schedule.is_ready() {
+    @check_keys(screen)
+    match @keyboard.next_urgent_command() {
+      some(:quit) => return :quit
+      some(:interrupt) => return :interrupted
+      some(:suspend) => @suspend(screen)
+      else => reel.move_toward_next()
+    }
+  }
+
+  none
 }
 
 fn time_to_show(reel: Reel, frame_time: Duration?) -> Duration {
@@ -166,9 +200,8 @@ fn Player.wait(
         @draw(reel, direction, screen)
       }
       :suspend => {
-        @sender.flush()
-        screen.suspend()
-        @redraw(reel, direction, screen)
+        @suspend(screen)
+        @draw(reel, direction, screen)
       }
       :redraw => @redraw(reel, direction, screen)
     }
@@ -184,6 +217,15 @@ fn Player.listen(edit self, screen: Screen, patience: Duration) {
   @keys_read_at = Clock.monotonic()
   @backlog = min(replace(edit @frames_since_keys, 0), most_unsent)
   @keyboard.listen(screen, patience)
+}
+
+// Returns once the program has been resumed, with a screen that has to be drawn afresh.
+fn Player.suspend(edit self, screen: Screen) {
+  claim if succeeds { @sender.unsent == 0 }
+
+  @sender.flush()
+  screen.suspend()
+  @window = none
 }
 
 fn Player.redraw(edit self, reel: Reel, direction: Direction, screen: Screen) {

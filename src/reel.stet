@@ -43,6 +43,18 @@ pub spec fn Reel.shown(self) -> Int { @schedule.unseen + @schedule.last_frame - 
 
 pub fn Reel.frame_number(self) -> Int { @schedule.working }
 
+// The frame that was shown last, which the working frame may since have moved on from.
+pub fn Reel.last_shown(self) -> Int {
+  claim result
+    == if @shown() <= @schedule.last_frame + 1 {
+      @shown() - 1
+    } else {
+      2 * @schedule.last_frame + 2 - @shown()
+    }
+
+  if @schedule.due == @schedule.last_frame { @schedule.unseen - 1 } else { @schedule.due + 1 }
+}
+
 // Makes the next frame the working one, and returns which way the reel is going. Returns none
 // when the run is over. It doesn't overwrite any of the `spared` grids.
 pub fn Reel.next(edit self, spared: [GridNumber] = []) -> Direction? {
@@ -87,6 +99,20 @@ pub fn Reel.next(edit self, spared: [GridNumber] = []) -> Direction? {
     move = try @make_move(spared)
     if move is :show(direction) { return direction }
   }
+}
+
+// Makes one of the moves that come before the next frame, of which there may be very many.
+pub fn Reel.move_toward_next(edit self) {
+  proved require not @schedule.is_ready()
+  claim @grids.start == old @grids.start and @seed == old @seed
+  claim @schedule.last_frame == old @schedule.last_frame and @shown() == (old self).shown()
+  claim 0 <= @schedule.moves_to_next_frame() < (old @schedule).moves_to_next_frame()
+
+  // It's at most one step, which is counted.
+  claim strokes.motion_at.calls.size == @schedule.steps_taken - old @schedule.steps_taken
+  claim @schedule.steps_taken <= old @schedule.steps_taken + 1
+
+  _ = @make_move([])
 }
 
 // A frame that's been shown, with the snapshots that there were then.

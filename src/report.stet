@@ -38,13 +38,7 @@ pub data Tally { seed: u64, shape: Shape, last_frame: Int, frame: Int, steps_tak
 
 pub fn Tally.of(reel: Reel) -> Tally {
   (last_frame, steps_taken) = (reel.schedule.last_frame, reel.schedule.steps_taken)
-  Tally {
-    seed: reel.seed,
-    shape: reel.shape(),
-    last_frame,
-    frame: reel.frame_number(),
-    steps_taken,
-  }
+  Tally { seed: reel.seed, shape: reel.shape(), last_frame, frame: reel.last_shown(), steps_taken }
 }
 
 // For a run that has ended.
