@@ -83,6 +83,8 @@ run out.
   player doesn't stop until it has a receipt for all that it sent.
 - A picture and its caption go on the shelf together, once, and come off it oldest first. The thread
   writes each that it takes once, before it takes another.
+- The player takes steps one at a time, and before each it calls its check for keys. No frame that's
+  only on the way to the next is drawn. That the check reads the keys every 40 ms is only tested.
 - The player doesn't go on while more than 32 pictures have no receipt.
 - Those are proved a part at a time. That the two queues join the parts up is only tested.
 
@@ -103,7 +105,8 @@ A failed check is a panic, which stops the program and never gives a wrong frame
 - That the screen gets each frame just once unless it's redrawn, and that the report prints its
   count. The pictures are compared in both directions on an emulated terminal, and the sender and its
   thread are run in many orders, with a full backlog and with a write that fails.
-- The keys, resizing, and getting the terminal back after `q`, Ctrl-C or SIGTERM.
+- The keys, resizing, and getting the terminal back after `q`, Ctrl-C or SIGTERM. That includes a `q`
+  that follows any other keys, or that comes while a frame is being worked out.
 - That a thousand steps at 80 by 24 reverse in under two seconds, and that a run ten times as long
   takes no more memory, by test/optimized.py. Larger baths and longer runs are left to
   `PROGRAM=tmp/main slow/limits.py` and `slow/load.py`, which take a few minutes and need a quiet

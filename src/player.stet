@@ -54,8 +54,17 @@ fn Player.show_frames(edit self, edit reel: Reel, screen: Screen, frame_time: Du
     after Reel.next returned some(_) { Player.draw returned _ }
   }
 
+  claim before Player.get_ready(_) {
+    after Reel.next returned some(_) { Player.draw returned _ }
+  }
+
   claim before Player.draw(_, _, direction) {
     last Reel.next returned some(latest) and latest == direction
+  }
+
+  // Nothing is drawn from a frame that's only on the way to the next.
+  claim before Player.draw(_) {
+    after Player.get_ready returned _ { Reel.next returned some(_) }
   }
 
   // It never leaves the reel to take steps on its own, when no key or signal could get through.
