@@ -15,6 +15,14 @@
 - **Do the terminal's bytes have to stay the same, or only its pictures?** Tuning kept every byte.
   Sending each frame's characters grouped by color would show the same pictures in about half as
   many, and on a fast run the terminal is now much of the time.
+- **Is a run over once its last frame is on the screen?** Here it's over after the rest that follows,
+  or the next key if it's paused. A `q` before then gets "stopped at frame 0" and the full count, which
+  isn't called the minimum.
+- **Should a signal wait for the frames that haven't been sent?** It doesn't, so that a terminal that
+  has stopped reading can't hold it up. The report may then name a frame that's up to 32 past the last
+  one on the screen.
+- **Is `--fps` a rate to keep, or a limit?** It's a limit. Each frame gets at least its time, and what
+  a wait overruns isn't made up, so 40 plays at about 39, 100 at 93 and 1,000 at 640.
 
 ## Rules that must always hold
 1. Each frame that I see going backwards is, bit for bit, the one that I saw going forwards.
@@ -24,7 +32,8 @@
    takes no more memory.
 5. The same seed and size give me the same marbling.
 6. A thousand steps on a terminal-sized bath reverse in a second or two without pauses.
-7. However I stop it, I get my terminal back as it was.
+7. When it ends, or I stop it by a key, SIGINT, SIGTERM, SIGHUP or SIGQUIT, I get my terminal back as
+   it was.
 
 ## Other rules that a user would notice
 - A run has from 0 to 4,294,967,295 steps. A bath has from 1 to 1,000 columns and rows, so it doesn't
@@ -40,10 +49,14 @@
   They're all shown before a pause or `q` takes effect, but a signal drops them.
 - The seed also picks one of four sets of inks. They're shown in full color, 256 colors or 16, as the
   terminal allows, and as characters under NO_COLOR.
-- A run that's stopped early reports its frame and its steps so far, and doesn't call them a minimum.
+- A drawing that's stopped early reports its frame and its steps so far, and doesn't call them a
+  minimum. A listing that's stopped early has no report.
+- Any other signal that ends or stops it, such as SIGUSR1 or a SIGTSTP that isn't from Ctrl-Z, leaves
+  the terminal as it is. A key isn't acted on while the terminal has stopped reading.
 - Ctrl-L redraws the current frame, as a resize does, and Ctrl-Z suspends. Other keys do nothing.
 - `q`, Ctrl-C and Ctrl-Z go ahead of any keys that are still waiting their turn. They and signals
   also get through while a frame is being worked out, which can take seconds on the way back. Other
   keys and a resize wait for that frame.
 - It exits with 0 at the end or after `q`, 130 after Ctrl-C, 2 for a bad option, and 1 if the terminal
-  can't be used.
+  can't be used. A listing exits with 141 if its pipe is closed. If it can't be written, as on a full
+  disk, it runs to its end and then exits with 101.
