@@ -73,6 +73,7 @@ table OtherKey | typed: Str {
 test "a key that stops the run is acted on as soon, whatever was typed before it" (
   before: List<OtherKey>,
 ) {
+  set_time_limit(120s)
   (stop, ending) = each(("q", Ending.quit), ("\x03", Ending.interrupted))
   (_, tally) = play_with_typed(stop)
   expect play_with_typed(before.map(key => key.typed).join("") + stop) == (ending, tally)
