@@ -48,6 +48,10 @@ const time_to_stop = 5s
 // them too, every step would wait for whichever band had been interrupted.
 const cores_for_terminal = 2
 
+// A listing asks whether its lines have been written after this many steps. Asking takes a write,
+// which would slow a small bath down if it came after every line.
+const steps_per_check = 100
+
 fn choose_seed(options: Options) -> u64 { options.seed else u64(Random.below(fresh_seeds)) }
 
 fn new_reel(options: Options, seed: u64, window: (Int, Int)) -> Reel {
@@ -66,6 +70,12 @@ fn new_reel(options: Options, seed: u64, window: (Int, Int)) -> Reel {
   )
 }
 
+// Whether the checks of the output have kept up with the steps, and found nothing lost.
+spec fn is_output_sound(reel: Reel) -> Bool {
+  reel.schedule.steps_taken < steps_per_check * (Stdout.flush.calls.size + 1)
+    and every Stdout.flush returned outcome { outcome is :done }
+}
+
 fn list_frames(options: Options) {
   // There's a line for each frame each way, and then the report, which has the minimum.
   claim Console.print.calls.size == 2 * (options.steps + 1) + 1
@@ -78,6 +88,10 @@ fn list_frames(options: Options) {
   claim before Tally.summary(tally) {
     tally.steps_taken == known_minimum(options.steps + 1, slot_count)
   }
+
+  // It only works on while its lines are getting through, and never leaves the reel to go through
+  // a stretch on its own.
+  claim before Reel.next_frames(asked) { is_output_sound(asked) and asked.schedule.is_ready() }
 
   var reel = new_reel(options, choose_seed(options), usual_window)
   loop {
