@@ -34,6 +34,7 @@
 6. A thousand steps on a terminal-sized bath reverse in a second or two without pauses.
 7. When it ends, or I stop it by a key, SIGINT, SIGTERM, SIGHUP or SIGQUIT, I get my terminal back as
    it was.
+8. A listing that can be written has every line. One that can't never exits with 0.
 
 ## Other rules that a user would notice
 - A run has from 0 to 4,294,967,295 steps. A bath has from 1 to 1,000 columns and rows, so it doesn't
@@ -59,4 +60,4 @@
   keys and a resize wait for that frame.
 - It exits with 0 at the end or after `q`, 130 after Ctrl-C, 2 for a bad option, and 1 if the terminal
   can't be used. A listing exits with 141 if its pipe is closed. If it can't be written, as on a full
-  disk, it runs to its end and then exits with 101.
+  disk, it stops within about 100 steps and exits with 101.

@@ -72,7 +72,11 @@ run out.
   frame numbers may, and so does a step, for a while.
 
 **The listing**
-- It prints one line for each frame each way, and then a report that's given the minimum.
+- Unless it finds that output was lost, it prints one line for each frame each way, and then a report
+  that's given the minimum.
+- It asks whether output was lost once for every 100 steps, even in the middle of a stretch. If any
+  was, it takes no more steps and doesn't exit with 0. A loss after the last time that it asks is left
+  to the runtime, and the exit code for that is only tested.
 - The lines are made in the frames' order. Each frame's grid still holds that frame when it's
   hashed, and its line is given the hash that comes back for it. The hash itself, the lines'
   wording and their printing in order are only tested.

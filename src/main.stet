@@ -76,9 +76,12 @@ spec fn is_output_sound(reel: Reel) -> Bool {
     and every Stdout.flush returned outcome { outcome is :done }
 }
 
-fn list_frames(options: Options) {
+fn list_frames(options: Options) -> u8 {
+  // It only gives up if output was lost, and then it doesn't exit with 0.
+  claim (result == 0) == every Stdout.flush returned outcome { outcome is :done }
+
   // There's a line for each frame each way, and then the report, which has the minimum.
-  claim Console.print.calls.size == 2 * (options.steps + 1) + 1
+  claim if result == 0 { Console.print.calls.size == 2 * (options.steps + 1) + 1 }
   claim before report.frame_lines(_, frames) {
     every i in 0..frames.size {
       frames[i].comes_after(Console.print.calls.size + i, options.steps)
@@ -92,17 +95,35 @@ fn list_frames(options: Options) {
   // It only works on while its lines are getting through, and never leaves the reel to go through
   // a stretch on its own.
   claim before Reel.next_frames(asked) { is_output_sound(asked) and asked.schedule.is_ready() }
+  claim before Reel.move_toward_next(asked) { is_output_sound(asked) }
 
-  var reel = new_reel(options, choose_seed(options), usual_window)
+  var reel = new_reel(options, choose_seed(options), usual_window), next_check = steps_per_check
   loop {
     invariant reel.schedule.last_frame == options.steps and Console.print.calls.size == reel.shown()
+    invariant next_check == steps_per_check * (Stdout.flush.calls.size + 1)
+    invariant every Stdout.flush returned outcome { outcome is :done }
 
-    frames = reel.next_frames()
-    if frames.is_empty() { break }
-    for line in report.frame_lines(reel, frames) { Console.print(line) }
+    if reel.schedule.steps_taken >= next_check {
+      if Stdout.flush() is not :done { return report_lost_output() }
+      next_check += steps_per_check
+    } else if not reel.schedule.is_ready() {
+      reel.move_toward_next()
+    } else {
+      frames = reel.next_frames()
+      if frames.is_empty() { break }
+      for line in report.frame_lines(reel, frames) { Console.print(line) }
+    }
   }
 
   Console.print(Tally.of(reel).summary())
+  0
+}
+
+// If output is lost after the last check, the runtime gives this message and this code itself.
+fn report_lost_output() -> u8 {
+  claim result == 101
+
+  io.report(101, "The program couldn't write its standard output.")
 }
 
 fn draw_frames(options: Options) -> u8 {
@@ -135,10 +156,7 @@ fn draw_frames(options: Options) -> u8 {
 
 fn main() -> u8 {
   options = cli.read<Options>("marbling") catch e { return cli.report(e) }
-  if options.list or terminal.palette(:output) is :plain {
-    list_frames(options)
-    return 0
-  }
+  if options.list or terminal.palette(:output) is :plain { return list_frames(options) }
 
   draw_frames(options) catch e { io.report(1, "marbling: can't use the terminal: {e}") }
 }
