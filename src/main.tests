@@ -145,6 +145,20 @@ test "stopping early puts the terminal back, and doesn't claim the minimum" with
   })
 }
 
+test "q during the final rest gives the full report" with scenarios {
+  with_tool(() => {
+    process = start_on_terminal("-n 20")
+    pass(3400ms)
+    expect caption(process).starts_with("<<  0/20")
+    process.type_text("q")
+    expect process.wait_for_exit(10ms) == 0
+    expect screen_lines(process) == [
+      "Seed 5, 12 by 2: 21 frames each way.",
+      "Forward steps: 32 (20 to stir, 12 to unstir), the minimum for 8 slots.",
+    ]
+  })
+}
+
 test "F2 isn't taken for the Q that its sequence ends with" with scenarios {
   with_tool(() => {
     process = start_on_terminal("--fps 10")
