@@ -159,6 +159,35 @@ test "q during the final rest gives the full report" with scenarios {
   })
 }
 
+test "however and wherever it's stopped, it claims the minimum just if it got back to frame 0"
+    with scenarios {
+  (steps, full_report) = each(
+    (0, "1 frame each way.\nForward steps: 0 (0 to stir, 0 to unstir), the minimum for 8 slots."),
+    (2, "3 frames each way.\nForward steps: 2 (2 to stir, 0 to unstir), the minimum for 8 slots."),
+  )
+
+  frames_before = each(0..=2 * steps + 1)
+  (keys, exit_code) = each(("q", 0), ("\x03", 130), ("", 143))
+  is_paused = each(false, true)
+  with_tool(() => {
+    process = start_on_terminal("-n {steps} --fps 1")
+    pass(500ms)
+    if is_paused { process.type_text(" {".".repeat(frames_before)}") }
+    pass(1s * frames_before)
+
+    frame = min(frames_before, 2 * steps + 1 - frames_before)
+    expected = if caption(process).starts_with("<< 0/") {
+      Text(full_report)
+    } else {
+      "stopped at frame {frame}.\nForward steps so far: {min(frames_before, steps)}."
+    }
+
+    if keys == "" { process.signal(:term) } else { process.type_text(keys) }
+    expect process.wait_for_exit(10ms) == exit_code
+    expect screen_lines(process).join("\n") == "Seed 5, 12 by 2: {expected}"
+  })
+}
+
 test "F2 isn't taken for the Q that its sequence ends with" with scenarios {
   with_tool(() => {
     process = start_on_terminal("--fps 10")
