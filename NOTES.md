@@ -15,9 +15,6 @@
 - **Do the terminal's bytes have to stay the same, or only its pictures?** Tuning kept every byte.
   Sending each frame's characters grouped by color would show the same pictures in about half as
   many, and on a fast run the terminal is now much of the time.
-- **Is a run over once its last frame is on the screen?** Here it's over after the rest that follows,
-  or the next key if it's paused. A `q` before then gets "stopped at frame 0" and the full count, which
-  isn't called the minimum.
 - **Should a signal wait for the frames that haven't been sent?** It doesn't, so that a terminal that
   has stopped reading can't hold it up. The report may then name a frame that's up to 32 past the last
   one on the screen.
@@ -35,6 +32,7 @@
 7. When it ends, or I stop it by a key, SIGINT, SIGTERM, SIGHUP or SIGQUIT, I get my terminal back as
    it was.
 8. A listing that can be written has every line. One that can't never exits with 0.
+9. A report calls its count the minimum if, and only if, the run got back to frame 0.
 
 ## Other rules that a user would notice
 - A run has from 0 to 4,294,967,295 steps. A bath has from 1 to 1,000 columns and rows, so it doesn't
@@ -50,8 +48,9 @@
   They're all shown before a pause or `q` takes effect, but a signal drops them.
 - The seed also picks one of four sets of inks. They're shown in full color, 256 colors or 16, as the
   terminal allows, and as characters under NO_COLOR.
-- A drawing that's stopped early reports its frame and its steps so far, and doesn't call them a
-  minimum. A listing that's stopped early has no report.
+- A run is complete once frame 0 has been shown going backwards. From then on, any stop gives the
+  full report, paused or not. An earlier stop reports its frame and its steps so far.
+- A listing that's interrupted has no report.
 - Any other signal that ends or stops it, such as SIGUSR1 or a SIGTSTP that isn't from Ctrl-Z, leaves
   the terminal as it is. A key isn't acted on while the terminal has stopped reading.
 - Ctrl-L redraws the current frame, as a resize does, and Ctrl-Z suspends. Other keys do nothing.

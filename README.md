@@ -64,6 +64,8 @@ run out.
 **The steps and the slots**
 - The reel counts every step that it takes, and the count ends at Griewank's minimum,
   r × frames − C(8 + r, 9), where r is the least number with C(8 + r, 8) ≥ frames.
+- However a run ends, its report is told that it's complete just if the reel is back at frame 0, and
+  its count is then that minimum. The words that it prints for that are only tested.
 - Putting any of its snapshots somewhere else in its stretch wouldn't save a step. That no other
   kind of schedule does better either is Griewank's theorem, which isn't proved again here.
 - There are at most eight snapshots, in eight grids of one size and a starting picture that never

@@ -89,7 +89,7 @@ fn list_frames(options: Options) -> u8 {
   }
 
   claim before Tally.summary(tally) {
-    tally.steps_taken == known_minimum(options.steps + 1, slot_count)
+    tally.is_complete and tally.steps_taken == known_minimum(options.steps + 1, slot_count)
   }
 
   // It only works on while its lines are getting through, and never leaves the reel to go through
@@ -146,7 +146,7 @@ fn draw_frames(options: Options) -> u8 {
     }
   })
 
-  Console.print(if ending is :finished { tally.summary() } else { tally.early_summary() })
+  Console.print(tally.summary())
   if received is some(signal) { Signals.exit_with_signal(signal) }
   match ending {
     :finished | :quit => 0

@@ -1,6 +1,6 @@
 // What the program says about a run, in plain text.
 import ./bath { Bath, Shape }
-import ./binomial { slot_count }
+import ./binomial { known_minimum, slot_count }
 import ./fingerprint
 import ./reel { Frame, Reel, frame }
 
@@ -34,15 +34,36 @@ fn frame_line(shown: Frame, hash: u64) -> Text {
 }
 
 // How far a run got.
-pub data Tally { seed: u64, shape: Shape, last_frame: Int, frame: Int, steps_taken: Int }
-
-pub fn Tally.of(reel: Reel) -> Tally {
-  (last_frame, steps_taken) = (reel.schedule.last_frame, reel.schedule.steps_taken)
-  Tally { seed: reel.seed, shape: reel.shape(), last_frame, frame: reel.last_shown(), steps_taken }
+pub data Tally {
+  seed: u64,
+  shape: Shape,
+  last_frame: Int,
+  frame: Int,
+  steps_taken: Int,
+  is_complete: Bool,
 }
 
-// For a run that has ended.
+pub fn Tally.of(reel: Reel) -> Tally {
+  // A run is complete once it's back at frame 0, and then its count is the minimum.
+  spec frames = reel.schedule.last_frame + 1
+  claim result.is_complete == (reel.shown() == 2 * frames)
+  claim if result.is_complete { result.steps_taken == known_minimum(frames, slot_count) }
+
+  Tally {
+    seed: reel.seed,
+    shape: reel.shape(),
+    last_frame: reel.schedule.last_frame,
+    frame: reel.last_shown(),
+    steps_taken: reel.schedule.steps_taken,
+    is_complete: reel.schedule.due < 0,
+  }
+}
+
 pub fn Tally.summary(self) -> Text {
+  if @is_complete { @full_summary() } else { @early_summary() }
+}
+
+fn Tally.full_summary(self) -> Text {
   (steps, taken) = (@last_frame, @steps_taken)
   frames = (steps + 1).with_noun("frame", "frames")
   shares = "{steps.with_commas()} to stir, {(taken - steps).with_commas()} to unstir"
@@ -52,8 +73,8 @@ pub fn Tally.summary(self) -> Text {
     """
 }
 
-// For a run that was cut short, whose count isn't the minimum of anything.
-pub fn Tally.early_summary(self) -> Text {
+// For a run that was cut short, even if it had no steps left to take.
+fn Tally.early_summary(self) -> Text {
   """
     {@title()}: stopped at frame {@frame.with_commas()}.
     Forward steps so far: {@steps_taken.with_commas()}.
