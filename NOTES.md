@@ -51,8 +51,11 @@
 - A run is complete once frame 0 has been shown going backwards. From then on, any stop gives the
   full report, paused or not. An earlier stop reports its frame and its steps so far.
 - A listing that's interrupted has no report.
-- Any other signal that ends or stops it, such as SIGUSR1 or a SIGTSTP that isn't from Ctrl-Z, leaves
-  the terminal as it is. A key isn't acted on while the terminal has stopped reading.
+- While it draws, every signal that it can catch and that would end it acts as SIGTERM does. The
+  terminal comes back, the report is printed, and it ends by that signal. One that it was started
+  ignoring stays ignored.
+- A SIGTSTP that isn't from Ctrl-Z leaves the terminal as it is. A key isn't acted on while the
+  terminal has stopped reading.
 - Ctrl-L redraws the current frame, as a resize does, and Ctrl-Z suspends. Other keys do nothing.
 - `q`, Ctrl-C and Ctrl-Z go ahead of any keys that are still waiting their turn. They and signals
   also get through while a frame is being worked out, which can take seconds on the way back. Other

@@ -15,6 +15,7 @@ import ./reel { Reel }
 import ./report { Tally }
 import ./schedule { Steps }
 import ./sender { Notice, Notices, Pictures, Receipt, Receipts, Shelf }
+import ./signals
 import ./status
 import ./stirrer { Bands }
 
@@ -158,5 +159,7 @@ fn main() -> u8 {
   options = cli.read<Options>("marbling") catch e { return cli.report(e) }
   if options.list or terminal.palette(:output) is :plain { return list_frames(options) }
 
-  draw_frames(options) catch e { io.report(1, "marbling: can't use the terminal: {e}") }
+  signals.until_fatal(() => draw_frames(options)) catch e {
+    io.report(1, "marbling: can't use the terminal: {e}")
+  }
 }
