@@ -13,12 +13,15 @@ FULL_COLOR = {"TERM": "xterm-256color", "COLORTERM": "truecolor"}
 
 class Run:
     def __init__(self, arguments, columns=80, rows=24, seed=1, variables=FULL_COLOR):
+        command = f'exec "$0" --seed {seed} {arguments}'
+        self.start_shell(["-c", command, os.environ["PROGRAM"]], columns, rows, variables)
+
+    def start_shell(self, arguments, columns, rows, variables):
         self.output = bytearray()
         self.pid, self.terminal = pty.fork()
         if self.pid == 0:
             fcntl.ioctl(0, termios.TIOCSWINSZ, struct.pack("HHHH", rows, columns, 0, 0))
-            command = f'exec "$0" --seed {seed} {arguments}'
-            os.execve("/bin/sh", ["sh", "-c", command, os.environ["PROGRAM"]], variables)
+            os.execve("/bin/sh", ["sh", *arguments], variables)
 
     def read_chunk(self):
         try:
