@@ -1,6 +1,8 @@
 #!/usr/bin/env python3
 """Suspends the built program, $PROGRAM, as a job of an interactive shell."""
+import itertools
 import os
+import re
 import signal
 import termios
 
@@ -8,6 +10,7 @@ from on_terminal import FRAME_START, FULL_COLOR, LEAVE_FULL_SCREEN, SHOW_CURSOR,
 
 signal.alarm(300)
 
+CLEAR_SCREEN = b"\x1b[2J"
 PROMPT = b"ready> "
 
 
@@ -37,11 +40,54 @@ class Job(Run):
         modes = termios.tcgetattr(self.terminal)[3]
         assert modes & termios.ECHO and modes & termios.ICANON
 
+    def frames(self):
+        """Returns the direction and number of each frame that was shown, leaving out redraws."""
+        return [frame for frame, _ in itertools.groupby(re.findall(rb"(>>|<<) +([0-9]+)/", self.output))]
 
-job = Job("$PROGRAM -s 1 -n 100")
-os.kill(job.group, signal.SIGTSTP)
-job.check_shell_is_back()
-job.type("fg\n")
-job.check_shell_is_back()
-assert b"Forward steps: 248 (100 to stir, 148 to unstir), the minimum for 8 slots." in job.output
-job.wait()
+
+def by_key(job):
+    job.type("\x1a")
+
+
+def by_signal(job):
+    os.killpg(job.group, signal.SIGTSTP)
+
+
+FRAMES = [(b">>", b"%d" % n) for n in range(101)] + [(b"<<", b"%d" % n) for n in range(100, -1, -1)]
+REPORT = b"Forward steps: 248 (100 to stir, 148 to unstir), the minimum for 8 slots."
+
+for suspend in [by_key, by_signal]:
+    # Wherever it's suspended, no frame is lost and no step is added.
+    job = Job("$PROGRAM -s 1 -n 100")
+    for caption in [b"", b">>  50/", b">> 100/", b"<< 100/", b"<<  80/"]:
+        job.read_next(caption)
+        suspend(job)
+        job.check_shell_is_back()
+        job.type("fg\n")
+        job.read_next(CLEAR_SCREEN)
+    job.check_shell_is_back()
+    assert job.frames() == FRAMES and REPORT in job.output
+    job.wait()
+
+    # A paused run comes back paused, with all of the same picture.
+    job = Job("$PROGRAM -s 1")
+    job.type(" \x0c")
+    job.read_next(CLEAR_SCREEN)
+    picture = job.read_next(b"[space] play")
+    suspend(job)
+    job.check_shell_is_back()
+    job.type("fg\n")
+    job.read_next(CLEAR_SCREEN)
+    assert job.read_next(b"[space] play") == picture
+    job.wait()
+
+    # A signal that comes while it's suspended ends it with a report, in the foreground or not.
+    for number, resume in itertools.product([signal.SIGTERM, signal.SIGUSR1], ["fg", "bg; wait %1"]):
+        job = Job("$PROGRAM -s 1 --fast -n 4294967295")
+        suspend(job)
+        job.check_shell_is_back()
+        os.killpg(job.group, number)
+        job.type(f"{resume}; echo exit $?\n")
+        said = job.read_next(PROMPT)
+        assert b"stopped at frame" in said and b"exit %d" % (128 + number) in said, said[-300:]
+        job.wait()
