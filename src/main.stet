@@ -10,12 +10,11 @@ import ./bath { Shape, Side, max_side }
 import ./binomial { known_minimum, slot_count }
 import ./palette { Palette }
 import ./pattern { Pattern }
-import ./player
 import ./reel { Reel }
 import ./report { Tally }
 import ./schedule { Steps }
-import ./sender { Notice, Notices, Pictures, Receipt, Receipts, Shelf }
-import ./signals
+import ./session
+import ./signals { FatalSignals }
 import ./status
 import ./stirrer { Bands }
 
@@ -41,9 +40,6 @@ const fresh_seeds = 1_000_000
 
 // A listing assumes this terminal, so that it's the same wherever it's made.
 const usual_window = (80, 24)
-
-// How long the program has to put the terminal back after a signal such as SIGTERM.
-const time_to_stop = 5s
 
 // Writing to the terminal, and its reading, keep about this many cores busy. If the stirring used
 // them too, every step would wait for whichever band had been interrupted.
@@ -127,7 +123,7 @@ fn report_lost_output() -> u8 {
   io.report(101, "The program couldn't write its standard output.")
 }
 
-fn draw_frames(options: Options) -> u8 {
+fn draw_frames(options: Options, fatal: FatalSignals) -> u8 {
   // Keys come from the terminal even if standard input is redirected.
   if not Terminal.is_terminal(:input) { _ = terminal.take_over_input() }
 
@@ -136,30 +132,16 @@ fn draw_frames(options: Options) -> u8 {
   palette = Palette.for_terminal(seed, terminal.palette(:output))
   frame_time = if options.fast { none } else { 1s / options.fps }
   cores.at_most(max(cores.count() - cores_for_terminal, 1))
-  ((ending, tally), received) = terminal.full_screen(time_to_stop, screen => {
-    with Pictures = Shelf.new(),
-        Notices = sender.new_queue<Notice>(),
-        Receipts = sender.new_queue<Receipt>() {
-      sender.with_sender(palette, (take to_terminal) => {
-        var reel = new_reel(options, seed, window)
-        (player.play(edit reel, screen, to_terminal, palette, frame_time), Tally.of(reel))
-      })
-    }
-  })
-
+  (ending, tally) = session.play(new_reel(options, seed, window), palette, frame_time, fatal)
   Console.print(tally.summary())
-  if received is some(signal) { Signals.exit_with_signal(signal) }
-  match ending {
-    :finished | :quit => 0
-    :interrupted => 130  // as a shell reports Ctrl-C
-  }
+  if ending is :interrupted { 130 } else { 0 }  // A shell reports Ctrl-C as 130.
 }
 
 fn main() -> u8 {
   options = cli.read<Options>("marbling") catch e { return cli.report(e) }
   if options.list or terminal.palette(:output) is :plain { return list_frames(options) }
 
-  signals.until_fatal(() => draw_frames(options)) catch e {
+  signals.until_fatal(fatal => draw_frames(options, fatal)) catch e {
     io.report(1, "marbling: can't use the terminal: {e}")
   }
 }

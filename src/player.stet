@@ -9,7 +9,7 @@ import ./schedule { Direction }
 import ./sender { Backlog, Canceled, Sender, Update, most_unsent }
 import ./status
 
-pub type Ending = finished | quit | interrupted
+pub type Ending = finished | quit | interrupted | suspended
 
 // How long the first and last pictures stay, unless it's playing without pauses.
 const rest_at_ends = 700ms
@@ -18,12 +18,20 @@ const rest_at_ends = 700ms
 // pauses.
 const key_check = 40ms
 
+// What a player needs, besides the reel, to go on from where one was suspended.
+pub type Bookmark { keyboard: Keyboard, is_paused: Bool, until: MonotonicTime }
+
+pub fn Bookmark.new() -> Bookmark {
+  Bookmark { keyboard: Keyboard.new(), is_paused: false, until: Clock.monotonic() }
+}
+
 type Player {
   palette: Palette?,
   sender: Sender,
   keyboard: Keyboard,
   keys_read_at: MonotonicTime,
-  is_paused: Bool = false,
+  is_paused: Bool,
+  until: MonotonicTime,        // when the frame on the screen will have had its time
   window: (Int, Int)? = none,  // the size that was last drawn for
 
   // It only gets ahead of the terminal by as many frames as went by between the last two looks for
@@ -35,6 +43,7 @@ type Player {
 // With no `frame_time`, it plays without pauses.
 pub fn play(
   edit reel: Reel,
+  edit bookmark: Bookmark,
   screen: Screen,
   take sender: Sender,
   palette: Palette?,
@@ -42,8 +51,44 @@ pub fn play(
 ) -> Ending {
   proved require sender.unsent == 0
 
-  var player = Player { palette, sender, keyboard: Keyboard.new(), keys_read_at: Clock.monotonic() }
-  player.show_frames(edit reel, screen, frame_time) catch Canceled(_) { Ending.interrupted }
+  Bookmark { keyboard, is_paused, until } = bookmark
+  var player = Player {
+    palette,
+    sender,
+    keyboard,
+    keys_read_at: Clock.monotonic(),
+    is_paused,
+    until,
+  }
+
+  ending = (player.resume(reel, screen)
+      else player.show_frames(edit reel, screen, frame_time)) catch Canceled(_) {
+    Ending.interrupted
+  }
+
+  bookmark = Bookmark {
+    keyboard: player.keyboard,
+    is_paused: player.is_paused,
+    until: player.until,
+  }
+
+  ending
+}
+
+// Brings back the frame that was on the screen, for the rest of its time. Returns why there won't
+// be another, if there won't.
+fn Player.resume(edit self, reel: Reel, screen: Screen) -> Ending? {
+  proved require @sender.unsent == 0
+  claim if succeeds { @sender.unsent == 0 and result != :finished }
+
+  // Nothing is drawn from a frame that's only on the way to the next.
+  claim before Player.draw(_, shown, direction) { shown.still_showing() == direction }
+
+  direction = try reel.still_showing()
+  @draw(reel, direction, screen)
+  ending = @wait(reel, direction, screen)
+  @sender.flush()
+  ending
 }
 
 fn Player.show_frames(edit self, edit reel: Reel, screen: Screen, frame_time: Duration?) -> Ending {
@@ -85,9 +130,9 @@ fn Player.show_frames(edit self, edit reel: Reel, screen: Screen, frame_time: Du
     }
 
     direction = reel.next() else break
-    until = started + time_to_show(reel, frame_time)
+    @until = started + time_to_show(reel, frame_time)
     @draw(reel, direction, screen)
-    if @wait(reel, direction, screen, until) is some(early) {
+    if @wait(reel, direction, screen) is some(early) {
       @sender.flush()
       return early
     }
@@ -118,7 +163,7 @@ fn Player.get_ready(edit self, edit reel: Reel, screen: Screen) -> Ending? {
     match @keyboard.next_urgent_command() {
       some(:quit) => return :quit
       some(:interrupt) => return :interrupted
-      some(:suspend) => @suspend(screen)
+      some(:suspend) => return :suspended
       else => reel.move_toward_next()
     }
   }
@@ -167,13 +212,7 @@ fn Player.draw(edit self, reel: Reel, direction: Direction, screen: Screen) {
 }
 
 // Handles keys until it's time for the next frame, or returns why there won't be one.
-fn Player.wait(
-  edit self,
-  reel: Reel,
-  direction: Direction,
-  screen: Screen,
-  until: MonotonicTime,
-) -> Ending? {
+fn Player.wait(edit self, reel: Reel, direction: Direction, screen: Screen) -> Ending? {
   proved require @sender.unsent <= most_unsent
   claim if succeeds { @sender.unsent <= most_unsent }
   claim if succeeds { result != :finished }
@@ -183,16 +222,16 @@ fn Player.wait(
       @check_keys(screen)
     } else {
       now = Clock.monotonic()
-      if not @is_paused and now >= until and now < @keys_read_at + key_check {
+      if not @is_paused and now >= @until and now < @keys_read_at + key_check {
         @frames_since_keys += 1
         return none
       }
 
-      @listen(screen, if @is_paused { forever } else { until - now })
+      @listen(screen, if @is_paused { forever } else { @until - now })
     }
 
     some(command) = @keyboard.next_command() else {
-      if not @is_paused and Clock.monotonic() >= until { return none }
+      if not @is_paused and Clock.monotonic() >= @until { return none }
       continue
     }
 
@@ -208,10 +247,7 @@ fn Player.wait(
         if not @is_paused { return none }
         @draw(reel, direction, screen)
       }
-      :suspend => {
-        @suspend(screen)
-        @draw(reel, direction, screen)
-      }
+      :suspend => return :suspended
       :redraw => @redraw(reel, direction, screen)
     }
   }
@@ -226,15 +262,6 @@ fn Player.listen(edit self, screen: Screen, patience: Duration) {
   @keys_read_at = Clock.monotonic()
   @backlog = min(replace(edit @frames_since_keys, 0), most_unsent)
   @keyboard.listen(screen, patience)
-}
-
-// Returns once the program has been resumed, with a screen that has to be drawn afresh.
-fn Player.suspend(edit self, screen: Screen) {
-  claim if succeeds { @sender.unsent == 0 }
-
-  @sender.flush()
-  screen.suspend()
-  @window = none
 }
 
 fn Player.redraw(edit self, reel: Reel, direction: Direction, screen: Screen) {

@@ -40,7 +40,8 @@ fn play_busily(steps: Int) -> (Ending, Tally) {
       sender.with_sender(none, (take to_terminal) => {
         var reel = Reel.new(Pattern.sprinkled(shape, 1), 1, steps, Bands { shape, rows: 1 })
         with Clock = BusyClock { time: start } {
-          (play(edit reel, screen, to_terminal, none, none), Tally.of(reel))
+          var bookmark = Bookmark.new()
+          (play(edit reel, edit bookmark, screen, to_terminal, none, none), Tally.of(reel))
         }
       })
     }

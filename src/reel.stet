@@ -55,6 +55,15 @@ pub fn Reel.last_shown(self) -> Int {
   if @schedule.due == @schedule.last_frame { @schedule.unseen - 1 } else { @schedule.due + 1 }
 }
 
+// Which way the last frame was shown, if it's still the working one.
+pub fn Reel.still_showing(self) -> Direction? {
+  claim (result is not none) == (@frame_number() == @last_shown())
+  claim if result is some(way) { (way == :forwards) == (@shown() <= @schedule.last_frame + 1) }
+
+  if @frame_number() != @last_shown() { return none }
+  if @schedule.due == @schedule.last_frame { :forwards } else { :backwards }
+}
+
 // Makes the next frame the working one, and returns which way the reel is going. Returns none
 // when the run is over. It doesn't overwrite any of the `spared` grids.
 pub fn Reel.next(edit self, spared: [GridNumber] = []) -> Direction? {

@@ -2,25 +2,40 @@
 // terminal still raw. This catches all that Stet can.
 import codec
 import io
-import sockets
+import sockets { SignalQueue }
 import tasks
 import unix { SignalKind }
 
+pub type FatalSignals { queue: read SignalQueue }
+
 // Runs `body`, and cancels it at a signal that would have ended the program. The program then ends
 // by that signal, when main returns or after five seconds.
-pub fn until_fatal<R: Owned, E>(body: fn() -> R fails E) -> R {
-  fatal = SignalKind.all.filter(signal => signal.can_be_received and is_fatal(signal))
-  sockets.receive_signals(without_ignored(fatal), received => {
-    result = tasks.cancel_when(body, () => exit_by(received.next()))
-    exit_by(received.next(wait: 0s))  // One may have come since `body` last waited.
+pub fn until_fatal<R: Owned, E>(body: fn(FatalSignals) -> R fails E) -> R {
+  kinds = SignalKind.all.filter(signal => signal.can_be_received and is_fatal(signal))
+  sockets.receive_signals(without_ignored(kinds), queue => {
+    fatal = FatalSignals { queue }
+    result = tasks.cancel_when(() => body(fatal), () => { _ = fatal.has_come(forever) })
+    _ = fatal.has_come()  // One may have come since `body` last waited.
     result
   })
 }
 
 fn is_fatal(signal: SignalKind) -> Bool { signal is not :chld | :cont | :tstp | :urg | :winch }
 
-fn exit_by(signal: SignalKind?) {
-  if signal is some(kind) { Signals.exit_with_signal(kind) }
+// If one has, the program will end by it.
+fn FatalSignals.has_come(self, wait: Duration = 0s) -> Bool {
+  signal = @queue.next(wait) else return tasks.is_canceled()
+  Signals.exit_with_signal(signal)
+  true
+}
+
+// Stops the whole job until it's resumed, once the terminal has been put back. Returns false if
+// it's to end instead. It may be in the background then, where taking the terminal would stop it
+// again.
+pub fn suspend(fatal: FatalSignals) -> Bool {
+  if fatal.has_come() { return false }
+  if Terminal.set_input_mode(:stopped) is :failed(reason) { fail reason }
+  not fatal.has_come()
 }
 
 // Whoever started the program may have had it ignore a signal, which `receive_signals` would catch

@@ -1,0 +1,64 @@
+// Plays a reel on the full screen, in one spell or in several with a suspension between them.
+import terminal
+import ./palette { Palette }
+import ./player { Bookmark, Ending }
+import ./reel { Reel }
+import ./report { Tally }
+import ./sender { Notice, Notices, Pictures, Receipt, Receipts, Shelf }
+import ./signals { FatalSignals }
+
+// How long the program has to put the terminal back after a signal such as SIGTERM.
+const time_to_stop = 5s
+
+// The player runs as a task, which can't edit what it captures. So what has to outlast a spell is
+// kept here, and moved out while it's in use.
+type Locker { contents: (Reel, Bookmark)? }
+
+fn Locker.take_out(edit self) -> (Reel, Bookmark) {
+  @contents.take() else panic("each spell puts the reel back")
+}
+
+fn Locker.put_back(edit self, take reel: Reel, take bookmark: Bookmark) {
+  @contents = (reel, bookmark)
+}
+
+locked port Kept = Locker { take_out, put_back }
+
+// With no `frame_time`, it plays without pauses.
+pub fn play(
+  take reel: Reel,
+  palette: Palette?,
+  frame_time: Duration?,
+  fatal: FatalSignals,
+) -> (Ending, Tally) {
+  with Kept = Locker { contents: (reel, Bookmark.new()) } {
+    loop {
+      (ending, tally) = play_spell(palette, frame_time)
+      if ending is not :suspended { return (ending, tally) }
+      if not signals.suspend(fatal) { return (:interrupted, tally) }
+    }
+  }
+}
+
+// Has the terminal until the run ends or is to be suspended.
+fn play_spell(palette: Palette?, frame_time: Duration?) -> (Ending, Tally) {
+  ((ending, tally), received) = terminal.full_screen(time_to_stop, screen => {
+    with Pictures = Shelf.new(),
+        Notices = sender.new_queue<Notice>(),
+        Receipts = sender.new_queue<Receipt>() {
+      sender.with_sender(palette, (take to_terminal) => {
+        var (reel, bookmark) = Kept.take_out()
+        outcome = (
+          player.play(edit reel, edit bookmark, screen, to_terminal, palette, frame_time),
+          Tally.of(reel),
+        )
+        Kept.put_back(reel, bookmark)
+        outcome
+      })
+    }
+  })
+
+  signal = received else return (ending, tally)
+  Signals.exit_with_signal(signal)
+  (:interrupted, tally)
+}
