@@ -54,8 +54,8 @@
 - While it draws, every signal that it can catch and that would end it acts as SIGTERM does. The
   terminal comes back, the report is printed, and it ends by that signal. One that it was started
   ignoring stays ignored.
-- A SIGTSTP that isn't from Ctrl-Z leaves the terminal as it is. A key isn't acted on while the
-  terminal has stopped reading.
+- SIGTSTP acts as Ctrl-Z does. After `fg` it redraws and goes on, with no frame lost and no step
+  added. If it was working out a frame, the screen is blank until that's ready.
 - Ctrl-L redraws the current frame, as a resize does, and Ctrl-Z suspends. Other keys do nothing.
 - `q`, Ctrl-C and Ctrl-Z go ahead of any keys that are still waiting their turn. They and signals
   also get through while a frame is being worked out, which can take seconds on the way back. Other

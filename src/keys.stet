@@ -1,5 +1,6 @@
 // Turns what's typed into commands. A key such as F2 or an arrow is several bytes, and means
 // nothing here, whatever letters those are.
+import sockets { SignalQueue }
 import tasks
 import terminal { Screen }
 import extra/tui
@@ -51,21 +52,23 @@ pub fn Keyboard.next_urgent_command(edit self) -> Command? {
   if @waiting.first() is some(command) and command.is_urgent { @next_command() } else { none }
 }
 
-// Waits for something to happen, for no longer than `patience`. A signal or the terminal's going
-// counts as an interrupt, and a resize or the program's being stopped as a redraw.
-pub fn Keyboard.listen(edit self, screen: Screen, patience: Duration) {
+// Waits for something to happen, for no longer than `patience`. A signal in `stops` counts as
+// Ctrl-Z, a fatal one or the terminal's going as an interrupt, and a resize or SIGCONT as a redraw.
+pub fn Keyboard.listen(edit self, screen: Screen, stops: SignalQueue, patience: Duration) {
   limit = if @unfinished_until is some(time) {
     min(patience, time - Clock.monotonic())
   } else {
     patience
   }
 
-  (typed, was_disturbed) = tasks.race(
+  (typed, was_disturbed, stop) = tasks.race(
     () => tasks.limit_waits(max(limit, shortest_wait), () => Stdin.read(most_typed)),
     () => screen.wait_for_resize(),
+    () => stops.next(),
   )
 
   if tasks.is_canceled() { return @add(:interrupt) }
+  if stop is not none { @add(:suspend) }
   if was_disturbed { @add(:redraw) }
   match typed {
     :ok(bytes) => {

@@ -1,4 +1,5 @@
 // Plays a reel on the terminal. No frame is ever skipped: if the terminal is slow, the reel is too.
+import sockets { SignalQueue }
 import terminal { Screen }
 import ./binomial { known_minimum, slot_count }
 import ./keys { Keyboard }
@@ -29,6 +30,7 @@ type Player {
   palette: Palette?,
   sender: Sender,
   keyboard: Keyboard,
+  stops: read SignalQueue,
   keys_read_at: MonotonicTime,
   is_paused: Bool,
   until: MonotonicTime,        // when the frame on the screen will have had its time
@@ -45,6 +47,7 @@ pub fn play(
   edit reel: Reel,
   edit bookmark: Bookmark,
   screen: Screen,
+  stops: SignalQueue,
   take sender: Sender,
   palette: Palette?,
   frame_time: Duration?,
@@ -56,6 +59,7 @@ pub fn play(
     palette,
     sender,
     keyboard,
+    stops,
     keys_read_at: Clock.monotonic(),
     is_paused,
     until,
@@ -261,7 +265,7 @@ fn Player.check_keys(edit self, screen: Screen) {
 fn Player.listen(edit self, screen: Screen, patience: Duration) {
   @keys_read_at = Clock.monotonic()
   @backlog = min(replace(edit @frames_since_keys, 0), most_unsent)
-  @keyboard.listen(screen, patience)
+  @keyboard.listen(screen, @stops, patience)
 }
 
 fn Player.redraw(edit self, reel: Reel, direction: Direction, screen: Screen) {

@@ -33,7 +33,7 @@ fn play_busily(steps: Int) -> (Ending, Tally) {
   sim.set_max_delay(0s)
 
   (shape, start) = (Shape { columns: 1, rows: 1 }, Clock.monotonic())
-  (outcome, _) = terminal.full_screen(1s, screen => {
+  (outcome, _) = sockets.receive_signals([:tstp], stops => terminal.full_screen(1s, screen => {
     with Pictures = Shelf.new(),
         Notices = sender.new_queue<Notice>(),
         Receipts = sender.new_queue<Receipt>() {
@@ -41,11 +41,11 @@ fn play_busily(steps: Int) -> (Ending, Tally) {
         var reel = Reel.new(Pattern.sprinkled(shape, 1), 1, steps, Bands { shape, rows: 1 })
         with Clock = BusyClock { time: start } {
           var bookmark = Bookmark.new()
-          (play(edit reel, edit bookmark, screen, to_terminal, none, none), Tally.of(reel))
+          (play(edit reel, edit bookmark, screen, stops, to_terminal, none, none), Tally.of(reel))
         }
       })
     }
-  })
+  }))
 
   outcome
 }
@@ -81,12 +81,13 @@ test "a key that stops the run is acted on as soon, whatever was typed before it
 }
 
 // Only a look for keys takes simulated time, so each of these times falls in the next look.
-test "q is noticed within a few steps, even while a long stretch is being stepped through again" {
+test "q or SIGTSTP is noticed within a few steps, even in the middle of a long stretch" {
+  is_signal = each(false, true)
   var steps_before = 0, time = 0ms
   loop {
     (ending, tally) = with Stdin = FakeStdin { input: [], stays_open: true },
         Stdout = FakeStdout.new() {
-      Stdin.after(time, "q")
+      if is_signal { Signals.after(time, :tstp) } else { Stdin.after(time, "q") }
       outcome = play_busily(100)
 
       // The report is of the frame that's on the screen.
@@ -98,6 +99,7 @@ test "q is noticed within a few steps, even while a long stretch is being steppe
 
     expect tally.steps_taken - steps_before <= key_check.ms() / tick.ms()
     if ending is :finished { break }
+    expect ending == if is_signal { Ending.suspended } else { Ending.quit }
     (steps_before, time) = (tally.steps_taken, time + 1ms)
   }
 }

@@ -1,4 +1,5 @@
 // Plays a reel on the full screen, in one spell or in several with a suspension between them.
+import sockets { SignalQueue }
 import terminal
 import ./palette { Palette }
 import ./player { Bookmark, Ending }
@@ -33,7 +34,7 @@ pub fn play(
 ) -> (Ending, Tally) {
   with Kept = Locker { contents: (reel, Bookmark.new()) } {
     loop {
-      (ending, tally) = play_spell(palette, frame_time)
+      (ending, tally) = signals.catch_stops(stops => play_spell(stops, palette, frame_time))
       if ending is not :suspended { return (ending, tally) }
       if not signals.suspend(fatal) { return (:interrupted, tally) }
     }
@@ -41,7 +42,7 @@ pub fn play(
 }
 
 // Has the terminal until the run ends or is to be suspended.
-fn play_spell(palette: Palette?, frame_time: Duration?) -> (Ending, Tally) {
+fn play_spell(stops: SignalQueue, palette: Palette?, frame_time: Duration?) -> (Ending, Tally) {
   ((ending, tally), received) = terminal.full_screen(time_to_stop, screen => {
     with Pictures = Shelf.new(),
         Notices = sender.new_queue<Notice>(),
@@ -49,7 +50,7 @@ fn play_spell(palette: Palette?, frame_time: Duration?) -> (Ending, Tally) {
       sender.with_sender(palette, (take to_terminal) => {
         var (reel, bookmark) = Kept.take_out()
         outcome = (
-          player.play(edit reel, edit bookmark, screen, to_terminal, palette, frame_time),
+          player.play(edit reel, edit bookmark, screen, stops, to_terminal, palette, frame_time),
           Tally.of(reel),
         )
         Kept.put_back(reel, bookmark)

@@ -1,5 +1,5 @@
-// `terminal.full_screen` only catches four signals, and any other would end the program with the
-// terminal still raw. This catches all that Stet can.
+// `terminal.full_screen` only catches four signals, and any other would end or stop the program
+// with the terminal still raw. This catches all that Stet can.
 import codec
 import io
 import sockets { SignalQueue }
@@ -27,6 +27,12 @@ fn FatalSignals.has_come(self, wait: Duration = 0s) -> Bool {
   signal = @queue.next(wait) else return tasks.is_canceled()
   Signals.exit_with_signal(signal)
   true
+}
+
+// Runs `body` with a queue that gets SIGTSTP, which then doesn't stop the program. Nor does
+// `suspend`, so call that once this has returned.
+pub fn catch_stops<R: Owned, E>(body: fn(SignalQueue) -> R fails E) -> R {
+  sockets.receive_signals(without_ignored([:tstp]), body)
 }
 
 // Stops the whole job until it's resumed, once the terminal has been put back. Returns false if
