@@ -52,7 +52,7 @@ pub fn Keyboard.next_urgent_command(edit self) -> Command? {
   if @waiting.first() is some(command) and command.is_urgent { @next_command() } else { none }
 }
 
-// Waits for something to happen, for no longer than `patience`. A signal in `stops` counts as
+// Waits for something to happen, for no longer than `patience`. SIGTSTP counts as
 // Ctrl-Z, a fatal one or the terminal's going as an interrupt, and a resize or SIGCONT as a redraw.
 pub fn Keyboard.listen(edit self, screen: Screen, stops: SignalQueue, patience: Duration) {
   limit = if @unfinished_until is some(time) {
@@ -68,7 +68,7 @@ pub fn Keyboard.listen(edit self, screen: Screen, stops: SignalQueue, patience: 
   )
 
   if tasks.is_canceled() { return @add(:interrupt) }
-  if stop is not none { @add(:suspend) }
+  if stop is some(:tstp) { @add(:suspend) }
   if was_disturbed { @add(:redraw) }
   match typed {
     :ok(bytes) => {

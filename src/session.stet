@@ -34,9 +34,12 @@ pub fn play(
 ) -> (Ending, Tally) {
   with Kept = Locker { contents: (reel, Bookmark.new()) } {
     loop {
-      (ending, tally) = signals.catch_stops(stops => play_spell(stops, palette, frame_time))
+      ((ending, tally), is_resumed) = signals.catch_stops(stops => {
+        (play_spell(stops, palette, frame_time), signals.is_resumed(stops))
+      })
+
       if ending is not :suspended { return (ending, tally) }
-      if not signals.suspend(fatal) { return (:interrupted, tally) }
+      if not is_resumed and not signals.suspend(fatal) { return (:interrupted, tally) }
     }
   }
 }

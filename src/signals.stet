@@ -29,10 +29,18 @@ fn FatalSignals.has_come(self, wait: Duration = 0s) -> Bool {
   true
 }
 
-// Runs `body` with a queue that gets SIGTSTP, which then doesn't stop the program. Nor does
-// `suspend`, so call that once this has returned.
+// Runs `body` with a queue that gets SIGCONT and SIGTSTP, which then doesn't stop the program. Nor
+// does `suspend`, so call that once this has returned.
 pub fn catch_stops<R: Owned, E>(body: fn(SignalQueue) -> R fails E) -> R {
-  sockets.receive_signals(without_ignored([:tstp]), body)
+  sockets.receive_signals(without_ignored([:tstp]) + [:cont], body)
+}
+
+// Whether the latest of the unread `stops` is a SIGCONT, which overrides a request to stop that
+// came before it.
+pub fn is_resumed(stops: SignalQueue) -> Bool {
+  var latest: SignalKind? = none
+  while stops.next(wait: 0s) is some(signal) { latest = signal }
+  latest == :cont
 }
 
 // Stops the whole job until it's resumed, once the terminal has been put back. Returns false if

@@ -91,3 +91,13 @@ for suspend in [by_key, by_signal]:
         said = job.read_next(PROMPT)
         assert b"stopped at frame" in said and b"exit %d" % (128 + number) in said, said[-300:]
         job.wait()
+
+# A script that started it stops at once, so the shell may take the terminal before it's put back.
+# One `fg` is still enough.
+job = Job("sh -c '$PROGRAM -s 1 -n 100 --fps 1000; echo exit $?'")
+by_signal(job)
+job.read_next(PROMPT)
+job.type("fg\n")
+job.check_shell_is_back()
+assert job.frames() == FRAMES and REPORT in job.output
+job.wait()
