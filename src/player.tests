@@ -2,12 +2,13 @@
 // that moves on whenever it's read.
 import sim
 import sockets { FakeSignals }
-import system { FakeStdin, FakeStdout }
+import system { FakeDisk, FakeStdin, FakeStdout }
 import unix { FakeTerminal }
 import ./bath { Shape }
 import ./pattern { Pattern }
 import ./report { Tally }
 import ./sender { Notice, Notices, Pictures, Receipt, Receipts, Shelf }
+import ./signals
 import ./stirrer { Bands }
 
 const tick = 5ms
@@ -100,6 +101,20 @@ test "q or SIGTSTP is noticed within a few steps, even in the middle of a long s
     expect tally.steps_taken - steps_before <= key_check.ms() / tick.ms()
     if ending is :finished { break }
     expect ending == if is_signal { Ending.suspended } else { Ending.quit }
+    (steps_before, time) = (tally.steps_taken, time + 1ms)
+  }
+}
+
+test "a fatal signal is noticed within a few steps too"
+    with Fs, Disk, FileInfo, FileControl = FakeDisk.new(),
+      Stdin = FakeStdin { input: [], stays_open: true } {
+  var steps_before = 0, time = 0ms
+  loop {
+    Signals.after(time, :usr1)
+    (ending, tally) = signals.until_fatal(_ => play_busily(100))
+    expect tally.steps_taken - steps_before <= key_check.ms() / tick.ms()
+    if ending is :finished { break }
+    expect ending is :interrupted and Signals.exit_signal == :usr1
     (steps_before, time) = (tally.steps_taken, time + 1ms)
   }
 }

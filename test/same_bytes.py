@@ -16,6 +16,10 @@ LISTINGS = [
     (5, 1, 300, 45, "2fc10a24696ceae1"),
     (6, 1000, 1, 45, "333c6a3de3cd47c7"),
     (7, 200, 48, 20, "2827cf2ca88d99df"),
+    (1, 80, 22, 0, "9332809489473656"),
+    (1, 80, 22, 2, "4dce7104ae05af53"),
+    (1, 80, 22, 20, "0e88647b188ba3bc"),
+    (7, 5, 3, 9, "71fa4db8c9176818"),
 ]
 
 DRAWINGS = [

@@ -6,6 +6,7 @@ import re
 import signal
 import termios
 
+from measures import ALL, memory_kb
 from on_terminal import FRAME_START, FULL_COLOR, LEAVE_FULL_SCREEN, SHOW_CURSOR, Run
 
 signal.alarm(300)
@@ -100,4 +101,16 @@ job.read_next(PROMPT)
 job.type("fg\n")
 job.check_shell_is_back()
 assert job.frames() == FRAMES and REPORT in job.output
+job.wait()
+
+# The reel is moved from one spell to the next, and not copied. Each of its grids is 7,000 KB.
+job = Job("$PROGRAM -s 1 -n 10 --columns 300 --rows 300")
+job.type("....")
+job.read_next(b">>  4/")
+peak_before = memory_kb(job.group, ALL)
+by_signal(job)
+job.check_shell_is_back()
+job.type("fg\n")
+job.read_next(b">>  4/")
+assert memory_kb(job.group, ALL) < peak_before + 3000
 job.wait()
