@@ -48,7 +48,9 @@ pub fn is_resumed(stops: SignalQueue) -> Bool {
 // again.
 pub fn suspend(fatal: FatalSignals) -> Bool {
   if fatal.has_come() { return false }
-  if Terminal.set_input_mode(:stopped) is :failed(reason) { fail reason }
+
+  // It's busy if the shell has already taken the terminal, and then taking it back waits for `fg`.
+  if Terminal.set_input_mode(:stopped) is :failed(reason) and reason is not :busy { fail reason }
   not fatal.has_come()
 }
 

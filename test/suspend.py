@@ -5,6 +5,8 @@ import os
 import re
 import signal
 import termios
+import time
+from pathlib import Path
 
 from measures import ALL, memory_kb
 from on_terminal import FRAME_START, FULL_COLOR, LEAVE_FULL_SCREEN, SHOW_CURSOR, Run
@@ -95,9 +97,12 @@ for suspend in [by_key, by_signal]:
 
 # A script that started it stops at once, so the shell may take the terminal before it's put back.
 # One `fg` is still enough.
-job = Job("sh -c '$PROGRAM -s 1 -n 100 --fps 1000; echo exit $?'")
+job = Job("sh -c '$PROGRAM -s 1 -n 100 --rows 1; echo exit $?'")
 by_signal(job)
 job.read_next(PROMPT)
+child = Path(f"/proc/{job.group}/task/{job.group}/children").read_text().strip()
+while "State:\tT" not in Path(f"/proc/{child}/status").read_text():
+    time.sleep(0.01)
 job.type("fg\n")
 job.check_shell_is_back()
 assert job.frames() == FRAMES and REPORT in job.output
