@@ -59,10 +59,13 @@ for number in sorted(FATAL):
             pause(run)
         check_ends(run, number, SHORT_REPORT)
 
-    run = start("-n 0", number)
-    os.write(run.terminal, b".")
-    run.read_until(b"<< 0/0")
-    check_ends(run, number, rb"Seed 1, 80 by 22: 1 frame each way\.\r\n.*the minimum for 8 slots\.\r\n")
+    run = start("-n 2 --fps 1", number)
+    pause(run)
+    for caption in [b">> 1/2", b">> 2/2", b"<< 2/2", b"<< 1/2", b"<< 0/2"]:
+        if caption not in run.output:
+            os.write(run.terminal, b".")
+            run.read_until(caption)
+    check_ends(run, number, rb"Seed 1, 80 by 22: 3 frames each way\.\r\n.*the minimum for 8 slots\.\r\n")
 
 for number in HARMLESS:
     check_plays_on(start("", number), number)

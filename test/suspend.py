@@ -63,7 +63,7 @@ for suspend in [by_key, by_signal]:
     # Wherever it's suspended, no frame is lost and no step is added.
     job = Job("$PROGRAM -s 1 -n 100")
     for caption in [b"", b">>  50/", b">> 100/", b"<< 100/", b"<<  80/"]:
-        job.read_next(caption)
+        job.read_until(caption)
         suspend(job)
         job.check_shell_is_back()
         job.type("fg\n")
@@ -109,13 +109,13 @@ assert job.frames() == FRAMES and REPORT in job.output
 job.wait()
 
 # The reel is moved from one spell to the next, and not copied. Each of its grids is 7,000 KB.
-job = Job("$PROGRAM -s 1 -n 10 --columns 300 --rows 300")
+job = Job("$PROGRAM -s 1 -n 1000 --fps 1 --columns 300 --rows 300")
 job.type("....")
-job.read_next(b">>  4/")
+job.read_next(b">>    4/")
 peak_before = memory_kb(job.group, ALL)
 by_signal(job)
 job.check_shell_is_back()
 job.type("fg\n")
-job.read_next(b">>  4/")
+job.read_next(b"slots")
 assert memory_kb(job.group, ALL) < peak_before + 3000
 job.wait()
