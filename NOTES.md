@@ -1,25 +1,7 @@
 # Notes
 
 ## Open questions about the spec
-- **Does the first pass count toward "the number of forward steps"?** It does here, as it does in
-  Griewank's minimum. A run of n steps has n + 1 frames, so 1,000 steps take 4,290 in all: 1,000
-  while stirring and 3,290 while unstirring. The report gives all three numbers.
-- **Is the last frame shown once or twice at the turn?** "Exactly once" is read as once in each
-  direction, so the last frame ends the way forwards and also begins the way back.
-- **Does the memory limit cover drawing?** It's read as a limit on grids of ink: eight slots, one
-  working grid, and a few rows for each core while a step is taken. Drawing also keeps the text of
-  the frame that's being sent, and two bytes for each character on the screen, so that it only sends
-  what changed. That picture is a fortieth of a grid, and no frame can be rebuilt from it. With
-  `--fast`, up to 32 more wait their turn to be sent, and each is shown once and dropped. All of them
-  together are smaller than the grid that's saved by keeping the first slot as one ink for each cell.
-- **Do the terminal's bytes have to stay the same, or only its pictures?** Tuning kept every byte.
-  Sending each frame's characters grouped by color would show the same pictures in about half as
-  many, and on a fast run the terminal is now much of the time.
-- **Should a signal wait for the frames that haven't been sent?** It doesn't, so that a terminal that
-  has stopped reading can't hold it up. The report may then name a frame that's up to 32 past the last
-  one on the screen.
-- **Is `--fps` a rate to keep, or a limit?** It's a limit. Each frame gets at least its time, and what
-  a wait overruns isn't made up, so 40 plays at about 39, 100 at 93 and 1,000 at 640.
+None.
 
 ## Rules that must always hold
 1. Each frame that I see going backwards is, bit for bit, the one that I saw going forwards.
@@ -37,15 +19,20 @@
 ## Other rules that a user would notice
 - A run has from 0 to 4,294,967,295 steps. A bath has from 1 to 1,000 columns and rows, so it doesn't
   fill a larger terminal. The largest takes about 650 MB.
+- The count of forward steps includes the first pass, and the last frame is shown once each way.
+- The memory limit is on grids of ink. The drawing's record and the 32 waiting pictures are allowed.
+- Only the terminal's pictures have to stay the same, and not its bytes.
 - The bath keeps its size for the whole run. A window that's smaller shows its top left, and one of
   under three rows leaves out the timeline and the caption.
 - A listing's bath is 80 by 22 unless the options say otherwise. A dumb terminal gets the listing.
 - It plays at 40 frames a second, and rests on the first and last frames. `--fast` overrides both,
   and `--fps` too.
+- `--fps` is a limit. Each frame gets at least its time, and what a wait overruns isn't made up.
 - It uses every core on a bath that's large enough, but leaves two for the terminal while it draws.
   STET_CORES lowers the number, and the output is the same on any number.
 - With `--fast`, the screen may be up to 32 frames behind the stirring, or fewer on a slow terminal.
-  They're all shown before a pause or `q` takes effect, but a signal drops them.
+  They're all shown before a pause or `q` takes effect, but a signal drops them. So its report may be
+  up to 32 frames ahead of the screen, and is the full one if that takes it to frame 0.
 - The seed also picks one of four sets of inks. They're shown in full color, 256 colors or 16, as the
   terminal allows, and as characters under NO_COLOR.
 - A run is complete once frame 0 has been shown going backwards. From then on, any stop gives the

@@ -26,7 +26,7 @@ data Options {
   seed: u64?,           // repeat a marbling, where the default is a new one
   columns: Side?,       // the bath's width, if it's not to fill the terminal
   rows: Side?,          // the bath's height
-  fps: Rate = 40,       // frames per second
+  fps: Rate = 40,       // the limit on frames per second
   fast: Bool,           // play without pauses
   list: Bool,           // list each frame's fingerprint instead of drawing it, as in a pipe
 }

@@ -62,6 +62,12 @@ test "a number that's out of range is refused" with scenarios {
   })
 }
 
+test "--help says that --fps is a limit" with scenarios {
+  with_tool(() => {
+    expect run_command("--help").stdout.contains("the limit on frames per second")
+  })
+}
+
 const frame_start = "\x1b[?2026h"
 const leave_full_screen = "\x1b[?1049l"
 
