@@ -1,7 +1,8 @@
 # Notes
 
 ## Open questions about the spec
-None.
+- **Is "every signal that it can catch" what Stet can catch?** It's read that way. A C program could
+  also catch SIGABRT, SIGSEGV and the others that README.md lists, but Stet's runtime doesn't offer them.
 
 ## Rules that must always hold
 1. Each frame that I see going backwards is, bit for bit, the one that I saw going forwards.
@@ -11,8 +12,7 @@ None.
    takes no more memory.
 5. The same seed and size give me the same marbling.
 6. A thousand steps on a terminal-sized bath reverse in a second or two without pauses.
-7. When it ends, or I stop it by a key, SIGINT, SIGTERM, SIGHUP or SIGQUIT, I get my terminal back as
-   it was.
+7. However I stop it, short of the limits in README.md, I get my terminal back as it was.
 8. A listing that can be written has every line. One that can't never exits with 0.
 9. A report calls its count the minimum if, and only if, the run got back to frame 0.
 
@@ -40,9 +40,11 @@ None.
 - A listing that's interrupted has no report.
 - While it draws, every signal that it can catch and that would end it acts as SIGTERM does. The
   terminal comes back, the report is printed, and it ends by that signal. One that it was started
-  ignoring stays ignored.
+  ignoring stays ignored, which it learns from /proc/self/status. One that was only blocked is caught.
 - SIGTSTP acts as Ctrl-Z does. After `fg` it redraws and goes on, with no frame lost and no step
   added. If it was working out a frame, the screen is blank until that's ready.
+- After `bg` it stops again, to wait for the terminal. SIGTERM then ends it with no report, and a
+  signal such as SIGUSR1 waits for `fg`.
 - Ctrl-L redraws the current frame, as a resize does, and Ctrl-Z suspends. Other keys do nothing.
 - `q`, Ctrl-C and Ctrl-Z go ahead of any keys that are still waiting their turn. They and signals
   also get through while a frame is being worked out, which can take seconds on the way back. Other

@@ -31,6 +31,20 @@ Under a like load, a thousand steps reversed in 0.2 s at 80 by 24, 0.5 s at 120 
 200 by 50. No frame is skipped, so a slow terminal adds its own time. The long run sends it about
 450 MB.
 
+## Stopping it
+`q`, Ctrl-C or a signal that would end it puts the terminal back and prints the report, which only
+calls its count the minimum if the run got back to frame 0. Ctrl-Z or SIGTSTP gives the terminal back
+until `fg`. There are three limits:
+- **Signals that it can't catch** leave the terminal as it is, so run `reset`. No program can catch
+  SIGKILL or SIGSTOP. One in Stet also can't catch SIGTTIN, SIGTTOU, the two that the C library keeps
+  (32 and 33), or the faults: SIGABRT, SIGBUS, SIGFPE, SIGILL, SIGSEGV, SIGSTKFLT, SIGSYS and SIGTRAP.
+- **A terminal that has stopped reading** holds up keys and SIGTSTP. A signal that ends the program
+  still does so within five seconds and gives the keyboard back, but not the screen or the report.
+- **A shell that takes the terminal first** keeps the marbling on the screen until `fg`. That can
+  happen if a script started it, and SIGTSTP is sent to the script too.
+
+A listing that can't be written, as on a full disk, stops and exits with 101.
+
 ## How it works
 | In src/ | What it has |
 |-|-|
@@ -45,6 +59,7 @@ Under a like load, a thousand steps reversed in 0.2 s at 80 by 24, 0.5 s at 120 
 | fingerprint.stet, report.stet | The listing's hash, and its lines |
 | palette.stet, picture.stet, painter.stet, status.stet | What the screen shows, and the bytes for it |
 | keys.stet, player.stet, sender.stet | The keys, the pace, and the thread that writes to the terminal |
+| session.stet, signals.stet | Taking the terminal and giving it back, suspending, and the signals |
 
 ## What's proved
 These are about the code that main runs, for every seed, size and length of run, and any number of
@@ -111,8 +126,10 @@ A failed check is a panic, which stops the program and never gives a wrong frame
 - That the screen gets each frame just once unless it's redrawn, and that the report prints its
   count. The pictures are compared in both directions on an emulated terminal, and the sender and its
   thread are run in many orders, with a full backlog and with a write that fails.
-- The keys, resizing, and getting the terminal back after `q`, Ctrl-C or SIGTERM. That includes a `q`
-  that follows any other keys, or that comes while a frame is being worked out.
+- The keys, resizing, and getting the terminal back after `q`, Ctrl-C or each signal that it can catch.
+  That includes a `q` that follows any other keys, and a `q` or a signal that comes while a frame is
+  being worked out.
+- That a suspended run goes on from where it was, with the same reel and no copy of it.
 - That a thousand steps at 80 by 24 reverse in under two seconds, and that a run ten times as long
   takes no more memory, by test/optimized.py. Larger baths and longer runs are left to
   `PROGRAM=tmp/main slow/limits.py` and `slow/load.py`, which take a few minutes and need a quiet
