@@ -111,6 +111,11 @@ fn Player.show_frames(edit self, edit reel: Reel, screen: Screen, frame_time: Du
     last Reel.next returned some(latest) and latest == direction
   }
 
+  // Nor does it leave one undrawn for the next player, after a suspension.
+  claim if succeeds {
+    after Reel.next returned some(_) { Player.draw returned _ }
+  }
+
   // Nothing is drawn from a frame that's only on the way to the next.
   claim before Player.draw(_) {
     after Player.get_ready returned _ { Reel.next returned some(_) }
