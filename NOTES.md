@@ -1,8 +1,8 @@
 # Notes
 
 ## Open questions about the spec
-- **Is "every signal that it can catch" what Stet can catch?** It's read that way. A C program could
-  also catch SIGABRT, SIGSEGV and the others that README.md lists, but Stet's runtime doesn't offer them.
+- **May `any` take a way or an ink?** It's read as no, so `any left` and `any ink dark` are refused.
+  The ticket gives those to named tools, and the seed might pick a tool that they don't suit.
 
 ## Rules that must always hold
 1. Each frame that I see going backwards is, bit for bit, the one that I saw going forwards.
@@ -10,17 +10,21 @@
 3. The run takes the fewest forward steps that eight slots allow, and tells me how many it took.
 4. There are never more than eight snapshots, and one of them is the starting picture. A longer run
    takes no more memory.
-5. The same seed and size give me the same marbling.
+5. The same seed, size and recipe give me the same marbling.
 6. A thousand steps on a terminal-sized bath reverse in a second or two without pauses.
 7. However I stop it, short of the limits in README.md, I get my terminal back as it was.
 8. A listing that can be written has every line. One that can't never exits with 0.
 9. A report calls its count the minimum if, and only if, the run got back to frame 0.
+10. Every step makes the stroke that my recipe gives it, both when stirring and when it's recomputed.
+11. Changing a stroke, or adding one, never changes a frame from before that stroke begins.
+12. A recipe is either refused before anything is shown, or plays to the end on any bath.
 
 ## Other rules that a user would notice
 - A run has from 0 to 4,294,967,295 steps. A bath has from 1 to 1,000 columns and rows, so it doesn't
   fill a larger terminal. The largest takes about 650 MB.
 - The count of forward steps includes the first pass, and the last frame is shown once each way.
-- The memory limit is on grids of ink. The drawing's record and the 32 waiting pictures are allowed.
+- The memory limit is on grids of ink. The drawing's record, the 32 waiting pictures and the recipe
+  are allowed.
 - Only the terminal's pictures have to stay the same, and not its bytes.
 - The bath keeps its size for the whole run. A window that's smaller shows its top left, and one of
   under three rows leaves out the timeline and the caption.
@@ -49,6 +53,11 @@
 - `q`, Ctrl-C and Ctrl-Z go ahead of any keys that are still waiting their turn. They and signals
   also get through while a frame is being worked out, which can take seconds on the way back. Other
   keys and a resize wait for that frame.
-- It exits with 0 at the end or after `q`, 130 after Ctrl-C, 2 for a bad option, and 1 if the terminal
-  can't be used. A listing exits with 141 if its pipe is closed. If it can't be written, as on a full
-  disk, it stops within about 100 steps and exits with 101.
+- It exits with 0 at the end or after `q`, 130 after Ctrl-C, 2 for a bad option or recipe, and 1 if the
+  terminal can't be used. A listing exits with 141 if its pipe is closed. If it can't be written, as on
+  a full disk, it stops within about 100 steps and exits with 101.
+- A recipe's comments may hold any bytes, and its numbers may have leading zeros. A byte-order mark at
+  its start is ignored. A CR only ends a line if an LF follows it.
+- A stroke has at most one way, so `rake left up` is refused.
+- Naming the way that the seed would have turned a whirl or eddies changes nothing, bit for bit.
+- A refusal calls standard input `-`. A file that's too large is refused for that, whatever its lines.
