@@ -1,0 +1,45 @@
+// The strokes that a run is asked for, and which of them each step belongs to.
+import ./schedule { Steps }
+import ./strokes { Tool }
+
+pub const usual_length = 40
+
+pub type Length = Int where 1 <= it <= 10_000
+
+// What a recipe says about one stroke. Whatever is none is left to the seed.
+pub data Instruction { tool: Tool? = none, steps: Length = usual_length }
+
+pub type Recipe { pub readonly instructions: List<Instruction>, starts: List<Steps> }
+  // `starts` has the step at which each instruction first begins, and then the recipe's length.
+  claim @instructions.size >= 1 and @starts.size == @instructions.size + 1 and @starts[0] == 0
+  claim every i in 0..@instructions.size { @starts[i + 1] == @starts[i] + @instructions[i].steps }
+
+pub fn Recipe.new(take instructions: List<Instruction>) -> Recipe {
+  require instructions.size >= 1
+  claim result.instructions == old instructions
+
+  var starts: List<Steps> = [0]
+  for i, instruction in instructions { starts.push(starts[i] + instruction.steps) }
+  Recipe { instructions, starts }
+}
+
+// A run that's given no recipe has a thousand steps, and leaves everything to the seed.
+pub fn Recipe.usual() -> Recipe { Recipe.new(List.filled(1000 / usual_length, Instruction {})) }
+
+pub fn Recipe.length(self) -> Steps { @starts[@instructions.size] }
+
+// A step's place in the run. Its stroke has `number` others before it, and has lasted `age` steps.
+pub data Cue { number: Int, age: Int, instruction: Instruction }
+
+// A run that's longer than the recipe goes through it again.
+pub fn Recipe.cue_at(self, step: Int) -> Cue {
+  require step >= 0
+
+  (lap, offset) = (step / @length(), step % @length())
+  index = @starts.partition_point(start => start <= offset) - 1
+  Cue {
+    number: lap * @instructions.size + index,
+    age: offset - @starts[index],
+    instruction: @instructions[index],
+  }
+}
