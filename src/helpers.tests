@@ -3,7 +3,11 @@ import extra/tui
 import ./bath { Bath, Ink, ink_count }
 import ./disc { Disc }
 import ./flow { Flow, Scratch, Source }
-import ./strokes
+import ./recipe { Recipe }
+import ./strokes { Series }
+
+// The strokes of a run that's given no recipe.
+pub fn seeded(seed: u64) -> Series { Series { seed, recipe: Recipe.usual() } }
 
 // Moves a whole bath as one band, with nothing left from an earlier step.
 pub fn carry(edit grid: Bath, currents: Flow) {
@@ -34,8 +38,8 @@ pub fn plain_lay(disc: Disc, edit grid: Bath) {
 }
 
 // Turns frame `step` into the next one, with no bands.
-pub fn stir(edit grid: Bath, seed: u64, step: Int) {
-  motion = strokes.motion_at(grid.shape, seed, step)
+pub fn stir(edit grid: Bath, series: Series, step: Int) {
+  motion = strokes.motion_at(grid.shape, series, step)
   carry(edit grid, motion.flow)
   if motion.disc is some(drop) { plain_lay(drop, edit grid) }
 }

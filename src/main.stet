@@ -10,6 +10,7 @@ import ./bath { Shape, Side, max_side }
 import ./binomial { known_minimum, slot_count }
 import ./palette { Palette }
 import ./pattern { Pattern }
+import ./recipe { Recipe }
 import ./reel { Reel }
 import ./report { Tally }
 import ./schedule { Steps }
@@ -17,6 +18,7 @@ import ./session
 import ./signals { FatalSignals }
 import ./status
 import ./stirrer { Bands }
+import ./strokes { Series }
 
 type Rate = Int where 1 <= it <= 1000
 
@@ -52,7 +54,9 @@ const steps_per_check = 100
 fn choose_seed(options: Options) -> u64 { options.seed else u64(Random.below(fresh_seeds)) }
 
 fn new_reel(options: Options, seed: u64, window: (Int, Int)) -> Reel {
-  claim result.seed == seed and result.schedule.last_frame == options.steps and result.shown() == 0
+  claim result.series.seed == seed
+    and result.schedule.last_frame == options.steps
+    and result.shown() == 0
 
   shape = Shape {
     columns: options.columns else window.0.clamp(1, max_side),
@@ -61,7 +65,7 @@ fn new_reel(options: Options, seed: u64, window: (Int, Int)) -> Reel {
 
   Reel.new(
     Pattern.sprinkled(shape, seed),
-    seed,
+    Series { seed, recipe: Recipe.usual() },
     options.steps,
     Bands.for_cores(shape, cores.count()),
   )

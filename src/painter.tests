@@ -87,7 +87,7 @@ test "a frame looks the same whatever was on the screen before it" {
   var pane = new_pane()
   var grid = Pattern.sprinkled(small, 3).bath()
   for step in 30..50 {
-    helpers.stir(edit grid, 3, step)
+    helpers.stir(edit grid, helpers.seeded(3), step)
     _ = pane.push(painted(edit painter, grid))
     expect looks(pane.frame(0)) == looks(screen_of(grid, support, 16, 4))
   }

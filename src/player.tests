@@ -5,6 +5,7 @@ import sockets { FakeSignals }
 import system { FakeDisk, FakeStdin, FakeStdout }
 import unix { FakeTerminal }
 import ./bath { Shape }
+import ./helpers { seeded }
 import ./pattern { Pattern }
 import ./report { Tally }
 import ./sender { Notice, Notices, Pictures, Receipt, Receipts, Shelf }
@@ -39,7 +40,7 @@ fn play_busily(steps: Int) -> (Ending, Tally) {
         Notices = sender.new_queue<Notice>(),
         Receipts = sender.new_queue<Receipt>() {
       sender.with_sender(none, (take to_terminal) => {
-        var reel = Reel.new(Pattern.sprinkled(shape, 1), 1, steps, Bands { shape, rows: 1 })
+        var reel = Reel.new(Pattern.sprinkled(shape, 1), seeded(1), steps, Bands { shape, rows: 1 })
         with Clock = BusyClock { time: start } {
           var bookmark = Bookmark.new()
           (play(edit reel, edit bookmark, screen, stops, to_terminal, none, none), Tally.of(reel))

@@ -6,14 +6,18 @@ import ./model { stirred }
 import ./pattern { Pattern }
 import ./schedule { Direction, Move, Schedule, Steps }
 import ./stirrer { Bands }
-import ./strokes
+import ./strokes { Series }
 
-pub type Reel { pub readonly seed: u64, pub readonly schedule: Schedule, pub readonly grids: Grids }
+pub type Reel {
+  pub readonly series: Series,
+  pub readonly schedule: Schedule,
+  pub readonly grids: Grids,
+}
   // The working grid and each slot hold exactly the frame that the schedule takes them for.
-  claim @grids.working() == frame(@grids.start, @seed, @schedule.working)
+  claim @grids.working() == frame(@grids.start, @series, @schedule.working)
   claim @grids.slots_used == @schedule.snapshots.size
   claim every slot in 0..@schedule.snapshots.size {
-    @grids.snapshot(slot) == frame(@grids.start, @seed, @schedule.snapshots[slot])
+    @grids.snapshot(slot) == frame(@grids.start, @series, @schedule.snapshots[slot])
   }
 
   // If there's no restore to come first, it's ready for a step.
@@ -21,17 +25,17 @@ pub type Reel { pub readonly seed: u64, pub readonly schedule: Schedule, pub rea
 
 // What's left in the bath after stirring straight through from the start, with no snapshots and no
 // bands.
-pub spec fn frame(start: Pattern, seed: u64, number: Int) -> Bath {
+pub spec fn frame(start: Pattern, series: Series, number: Int) -> Bath {
   if number <= 0 { return start.poured() }
-  stirred(frame(start, seed, number - 1), strokes.motion_at(start.shape, seed, number - 1))
+  stirred(frame(start, series, number - 1), strokes.motion_at(start.shape, series, number - 1))
 }
 
-pub fn Reel.new(take start: Pattern, seed: u64, steps: Steps, bands: Bands) -> Reel {
+pub fn Reel.new(take start: Pattern, take series: Series, steps: Steps, bands: Bands) -> Reel {
   require bands.shape == start.shape
-  claim result.grids.start == old start and result.seed == seed
+  claim result.grids.start == old start and result.series == old series
   claim result.schedule.last_frame == steps and result.shown() == 0
 
-  Reel { seed, schedule: Schedule.new(steps), grids: Grids.new(start, bands) }
+  Reel { series, schedule: Schedule.new(steps), grids: Grids.new(start, bands) }
 }
 
 pub fn Reel.shape(self) -> Shape { @grids.start.shape }
@@ -71,7 +75,7 @@ pub fn Reel.next(edit self, spared: [GridNumber] = []) -> Direction? {
   spec count = (old self).shown()
   proved require @spares(spared)
   claim terminates
-  claim @grids.start == old @grids.start and @seed == old @seed and @schedule.last_frame == last
+  claim @grids.start == old @grids.start and @series == old @series and @schedule.last_frame == last
 
   // The frames come first to last and then last to first, once each way, and then no more come.
   claim @shown() == count + if result is none { 0 } else { 1 }
@@ -83,7 +87,7 @@ pub fn Reel.next(edit self, spared: [GridNumber] = []) -> Direction? {
   claim if count > 2 * last + 1 { result is none }
 
   // A frame depends only on its number, so it's the same in both directions.
-  claim @working() == frame(@grids.start, @seed, @frame_number())
+  claim @working() == frame(@grids.start, @series, @frame_number())
   claim every number in spared { @grids.all[number] == old @grids.all[number] }
 
   // Every step is counted, and the count ends at the minimum.
@@ -113,7 +117,7 @@ pub fn Reel.next(edit self, spared: [GridNumber] = []) -> Direction? {
 // Makes one of the moves that come before the next frame, of which there may be very many.
 pub fn Reel.move_toward_next(edit self) {
   proved require not @schedule.is_ready()
-  claim @grids.start == old @grids.start and @seed == old @seed
+  claim @grids.start == old @grids.start and @series == old @series
   claim @schedule.last_frame == old @schedule.last_frame and @shown() == (old self).shown()
   claim 0 <= @schedule.moves_to_next_frame() < (old @schedule).moves_to_next_frame()
 
@@ -138,7 +142,7 @@ pub spec fn Frame.comes_after(self, count: Int, last: Int) -> Bool {
 
 // Whether a frame's grid still has it.
 pub spec fn Reel.holds(self, shown: Frame) -> Bool {
-  @grids.all[shown.grid] == frame(@grids.start, @seed, shown.number)
+  @grids.all[shown.grid] == frame(@grids.start, @series, shown.number)
 }
 
 // Goes through the next frames, for as long as that overwrites none of them, so that they can be
@@ -147,7 +151,7 @@ pub fn Reel.next_frames(edit self) -> List<Frame> {
   spec last = old @schedule.last_frame
   spec count = (old self).shown()
   claim terminates
-  claim @grids.start == old @grids.start and @seed == old @seed and @schedule.last_frame == last
+  claim @grids.start == old @grids.start and @series == old @series and @schedule.last_frame == last
 
   // It passes on each frame once and in order, and only runs out at the end.
   claim @shown() == count + result.size and result.is_empty() == (count > 2 * last + 1)
@@ -189,7 +193,7 @@ pub spec fn Reel.spares(self, spared: [GridNumber]) -> Bool {
 
 fn Reel.make_move(edit self, spared: [GridNumber]) -> Move? {
   proved require @spares(spared)
-  claim @grids.start == old @grids.start and @seed == old @seed
+  claim @grids.start == old @grids.start and @series == old @series
   claim @shown() == (old self).shown() + if result is some(:show(_)) { 1 } else { 0 }
   claim every number in spared { @grids.all[number] == old @grids.all[number] }
   claim (old @schedule).is_ready() == (result is none or result is some(:show(_)))
@@ -200,7 +204,7 @@ fn Reel.make_move(edit self, spared: [GridNumber]) -> Move? {
   step = @schedule.working
   move = try @schedule.next()
   match move {
-    :step => @grids.step(strokes.motion_at(@grids.start.shape, @seed, step), spared)
+    :step => @grids.step(strokes.motion_at(@grids.start.shape, @series, step), spared)
     :save(_) => @grids.save()
     :restore(slot) => @grids.restore(slot)
     :show(_) => @grids.keep_slots(@schedule.snapshots.size)

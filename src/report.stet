@@ -11,7 +11,7 @@ pub fn frame_lines(reel: Reel, frames: [Frame]) -> List<Text> {
   // What's hashed is each line's own frame.
   claim before fingerprint.of_each(baths, _) {
     baths.size == frames.size and every i in 0..frames.size {
-      baths[i] == frame(reel.grids.start, reel.seed, frames[i].number)
+      baths[i] == frame(reel.grids.start, reel.series, frames[i].number)
     }
   }
 
@@ -50,7 +50,7 @@ pub fn Tally.of(reel: Reel) -> Tally {
   claim if result.is_complete { result.steps_taken == known_minimum(frames, slot_count) }
 
   Tally {
-    seed: reel.seed,
+    seed: reel.series.seed,
     shape: reel.shape(),
     last_frame: reel.schedule.last_frame,
     frame: reel.last_shown(),

@@ -67,7 +67,7 @@ fn caption(reel: Reel, direction: Direction, is_paused: Bool, columns: Size) -> 
   action = if schedule.working == 0 {
     "still"
   } else {
-    "{prefix}{strokes.tool_at(reel.seed, schedule.working - 1).verb}"
+    "{prefix}{strokes.tool_at(reel.series, schedule.working - 1).verb}"
   }
 
   last = "{schedule.last_frame}"

@@ -1,10 +1,13 @@
 import ./bath { Shape }
+import ./helpers { seeded }
 import ./pattern { Pattern }
+import ./recipe { Instruction, Recipe }
 import ./stirrer { Bands }
+import ./strokes { Series }
 
-fn reel_after(frames: Int, steps: Int) -> Reel {
+fn reel_after(frames: Int, steps: Int, series: Series = seeded(1)) -> Reel {
   shape = Shape { columns: 1, rows: 1 }
-  var reel = Reel.new(Pattern.sprinkled(shape, 1), 1, steps, Bands { shape, rows: 1 })
+  var reel = Reel.new(Pattern.sprinkled(shape, 1), series, steps, Bands { shape, rows: 1 })
   for _ in 0..frames { _ = reel.next() }
   reel
 }
@@ -27,6 +30,19 @@ test "the caption gives the frame, the stroke and the counts, and is cut to fit"
   expect caption(reel_after(22, 20), :backwards, true, 80)
     == "<< 20/20 undropping  slots 8/8  steps 20     [space] play [.] next [q] quit"
   expect caption(reel_after(1, 20), :forwards, false, 8) == ">>  0/20"
+}
+
+test "the caption names the recipe's tool for the step that made the frame" {
+  recipe =
+    Recipe.new([Instruction { tool: :rake, steps: 2 }, Instruction { tool: :comb, steps: 1 }])
+  actions = List.filled_by(10, shown => {
+    reel = reel_after(shown + 1, 4, Series { seed: 1, recipe })
+    line = caption(reel, if shown < 5 { :forwards } else { :backwards }, false, 17)
+    Text(line[7..].trim())
+  })
+
+  expect actions[..5] == ["still", "raking", "raking", "combing", "raking"]
+  expect actions[5..] == ["unraking", "uncombing", "unraking", "unraking", "still"]
 }
 
 fn plain_timeline(schedule: Schedule, columns: Int) -> Text {

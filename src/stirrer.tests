@@ -1,4 +1,4 @@
-import ./helpers { stir }
+import ./helpers { seeded, stir }
 import ./pattern { Pattern }
 
 type FewColumns = Int where 1 <= it <= 36
@@ -9,8 +9,8 @@ fn expect_plain_steps(bands: Bands, seed: u64, first: Int, count: Int) {
   var stirrer = Stirrer.new(bands)
   stirrer.take_up(grid)
   for step in first..first + count {
-    stir(edit expected, seed, step)
-    motion = strokes.motion_at(bands.shape, seed, step)
+    stir(edit expected, seeded(seed), step)
+    motion = strokes.motion_at(bands.shape, seeded(seed), step)
     if (step - first) % 2 == 0 {
       stirrer.stir(edit grid, motion)
     } else {
@@ -34,8 +34,9 @@ test "however the bath is cut, the steps are the plain ones" (
 
 test "so is a drip that wraps all the way round a thin bath" {
   shape = each(Shape { columns: 1, rows: 150 }, Shape { columns: 600, rows: 1 })
-  dropping =
-    List.filled_by(6, turn => turn * 40).first_where(at => strokes.tool_at(1, at) is :dropper)
+  dropping = List
+    .filled_by(6, turn => turn * 40)
+    .first_where(at => strokes.tool_at(seeded(1), at) is :dropper)
   expect_plain_steps(Bands { shape, rows: 7 }, 1, (dropping else 0) + 7, 3)
 }
 

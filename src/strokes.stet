@@ -1,13 +1,13 @@
-// The seeded series of strokes. What a step does depends only on the seed, the step's number and
-// the bath's shape, so it can be taken again at any time, and no list of strokes has to be kept.
+// The series of strokes. What a step does depends only on the recipe, the seed, the step's number
+// and the bath's shape, so it can be taken again at any time.
 import math { tau }
 import random
 import ./bath { Ink, Shape, ink_count }
 import ./curves { Axis, Curve, slope_gain }
 import ./disc { Disc }
 import ./flow { Current, Flow }
+import ./recipe { Cue, Length, Recipe }
 
-const steps_per_stroke = 40
 const steps_per_ring = 10
 
 pub table Tool | verb: Str {
@@ -19,6 +19,9 @@ pub table Tool | verb: Str {
   dropper      | "dropping"  // adds rings of fresh ink
 }
 
+// The seed fills in whatever the recipe leaves out.
+pub data Series { seed: u64, recipe: Recipe }
+
 data Stroke {
   tool: Tool,
   x: Int,
@@ -27,6 +30,7 @@ data Stroke {
   sense: F64,  // 1 or -1, for which way it goes
   is_upright: Bool,
   ink: Ink,
+  steps: Length,
 }
 
 // What one step does: it carries the ink along a flow, and then may lay a disc of fresh ink.
@@ -37,41 +41,47 @@ pub spec fn Motion.fits(self, shape: Shape) -> Bool {
     and if @disc is some(disc) { disc.fits(shape) } else { true }
 }
 
-pub fn motion_at(shape: Shape, seed: u64, step: Int) -> Motion {
+pub fn motion_at(shape: Shape, series: Series, step: Int) -> Motion {
   require step >= 0
   claim result.fits(shape)
 
-  stroke = stroke_at(shape, seed, step)
-  age = step % steps_per_stroke
+  cue = series.recipe.cue_at(step)
+  stroke = stroke_for(shape, series.seed, cue)
   Motion {
-    flow: stroke.flow(shape, F64(age) / F64(steps_per_stroke)),
-    disc: if stroke.tool is :dropper { stroke.disc(age) } else { none },
+    flow: stroke.flow(shape, F64(cue.age) / F64(stroke.steps)),
+    disc: if stroke.tool is :dropper { stroke.disc(cue.age) } else { none },
   }
 }
 
+pub fn tool_at(series: Series, step: Int) -> Tool {
+  tool_for(series.seed, series.recipe.cue_at(step))
+}
+
+fn tool_for(seed: u64, cue: Cue) -> Tool { cue.instruction.tool else seeded_tool(seed, cue.number) }
+
 // The tools take turns in rounds, each shuffled afresh, so that none is long out of use.
-pub fn tool_at(seed: u64, step: Int) -> Tool {
-  number = step / steps_per_stroke
+fn seeded_tool(seed: u64, number: Int) -> Tool {
   var tools = copy Tool.all[..]
   var rng = random.stream(seed, -1 - number / tools.size)
   rng.shuffle(edit tools)
   tools[number % tools.size]
 }
 
-fn stroke_at(shape: Shape, seed: u64, step: Int) -> Stroke {
+fn stroke_for(shape: Shape, seed: u64, cue: Cue) -> Stroke {
   claim 0 <= result.x < shape.width() and 0 <= result.y < shape.height()
 
   // Stream 0 made the starting picture, and the streams below it shuffle the tools.
-  var rng = random.stream(seed, 1 + step / steps_per_stroke)
+  var rng = random.stream(seed, 1 + cue.number)
   (width, height) = (shape.width(), shape.height())
   Stroke {
-    tool: tool_at(seed, step),
+    tool: tool_for(seed, cue),
     x: rng.between(width / 8, width * 7 / 8),
     y: rng.between(height / 8, height * 7 / 8),
     scale: F64(width * height).sqrt() * (0.12 + 0.05 * rng.float()),
     sense: if rng.chance(0.5) { 1.0 } else { -1.0 },
     is_upright: rng.chance(0.5),
     ink: rng.below(ink_count),
+    steps: cue.instruction.steps,
   }
 }
 
@@ -108,7 +118,7 @@ fn Stroke.level_flow(self, xs: Axis, ys: Axis, progress: F64) -> Flow {
       Flow { across: current(xs.curve(:flat, 0.35 * speed), teeth), down: still(xs, ys) }
     }
     :stylus => {
-      tip_xs = xs.moved(@sense * F64(steps_per_stroke) * (progress - 0.5))
+      tip_xs = xs.moved(@sense * F64(@steps) * (progress - 0.5))
       tip_ys = ys.moved(0.3 * sway)
       Flow {
         across: current(tip_xs.curve(:bell, speed), tip_ys.curve(:bend)),
