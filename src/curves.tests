@@ -29,10 +29,10 @@ test "sampling gives each cell's exact value" (cells: Cells, seed: u64) {
   }
 }
 
-// No cell is more than 190 units of scale from the center.
+// No cell is more than 750 units of scale from the center.
 test "the estimates are a hundred times closer than the margin" {
   for i in -20_000..=20_000 {
-    x = if i % 10 == 0 { F64(i) / 99.7 } else { F64(i) / 2003.0 }
+    x = if i % 10 == 0 { F64(i) / 26.3 } else { F64(i) / 2003.0 }
     bell_error = (near_bell(x) - bell(x)).abs() * max(slope_gain * x.abs(), 1.0 + x * x)
     sine_error = 1.5 * (sine_of_turns(x) - (tau * x).sin()).abs()
     expect max(bell_error, sine_error) * units_in_one < margin / 100.0
@@ -56,8 +56,9 @@ fn expect_exact_at_a_boundary(axis: Axis, form: Form, cell: Int) {
 
 // Its scale, its center and its waves are any that a stroke could have.
 fn expect_exact_in_a_stroke(cells: Size, other_side: Size, edit rng: random.Rng) {
-  scale = F64(cells * other_side).sqrt() * (0.12 + 0.05 * rng.float())
-  center = F64(rng.below(cells)) + (2.0 * rng.float() - 1.0) * [20.0, 0.3 * scale][rng.below(2)]
+  scale = F64(cells * other_side).sqrt() * (0.03 + 0.47 * rng.float())
+  reach = [20.0, 5000.0, 0.3 * scale][rng.below(3)]
+  center = F64(rng.below(cells)) + (2.0 * rng.float() - 1.0) * reach
   axis = Axis { cells, center, scale }
   frequency = axis.frequency([1.3, 3.0, 4.0][rng.below(3)])
   for form in [Form.sine(frequency), :cosine(frequency), :teeth(frequency)] {

@@ -1,4 +1,5 @@
 // The strokes that a run is asked for, and which of them each step belongs to.
+import ./bath { Ink }
 import ./schedule { Steps }
 import ./strokes { Tool }
 
@@ -6,8 +7,31 @@ pub const usual_length = 40
 
 pub type Length = Int where 1 <= it <= 10_000
 
+// A percentage of the square root of the bath's area.
+pub type MarkSize = Int where 3 <= it <= 50
+
+// A place is this far across and down from the top left.
+pub type Percent = Int where 0 <= it <= 99
+pub data Place { x: Percent, y: Percent }
+
+// These are as seen on the screen.
+pub type Way = left | right | up | down | clockwise | counterclockwise
+
+pub fn Way.is_turn(self) -> Bool { self is :clockwise | :counterclockwise }
+
+pub fn Way.suits(self, tool: Tool?) -> Bool {
+  if @is_turn() { tool is some(:whirl | :eddies) } else { tool is some(:rake | :comb | :stylus) }
+}
+
 // What a recipe says about one stroke. Whatever is none is left to the seed.
-pub data Instruction { tool: Tool? = none, steps: Length = usual_length }
+pub data Instruction {
+  tool: Tool? = none,
+  way: Way? = none,
+  place: Place? = none,
+  size: MarkSize? = none,
+  ink: Ink? = none,
+  steps: Length = usual_length,
+} where (way?.suits(tool) else true) and (ink is none or tool == :dropper)
 
 pub type Recipe { pub readonly instructions: List<Instruction>, starts: List<Steps> }
   // `starts` has the step at which each instruction first begins, and then the recipe's length.

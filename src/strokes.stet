@@ -6,7 +6,7 @@ import ./bath { Ink, Shape, ink_count }
 import ./curves { Axis, Curve, slope_gain }
 import ./disc { Disc }
 import ./flow { Current, Flow }
-import ./recipe { Cue, Length, Recipe }
+import ./recipe { Cue, Length, Recipe, Way }
 
 const steps_per_ring = 10
 
@@ -70,18 +70,46 @@ fn seeded_tool(seed: u64, number: Int) -> Tool {
 fn stroke_for(shape: Shape, seed: u64, cue: Cue) -> Stroke {
   claim 0 <= result.x < shape.width() and 0 <= result.y < shape.height()
 
-  // Stream 0 made the starting picture, and the streams below it shuffle the tools.
+  // Stream 0 made the starting picture, and the streams below it shuffle the tools. Every detail is
+  // drawn, even one that the recipe gives, so that giving it doesn't change the others.
   var rng = random.stream(seed, 1 + cue.number)
-  (width, height) = (shape.width(), shape.height())
-  Stroke {
+  (width, height, asked) = (shape.width(), shape.height(), cue.instruction)
+  side = F64(width * height).sqrt()
+  var stroke = Stroke {
     tool: tool_for(seed, cue),
     x: rng.between(width / 8, width * 7 / 8),
     y: rng.between(height / 8, height * 7 / 8),
-    scale: F64(width * height).sqrt() * (0.12 + 0.05 * rng.float()),
+    scale: side * (0.12 + 0.05 * rng.float()),
     sense: if rng.chance(0.5) { 1.0 } else { -1.0 },
     is_upright: rng.chance(0.5),
     ink: rng.below(ink_count),
-    steps: cue.instruction.steps,
+    steps: asked.steps,
+  }
+
+  if asked.place is some(place) {
+    (stroke.x, stroke.y) = (width * place.x / 100, height * place.y / 100)
+  }
+
+  if asked.size is some(size) { stroke.scale = side * (F64(size) / 100.0) }
+  if asked.ink is some(ink) { stroke.ink = ink }
+  if asked.way is some(way) {
+    (stroke.sense, stroke.is_upright) = heading(way, stroke.tool, stroke.is_upright)
+  }
+
+  stroke
+}
+
+// The sense and the uprightness that send a stroke this way. A turn keeps the seed's uprightness,
+// which mirrors it. A level whirl's sense is counterclockwise, but a level eddy's is clockwise.
+fn heading(way: Way, tool: Tool, is_upright: Bool) -> (F64, Bool) {
+  clockwise = if (tool is :whirl) == is_upright { 1.0 } else { -1.0 }
+  match way {
+    :right => (1.0, false)
+    :left => (-1.0, false)
+    :down => (1.0, true)
+    :up => (-1.0, true)
+    :clockwise => (clockwise, is_upright)
+    :counterclockwise => (-clockwise, is_upright)
   }
 }
 

@@ -1,7 +1,7 @@
 import ./bath { Bath }
 import ./helpers { seeded, stir, strongest_ink }
 import ./pattern { Pattern }
-import ./recipe { Instruction, usual_length }
+import ./recipe { Instruction, MarkSize, Place, usual_length }
 
 const small = Shape { columns: 10, rows: 3 }
 
@@ -83,4 +83,124 @@ test "a stroke of any length eases and sways as one of forty steps does" (seed: 
   age = each(0, 7, 39)
   expect motion_at(small, series_of(seed, [Instruction { tool, steps: 10_000 }]), 250 * age)
     == motion_at(small, series_of(seed, [Instruction { tool }]), age)
+}
+
+// This is 200 cells square, so a percent is two cells, and `middle` is cell 100 each way.
+const square = Shape { columns: 100, rows: 50 }
+const middle = Place { x: 50, y: 50 }
+
+fn motion_of(instruction: Instruction, seed: u64, age: Int, shape: Shape = square) -> Motion {
+  motion_at(shape, series_of(seed, [instruction]), age)
+}
+
+// How far the ink in a cell moves right and down, in tenths of a cell.
+fn drift(flow: Flow, x: Int, y: Int) -> (Int, Int) {
+  (tenths(flow.across, x, y), tenths(flow.down, x, y))
+}
+
+fn tenths(current: Current, x: Int, y: Int) -> Int {
+  10 * Int(current.by_column[x]) * current.by_row[y] / (1 << 30)
+}
+
+fn heading_at(flow: Flow, x: Int, y: Int) -> (Int, Int) {
+  (right, down) = drift(flow, x, y)
+  (right.sign(), down.sign())
+}
+
+const straight_ways = [(Way.left, -1, 0), (Way.right, 1, 0), (Way.up, 0, -1), (Way.down, 0, 1)]
+
+test "a comb's tooth, a stylus's tip and a rake's band go the way that's asked" (
+  seed: u64,
+  size: MarkSize,
+) {
+  // The band is the one that's just below and right of the place.
+  for (tool, at) in [(Tool.comb, 100), (Tool.stylus, 100), (Tool.rake, 100 + size)] {
+    for (way, right, down) in straight_ways {
+      flow = motion_of(Instruction { tool, way, place: middle, size }, seed, 20).flow
+      expect heading_at(flow, at, at) == (right, down)
+    }
+  }
+}
+
+test "a whirl, and the eddy below and right of the place, turn the way that's asked" (seed: u64) {
+  for (way, turn) in [(Way.clockwise, 1), (Way.counterclockwise, -1)] {
+    whirl = motion_of(Instruction { tool: :whirl, way, place: middle, size: 10 }, seed, 20).flow
+    expect heading_at(whirl, 100, 90) == (turn, 0) and heading_at(whirl, 110, 100) == (0, turn)
+
+    // The eddy is 50 cells square, and these are the middles of its top and its right side.
+    eddy = motion_of(Instruction { tool: :eddies, way, place: middle, size: 12 }, seed, 20).flow
+    expect heading_at(eddy, 125, 100) == (turn, 0) and heading_at(eddy, 150, 125) == (0, turn)
+  }
+}
+
+test "one of the two turns is the seed's own, bit for bit" (seed: u64) {
+  tool = each(Tool.whirl, :eddies)
+  turns =
+    [Way.clockwise, :counterclockwise].map(way => motion_of(Instruction { tool, way }, seed, 9))
+  expect turns.has(motion_of(Instruction { tool }, seed, 9))
+}
+
+test "a stylus moves a cell a step, and passes its place halfway, however long it lasts" {
+  steps = each(2, 40, 150, 10_000)
+  ahead = each(-steps / 2, -1, 0, steps / 2 - 1)
+  (way, sense) = each((Way.right, 1), (Way.left, -1))
+  stylus = Instruction { tool: :stylus, way, place: middle, steps }
+  speeds = motion_of(stylus, 1, steps / 2 + ahead).flow.across.by_column
+  expect speeds.find_max_by(speed => speed.abs()) == (100 + sense * ahead).floor_mod(200)
+}
+
+test "a dropper has its place, its size and its ink, and then a new ring every ten steps" (
+  seed: u64,
+) {
+  // The bath is 20 cells by 12.
+  for (x, y, cell) in [(0, 0, (0, 0)), (14, 24, (2, 2)), (15, 25, (3, 3)), (99, 99, (19, 11))] {
+    dropper = Instruction { tool: :dropper, place: Place { x, y }, size: 50, ink: 1, steps: 99 }
+    for (age, ink) in [(9, 1), (19, 3), (29, 0), (39, 2), (49, 4), (59, 1)] {
+      expect motion_of(dropper, seed, age, small).disc
+        == Disc { x: cell.0, y: cell.1, radius_squared: 9, ink }
+    }
+  }
+}
+
+test "a detail that's given leaves the others to the seed" (seed: u64, number: u16) {
+  own = stroke_at(square, seed, Int(number) * usual_length)
+  given = [
+    Instruction { place: middle },
+    Instruction { size: 50 },
+    Instruction { tool: :dropper, ink: 3 },
+    Instruction { tool: :comb, way: :up, steps: 7 },
+  ]
+
+  expect given.map(instruction => stroke_for(square, seed, Cue { number, age: 0, instruction }))
+    == [
+      Stroke { ..own, x: 100, y: 100 },
+      Stroke { ..own, scale: 100.0 },
+      Stroke { ..own, tool: :dropper, ink: 3 },
+      Stroke { ..own, tool: :comb, sense: -1.0, is_upright: true, steps: 7 },
+    ]
+}
+
+test "any step of any recipe can be worked out for any bath" (
+  shape: Shape,
+  instruction: Instruction,
+  seed: u64,
+  step: u32,
+) {
+  expect motion_of(instruction, seed, step, shape).flow.down.by_row.size == shape.height()
+}
+
+test "so can every tool's, at the limits of its details and of the bath" {
+  shape = Shape { columns: each(1, 1000), rows: each(1, 1000) }
+  (tool, size, corner) = (each(Tool.all), each(3, 50), each(0, 99))
+  for (steps, age) in [
+    (1, 0),
+    (2, 1),
+    (10_000, 0),
+    (10_000, 2500),
+    (10_000, 5000),
+    (10_000, 9999),
+  ] {
+    instruction = Instruction { tool, size, place: Place { x: corner, y: corner }, steps }
+    expect motion_of(instruction, u64(age), age, shape).flow.down.by_row.size == shape.height()
+  }
 }
