@@ -33,18 +33,22 @@ pub data Instruction {
   steps: Length = usual_length,
 } where (way?.suits(tool) else true) and (ink is none or tool == :dropper)
 
-pub type Recipe { pub readonly instructions: List<Instruction>, starts: List<Steps> }
+pub type Recipe {
+  pub readonly instructions: List<Instruction>,
+  pub readonly is_clear: Bool,  // whether the starting picture is bare paper
+  starts: List<Steps>,
+}
   // `starts` has the step at which each instruction first begins, and then the recipe's length.
   claim @instructions.size >= 1 and @starts.size == @instructions.size + 1 and @starts[0] == 0
   claim every i in 0..@instructions.size { @starts[i + 1] == @starts[i] + @instructions[i].steps }
 
-pub fn Recipe.new(take instructions: List<Instruction>) -> Recipe {
+pub fn Recipe.new(take instructions: List<Instruction>, is_clear: Bool = false) -> Recipe {
   require instructions.size >= 1
-  claim result.instructions == old instructions
+  claim result.instructions == old instructions and result.is_clear == is_clear
 
   var starts: List<Steps> = [0]
   for i, instruction in instructions { starts.push(starts[i] + instruction.steps) }
-  Recipe { instructions, starts }
+  Recipe { instructions, is_clear, starts }
 }
 
 // A run that's given no recipe has a thousand steps, and leaves everything to the seed.

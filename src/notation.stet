@@ -1,0 +1,104 @@
+// Reads a recipe from its text, which has a line such as "comb down size 7 steps 80" for each
+// stroke.
+import ./bath { Ink }
+import ./recipe { Instruction, Length, MarkSize, Percent, Place, Recipe, Way }
+import ./strokes { Tool }
+
+// A stroke takes at least four bytes, so no recipe of this size has more steps than a run may.
+pub const max_bytes = 1_000_000
+
+// Lines are counted from 1. There's none if the fault is the whole file's.
+pub data Refusal { line: Int?, reason: Text }
+
+type BadLine { reason: Text }
+
+const blanks = ascii_set(" \t")
+const ink_names = ["paper", "dark", "cool", "warm", "bright"]
+
+pub fn parse(text: [u8]) -> Recipe {
+  require text.size <= max_bytes
+
+  // A comment needn't be UTF-8.
+  decoded = text.utf8_lossy()
+  var instructions = List<Instruction>(), is_clear = false
+  for index, line in decoded.lines() {
+    words = line.cut('#').0.split_in(blanks).filter(word => not word.is_empty())
+    {
+      match words[..] {
+        [] => {}
+        ["clear"] => {
+          if is_clear { fail BadLine { reason: "clear is given twice" } }
+          if instructions.size > 0 {
+            fail BadLine { reason: "clear has to come before any stroke" }
+          }
+
+          is_clear = true
+        }
+        ["clear", ..] => fail BadLine { reason: "clear has to be alone on its line" }
+        [first, ..] => instructions.push(parse_stroke(first, words[1..]))
+      }
+    } catch BadLine(bad) {
+      fail Refusal { line: index + 1, reason: bad.reason }
+    }
+  }
+
+  if instructions.is_empty() {
+    fail Refusal { line: none, reason: "the recipe has no strokes" }
+  }
+
+  Recipe.new(instructions, is_clear)
+}
+
+fn parse_stroke(name: Str, details: [Str]) -> Instruction {
+  tool = Tool.from_name(name)
+  if tool is none and name != "any" { fail BadLine { reason: "\"{name}\" isn't a tool" } }
+
+  var instruction = Instruction { tool }, given = List<Str>(), at = 0
+  while details.get(at) is some(word) {
+    if Way.from_name(word) is some(way) {
+      if not way.suits(tool) { fail BadLine { reason: who_may_go(way) } }
+      if instruction.way is not none { fail BadLine { reason: "a stroke only goes one way" } }
+      instruction.way = way
+      at += 1
+    } else {
+      if given.has(word) { fail BadLine { reason: "{word} is given twice" } }
+      add_detail(edit instruction, word, details.get(at + 1) else "")
+      given.push(word)
+      at += 2
+    }
+  }
+
+  instruction
+}
+
+fn who_may_go(way: Way) -> Text {
+  tools = if way.is_turn() { "a whirl or eddies" } else { "a rake, comb or stylus" }
+  "only {tools} can go {way.name}"
+}
+
+// `value` is empty if the line ends without one.
+fn add_detail(edit instruction: Instruction, name: Str, value: Str) {
+  match name {
+    "at" => instruction.place = parse_place(value)
+      else fail BadLine { reason: "at takes X,Y, each from 0 to 99" }
+    "size" => instruction.size = parse_size(value)
+      else fail BadLine { reason: "size takes a number from 3 to 50" }
+    "steps" => instruction.steps = parse_length(value)
+      else fail BadLine { reason: "steps takes a number from 1 to 10000" }
+    "ink" => {
+      if instruction.tool != :dropper { fail BadLine { reason: "only a dropper takes ink" } }
+      instruction.ink = ink_names.find(value)
+        else fail BadLine { reason: "ink takes paper, dark, cool, warm or bright" }
+    }
+    else => fail BadLine { reason: "\"{name}\" isn't a way, or at, size, ink or steps" }
+  }
+}
+
+fn parse_place(text: Str) -> Place? {
+  (x, y) = text.cut(',')
+  Place { x: try parse_percent(x), y: try parse_percent(try y) }
+}
+
+fn parse_percent(text: Str) -> Percent? { Percent.of(try text.parse_digits(10)) }
+fn parse_size(text: Str) -> MarkSize? { MarkSize.of(try text.parse_digits(10)) }
+fn parse_length(text: Str) -> Length? { Length.of(try text.parse_digits(10)) }
