@@ -1,13 +1,15 @@
 // marbling [OPTIONS]
 //
-// Reads the options, plays the reel on the terminal or lists it, and reports how many steps it
-// took.
+// Reads the options and any recipe, plays the reel on the terminal or lists it, and reports how
+// many steps it took.
 import cli
 import cores
 import io
+import system
 import terminal
 import ./bath { Shape, Side, max_side }
 import ./binomial { known_minimum, slot_count }
+import ./notation { Refusal }
 import ./palette { Palette }
 import ./pattern { Pattern }
 import ./recipe { Recipe }
@@ -24,17 +26,18 @@ type Rate = Int where 1 <= it <= 1000
 
 // Swirls ink, and then plays the swirls backwards from eight snapshots.
 data Options {
-  steps: Steps = 1000,  // how many steps to stir for
-  seed: u64?,           // repeat a marbling, where the default is a new one
-  columns: Side?,       // the bath's width, if it's not to fill the terminal
-  rows: Side?,          // the bath's height
-  fps: Rate = 40,       // the limit on frames per second
-  fast: Bool,           // play without pauses
-  list: Bool,           // list each frame's fingerprint instead of drawing it, as in a pipe
+  steps: Steps?,            // how many steps to stir for, if not 1000 or the recipe's length
+  recipe: cli.FileOrDash?,  // stir a recipe, of lines such as "comb down size 7 steps 80"
+  seed: u64?,               // repeat a marbling, where the default is a new one
+  columns: Side?,           // the bath's width, if it's not to fill the terminal
+  rows: Side?,              // the bath's height
+  fps: Rate = 40,           // the limit on frames per second
+  fast: Bool,               // play without pauses
+  list: Bool,               // list each frame's fingerprint instead of drawing it, as in a pipe
 }
 
 Options is cli.Cli {
-  steps as "-n --steps N", seed as "-s --seed N", fast as "-f --fast"
+  steps as "-n --steps N", seed as "-s --seed N", recipe as "--recipe FILE", fast as "-f --fast"
 }
 
 // A seed that the program picks is short enough to type again.
@@ -51,12 +54,32 @@ const cores_for_terminal = 2
 // which would slow a small bath down if it came after every line.
 const steps_per_check = 100
 
+fn read_recipe(file: cli.FileOrDash) -> Recipe {
+  text = io.reader_or_stdin(file.path()).read_all(notation.max_bytes) catch e {
+    reason = if e.reason is :too_large {
+      "the recipe is over {notation.max_bytes.with_commas()} bytes"
+    } else {
+      "{e.reason}"
+    }
+
+    fail Refusal { line: none, reason }
+  }
+
+  notation.parse(text)
+}
+
+fn refuse(name: Str, refusal: Refusal) -> u8 {
+  place = if refusal.line is some(number) { "{name}:{number}" } else { name }
+  io.report(2, system.unquoted_line("{place}: {refusal.reason}"))
+}
+
 fn choose_seed(options: Options) -> u64 { options.seed else u64(Random.below(fresh_seeds)) }
 
-fn new_reel(options: Options, seed: u64, window: (Int, Int)) -> Reel {
-  claim result.series.seed == seed
-    and result.schedule.last_frame == options.steps
-    and result.shown() == 0
+fn run_length(options: Options, recipe: Recipe) -> Steps { options.steps else recipe.length() }
+
+fn new_reel(options: Options, recipe: Recipe, seed: u64, window: (Int, Int)) -> Reel {
+  claim result.series.seed == seed and result.series.recipe == recipe
+  claim result.schedule.last_frame == run_length(options, recipe) and result.shown() == 0
 
   shape = Shape {
     columns: options.columns else window.0.clamp(1, max_side),
@@ -64,9 +87,9 @@ fn new_reel(options: Options, seed: u64, window: (Int, Int)) -> Reel {
   }
 
   Reel.new(
-    Pattern.sprinkled(shape, seed),
-    Series { seed, recipe: Recipe.usual() },
-    options.steps,
+    if recipe.is_clear { Pattern.bare(shape) } else { Pattern.sprinkled(shape, seed) },
+    Series { seed, recipe },
+    run_length(options, recipe),
     Bands.for_cores(shape, cores.count()),
   )
 }
@@ -77,20 +100,20 @@ spec fn is_output_sound(reel: Reel) -> Bool {
     and every Stdout.flush returned outcome { outcome is :done }
 }
 
-fn list_frames(options: Options) -> u8 {
+fn list_frames(options: Options, recipe: Recipe) -> u8 {
+  spec steps = run_length(options, recipe)
+
   // It only gives up if output was lost, and then it doesn't exit with 0.
   claim (result == 0) == every Stdout.flush returned outcome { outcome is :done }
 
   // There's a line for each frame each way, and then the report, which has the minimum.
-  claim if result == 0 { Console.print.calls.size == 2 * (options.steps + 1) + 1 }
+  claim if result == 0 { Console.print.calls.size == 2 * (steps + 1) + 1 }
   claim before report.frame_lines(_, frames) {
-    every i in 0..frames.size {
-      frames[i].comes_after(Console.print.calls.size + i, options.steps)
-    }
+    every i in 0..frames.size { frames[i].comes_after(Console.print.calls.size + i, steps) }
   }
 
   claim before Tally.summary(tally) {
-    tally.is_complete and tally.steps_taken == known_minimum(options.steps + 1, slot_count)
+    tally.is_complete and tally.steps_taken == known_minimum(steps + 1, slot_count)
   }
 
   // It only works on while its lines are getting through, and never leaves the reel to go through
@@ -98,9 +121,10 @@ fn list_frames(options: Options) -> u8 {
   claim before Reel.next_frames(asked) { is_output_sound(asked) and asked.schedule.is_ready() }
   claim before Reel.move_toward_next(asked) { is_output_sound(asked) }
 
-  var reel = new_reel(options, choose_seed(options), usual_window), next_check = steps_per_check
+  var reel = new_reel(options, recipe, choose_seed(options), usual_window)
+  var next_check = steps_per_check
   loop {
-    invariant reel.schedule.last_frame == options.steps and Console.print.calls.size == reel.shown()
+    invariant reel.schedule.last_frame == steps and Console.print.calls.size == reel.shown()
     invariant next_check == steps_per_check * (Stdout.flush.calls.size + 1)
     invariant every Stdout.flush returned outcome { outcome is :done }
 
@@ -127,7 +151,7 @@ fn report_lost_output() -> u8 {
   io.report(101, "The program couldn't write its standard output.")
 }
 
-fn draw_frames(options: Options, fatal: FatalSignals) -> u8 {
+fn draw_frames(options: Options, recipe: Recipe, fatal: FatalSignals) -> u8 {
   // Keys come from the terminal even if standard input is redirected.
   if not Terminal.is_terminal(:input) { _ = terminal.take_over_input() }
 
@@ -136,16 +160,23 @@ fn draw_frames(options: Options, fatal: FatalSignals) -> u8 {
   palette = Palette.for_terminal(seed, terminal.palette(:output))
   frame_time = if options.fast { none } else { 1s / options.fps }
   cores.at_most(max(cores.count() - cores_for_terminal, 1))
-  (ending, tally) = session.play(new_reel(options, seed, window), palette, frame_time, fatal)
+  reel = new_reel(options, recipe, seed, window)
+  (ending, tally) = session.play(reel, palette, frame_time, fatal)
   Console.print(tally.summary())
   if ending is :interrupted { 130 } else { 0 }  // A shell reports Ctrl-C as 130.
 }
 
 fn main() -> u8 {
   options = cli.read<Options>("marbling") catch e { return cli.report(e) }
-  if options.list or terminal.palette(:output) is :plain { return list_frames(options) }
+  recipe = if options.recipe is some(file) {
+    read_recipe(file) catch e { return refuse(file.text(), e) }
+  } else {
+    Recipe.usual()
+  }
 
-  signals.until_fatal(fatal => draw_frames(options, fatal)) catch e {
+  if options.list or terminal.palette(:output) is :plain { return list_frames(options, recipe) }
+
+  signals.until_fatal(fatal => draw_frames(options, recipe, fatal)) catch e {
     io.report(1, "marbling: can't use the terminal: {e}")
   }
 }

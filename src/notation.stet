@@ -12,6 +12,9 @@ pub data Refusal { line: Int?, reason: Text }
 
 type BadLine { reason: Text }
 
+// A file that isn't a recipe at all may have a very long word, so a message only quotes this much.
+const most_quoted = 40
+
 const blanks = ascii_set(" \t")
 const ink_names = ["paper", "dark", "cool", "warm", "bright"]
 
@@ -51,7 +54,7 @@ pub fn parse(text: [u8]) -> Recipe {
 
 fn parse_stroke(name: Str, details: [Str]) -> Instruction {
   tool = Tool.from_name(name)
-  if tool is none and name != "any" { fail BadLine { reason: "\"{name}\" isn't a tool" } }
+  if tool is none and name != "any" { fail BadLine { reason: "{quoted(name)} isn't a tool" } }
 
   var instruction = Instruction { tool }, given = List<Str>(), at = 0
   while details.get(at) is some(word) {
@@ -69,6 +72,10 @@ fn parse_stroke(name: Str, details: [Str]) -> Instruction {
   }
 
   instruction
+}
+
+fn quoted(word: Str) -> Text {
+  "\"{word.first_bytes(most_quoted)}{if word.size > most_quoted { "..." } else { "" }}\""
 }
 
 fn who_may_go(way: Way) -> Text {
@@ -90,7 +97,7 @@ fn add_detail(edit instruction: Instruction, name: Str, value: Str) {
       instruction.ink = ink_names.find(value)
         else fail BadLine { reason: "ink takes paper, dark, cool, warm or bright" }
     }
-    else => fail BadLine { reason: "\"{name}\" isn't a way, or at, size, ink or steps" }
+    else => fail BadLine { reason: "{quoted(name)} isn't a way, or at, size, ink or steps" }
   }
 }
 

@@ -67,6 +67,7 @@ test "a way is only for the tools that can go that way" {
 
 const bad_lines: List<(Text, List<Text>)> = [
   ("\"Rake\" isn't a tool", ["Rake"]),
+  ("\"{"x".repeat(40)}...\" isn't a tool", ["x".repeat(41), "x".repeat(999)]),
   ("\"left\" isn't a tool", ["left rake"]),
   ("\"rake\rcomb\" isn't a tool", ["rake\rcomb"]),
   ("\"rake\x0cleft\" isn't a tool", ["rake\x0cleft"]),

@@ -11,6 +11,11 @@ pub data Pattern { shape: Shape, inks: List<u8> } where inks.size == shape.width
 // A round drop of ink, measured in cells.
 data Drop { x: F64, y: F64, radius: F64, ink: Ink }
 
+// Ink 0 is the paper.
+pub fn Pattern.bare(shape: Shape) -> Pattern {
+  Pattern { shape, inks: List.filled(shape.width() * shape.height(), u8(0)) }
+}
+
 pub fn Pattern.sprinkled(shape: Shape, seed: u64) -> Pattern {
   (drops, width) = (sprinkle(shape, seed), shape.width())
   var inks = List.filled(width * shape.height(), u8(0))

@@ -45,6 +45,11 @@ test "a later drop pushes an earlier one out into a ring of the same area" {
   expect inks[..] == List.filled_by(7, x => u8(ink_under(drops, F64(x), 0.0)))
 }
 
+test "a bare one is all paper" (columns: FewColumns, rows: FewRows) {
+  shape = Shape { columns, rows }
+  expect Pattern.bare(shape).bath() == Bath.clear(shape)
+}
+
 test "the seed decides the starting picture" {
   small = Shape { columns: 12, rows: 4 }
   expect Pattern.sprinkled(small, 1) == Pattern.sprinkled(small, 1)
