@@ -81,6 +81,14 @@ fn new_reel(options: Options, recipe: Recipe, seed: u64, window: (Int, Int)) -> 
   claim result.series.seed == seed and result.series.recipe == recipe
   claim result.schedule.last_frame == run_length(options, recipe) and result.shown() == 0
 
+  // No stroke has a say in the starting picture.
+  claim result.grids.start
+    == if recipe.is_clear {
+      Pattern.bare(result.shape())
+    } else {
+      Pattern.sprinkled(result.shape(), seed)
+    }
+
   shape = Shape {
     columns: options.columns else window.0.clamp(1, max_side),
     rows: options.rows else (window.1 - status.rows).clamp(1, max_side),
@@ -167,6 +175,13 @@ fn draw_frames(options: Options, recipe: Recipe, fatal: FatalSignals) -> u8 {
 }
 
 fn main() -> u8 {
+  // A recipe is read once, and nothing is shown unless it's accepted.
+  claim read_recipe.calls.size <= 1
+  claim before read_recipe(_) { list_frames never called and draw_frames never called }
+  claim if succeeds and read_recipe failed {
+    result == 2 and list_frames never called and draw_frames never called
+  }
+
   options = cli.read<Options>("marbling") catch e { return cli.report(e) }
   recipe = if options.recipe is some(file) {
     read_recipe(file) catch e { return refuse(file.text(), e) }

@@ -1,4 +1,6 @@
 // The strokes that a run is asked for, and which of them each step belongs to.
+part proofs/recipe
+
 import ./bath { Ink }
 import ./schedule { Steps }
 import ./strokes { Tool }
@@ -54,7 +56,24 @@ pub fn Recipe.new(take instructions: List<Instruction>, is_clear: Bool = false) 
 // A run that's given no recipe has a thousand steps, and leaves everything to the seed.
 pub fn Recipe.usual() -> Recipe { Recipe.new(List.filled(1000 / usual_length, Instruction {})) }
 
-pub fn Recipe.length(self) -> Steps { @starts[@instructions.size] }
+// What it says about the stroke that has `number` others before it in the run.
+pub spec fn Recipe.instruction(self, number: Int) -> Instruction {
+  @instructions[number.floor_mod(@instructions.size)]
+}
+
+// How many steps those others take.
+pub spec fn Recipe.start_of(self, number: Int) -> Int {
+  claim result >= max(number, 0)
+
+  if number <= 0 { 0 } else { @start_of(number - 1) + @instruction(number - 1).steps }
+}
+
+pub fn Recipe.length(self) -> Steps {
+  claim result == @start_of(@instructions.size) and result >= 1
+
+  proof starts_repeat(self, 0, @instructions.size)
+  @starts[@instructions.size]
+}
 
 // A step's place in the run. Its stroke has `number` others before it, and has lasted `age` steps.
 pub data Cue { number: Int, age: Int, instruction: Instruction }
@@ -62,9 +81,13 @@ pub data Cue { number: Int, age: Int, instruction: Instruction }
 // A run that's longer than the recipe goes through it again.
 pub fn Recipe.cue_at(self, step: Int) -> Cue {
   require step >= 0
+  claim never panics
+  claim result.number >= 0 and result.instruction == @instruction(result.number)
+  claim step == @start_of(result.number) + result.age and 0 <= result.age < result.instruction.steps
 
   (lap, offset) = (step / @length(), step % @length())
   index = @starts.partition_point(start => start <= offset) - 1
+  proof starts_repeat(self, lap, index)
   Cue {
     number: lap * @instructions.size + index,
     age: offset - @starts[index],

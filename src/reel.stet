@@ -4,6 +4,7 @@ import ./binomial { known_minimum, slot_count }
 import ./grids { GridNumber, Grids }
 import ./model { stirred }
 import ./pattern { Pattern }
+import ./recipe
 import ./schedule { Direction, Move, Schedule, Steps }
 import ./stirrer { Bands }
 import ./strokes { Series }
@@ -28,6 +29,23 @@ pub type Reel {
 pub spec fn frame(start: Pattern, series: Series, number: Int) -> Bath {
   if number <= 0 { return start.poured() }
   stirred(frame(start, series, number - 1), strokes.motion_at(start.shape, series, number - 1))
+}
+
+// If two recipes begin with the same `count` strokes, they have the same frames until those end.
+pub proof fn earlier_frames_stay(start: Pattern, a: Series, b: Series, count: Size, number: Int) {
+  require a.seed == b.seed and a.recipe.begins_like(b.recipe, count)
+  require number <= a.recipe.start_of(count)
+  require every step in 0..number {
+    strokes.motion_at(start.shape, a, step) returns _
+      and strokes.motion_at(start.shape, b, step) returns _
+  }
+
+  claim frame(start, a, number) == frame(start, b, number)
+
+  if number > 0 {
+    earlier_frames_stay(start, a, b, count, number - 1)
+    recipe.earlier_cues_stay(a.recipe, b.recipe, count, number - 1)
+  }
 }
 
 pub fn Reel.new(take start: Pattern, take series: Series, steps: Steps, bands: Bands) -> Reel {

@@ -43,10 +43,16 @@ pub spec fn Motion.fits(self, shape: Shape) -> Bool {
 
 pub fn motion_at(shape: Shape, series: Series, step: Int) -> Motion {
   require step >= 0
+  claim result.fits(shape) and result == motion_for(shape, series.seed, series.recipe.cue_at(step))
+
+  motion_for(shape, series.seed, series.recipe.cue_at(step))
+}
+
+// This isn't given the recipe, so a stroke can't depend on what's said about any other.
+pub fn motion_for(shape: Shape, seed: u64, cue: Cue) -> Motion {
   claim result.fits(shape)
 
-  cue = series.recipe.cue_at(step)
-  stroke = stroke_for(shape, series.seed, cue)
+  stroke = stroke_for(shape, seed, cue)
   Motion {
     flow: stroke.flow(shape, F64(cue.age) / F64(stroke.steps)),
     disc: if stroke.tool is :dropper { stroke.disc(cue.age) } else { none },
@@ -69,6 +75,16 @@ fn seeded_tool(seed: u64, number: Int) -> Tool {
 
 fn stroke_for(shape: Shape, seed: u64, cue: Cue) -> Stroke {
   claim 0 <= result.x < shape.width() and 0 <= result.y < shape.height()
+
+  // It has the tool, the length, the ink and the place that the recipe gives.
+  spec given = cue.instruction
+  claim result.tool == (given.tool else seeded_tool(seed, cue.number))
+    and result.steps == given.steps
+  claim given.ink is none or given.ink == result.ink
+  claim if given.place is some(place) {
+    100 * result.x <= place.x * shape.width() < 100 * (result.x + 1)
+      and 100 * result.y <= place.y * shape.height() < 100 * (result.y + 1)
+  }
 
   // Stream 0 made the starting picture, and the streams below it shuffle the tools. Every detail is
   // drawn, even one that the recipe gives, so that giving it doesn't change the others.
