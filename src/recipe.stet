@@ -71,7 +71,6 @@ pub spec fn Recipe.start_of(self, number: Int) -> Int {
 pub fn Recipe.length(self) -> Steps {
   claim result == @start_of(@instructions.size) and result >= 1
 
-  proof starts_repeat(self, 0, @instructions.size)
   @starts[@instructions.size]
 }
 

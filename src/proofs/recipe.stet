@@ -29,9 +29,7 @@ pub proof fn earlier_cues_stay(a: Recipe, b: Recipe, count: Size, step: Int) {
   claim a.cue_at(step) == b.cue_at(step)
 
   (in_a, in_b) = (a.cue_at(step).number, b.cue_at(step).number)
-  starts_agree(a, b, count, count)
   starts_rise(a, count, in_a)
-  starts_rise(b, count, in_b)
   starts_agree(a, b, count, in_b)
   starts_rise(a, in_a + 1, in_b)
   starts_rise(a, in_b + 1, in_a)
