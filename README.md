@@ -9,6 +9,7 @@ steps there and back take 4,290 forward steps in all, which is the known minimum
     tmp/main                          # a new marbling that fills the terminal
     tmp/main --seed 5 --steps 300     # the same one every time, at the same size
     tmp/main --fast                   # without pauses
+    tmp/main --recipe nonpareil.txt   # your own strokes
     tmp/main --seed 5 | tail -n 4     # in a pipe, it lists the frames instead
 
 Space pauses, `.` goes one frame at a time, and `q` quits. `--help` lists the other options. Under
@@ -31,6 +32,37 @@ Under a like load, a thousand steps reversed in 0.2 s at 80 by 24, 0.5 s at 120 
 200 by 50. No frame is skipped, so a slow terminal adds its own time. The long run sends it about
 450 MB.
 
+## Recipes
+`--recipe FILE` stirs your strokes, one to a line, and unstirs them as usual. `--recipe -` reads them
+from standard input. This is a nonpareil:
+
+    rake right at 50,50 size 10 steps 120
+    rake left at 50,56 size 10 steps 120  # and back
+    comb down size 7 steps 80
+
+A line has lower-case words, with spaces or tabs between them. Blank lines, and everything from a `#`,
+are ignored. First comes `rake`, `comb`, `stylus`, `whirl`, `eddies` or `dropper`, or `any` to leave
+the tool to the seed. Details follow in any order, each once at most, with numbers in plain digits.
+
+| Detail | For | What it gives |
+|-|-|-|
+| `left`, `right`, `up` or `down` | rake, comb, stylus | The way on the screen of the comb's teeth, the stylus's tip, or the rake's band just below and right of the place |
+| `clockwise` or `counterclockwise` | whirl, eddies | The way of the whirl, or of the eddy just below and right of the place |
+| `at X,Y` | all | The place, from 0 to 99 percent across and down from the top left |
+| `size S` | all | The size of its marks, from 3 to 50 percent of the square root of the bath's area. A seed picks from 12 to 17 |
+| `ink NAME` | dropper | The first ring's ink: `paper`, `dark`, `cool`, `warm` or `bright`. Another ring follows every ten steps |
+| `steps N` | all | How long it lasts, from 1 to 10,000, and otherwise 40. A stylus moves a cell a step, and passes its place halfway |
+
+Whatever the run's kth stroke leaves out is what the seed gives its kth stroke with no recipe. `clear`,
+alone on a line before any stroke, starts from bare paper. The seed still picks the colors.
+
+The run is as long as the recipe. With fewer `--steps` it turns back there, and with more the strokes
+start over on the same ink, while k keeps counting.
+
+A recipe is refused, with exit code 2 and before anything is shown, if it has any other line, can't be
+read, has no strokes or is over 1,000,000 bytes. The message gives the first bad line, as in
+`r.txt:4: only a dropper takes ink`. The largest recipe takes about 30 MB more memory.
+
 ## Stopping it
 `q`, Ctrl-C or a signal that would end it puts the terminal back and prints the report, which only
 calls its count the minimum if the run got back to frame 0. Ctrl-Z or SIGTSTP gives the terminal back
@@ -52,6 +84,7 @@ A listing that can't be written, as on a full disk, stops and exits with 101.
 | schedule.stet | The moves: step, save, restore and show |
 | reel.stet, grids.stet | The making of those moves, and the eight slots and the working frame |
 | bath.stet, pattern.stet | Five inks on a grid, and the starting picture |
+| notation.stet, recipe.stet | Reading a recipe, and finding the stroke that a step belongs to |
 | strokes.stet, curves.stet, disc.stet | The six tools that stir the inks, their flows' curves, and the dropper's ink |
 | model.stet | What a step does, in exact arithmetic. Only the proofs use it |
 | stirrer.stet, flow.stet | One step, as a band for each core and a sweep down each band |
@@ -62,9 +95,9 @@ A listing that can't be written, as on a full disk, stops and exits with 101.
 | session.stet, signals.stet | Taking the terminal and giving it back, suspending, and the signals |
 
 ## What's proved
-These are about the code that main runs, for every seed, size and length of run, and any number of
-cores. They assume the claims of Stet's libraries, that the compiler is right, and that memory doesn't
-run out.
+These are about the code that main runs, for every seed, recipe, size and length of run, and any
+number of cores. They assume the claims of Stet's libraries, that the compiler is right, and that memory
+doesn't run out.
 
 **The frames**
 - Frame n is, bit for bit, what n of model.stet's steps make of the starting picture, so it's the
@@ -75,6 +108,15 @@ run out.
   always gets to the next one, unless it panics on the way (see the checks below).
 - The model is given the same strokes and the same starting inks as the code. So these proofs don't
   say that those are the right ones, but only that each step gets the same stroke every time.
+
+**The recipe**
+- Each step, whether it's stirred or recomputed, belongs to the stroke that you'd reach by going through
+  the recipe in order, over and over, and is as far into it. That stroke has the tool, the length, the
+  place and the ink that the recipe gives. Its way, its size and how it moves the ink are only tested.
+- Two recipes that begin with the same strokes give the same frames until those strokes end, from the
+  same seed and starting picture. That picture depends only on the seed, the bath's size and `clear`.
+- A recipe is read at most once, before any listing or drawing. If it's refused, neither begins, and
+  the exit code is 2. Turning its text into strokes is only tested.
 
 **The steps and the slots**
 - The reel counts every step that it takes, and the count ends at Griewank's minimum,
@@ -111,11 +153,15 @@ run out.
 
 ## What's checked as it runs
 A failed check is a panic, which stops the program and never gives a wrong frame.
-- The indexes and the sums in the schedule, the strokes, the starting picture, the hash and the
-  drawing, and that no stroke moves ink more than a cell in a step.
+- The indexes and the sums in the schedule, the recipe, the strokes, the starting picture, the hash
+  and the drawing, and that no stroke moves ink more than a cell in a step.
 - That the shelf never has more than 33 pictures, which is the 32 and the one to be written next.
 
 ## What's only tested
+- That a recipe's text gives the strokes that it says, that bad lines are refused, that the seed fills
+  in the rest, and that the caption names the tool.
+- That an accepted recipe fails none of those checks, and so plays to the end. Strokes are tried at
+  random, and at the limits of their details on the smallest, thinnest and largest baths.
 - The starting picture's inks, the curves, the hash, the pictures and the painter, each against a
   plain version.
 - That the curves' estimates stay inside their margin, by putting cells a hair from a boundary. If
