@@ -1,8 +1,7 @@
 # Notes
 
 ## Open questions about the spec
-- **May `any` take a way or an ink?** It's read as no, so `any left` and `any ink dark` are refused.
-  The ticket gives those to named tools, and the seed might pick a tool that they don't suit.
+None.
 
 ## Rules that must always hold
 1. Each frame that I see going backwards is, bit for bit, the one that I saw going forwards.
@@ -18,13 +17,16 @@
 10. Every step makes the stroke that my recipe gives it, both when stirring and when it's recomputed.
 11. Changing a stroke, or adding one, never changes a frame from before that stroke begins.
 12. A recipe is either refused before anything is shown, or plays to the end on any bath.
+13. My print is the finished marbling, pixel for pixel. The same seed, size, steps and recipe give the
+    same file, drawn or listed.
+14. The print's file is only ever what it was before, or the whole new print.
 
 ## Other rules that a user would notice
 - A run has from 0 to 4,294,967,295 steps. A bath has from 1 to 1,000 columns and rows, so it doesn't
   fill a larger terminal. The largest takes about 650 MB.
 - The count of forward steps includes the first pass, and the last frame is shown once each way.
-- The memory limit is on grids of ink. The drawing's record, the 32 waiting pictures and the recipe
-  are allowed.
+- The memory limit is on grids of ink. The drawing's record, the 32 waiting pictures, the recipe and
+  the print are allowed.
 - Only the terminal's pictures have to stay the same, and not its bytes.
 - The bath keeps its size for the whole run. A window that's smaller shows its top left, and one of
   under three rows leaves out the timeline and the caption.
@@ -53,11 +55,19 @@
 - `q`, Ctrl-C and Ctrl-Z go ahead of any keys that are still waiting their turn. They and signals
   also get through while a frame is being worked out, which can take seconds on the way back. Other
   keys and a resize wait for that frame.
-- It exits with 0 at the end or after `q`, 130 after Ctrl-C, 2 for a bad option or recipe, and 1 if the
-  terminal can't be used. A listing exits with 141 if its pipe is closed. If it can't be written, as on
-  a full disk, it stops within about 100 steps and exits with 101.
+- It exits with 0 at the end or after `q`, 130 after Ctrl-C, 2 for a bad option, recipe or print
+  file, and 1 if the terminal can't be used. A listing exits with 141 if its pipe is closed. If it can't
+  be written, as on a full disk, it stops within about 100 steps and exits with 101. A print that can't
+  be saved turns 0 into 1, and leaves the other codes alone.
 - A recipe's comments may hold any bytes, and its numbers may have leading zeros. A byte-order mark at
   its start is ignored. A CR only ends a line if an LF follows it.
-- A stroke has at most one way, so `rake left up` is refused.
+- A stroke has at most one way, so `rake left up` is refused. `any` takes no way and no ink.
 - Naming the way that the seed would have turned a whirl or eddies changes nothing, bit for bit.
 - A refusal calls standard input `-`. A file that's too large is refused for that, whatever its lines.
+- The print is saved as soon as the stirring gets to the last frame, and before that frame is drawn or
+  listed. With `--fast`, the screen may then be 32 frames behind. Keys wait for the save.
+- A print that can't be saved is tried once, and the run goes on. A listing says so at once, and a
+  drawing when it gives the terminal back.
+- `.png` has to be in lower case. The print's file is checked before the recipe is read.
+- An older print keeps its permissions, and isn't replaced if it's read-only. If the print's file is a
+  link, the file that it leads to is replaced.
