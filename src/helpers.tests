@@ -71,3 +71,21 @@ pub fn looks(frame: tui.Frame) -> List<List<(Char, tui.Color, tui.Color?)>> {
     (mark, run.style.background, foreground)
   })))
 }
+
+// The rows of a PNG that has no filters, and a stored block for each line.
+pub fn png_pixels(file: [u8]) -> List<List<tui.Color>> {
+  (width, height) = (Int(file.be32(16) else 0), Int(file.be32(20) else 0))
+  (before_blocks, before_pixels, after_blocks) = (43, 6, 20)
+  block_size = before_pixels + 3 * width
+  expect file.size == before_blocks + height * block_size + after_blocks
+
+  List.filled_by(height, y => List.filled_by(width, x => {
+    at = before_blocks + y * block_size + before_pixels + 3 * x
+    tui.Color.rgb(file[at], file[at + 1], file[at + 2])
+  }))
+}
+
+// The two rows of pixels that each row of a colored terminal shows.
+pub fn screen_pixels(frame: tui.Frame) -> List<List<tui.Color>> {
+  looks(frame).flat_map(row => [row.map(look => look.1), row.map(look => look.2 else look.1)])
+}

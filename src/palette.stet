@@ -2,6 +2,7 @@
 // the average color of their strongest inks, which keeps edges crisp and smooth as the ink blurs.
 import colors { ColorSupport }
 import ./bath { Ink, ink_count }
+import ./png { Color }
 
 // The strongest inks of a pixel's four cells, as the digits of a number in base five.
 pub const mix_count = ink_count * ink_count * ink_count * ink_count
@@ -29,7 +30,7 @@ pub fn Palette.for_terminal(seed: u64, support: ColorSupport) -> Palette? {
 }
 
 pub fn Palette.new(seed: u64, support: ColorSupport) -> Palette {
-  ink_set = ink_sets[Int(seed % u64(ink_sets.size))]
+  ink_set = ink_set_for(seed)
   var pens = List<Pen>(), pen_of_mix = List<u8>()
   for mix in 0..mix_count {
     pen = pen_for(inks_of(mix), ink_set, support)
@@ -40,6 +41,16 @@ pub fn Palette.new(seed: u64, support: ColorSupport) -> Palette {
   Palette { pens, pen_of_mix }
 }
 
+// A full-color terminal's palette, and the color of each of its pens.
+pub fn in_full_color(seed: u64) -> (Palette, List<Color>) {
+  palette = Palette.new(seed, :true_color)
+  var colors = List.filled(palette.pens.size, [u8(0); 3])
+  for mix, pen in palette.pen_of_mix { colors[pen] = color_of(inks_of(mix), ink_set_for(seed)) }
+  (palette, colors)
+}
+
+fn ink_set_for(seed: u64) -> [u32; ink_count] { ink_sets[Int(seed % u64(ink_sets.size))] }
+
 fn inks_of(mix: Int) -> [Ink; 4] {
   require mix >= 0
 
@@ -48,8 +59,7 @@ fn inks_of(mix: Int) -> [Ink; 4] {
 }
 
 fn pen_for(inks: [Ink; 4], ink_set: [u32; ink_count], support: ColorSupport) -> Pen {
-  (red, green, blue) =
-    (average(inks, ink_set, 16), average(inks, ink_set, 8), average(inks, ink_set, 0))
+  [red, green, blue] = color_of(inks, ink_set)
   match support {
     :true_color => extended_pen("2;{red};{green};{blue}")
     :ansi256 => extended_pen("5;{nearest_of_256(red, green, blue)}")
@@ -62,8 +72,12 @@ fn pen_for(inks: [Ink; 4], ink_set: [u32; ink_count], support: ColorSupport) -> 
 
 fn extended_pen(color: Str) -> Pen { Pen { foreground: "38;{color}", background: "48;{color}" } }
 
-fn average(inks: [Ink; 4], ink_set: [u32; ink_count], shift: Int) -> Int {
-  inks.sum(ink => Int((ink_set[ink] >> shift) & 0xff)) / inks.size
+fn color_of(inks: [Ink; 4], ink_set: [u32; ink_count]) -> Color {
+  [average(inks, ink_set, 16), average(inks, ink_set, 8), average(inks, ink_set, 0)]
+}
+
+fn average(inks: [Ink; 4], ink_set: [u32; ink_count], shift: Int) -> u8 {
+  u8(inks.sum(ink => Int((ink_set[ink] >> shift) & 0xff)) / inks.size)
 }
 
 // It only looks in the 6 by 6 by 6 cube, since the grays would dull the blends.
