@@ -1,7 +1,7 @@
 // marbling [OPTIONS]
 //
-// Reads the options and any recipe, plays the reel on the terminal or lists it, and reports how
-// many steps it took.
+// Reads the options and any recipe, plays the reel on the terminal or lists it, takes any print,
+// and reports how many steps it took.
 import cli
 import cores
 import io
@@ -12,6 +12,7 @@ import ./binomial { known_minimum, slot_count }
 import ./notation { Refusal }
 import ./palette { Palette }
 import ./pattern { Pattern }
+import ./printer { Print }
 import ./recipe { Recipe }
 import ./reel { Reel }
 import ./report { Tally }
@@ -28,6 +29,7 @@ type Rate = Int where 1 <= it <= 1000
 data Options {
   steps: Steps?,            // how many steps to stir for, if not 1000 or the recipe's length
   recipe: cli.FileOrDash?,  // stir a recipe, of lines such as "comb down size 7 steps 80"
+  print: cli.File?,         // save the finished marbling as a picture, whose name ends in .png
   seed: u64?,               // repeat a marbling, where the default is a new one
   columns: Side?,           // the bath's width, if it's not to fill the terminal
   rows: Side?,              // the bath's height
@@ -37,7 +39,11 @@ data Options {
 }
 
 Options is cli.Cli {
-  steps as "-n --steps N", seed as "-s --seed N", recipe as "--recipe FILE", fast as "-f --fast"
+  steps as "-n --steps N",
+  seed as "-s --seed N",
+  recipe as "--recipe FILE",
+  print as "--print FILE",
+  fast as "-f --fast"
 }
 
 // A seed that the program picks is short enough to type again.
@@ -77,6 +83,10 @@ fn choose_seed(options: Options) -> u64 { options.seed else u64(Random.below(fre
 
 fn run_length(options: Options, recipe: Recipe) -> Steps { options.steps else recipe.length() }
 
+fn print_for(options: Options) -> Print {
+  if options.print is some(file) { :owed(file) } else { :unwanted }
+}
+
 fn new_reel(options: Options, recipe: Recipe, seed: u64, window: (Int, Int)) -> Reel {
   claim result.series.seed == seed and result.series.recipe == recipe
   claim result.schedule.last_frame == run_length(options, recipe) and result.shown() == 0
@@ -112,10 +122,10 @@ fn list_frames(options: Options, recipe: Recipe) -> u8 {
   spec steps = run_length(options, recipe)
 
   // It only gives up if output was lost, and then it doesn't exit with 0.
-  claim (result == 0) == every Stdout.flush returned outcome { outcome is :done }
+  claim (result != 101) == every Stdout.flush returned outcome { outcome is :done }
 
   // There's a line for each frame each way, and then the report, which has the minimum.
-  claim if result == 0 { Console.print.calls.size == 2 * (steps + 1) + 1 }
+  claim if result != 101 { Console.print.calls.size == 2 * (steps + 1) + 1 }
   claim before report.frame_lines(_, frames) {
     every i in 0..frames.size { frames[i].comes_after(Console.print.calls.size + i, steps) }
   }
@@ -130,7 +140,7 @@ fn list_frames(options: Options, recipe: Recipe) -> u8 {
   claim before Reel.move_toward_next(asked) { is_output_sound(asked) }
 
   var reel = new_reel(options, recipe, choose_seed(options), usual_window)
-  var next_check = steps_per_check
+  var next_check = steps_per_check, print = print_for(options)
   loop {
     invariant reel.schedule.last_frame == steps and Console.print.calls.size == reel.shown()
     invariant next_check == steps_per_check * (Stdout.flush.calls.size + 1)
@@ -144,12 +154,13 @@ fn list_frames(options: Options, recipe: Recipe) -> u8 {
     } else {
       frames = reel.next_frames()
       if frames.is_empty() { break }
+      if print is :owed(_) and reel.turn_among(frames) is some(grid) { print.make(reel, grid) }
       for line in report.frame_lines(reel, frames) { Console.print(line) }
     }
   }
 
   Console.print(Tally.of(reel).summary())
-  0
+  print.exit_code()
 }
 
 // If output is lost after the last check, the runtime gives this message and this code itself.
@@ -183,6 +194,10 @@ fn main() -> u8 {
   }
 
   options = cli.read<Options>("marbling") catch e { return cli.report(e) }
+  if options.print is some(file) and printer.objection_to(file) is some(reason) {
+    return refuse(file.text(), Refusal { line: none, reason })
+  }
+
   recipe = if options.recipe is some(file) {
     read_recipe(file) catch e { return refuse(file.text(), e) }
   } else {

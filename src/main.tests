@@ -3,9 +3,12 @@ import codec
 import sha256
 import tasks
 import extra/tui
-import server/scenarios { CommandResult, HostProcess, run_command, start_command, write_file }
+import server/scenarios {
+  CommandResult, HostProcess, main_host, read_file, read_file_bytes, run_command, start_command,
+  write_file,
+}
 import ./bath { Bath }
-import ./helpers { looks, plain_fingerprint, strongest_ink }
+import ./helpers { looks, plain_fingerprint, png_pixels, screen_pixels, strongest_ink }
 
 const tiny = "--columns 4 --rows 1"
 
@@ -161,7 +164,16 @@ fn dark_middle(grid: Bath) -> (Int, Int) {
 fn drop_travel(dropper: Str, stroke: Str, seed: u64) -> (Int, Int) {
   recipe = notation.parse("clear\n{dropper} ink dark steps 10\n{stroke}")
   var reel = new_reel(
-    Options { steps: none, recipe: none, seed, columns: none, rows: none, fast: true, list: true },
+    Options {
+      steps: none,
+      recipe: none,
+      print: none,
+      seed,
+      columns: none,
+      rows: none,
+      fast: true,
+      list: true,
+    },
     recipe,
     seed,
     (120, 40),
@@ -397,5 +409,130 @@ test "--list, or a dumb terminal, gets the listing" with scenarios {
       output = run_command("{arguments} -n 0 {tiny}", has_terminal: true).stdout
       expect output.starts_with("forwards 0 ") and not output.contains("\x1b")
     }
+  })
+}
+
+const older = "an older print\n"
+
+fn file_names() -> List<Text> { main_host().edit_disk(disk => disk.files.keys().sorted()) }
+
+fn pixels_in(name: Str) -> List<List<tui.Color>> {
+  png_pixels(read_file_bytes(name) else panic("there's no {name}"))
+}
+
+fn expect_listing(result: CommandResult, digest: Str) {
+  expect result.exit_code == 0 and result.stderr == ""
+  expect codec.hex(sha256.sha256(result.stdout)).first_bytes(16) == digest
+}
+
+// What a full-color terminal of 80 by 24 shows of a bath, when it has drawn frame `number`.
+fn shown_pixels(arguments: Str, number: Int, columns: Int, rows: Int) -> List<List<tui.Color>> {
+  process = start_command("COLORTERM=truecolor --fast {arguments}", has_terminal: true)
+  expect process.wait_for_exit(1s) == 0
+
+  var pane = tui.Pane.new(columns, rows, 0)
+  for frame in process.terminal_output().split_text(frame_start).list()[1..=number + 1] {
+    _ = pane.push(frame.cut_text("\x1b[{rows + 1}H").0)
+  }
+
+  screen_pixels(pane.frame(0))
+}
+
+test "--help mentions prints" with scenarios {
+  with_tool(() => { expect run_command("--help").stdout.contains("--print FILE") })
+}
+
+test "a print of bare paper is all paper" with scenarios {
+  with_tool(() => {
+    arguments = "-s 4 -n 0 --columns 3 --rows 2 --recipe - --print a.png"
+    expect_listing(run_command(arguments, input: "clear\nrake\n"), "4f434497ffa59179")
+    expect pixels_in("a.png") == List.filled(4, List.filled(3, tui.Color.rgb(0xf5, 0xed, 0xd6)))
+  })
+}
+
+test "with no steps, the print is of frame 0" with scenarios {
+  with_tool(() => {
+    expect_listing(run_command("-s 1 -n 0 --print a.png"), "9332809489473656")
+    expect pixels_in("a.png") == shown_pixels("-s 1 -n 0", 0, 80, 22)
+  })
+}
+
+test "a print replaces an older one, and leaves no other file" with scenarios {
+  with_tool(() => {
+    write_file("prints/b.png", older)
+    arguments = "-s 5 -n 12 --columns 20 --rows 5"
+    expect_listing(run_command("{arguments} --print prints/b.png"), "d270001403396dc2")
+    expect pixels_in("prints/b.png") == shown_pixels(arguments, 12, 20, 5)
+    expect file_names() == ["prints/b.png"]
+  })
+}
+
+test "the print is of where the run turns back, even in the middle of a stroke" with scenarios {
+  set_time_limit(120s)
+  with_tool(() => {
+    write_file(
+      "r.txt",
+      "clear\ndropper at 50,25 size 25 ink dark steps 12\nstylus up at 50,25 size 8 steps 8\n",
+    )
+    expect_listing(run_command("-s 3 -n 15 --recipe r.txt --print heart.png"), "86f65265278b4b93")
+    pixels = pixels_in("heart.png")
+    expect pixels == shown_pixels("-s 3 --recipe r.txt", 15, 80, 22)
+    for (x, y) in [(0, 0), (79, 0), (0, 43), (79, 43)] {
+      expect pixels[y][x] == :rgb(0xf2, 0xec, 0xd0)
+    }
+  })
+}
+
+test "a refused run names the file, and neither shows nor changes anything" with scenarios {
+  with_tool(() => {
+    files = [
+      ("a.png", older),
+      ("bad.txt", "rake\nany left\n"),
+      ("old.png/note.txt", "a folder\n"),
+      ("r.txt", "rake\n"),
+    ]
+    for (name, text) in files { write_file(name, text) }
+    for (arguments, message) in [
+      ("--recipe r.txt --print r.txt", "r.txt: a print's name has to end in .png"),
+      ("--print A.PNG", "A.PNG: a print's name has to end in .png"),
+      ("--print new.png/", "new.png/: a print's name has to end in .png"),
+      ("--print missing/a.png", "missing/a.png: its folder doesn't exist"),
+      ("--print r.txt/a.png", "r.txt/a.png: its folder doesn't exist"),
+      ("--print old.png", "old.png: it's a folder"),
+      ("--recipe bad.txt --print a.png", "bad.txt:2: only a rake, comb or stylus can go left"),
+    ] {
+      expect run_command("-s 1 {arguments}")
+        == CommandResult { exit_code: 2, stderr: "{message}\n" }
+
+      process = start_command("-s 1 {arguments}", has_terminal: true)
+      expect process.wait_for_exit(1s) == 2 and process.terminal_output().trim() == message
+    }
+
+    expect file_names() == files.map(file => Text(file.0))
+    for (name, text) in files { expect read_file(name) == text }
+    expect not main_host().edit_disk(disk => disk.is_folder("missing"))
+  })
+}
+
+const no_room = "a.png: the print couldn't be saved: the disk is full"
+
+test "on a full disk the listing is whole, the older print stays, and it exits with 1"
+    with scenarios {
+  with_tool(() => {
+    write_file("a.png", older)
+    main_host().edit_disk(disk => { disk.free_bytes = 20 })
+    usual = run_command("-s 5 -n 20 {tiny}")
+    result = run_command("-s 5 -n 20 {tiny} --print a.png")
+    expect result.exit_code == 1 and result.stdout == usual.stdout
+    expect result.stderr.lines().has(no_room)
+    expect read_file("a.png") == older and file_names() == ["a.png"]
+  })
+}
+
+test "a kill, a power cut or a failing disk leaves the older print or the new one" with scenarios {
+  has_older = each(false, true)
+  with_tool(() => {
+    if has_older { write_file("a.png", older) }
+    scenarios.check_all_or_nothing("-s 5 -n 2 {tiny} --print a.png")
   })
 }

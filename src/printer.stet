@@ -1,13 +1,55 @@
 // Takes a print of the finished marbling.
+import cli
+import file_details
+import io
+import system
 import ./bath { Bath }
+import ./grids { GridNumber }
 import ./palette
 import ./picture { Picture, lower_pen, upper_pen }
 import ./png
+import ./reel { Reel }
 import ./stirrer { Bands }
+
+// What has become of a run's print.
+pub type Print = unwanted | owed(cli.File) | saved | lost
+
+// Why a file is refused, if it is. Any other trouble with it is left for the save to report.
+pub fn objection_to(file: cli.File) -> Text? {
+  if not file.text().ends_with(".png") { return "a print's name has to end in .png" }
+
+  {
+    if io.stat(file.path())?.kind == :folder { return "it's a folder" }
+
+    // The limits don't let it look at the folder by its own name.
+    file_details.with_parent(file.path(), (_, _) => {})
+  } catch e {
+    if e.reason is :missing | :not_folder { return "its folder doesn't exist" }
+  }
+
+  none
+}
+
+// Saves the print if it's owed, or says why it couldn't. `grid` has the reel's last frame.
+pub fn Print.make(edit self, reel: Reel, grid: GridNumber) {
+  :owed(file) = self else return
+  io.save(file.path(), png_of(reel.grids.all[grid], reel.series.seed)) catch e {
+    Log.line(system.unquoted_line("{file.text()}: the print couldn't be saved: {e.reason}"))
+    self = :lost
+    return
+  }
+
+  self = :saved
+}
+
+// For a run that has otherwise gone well.
+pub fn Print.exit_code(self) -> u8 {
+  if self is :lost { 1 } else { 0 }
+}
 
 // What a full-color terminal would show of the whole bath. It's read as one band, so that nothing
 // but the bath and the seed has a say in the file.
-pub fn png_of(bath: Bath, seed: u64) -> List<u8> {
+fn png_of(bath: Bath, seed: u64) -> List<u8> {
   (shape, (full_color, colors)) = (bath.shape, palette.in_full_color(seed))
   picture =
     Picture.of(bath, Bands { shape, rows: shape.rows }, full_color, shape.columns, shape.rows)

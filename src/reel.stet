@@ -194,6 +194,11 @@ pub fn Reel.next_frames(edit self) -> List<Frame> {
   frames
 }
 
+// Where the frame at which it turns back is, if that's one of these.
+pub fn Reel.turn_among(self, frames: [Frame]) -> GridNumber? {
+  frames.first_where(shown => shown.number == @schedule.last_frame)?.grid
+}
+
 // Going forwards takes a free grid. Going backwards, the frame has to be in a grid already.
 fn Reel.can_spare(self, spared: [GridNumber]) -> Bool {
   if @schedule.unseen <= @schedule.last_frame { return @grids.free_grid(spared) is not none }
