@@ -180,9 +180,9 @@ fn draw_frames(options: Options, recipe: Recipe, fatal: FatalSignals) -> u8 {
   frame_time = if options.fast { none } else { 1s / options.fps }
   cores.at_most(max(cores.count() - cores_for_terminal, 1))
   reel = new_reel(options, recipe, seed, window)
-  (ending, tally) = session.play(reel, palette, frame_time, fatal)
+  (ending, tally, print) = session.play(reel, print_for(options), palette, frame_time, fatal)
   Console.print(tally.summary())
-  if ending is :interrupted { 130 } else { 0 }  // A shell reports Ctrl-C as 130.
+  if ending is :interrupted { 130 } else { print.exit_code() }  // A shell reports Ctrl-C as 130.
 }
 
 fn main() -> u8 {

@@ -536,3 +536,73 @@ test "a kill, a power cut or a failing disk leaves the older print or the new on
     scenarios.check_all_or_nothing("-s 5 -n 2 {tiny} --print a.png")
   })
 }
+
+// The file that a listing gives for `start_on_terminal`'s bath.
+fn listed_print(steps: Int) -> List<u8>? {
+  expect run_command("-s 5 --columns 12 --rows 2 -n {steps} --print listed.png").exit_code == 0
+  read_file_bytes("listed.png")
+}
+
+test "a drawing is the same with a print, which is the listing's on any terminal" with scenarios {
+  variables = each("COLORTERM=truecolor", "TERM=xterm-256color", "TERM=xterm", "NO_COLOR=1")
+  with_tool(() => {
+    arguments = "{variables} -s 5 --columns 12 --rows 2 -n 9 --fast"
+    usual = run_command(arguments, has_terminal: true)
+    expect usual.exit_code == 0 and file_names().is_empty()
+    expect run_command("{arguments} --print a.png", has_terminal: true) == usual
+    expect read_file_bytes("a.png") == listed_print(9)
+  })
+}
+
+test "a print has the whole bath, even in a smaller window" with scenarios {
+  with_tool(() => {
+    process = start_on_terminal("-n 9 --print a.png")
+    process.resize(5, 1)
+    expect process.wait_for_exit(5s) == 0
+    expect read_file_bytes("a.png") == listed_print(9)
+  })
+}
+
+test "however it's stopped, there's a new print just if it got to the last frame" with scenarios {
+  steps = each(0, 2)
+  frames_before = each(0..=2 * steps + 1)
+  (keys, exit_code) = each(("q", 0), ("\x03", 130), ("", 143))
+  with_tool(() => {
+    write_file("a.png", older)
+    process = start_on_terminal("-n {steps} --fps 1 --print a.png")
+    pass(500ms + 1s * frames_before)
+
+    // It's there as soon as the frame is, so not even SIGKILL would lose it.
+    expected = if frames_before < steps { copy older.bytes } else { listed_print(steps) else [] }
+    expect read_file_bytes("a.png") == expected
+
+    if keys == "" { process.signal(:term) } else { process.type_text(keys) }
+    expect process.wait_for_exit(10ms) == exit_code
+    expect read_file_bytes("a.png") == expected
+    expect file_names().all(name => name == "a.png" or name == "listed.png")
+  })
+}
+
+// A simulated terminal doesn't hold the log back, so test/prints.py checks when the message comes.
+test "a drawing that loses its print goes on, says so once, and turns 0 into 1" with scenarios {
+  (keys, exit_code) = each(("x", 1), ("q", 1), ("\x03", 130))
+  with_tool(() => {
+    main_host().edit_disk(disk => { disk.free_bytes = 20 })
+    process = start_on_terminal("-n 2 --fps 1 --print a.png")
+    pass(4500ms)
+    expect caption(process).starts_with("<< 1/2")
+    process.type_text(keys)
+    expect process.wait_for_exit(5s) == exit_code
+    expect process.terminal_output().count(no_room) == 1 and file_names().is_empty()
+  })
+}
+
+test "the last frame has its whole rest after a slow save" with scenarios {
+  with_tool(() => {
+    scenarios.set_disk_fault(:slow(1s))
+    process = start_on_terminal("-n 0 --print a.png")
+    pass(2600ms)
+    expect caption(process).starts_with(">> 0/0")
+    expect process.wait_for_exit(1s) == 0
+  })
+}

@@ -5,6 +5,7 @@ import ./binomial { known_minimum, slot_count }
 import ./keys { Keyboard }
 import ./palette { Palette }
 import ./picture { Picture }
+import ./printer { Print }
 import ./reel { Reel }
 import ./schedule { Direction }
 import ./sender { Backlog, Canceled, Sender, Update, most_unsent }
@@ -19,7 +20,7 @@ const rest_at_ends = 700ms
 // pauses.
 const key_check = 40ms
 
-// What a player needs, besides the reel, to go on from where one was suspended.
+// What a player needs, besides the reel and the print, to go on from where one was suspended.
 pub type Bookmark { keyboard: Keyboard, is_paused: Bool, until: MonotonicTime }
 
 pub fn Bookmark.new() -> Bookmark {
@@ -45,6 +46,7 @@ type Player {
 // With no `frame_time`, it plays without pauses.
 pub fn play(
   edit reel: Reel,
+  edit print: Print,
   edit bookmark: Bookmark,
   screen: Screen,
   stops: SignalQueue,
@@ -66,7 +68,7 @@ pub fn play(
   }
 
   ending = (player.resume(reel, screen)
-      else player.show_frames(edit reel, screen, frame_time)) catch Canceled(_) {
+      else player.show_frames(edit reel, edit print, screen, frame_time)) catch Canceled(_) {
     Ending.interrupted
   }
 
@@ -95,7 +97,13 @@ fn Player.resume(edit self, reel: Reel, screen: Screen) -> Ending? {
   ending
 }
 
-fn Player.show_frames(edit self, edit reel: Reel, screen: Screen, frame_time: Duration?) -> Ending {
+fn Player.show_frames(
+  edit self,
+  edit reel: Reel,
+  edit print: Print,
+  screen: Screen,
+  frame_time: Duration?,
+) -> Ending {
   proved require @sender.unsent <= most_unsent
 
   // Each frame is drawn before the reel moves on, and with the direction that the reel gave.
@@ -140,6 +148,10 @@ fn Player.show_frames(edit self, edit reel: Reel, screen: Screen, frame_time: Du
 
     direction = reel.next() else break
     @until = started + time_to_show(reel, frame_time)
+    if print is :owed(_) and reel.frame_number() == reel.schedule.last_frame {
+      @make_print(edit print, reel)
+    }
+
     @draw(reel, direction, screen)
     if @wait(reel, direction, screen) is some(early) {
       @sender.flush()
@@ -178,6 +190,13 @@ fn Player.get_ready(edit self, edit reel: Reel, screen: Screen) -> Ending? {
   }
 
   none
+}
+
+// A slow disk takes nothing from the frame's time on the screen.
+fn Player.make_print(edit self, edit print: Print, reel: Reel) {
+  started = Clock.monotonic()
+  print.make(reel, reel.grids.current)
+  @until += Clock.monotonic() - started
 }
 
 fn time_to_show(reel: Reel, frame_time: Duration?) -> Duration {

@@ -28,6 +28,7 @@ BusyClock is Clock {
 }
 
 with Stdout = FakeStdout.new(), Terminal = FakeTerminal.new(), Signals = FakeSignals.new()
+with Fs, Disk, FileInfo, FileControl = FakeDisk.new()
 
 // Plays a run of the smallest bath without pauses, and returns how it ended and how far it got.
 fn play_busily(steps: Int) -> (Ending, Tally) {
@@ -42,8 +43,11 @@ fn play_busily(steps: Int) -> (Ending, Tally) {
       sender.with_sender(none, (take to_terminal) => {
         var reel = Reel.new(Pattern.sprinkled(shape, 1), seeded(1), steps, Bands { shape, rows: 1 })
         with Clock = BusyClock { time: start } {
-          var bookmark = Bookmark.new()
-          (play(edit reel, edit bookmark, screen, stops, to_terminal, none, none), Tally.of(reel))
+          var print = Print.unwanted, bookmark = Bookmark.new()
+          (
+            play(edit reel, edit print, edit bookmark, screen, stops, to_terminal, none, none),
+            Tally.of(reel),
+          )
         }
       })
     }
@@ -107,8 +111,7 @@ test "q or SIGTSTP is noticed within a few steps, even in the middle of a long s
 }
 
 test "a fatal signal is noticed within a few steps too"
-    with Fs, Disk, FileInfo, FileControl = FakeDisk.new(),
-      Stdin = FakeStdin { input: [], stays_open: true } {
+    with Stdin = FakeStdin { input: [], stays_open: true } {
   var steps_before = 0, time = 0ms
   loop {
     Signals.after(time, :usr1)

@@ -33,7 +33,11 @@ pub fn objection_to(file: cli.File) -> Text? {
 // Saves the print if it's owed, or says why it couldn't. `grid` has the reel's last frame.
 pub fn Print.make(edit self, reel: Reel, grid: GridNumber) {
   :owed(file) = self else return
-  io.save(file.path(), png_of(reel.grids.all[grid], reel.series.seed)) catch e {
+  contents = png_of(reel.grids.all[grid], reel.series.seed)
+
+  // The run has got this far, so a signal doesn't cancel the save.
+  as_cleanup(() => io.save(file.path(), contents)) catch e {
+    // On the full screen, a line of the log is held back until that's been left.
     Log.line(system.unquoted_line("{file.text()}: the print couldn't be saved: {e.reason}"))
     self = :lost
     return
