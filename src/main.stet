@@ -112,9 +112,12 @@ fn new_reel(options: Options, recipe: Recipe, seed: u64, window: (Int, Int)) -> 
   )
 }
 
+// How often the output has been checked, leaving out the extra check before a print.
+spec fn regular_checks() -> Int { Stdout.flush.calls.size - Print.make.calls.size }
+
 // Whether the checks of the output have kept up with the steps, and found nothing lost.
 spec fn is_output_sound(reel: Reel) -> Bool {
-  reel.schedule.steps_taken < steps_per_check * (Stdout.flush.calls.size + 1)
+  reel.schedule.steps_taken < steps_per_check * (regular_checks() + 1)
     and every Stdout.flush returned outcome { outcome is :done }
 }
 
@@ -143,7 +146,7 @@ fn list_frames(options: Options, recipe: Recipe) -> u8 {
   var next_check = steps_per_check, print = print_for(options)
   loop {
     invariant reel.schedule.last_frame == steps and Console.print.calls.size == reel.shown()
-    invariant next_check == steps_per_check * (Stdout.flush.calls.size + 1)
+    invariant next_check == steps_per_check * (regular_checks() + 1)
     invariant every Stdout.flush returned outcome { outcome is :done }
 
     if reel.schedule.steps_taken >= next_check {
@@ -154,7 +157,14 @@ fn list_frames(options: Options, recipe: Recipe) -> u8 {
     } else {
       frames = reel.next_frames()
       if frames.is_empty() { break }
-      if print is :owed(_) and reel.turn_among(frames) is some(grid) { print.make(reel, grid) }
+      if print is :owed(_) and reel.turn_among(frames) is some(grid) {
+        // A signal in the middle of the save would leave its temporary file behind. So would a
+        // closed pipe, if there were lines still to be written.
+        flushed = Stdout.flush()
+        signals.put_off(() => print.make(reel, grid))
+        if flushed is not :done { return report_lost_output() }
+      }
+
       for line in report.frame_lines(reel, frames) { Console.print(line) }
     }
   }

@@ -2,6 +2,7 @@
 import codec
 import sha256
 import tasks
+import unix { SignalKind }
 import extra/tui
 import server/scenarios {
   CommandResult, HostProcess, main_host, read_file, read_file_bytes, run_command, start_command,
@@ -604,5 +605,42 @@ test "the last frame has its whole rest after a slow save" with scenarios {
     pass(2600ms)
     expect caption(process).starts_with(">> 0/0")
     expect process.wait_for_exit(1s) == 0
+  })
+}
+
+test "a signal in the middle of a save ends the run, but only once the print is there"
+    with scenarios {
+  (signal, exit_code) = each((SignalKind.int, 130), (SignalKind.term, 143), (SignalKind.usr1, 138))
+  has_terminal = each(false, true)
+  with_tool(() => {
+    write_file("a.png", older)
+    scenarios.set_disk_fault(:slow(1s))
+    process = start_command(
+      "-s 5 --columns 12 --rows 2 -n 9 --fast --print a.png",
+      has_terminal: has_terminal,
+    )
+    pass(500ms)
+    expect read_file("a.png") == older and file_names().size == 2
+
+    process.signal(signal)
+    expect process.wait_for_exit(3s) == exit_code and file_names() == ["a.png"]
+    if has_terminal {
+      expect screen_lines(process)
+        == ["Seed 5, 12 by 2: stopped at frame 9.", "Forward steps so far: 9."]
+    } else {
+      expect not process.stdout().contains("backwards") and process.stderr() == ""
+    }
+
+    expect read_file_bytes("a.png") == listed_print(9)
+  })
+}
+
+test "two runs that print to one file at once leave a whole print of either's" with scenarios {
+  with_tool(() => {
+    prints = [listed_print(3), listed_print(4)]
+    scenarios.set_disk_fault(:slow(1s))
+    runs = [3, 4].map(steps => start_command("-s 5 --columns 12 --rows 2 -n {steps} --print a.png"))
+    for process in runs { expect process.wait_for_exit(10s) == 0 }
+    expect prints.has(read_file_bytes("a.png")) and file_names() == ["a.png", "listed.png"]
   })
 }

@@ -11,13 +11,31 @@ pub type FatalSignals { queue: read SignalQueue }
 // Runs `body`, and cancels it at a signal that would have ended the program. The program then ends
 // by that signal, when main returns or after five seconds.
 pub fn until_fatal<R: Owned, E>(body: fn(FatalSignals) -> R fails E) -> R {
-  kinds = SignalKind.all.filter(signal => signal.can_be_received and is_fatal(signal))
-  sockets.receive_signals(without_ignored(kinds), queue => {
+  sockets.receive_signals(fatal_kinds(), queue => {
     fatal = FatalSignals { queue }
     result = tasks.cancel_when(() => body(fatal), () => { _ = fatal.has_come(forever) })
     _ = fatal.has_come()  // One may have come since `body` last waited.
     result
   })
+}
+
+// Runs `body`, and only then ends the program by any signal that came meanwhile. A request to stop
+// waits for five seconds at most, and isn't dropped if it comes just as the queue closes.
+pub fn put_off(body: fn()) {
+  (queued, request) = sockets.until_signal([:term, :int, :hup, :quit, :xcpu], 5s, () => {
+    sockets.receive_signals(fatal_kinds(), queue => {
+      body()
+      queue.next(wait: 0s)
+    })
+  })
+
+  signal = (request else queued) else return
+  Signals.exit_with_signal(signal)
+  tasks.quit(signal.exit_code())
+}
+
+fn fatal_kinds() -> List<SignalKind> {
+  without_ignored(SignalKind.all.filter(signal => signal.can_be_received and is_fatal(signal)))
 }
 
 fn is_fatal(signal: SignalKind) -> Bool { signal is not :chld | :cont | :tstp | :urg | :winch }
