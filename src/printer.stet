@@ -3,6 +3,7 @@ import cli
 import file_details
 import io
 import system
+import tasks
 import ./bath { Bath }
 import ./grids { GridNumber }
 import ./palette
@@ -10,6 +11,9 @@ import ./picture { Picture, lower_pen, upper_pen }
 import ./png
 import ./reel { Reel }
 import ./stirrer { Bands }
+
+// A signal ends the program within five seconds, and the rest are for putting the terminal back.
+const time_after_signal = 3s
 
 // What has become of a run's print.
 pub type Print = unwanted | owed(cli.File) | saved | lost
@@ -33,10 +37,7 @@ pub fn objection_to(file: cli.File) -> Text? {
 // Saves the print if it's owed, or says why it couldn't. `grid` has the reel's last frame.
 pub fn Print.make(edit self, reel: Reel, grid: GridNumber) {
   :owed(file) = self else return
-  contents = png_of(reel.grids.all[grid], reel.series.seed)
-
-  // The run has got this far, so a signal doesn't cancel the save.
-  as_cleanup(() => io.save(file.path(), contents)) catch e {
+  save(file, png_of(reel.grids.all[grid], reel.series.seed)) catch e {
     // On the full screen, a line of the log is held back until that's been left.
     Log.line(system.unquoted_line("{file.text()}: the print couldn't be saved: {e.reason}"))
     self = :lost
@@ -44,6 +45,13 @@ pub fn Print.make(edit self, reel: Reel, grid: GridNumber) {
   }
 
   self = :saved
+}
+
+// The run has got this far, so if a signal cancels the save, it's made again.
+fn save(file: cli.File, contents: [u8]) {
+  io.save(file.path(), contents) catch io.Error { reason: :canceled, .. } {
+    tasks.uncanceled(time_after_signal, () => io.save(file.path(), contents))
+  }
 }
 
 // For a run that has otherwise gone well.
