@@ -4,6 +4,7 @@ import itertools
 import os
 import re
 import signal
+import subprocess
 import termios
 import time
 from pathlib import Path
@@ -94,6 +95,23 @@ for suspend in [by_key, by_signal]:
         said = job.read_next(PROMPT)
         assert b"stopped at frame" in said and b"exit %d" % (128 + number) in said, said[-300:]
         job.wait()
+
+# A print is still owed after a suspension, and isn't saved again after another.
+subprocess.run([os.environ["PROGRAM"], *"-s 1 -n 20 --print listed.png".split()], capture_output=True, check=True)
+job = Job("$PROGRAM -s 1 -n 20 --fps 10 --print drawn.png")
+by_key(job)
+job.check_shell_is_back()
+assert not Path("drawn.png").exists()
+job.type("fg\n")
+job.read_next(b">> 20/")
+by_key(job)
+job.check_shell_is_back()
+assert Path("drawn.png").read_bytes() == Path("listed.png").read_bytes()
+Path("drawn.png").unlink()
+job.type("fg\n")
+job.read_next(b"the minimum")
+assert not Path("drawn.png").exists()
+job.wait()
 
 # A script that started it stops at once, so the shell may take the terminal before it's put back.
 # One `fg` is still enough.
