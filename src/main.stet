@@ -4,14 +4,17 @@
 // and reports how many steps it took.
 import cli
 import cores
+import file_details
 import io
 import system
 import terminal
 import ./bath { Shape, Side, max_side }
 import ./binomial { known_minimum, slot_count }
+import ./grids { GridNumber }
 import ./notation { Refusal }
 import ./palette { Palette }
 import ./pattern { Pattern }
+import ./player
 import ./printer { Print }
 import ./recipe { Recipe }
 import ./reel { Reel }
@@ -59,6 +62,12 @@ const cores_for_terminal = 2
 // A listing asks whether its lines have been written after this many steps. Asking takes a write,
 // which would slow a small bath down if it came after every line.
 const steps_per_check = 100
+
+// No file is changed but by a print's save, which replaces it whole. `with_parent` is only how the
+// print's folder is looked for.
+claim never uses files except [files.read, file_details.with_parent, io.save]
+claim never uses io.save except [Print.make]
+claim never uses Print.make except [list_frames, player.Player.show_frames]
 
 fn read_recipe(file: cli.FileOrDash) -> Recipe {
   text = io.reader_or_stdin(file.path()).read_all(notation.max_bytes) catch e {
@@ -137,6 +146,24 @@ fn list_frames(options: Options, recipe: Recipe) -> u8 {
     tally.is_complete and tally.steps_taken == known_minimum(steps + 1, slot_count)
   }
 
+  // A print is made once, of this run, when the reel has got to the last frame and before that's
+  // listed. It only exits with 0 if any print was saved.
+  claim Print.make.calls.size <= 1 and if options.print is none { io.save never called }
+  claim before Print.make(_, printed, grid) { printed.is_last_frame(grid) }
+  claim before Print.make(_, printed) {
+    printed.series.recipe == recipe
+      and printed.schedule.last_frame == steps
+      and printed.shown() > steps
+  }
+
+  claim before Console.print(_) {
+    if options.print is not none and Console.print.calls.size >= steps { io.save called }
+  }
+
+  claim if result != 101 {
+    result == if options.print is none or io.save returned _ { 0 } else { 1 }
+  }
+
   // It only works on while its lines are getting through, and never leaves the reel to go through
   // a stretch on its own.
   claim before Reel.next_frames(asked) { is_output_sound(asked) and asked.schedule.is_ready() }
@@ -148,6 +175,11 @@ fn list_frames(options: Options, recipe: Recipe) -> u8 {
     invariant reel.schedule.last_frame == steps and Console.print.calls.size == reel.shown()
     invariant next_check == steps_per_check * (regular_checks() + 1)
     invariant every Stdout.flush returned outcome { outcome is :done }
+    invariant reel.series.recipe == recipe and (print is :unwanted) == (options.print is none)
+    invariant (print is :owed(_)) == (options.print is not none and reel.shown() <= steps)
+    invariant Print.make.calls.size == if print is :saved | :lost { 1 } else { 0 }
+    invariant (print is :saved | :lost) == (io.save called)
+    invariant (print is :saved) == (io.save returned _)
 
     if reel.schedule.steps_taken >= next_check {
       if Stdout.flush() is not :done { return report_lost_output() }
@@ -158,11 +190,7 @@ fn list_frames(options: Options, recipe: Recipe) -> u8 {
       frames = reel.next_frames()
       if frames.is_empty() { break }
       if print is :owed(_) and reel.turn_among(frames) is some(grid) {
-        // A signal in the middle of the save would leave its temporary file behind. So would a
-        // closed pipe, if there were lines still to be written.
-        flushed = Stdout.flush()
-        signals.put_off(() => print.make(reel, grid))
-        if flushed is not :done { return report_lost_output() }
+        if not print_between_lines(edit print, reel, grid) { return report_lost_output() }
       }
 
       for line in report.frame_lines(reel, frames) { Console.print(line) }
@@ -171,6 +199,14 @@ fn list_frames(options: Options, recipe: Recipe) -> u8 {
 
   Console.print(Tally.of(reel).summary())
   print.exit_code()
+}
+
+// A signal in the middle of the save would leave its temporary file behind. So would a closed pipe,
+// if there were lines still to be written. Returns false if any of those were lost.
+fn print_between_lines(edit print: Print, reel: Reel, grid: GridNumber) -> Bool {
+  flushed = Stdout.flush()
+  signals.put_off(() => print.make(reel, grid))
+  flushed is :done
 }
 
 // If output is lost after the last check, the runtime gives this message and this code itself.
@@ -201,6 +237,11 @@ fn main() -> u8 {
   claim before read_recipe(_) { list_frames never called and draw_frames never called }
   claim if succeeds and read_recipe failed {
     result == 2 and list_frames never called and draw_frames never called
+  }
+
+  // Nor is anything shown or saved if the print's file is refused.
+  claim if succeeds and printer.objection_to returned some(_) {
+    result == 2 and list_frames never called and draw_frames never called and io.save never called
   }
 
   options = cli.read<Options>("marbling") catch e { return cli.report(e) }

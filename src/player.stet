@@ -132,6 +132,19 @@ fn Player.show_frames(
   // It never leaves the reel to take steps on its own, when no key or signal could get through.
   claim before Reel.next(asked) { asked.schedule.is_ready() }
 
+  // An owed print is made when the reel gets to the last frame, and before that's drawn. It's
+  // never made sooner, however the spell ends.
+  spec last = old reel.schedule.last_frame
+  spec was_owed = (old print) is :owed(_) and (old reel).shown() <= last
+  claim if was_owed { (print is :owed(_)) == (reel.shown() <= last) }
+  claim before Print.make(_, printed, grid) {
+    printed.is_last_frame(grid) and printed.shown() > last
+  }
+
+  claim before Player.draw(_, shown) {
+    if was_owed and shown.shown() > last { Print.make returned _ }
+  }
+
   // It has only finished if the reel has, and all that it drew has been written.
   claim if succeeds { @sender.unsent == 0 }
   claim if succeeds and result is :finished {
@@ -140,6 +153,11 @@ fn Player.show_frames(
   }
 
   loop {
+    invariant reel.schedule.last_frame == last
+    invariant if was_owed {
+      (print is :owed(_)) == (reel.shown() <= last) and (print is :owed(_) or Print.make returned _)
+    }
+
     started = Clock.monotonic()
     if @get_ready(edit reel, screen) is some(early) {
       @sender.flush()

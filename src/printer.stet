@@ -34,8 +34,19 @@ pub fn objection_to(file: cli.File) -> Text? {
   none
 }
 
-// Saves the print if it's owed, or says why it couldn't. `grid` has the reel's last frame.
+// Saves a grid as the print if it's owed, or says why it couldn't.
 pub fn Print.make(edit self, reel: Reel, grid: GridNumber) {
+  // What's saved is a picture of that grid, in the run's own inks.
+  claim before png_of(bath, seed) { bath == reel.grids.all[grid] and seed == reel.series.seed }
+  claim before io.save(_, contents) { last png_of returned made and made == contents }
+
+  // It's only saved if it's owed, and only counts as saved if that worked.
+  claim if (old self) is :owed(_) {
+    self is :saved | :lost and io.save called and (self is :saved) == (io.save returned _)
+  } else {
+    identical(self, old self) and io.save never called
+  }
+
   :owed(file) = self else return
   save(file, png_of(reel.grids.all[grid], reel.series.seed)) catch e {
     // On the full screen, a line of the log is held back until that's been left.

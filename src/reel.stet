@@ -194,8 +194,24 @@ pub fn Reel.next_frames(edit self) -> List<Frame> {
   frames
 }
 
+// Whether a grid has the frame at which it turns back.
+pub spec fn Reel.is_last_frame(self, grid: GridNumber) -> Bool {
+  @grids.all[grid] == frame(@grids.start, @series, @schedule.last_frame)
+}
+
 // Where the frame at which it turns back is, if that's one of these.
 pub fn Reel.turn_among(self, frames: [Frame]) -> GridNumber? {
+  spec last = @schedule.last_frame
+  spec count = @shown() - frames.size
+  proved require every i in 0..frames.size {
+    frames[i].comes_after(count + i, last) and @holds(frames[i])
+  }
+
+  claim if result is some(grid) { @is_last_frame(grid) and @shown() > last }
+
+  claim if 0 <= count <= last < @shown() { result is not none }
+
+  prove if 0 <= count <= last < @shown() { frames[last - count].number == last }
   frames.first_where(shown => shown.number == @schedule.last_frame)?.grid
 }
 
