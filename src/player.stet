@@ -153,7 +153,6 @@ fn Player.show_frames(
   }
 
   loop {
-    invariant reel.schedule.last_frame == last
     invariant if was_owed {
       (print is :owed(_)) == (reel.shown() <= last) and (print is :owed(_) or Print.make returned _)
     }
