@@ -66,8 +66,8 @@ None.
 - A refusal calls standard input `-`. A file that's too large is refused for that, whatever its lines.
 - The print is saved as soon as the stirring gets to the last frame, and before that frame is drawn or
   listed. With `--fast`, the screen may then be 32 frames behind. Keys wait for the save.
-- A print that can't be saved is tried once, and the run goes on. A listing says so at once, and a
-  drawing when it gives the terminal back.
+- A listing says at once that its print couldn't be saved, and a drawing when it gives the terminal
+  back. Neither tries again later. A listing that can't be written still saves a print that it got to.
 - `.png` has to be in lower case. The print's file is checked before the recipe is read.
 - An older print keeps its permissions, and isn't replaced if it's read-only. If the print's file is a
   link, the file that it leads to is replaced.

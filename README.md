@@ -10,6 +10,7 @@ steps there and back take 4,290 forward steps in all, which is the known minimum
     tmp/main --seed 5 --steps 300     # the same one every time, at the same size
     tmp/main --fast                   # without pauses
     tmp/main --recipe nonpareil.txt   # your own strokes
+    tmp/main --print marbling.png     # keep the finished marbling
     tmp/main --seed 5 | tail -n 4     # in a pipe, it lists the frames instead
 
 Space pauses, `.` goes one frame at a time, and `q` quits. `--help` lists the other options. Under
@@ -63,6 +64,25 @@ A recipe is refused, with exit code 2 and before anything is shown, if it has an
 read, has no strokes or is over 1,000,000 bytes. The message gives the first bad line, as in
 `r.txt:4: only a dropper takes ink`. The largest recipe takes about 30 MB more memory.
 
+## Prints
+`--print FILE` saves the frame at which the run turns back as a PNG, whether the run is drawn or listed.
+It has the whole bath, one pixel wide for each column and two high for each row, in the colors of a
+full-color terminal whatever yours is. For a large one, list a large bath:
+
+    tmp/main --recipe nonpareil.txt --columns 1000 --rows 500 --print large.png > /dev/null
+
+The print is saved just before that frame is shown, and replaces an older FILE whole. So stopping sooner
+leaves FILE as it was, and stopping on the way back keeps the print. It isn't compressed: the largest is
+6 MB, and takes about 20 MB more memory to make.
+
+A FILE that doesn't end in `.png`, is a folder, or is in a folder that doesn't exist is refused, with
+exit code 2 and before anything is shown. If the print can't be saved for another reason, the run goes
+on, gives FILE and the reason on standard error, and exits with 1 in place of 0. There are three limits:
+- **A signal in the middle of the save** gives the disk three more seconds, and then the print is lost.
+- **A power cut or a signal that it can't catch,** in the middle of the save, may leave a hidden file
+  beside FILE. The next print to FILE removes it.
+- **A FILE under /dev or /sys,** other than in /dev/shm, is written in place, as a device has to be.
+
 ## Stopping it
 `q`, Ctrl-C or a signal that would end it puts the terminal back and prints the report, which only
 calls its count the minimum if the run got back to frame 0. Ctrl-Z or SIGTSTP gives the terminal back
@@ -91,6 +111,7 @@ A listing that can't be written, as on a full disk, stops and exits with 101.
 | strip.stet, blend.stet | A sweep's strips of 32 columns, and their arithmetic in 16-bit vectors |
 | fingerprint.stet, report.stet | The listing's hash, and its lines |
 | palette.stet, picture.stet, painter.stet, status.stet | What the screen shows, and the bytes for it |
+| printer.stet, png.stet | Checking and saving the print, and its file's format |
 | keys.stet, player.stet, sender.stet | The keys, the pace, and the thread that writes to the terminal |
 | session.stet, signals.stet | Taking the terminal and giving it back, suspending, and the signals |
 
@@ -117,6 +138,19 @@ doesn't run out.
   same seed and starting picture. That picture depends only on the seed, the bath's size and `clear`.
 - A recipe is read at most once, before any listing or drawing. If it's refused, neither begins, and
   the exit code is 2. Turning its text into strokes is only tested.
+
+**The print**
+- The bath that's made into a print is, bit for bit, the run's last frame, and the seed that picks its
+  colors is the run's. What's saved is that picture. Turning a bath into a PNG is only tested.
+- A print isn't saved until the reel has got to that frame, and nothing else writes a file. That the
+  save goes to FILE, and replaces it whole, is only tested.
+- A listing makes a print once at most, and only with `--print`. It tries the save before it lists the
+  last frame. Unless output was lost, it exits with 1 if the print wasn't saved, and otherwise with 0.
+- A player that owes a print tries the save before it draws the last frame, and doesn't stop at or after
+  that frame without trying. That it's told of the print, even after a suspension, and the drawing's
+  exit code are only tested.
+- If FILE is refused, nothing is listed, drawn or saved, and the exit code is 2. Which files are
+  refused is only tested.
 
 **The steps and the slots**
 - The reel counts every step that it takes, and the count ends at Griewank's minimum,
@@ -153,8 +187,8 @@ doesn't run out.
 
 ## What's checked as it runs
 A failed check is a panic, which stops the program and never gives a wrong frame.
-- The indexes and the sums in the schedule, the recipe, the strokes, the starting picture, the hash
-  and the drawing, and that no stroke moves ink more than a cell in a step.
+- The indexes and the sums in the schedule, the recipe, the strokes, the starting picture, the hash,
+  the drawing and the print, and that no stroke moves ink more than a cell in a step.
 - That the shelf never has more than 33 pictures, which is the 32 and the one to be written next.
 
 ## What's only tested
@@ -175,6 +209,10 @@ A failed check is a panic, which stops the program and never gives a wrong frame
 - The keys, resizing, and getting the terminal back after `q`, Ctrl-C or each signal that it can catch.
   That includes a `q` that follows any other keys, and a `q` or a signal that comes while a frame is
   being worked out.
+- That a print is a valid PNG, by zlib, with the pixels that a full-color terminal is sent, and is the
+  same file drawn or listed, on any terminal. That FILE is the old one or the new after a kill, a power
+  cut or a failing disk at each step of the save, and that a signal during it leaves no other file.
+  Giving up on a disk that has stalled was only tried by hand.
 - That a suspended run goes on from where it was, with the same reel and no copy of it.
 - That a thousand steps at 80 by 24 reverse in under two seconds, and that a run ten times as long
   takes no more memory, by test/optimized.py. Larger baths and longer runs are left to
