@@ -26,8 +26,8 @@ was loading the machine, and the version before tuning was timed in the same few
 
 | | Now | Before tuning |
 |-|-|-|
-| Drawn on a pseudo-terminal that's read at once | 4.8 s, 10.5 MB | 14 s, 8.6 MB |
-| Listed into a pipe | 3.4 s, 9.1 MB | 10.7 s, 8.5 MB |
+| Drawn on a pseudo-terminal that's read at once | 4.8 s, 10.9 MB | 14 s, 8.6 MB |
+| Listed into a pipe | 3.4 s, 9.5 MB | 10.7 s, 8.5 MB |
 
 Under a like load, a thousand steps reversed in 0.2 s at 80 by 24, 0.5 s at 120 by 40 and 1.1 s at
 200 by 50. No frame is skipped, so a slow terminal adds its own time. The long run sends it about
