@@ -116,80 +116,89 @@ A listing that can't be written, as on a full disk, stops and exits with 101.
 | session.stet, signals.stet | Taking the terminal and giving it back, suspending, and the signals |
 
 ## What's proved
-These are about the code that main runs, for every seed, recipe, size and length of run, and any
-number of cores. They assume the claims of Stet's libraries, that the compiler is right, and that memory
-doesn't run out.
+These hold for every seed, recipe, size and length of run, and any number of cores. They assume the
+claims of Stet's libraries, that the compiler is right, and that memory doesn't run out.
+
+The *reel* is the part that works out the frames, and the *player* is the part that draws them. With
+`--fast`, the reel can be ahead of the screen. The parts are proved one at a time, and these joins
+between them are only tested:
+- That your options and recipe are the ones that get played, and that a listing's exit code becomes
+  the program's.
+- That the player is given the run's reel and print, even after a suspension, and that a drawing's
+  report and exit code come from them.
+- That pictures get from the player to the thread that writes them, and word of that gets back.
 
 **The frames**
-- Frame n is, bit for bit, what n of model.stet's steps make of the starting picture, so it's the
-  same in both directions. Each snapshot holds its frame too.
-- The tuned step gives the model's answer however the bath is cut into bands, even just after a
-  restore. None of its wrapping sums changes an amount by wrapping, and it never panics.
+- Frame n is, bit for bit, what n steps make of the starting picture, so it's the same in both
+  directions. Each snapshot holds its frame too. A step is defined in exact arithmetic, in model.stet.
+- The fast code for a step gives just that answer, however the work is shared among the cores, and
+  even just after a restore. It never panics, and no overflow changes the ink.
 - The reel gives the frames first to last and then last to first, each exactly once each way. It
-  always gets to the next one, unless it panics on the way (see the checks below).
-- The model is given the same strokes and the same starting inks as the code. So these proofs don't
-  say that those are the right ones, but only that each step gets the same stroke every time.
+  always gets to the next one, unless one of the checks below fails.
+- That the strokes and the starting inks are the right ones is only tested. What's proved is that each
+  step gets the same stroke every time.
 
 **The recipe**
-- Each step, whether it's stirred or recomputed, belongs to the stroke that you'd reach by going through
-  the recipe in order, over and over, and is as far into it. That stroke has the tool, the length, the
-  place and the ink that the recipe gives. Its way, its size and how it moves the ink are only tested.
+- Each step, whether it's stirred or recomputed, is at the right point of the right stroke, going
+  through the recipe in order, over and over.
+- A stroke is given the tool, the length, the place and the ink that the recipe says. Its way, its
+  size and what it then does to the bath, such as where a drop lands and in what ink, are only tested.
 - Two recipes that begin with the same strokes give the same frames until those strokes end, from the
   same seed and starting picture. That picture depends only on the seed, the bath's size and `clear`.
 - A recipe is read at most once, before any listing or drawing. If it's refused, neither begins, and
-  the exit code is 2. Turning its text into strokes is only tested.
+  the exit code is 2. Turning its text into strokes, and which recipes are refused, are only tested.
 
 **The print**
-- The bath that's made into a print is, bit for bit, the run's last frame, and the seed that picks its
-  colors is the run's. What's saved is that picture. Turning a bath into a PNG is only tested.
-- A print isn't saved until the reel has got to that frame, and nothing else writes a file. That the
-  save goes to FILE, and replaces it whole, is only tested.
-- A listing makes a print once at most, and only with `--print`. It tries the save before it lists the
-  last frame. Unless output was lost, it exits with 1 if the print wasn't saved, and otherwise with 0.
-- A player that owes a print tries the save before it draws the last frame, and doesn't stop at or after
-  that frame without trying. That it's told of the print, even after a suspension, and the drawing's
-  exit code are only tested.
+- The print is made from the run's last frame, bit for bit, and from the run's seed, which picks its
+  colors. Turning those into a PNG is only tested.
+- It isn't saved until the reel has got to that frame, and nothing else writes a file. That stopping
+  sooner keeps the reel from getting there is only tested. So is that the save goes to FILE, replaces
+  it whole, and leaves no other file. REVIEWS.md has cases of a stop that goes wrong.
+- A listing tries the save once at most, only with `--print`, and before it lists the last frame. If
+  it runs to its end with no output lost, it exits with 1 if the save failed, and otherwise with 0.
+- The player tries the save before it draws the last frame. Once the reel has got there, it doesn't
+  stop without trying.
 - If FILE is refused, nothing is listed, drawn or saved, and the exit code is 2. Which files are
   refused is only tested.
 
 **The steps and the slots**
 - The reel counts every step that it takes, and the count ends at Griewank's minimum,
   r × frames − C(8 + r, 9), where r is the least number with C(8 + r, 8) ≥ frames.
-- However a run ends, its report is told that it's complete just if the reel is back at frame 0, and
-  its count is then that minimum. The words that it prints for that are only tested.
-- Putting any of its snapshots somewhere else in its stretch wouldn't save a step. That no other
-  kind of schedule does better either is Griewank's theorem, which isn't proved again here.
-- There are at most eight snapshots, in eight grids of one size and a starting picture that never
-  changes. The bands' edges and strips have limits that don't depend on the run's length.
-- Saving a frame in a slot or restoring it never allocates. The schedule's own list of up to eight
-  frame numbers may, and so does a step, for a while.
+- A run counts as complete if, and only if, the reel is back at frame 0, and its count is then that
+  minimum. The report's words, and that a stopped drawing prints one, are only tested.
+- Moving any one snapshot to another of the frames that it was chosen from wouldn't save a step. That
+  no other kind of schedule does better either is Griewank's theorem, which isn't proved again here.
+- There are at most eight snapshots. They and the frame that's being stirred fit in the starting
+  picture and eight grids of the bath's size. A step's scratch space has limits that don't depend on
+  the run's length. The whole program's memory is only tested.
+- Saving a frame in a slot or restoring it never allocates memory. Noting its number may, and so
+  does a step, for a while.
 
 **The listing**
 - Unless it finds that output was lost, it prints one line for each frame each way, and then a report
-  that's given the minimum.
-- It asks whether output was lost once for every 100 steps, even in the middle of a stretch. If any
-  was, it takes no more steps and doesn't exit with 0. A loss after the last time that it asks is left
-  to the runtime, and the exit code for that is only tested.
-- The lines are made in the frames' order. Each frame's grid still holds that frame when it's
-  hashed, and its line is given the hash that comes back for it. The hash itself, the lines'
-  wording and their printing in order are only tested.
+  whose count is the minimum.
+- It checks for lost output about every 100 steps, even while it's recomputing. If it finds any, it
+  takes no more steps and doesn't exit with 0. The exit code for a loss after the last check is only
+  tested.
+- The lines are made in the frames' order, and each has the hash that's taken of its own frame. The
+  hash itself, the lines' wording and their printing in order are only tested.
 
 **The terminal**
-- Each frame is drawn before the reel moves on. A drawing sends one picture, made from that frame,
-  and any caption with it is made from the same frame. Unless a write fails or a signal comes, the
-  player doesn't stop until it has a receipt for all that it sent.
-- A picture and its caption go on the shelf together, once, and come off it oldest first. The thread
-  writes each that it takes once, before it takes another.
-- The player takes steps one at a time, and before each it calls its check for keys. No frame that's
-  only on the way to the next is drawn. That the check reads the keys every 40 ms is only tested.
-- The player doesn't go on while more than 32 pictures have no receipt.
-- Those are proved a part at a time. That the two queues join the parts up is only tested.
+- The player sends a picture of each frame before the reel moves on, and any caption with it is made
+  from the same frame. It sends none of a frame that's only recomputed on the way to the next. What a
+  picture and a caption look like is only tested.
+- Pictures wait in order, each with its own caption. Each gets one try at being written, before the
+  next is taken.
+- The player doesn't go on while more than 32 pictures are unwritten. Unless a write fails or a signal
+  comes, it doesn't stop until they've all been written.
+- Before every step, the player asks whether it's time to read the keys. That it then reads them every
+  40 ms is only tested.
 
 ## What's checked as it runs
 A failed check is a panic, which stops the program and never gives a wrong frame.
 - The indexes and the sums in the schedule, the recipe, the strokes, the starting picture, the hash,
   the drawing and the print, and that no stroke moves ink more than a cell in a step.
-- That the shelf never has more than 33 pictures, which is the 32 and the one to be written next.
+- That no more than 33 pictures are ever waiting, which is the 32 and the one to be written next.
 
 ## What's only tested
 - That a recipe's text gives the strokes that it says, that bad lines are refused, that the seed fills
