@@ -63,3 +63,51 @@ I saw each of these. They're documented or look deliberate, but could hurt a use
   just the rake, since the comment runs to the end. With no comment, it's refused.
 - **An ignored SIGQUIT isn't quite ignored.** After `trap '' QUIT`, a drawing goes on at SIGQUIT, but
   prints 2 KB of the runtime's stacks before its report.
+
+## 2027-01-07, second review, of be822cc
+One new bug, in the pace on the way back. I saw no lost print, wrong count or broken terminal. The code
+hasn't changed since the review above, so its three bugs are still open, and I didn't try them again.
+
+### What I tried
+I looked where that review didn't.
+- When each frame reaches the terminal, and terminals that read only 1 to 200 KB a second.
+- Ways to start it: a typed recipe, closed or redirected streams, no controlling terminal, in the
+  background, from a script or a loop, odd options, `stty` settings, and color and locale variables.
+- Listings with a print: seven signals, ignored or not, before, during and after the save. Also a slow
+  non-blocking pipe, and limits on a file's size and on open files.
+- Paths through `..` and linked folders, and a print that's also the recipe or standard output.
+- Eight runs at once, busy cores, a million steps, and memory over 31,000 frames and 900 suspensions.
+- What the prints look like, after up to 20,000 steps and on large baths.
+
+### Bugs
+**1. On the way back, a frame that took long to work out is replaced almost at once.**
+- Input: `tmp/main -s 1` on a full-color terminal of 200 by 50. I read a pseudo-terminal as fast as it
+  was written, and noted when each frame's caption arrived.
+- Right: every frame stays for at least 25 ms. NOTES.md says "`--fps` is a limit. Each frame gets at
+  least its time", and rule 2 says that I see every frame each way.
+- Seen: going backwards, frame 495 stays for about 75 ms, and then frame 494 for under 1 ms. Frame 790
+  also gets under 1 ms, and frame 164 about 8 ms. It was the same in three runs of three. They're all
+  sent, but a 60 Hz screen would seldom show 494 or 790. At 120 by 40, frame 494 got 0.7 ms.
+- A lower `--fps` doesn't prevent it. With `-s 1 -n 100 --fps 10 --columns 1000 --rows 1000` in a
+  window of 80 by 24, frames 72, 52, 16 and 8 each got under 2 ms of their 100 on the way back.
+
+### For the owner to decide
+I saw each of these. They're small or look deliberate, but could surprise a user.
+- **README.md's command for a large print doesn't give a nonpareil.** With seed 5, that recipe ends in
+  columns of small arches at 120 by 38. At 1000 by 500 it's still the starting stones, with wavy edges.
+  Likewise, `clear` and `dropper at 50,50 size 30 ink dark steps 50` leave five broad rings at 80 by
+  22, but one disc with a thin rim at 1000 by 500. Marks grow with the bath, and ink still moves at most
+  a cell in a step. Should README.md say that a larger bath needs more steps?
+- **Ctrl-C doesn't stop a shell's loop.** In `for s in 1 2 3; do tmp/main -s $s -n 5; done` under bash,
+  it ends one drawing and the next begins. NOTES.md only promises exit code 130.
+- **Of two stopping keys that arrive together, the later one counts.** Ctrl-C and then `q` exits with
+  0, and `q` and then Ctrl-C with 130.
+- **Alt is ignored.** Alt-Q quits, and Alt-Space and Alt-. pause, though NOTES.md says that other keys
+  do nothing. A terminal sends them as Esc and then the key.
+- **It always draws in UTF-8,** even under `LC_ALL=C`, or NO_COLOR with a Latin-1 locale. README.md
+  doesn't say that the terminal needs it.
+- **A drawing that's started with `&` can't wait for `fg` if its input is redirected.** With
+  `--recipe - < r.txt &` it says that there's no terminal, and exits with 1. With a plain `&` it waits.
+- **Two messages are puzzling.** `--print no/../a.png`, with no folder `no`, is rightly refused, but
+  first says `Limits: denied a read of "no/../.", which package.stet doesn't list`. And `--help` says
+  that `--recipe` takes "- for standard input or output".
