@@ -1,10 +1,12 @@
 """Measures the time and memory of an optimized build, $PROGRAM."""
 import os
+import re
+import select
 import subprocess
 import time
 from math import comb
 
-from on_terminal import Run
+from on_terminal import FRAME_END, FRAME_START, Run
 from outputs import drawn
 
 # The pages of code that get loaded vary from run to run, so DATA leaves them out.
@@ -57,3 +59,30 @@ def drawn_peak_kb(columns, rows, steps, kind=ALL):
     peak = max(memory_kb(pid, kind) for _ in chunks)
     print(f"{steps:,} steps drawn at {columns} by {rows}: {peak:,} KB")
     return peak
+
+
+def shortest_stay(arguments, columns=80, rows=24):
+    """Returns the seconds that the briefest frame of a run stayed, and its caption.
+
+    A frame is timed from the last look that found it unfinished, until the next is seen to begin.
+    So a busy machine can only make it seem longer.
+    """
+    run = Run(arguments, columns, rows)
+    unfinished_at, begun_at, looked_at = [], [], time.monotonic()
+    while True:
+        now = time.monotonic()
+        if not select.select([run.terminal], [], [], 0.001)[0]:
+            looked_at = now
+            continue
+
+        size = len(run.output)
+        if not run.read_more():
+            break
+        new = lambda mark: run.output.count(mark, max(size - len(mark) + 1, 0))
+        begun_at += [time.monotonic()] * new(FRAME_START)
+        unfinished_at += [looked_at] * new(FRAME_END)
+
+    assert run.finish() == 0
+    captions = re.findall(rb"(?:>>|<<) +[0-9]+/[0-9]+", run.output)
+    assert len(captions) == len(begun_at)
+    return min((end - start, caption) for start, end, caption in zip(unfinished_at, begun_at[1:], captions))

@@ -6,6 +6,7 @@ import struct
 import termios
 
 FRAME_START = b"\x1b[?2026h"
+FRAME_END = b"\x1b[?2026l"
 LEAVE_FULL_SCREEN = b"\x1b[?1049l"
 SHOW_CURSOR = b"\x1b[?25h"
 FULL_COLOR = {"TERM": "xterm-256color", "COLORTERM": "truecolor"}
