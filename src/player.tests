@@ -3,6 +3,7 @@
 import sim
 import sockets { FakeSignals }
 import system { FakeDisk, FakeStdin, FakeStdout }
+import tasks
 import unix { FakeTerminal }
 import ./bath { Shape }
 import ./helpers { seeded }
@@ -14,7 +15,7 @@ import ./stirrer { Bands }
 
 const tick = 5ms
 
-shared type BusyClock { time: MonotonicTime }
+locked type BusyClock { time: MonotonicTime }
 
 BusyClock is Clock {
   fn now(self) -> Moment { panic("the player doesn't need the date") }
@@ -30,30 +31,35 @@ BusyClock is Clock {
 with Stdout = FakeStdout.new(), Terminal = FakeTerminal.new(), Signals = FakeSignals.new()
 with Fs, Disk, FileInfo, FileControl = FakeDisk.new()
 
-// Plays a run of the smallest bath without pauses, and returns how it ended and how far it got.
-fn play_busily(steps: Int) -> (Ending, Tally) {
+// Plays a run of the smallest bath, and returns how it ended and how far it got. After a suspension
+// it goes on, if there's a `time_away`.
+fn play_run(steps: Int, frame_time: Duration?, time_away: Duration?) -> (Ending, Tally) {
   // Otherwise a simulated read would outlast the shortest wait for a key.
   sim.set_max_delay(0s)
 
-  (shape, start) = (Shape { columns: 1, rows: 1 }, Clock.monotonic())
+  shape = Shape { columns: 1, rows: 1 }
   (outcome, _) = sockets.receive_signals([:tstp], stops => terminal.full_screen(1s, screen => {
     with Pictures = Shelf.new(),
         Notices = sender.new_queue<Notice>(),
         Receipts = sender.new_queue<Receipt>() {
       sender.with_sender(none, (take to_terminal) => {
         var reel = Reel.new(Pattern.sprinkled(shape, 1), seeded(1), steps, Bands { shape, rows: 1 })
-        with Clock = BusyClock { time: start } {
-          var print = Print.unwanted, bookmark = Bookmark.new()
-          (
-            play(edit reel, edit print, edit bookmark, screen, stops, to_terminal, none, none),
-            Tally.of(reel),
-          )
+        var print = Print.unwanted, bookmark = Bookmark.new()
+        loop {
+          ending =
+            play(edit reel, edit print, edit bookmark, screen, stops, to_terminal, none, frame_time)
+          if ending is not :suspended { return (ending, Tally.of(reel)) }
+          _ = tasks.sleep(time_away else return (ending, Tally.of(reel)))
         }
       })
     }
   }))
 
   outcome
+}
+
+fn play_busily(steps: Int) -> (Ending, Tally) {
+  with Clock = BusyClock { time: Clock.monotonic() } { play_run(steps, none, none) }
 }
 
 fn play_with_typed(typed: Str) -> (Ending, Tally) {
@@ -121,4 +127,73 @@ test "a fatal signal is noticed within a few steps too"
     expect ending is :interrupted and Signals.exit_signal == :usr1
     (steps_before, time) = (tally.steps_taken, time + 1ms)
   }
+}
+
+type Delay = Int where 0 <= it <= 100
+
+// A machine on which each look at the clock, and so each step, takes `step_ms`, and the terminal
+// takes each of `write_ms` in turn for a picture.
+locked type SlowMachine {
+  step_ms: Delay,
+  write_ms: List<Delay>,
+  time: MonotonicTime,
+  lag: Duration = 0s,
+  pictures: List<Written> = [],
+}
+
+data Written { frame: Text, begun: MonotonicTime, ended: MonotonicTime }
+
+SlowMachine is Clock {
+  forward now, monotonic_micros
+
+  fn monotonic(edit self) -> MonotonicTime {
+    @lag += Duration.from_ms(@step_ms)
+    @time = Clock.monotonic() + @lag
+    @time
+  }
+}
+
+SlowMachine is Stdout {
+  fn write(edit self, _data: [u8]) {}
+
+  fn flush(edit self) -> Stdout.flush { :done }
+
+  fn write_unbuffered(edit self, data: [u8], _more_ms: Int) -> Stdout.write_unbuffered {
+    if data.cut_bytes("\x1b[K").1 is some(caption) {
+      (begun, delay) = (@time, Duration.from_ms(@write_ms.get(@pictures.size) else 0))
+      @lag += delay
+      @time += delay
+      @pictures.push(Written { frame: caption.cut('/').0.utf8_lossy(), begun, ended: @time })
+    }
+
+    :done
+  }
+}
+
+type FrameTime = Int where 1 <= it <= 100
+type Instant = Int where 0 <= it <= 3000
+
+test "each frame stays for its time once it's written, however slow the steps and the terminal are" (
+  frame_ms: FrameTime,
+  step_ms: Delay,
+  write_ms: List<Delay>,
+  suspensions_ms: List<Instant>,
+)
+    with Stdin = FakeStdin { input: [], stays_open: true },
+      Clock, Stdout = SlowMachine { step_ms, write_ms, time: Clock.monotonic() } {
+  set_time_limit(120s)
+  frame_time = Duration.from_ms(frame_ms)
+  for ms in suspensions_ms { Signals.after(Duration.from_ms(ms), :tstp) }
+  expect play_run(20, frame_time, 200ms).0 is :finished
+
+  // A frame that's drawn again after a suspension is timed from then.
+  var changes = 0
+  for i in 1..Stdout.pictures.size {
+    (before, after) = (Stdout.pictures[i - 1], Stdout.pictures[i])
+    if after.frame == before.frame { continue }
+    expect after.begun - before.ended >= frame_time
+    changes += 1
+  }
+
+  expect changes == 41
 }
