@@ -20,6 +20,8 @@ None.
 13. My print is the finished marbling, pixel for pixel. The same seed, size, steps and recipe give the
     same file, drawn or listed.
 14. The print's file is only ever what it was before, or the whole new print.
+15. Unless I use `--fast` or a key, every frame stays on the screen for at least its time, in both
+    directions.
 
 ## Other rules that a user would notice
 - A run has from 0 to 4,294,967,295 steps. A bath has from 1 to 1,000 columns and rows, so it doesn't
@@ -33,7 +35,8 @@ None.
 - A listing's bath is 80 by 22 unless the options say otherwise. A dumb terminal gets the listing.
 - It plays at 40 frames a second, and rests on the first and last frames. `--fast` overrides both,
   and `--fps` too.
-- `--fps` is a limit. Each frame gets at least its time, and what a wait overruns isn't made up.
+- `--fps` is a limit. A frame's time starts once it's been written to the terminal, and the next is
+  only worked out when that's over. So a large bath or a slow terminal makes the run longer.
 - It uses every core on a bath that's large enough, but leaves two for the terminal while it draws.
   STET_CORES lowers the number, and the output is the same on any number.
 - With `--fast`, the screen may be up to 32 frames behind the stirring, or fewer on a slow terminal.
@@ -47,8 +50,8 @@ None.
 - While it draws, every signal that it can catch and that would end it acts as SIGTERM does. The
   terminal comes back, the report is printed, and it ends by that signal. One that it was started
   ignoring stays ignored, which it learns from /proc/self/status. One that was only blocked is caught.
-- SIGTSTP acts as Ctrl-Z does. After `fg` it redraws and goes on, with no frame lost and no step
-  added. If it was working out a frame, the screen is blank until that's ready.
+- SIGTSTP acts as Ctrl-Z does. After `fg` it redraws the frame for its whole time and goes on, with no
+  frame lost and no step added. If it was working out a frame, the screen is blank until that's ready.
 - After `bg` it stops again, to wait for the terminal. SIGTERM then ends it with no report, and a
   signal such as SIGUSR1 waits for `fg`.
 - Ctrl-L redraws the current frame, as a resize does, and Ctrl-Z suspends. Other keys do nothing.

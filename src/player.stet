@@ -21,11 +21,9 @@ const rest_at_ends = 700ms
 const key_check = 40ms
 
 // What a player needs, besides the reel and the print, to go on from where one was suspended.
-pub type Bookmark { keyboard: Keyboard, is_paused: Bool, until: MonotonicTime }
+pub type Bookmark { keyboard: Keyboard, is_paused: Bool }
 
-pub fn Bookmark.new() -> Bookmark {
-  Bookmark { keyboard: Keyboard.new(), is_paused: false, until: Clock.monotonic() }
-}
+pub fn Bookmark.new() -> Bookmark { Bookmark { keyboard: Keyboard.new(), is_paused: false } }
 
 type Player {
   palette: Palette?,
@@ -34,7 +32,6 @@ type Player {
   stops: read SignalQueue,
   keys_read_at: MonotonicTime,
   is_paused: Bool,
-  until: MonotonicTime,        // when the frame on the screen will have had its time
   window: (Int, Int)? = none,  // the size that was last drawn for
 
   // It only gets ahead of the terminal by as many frames as went by between the last two looks for
@@ -56,7 +53,7 @@ pub fn play(
 ) -> Ending {
   proved require sender.unsent == 0
 
-  Bookmark { keyboard, is_paused, until } = bookmark
+  Bookmark { keyboard, is_paused } = bookmark
   var player = Player {
     palette,
     sender,
@@ -64,26 +61,20 @@ pub fn play(
     stops,
     keys_read_at: Clock.monotonic(),
     is_paused,
-    until,
   }
 
-  ending = (player.resume(reel, screen)
+  ending = (player.resume(reel, screen, frame_time)
       else player.show_frames(edit reel, edit print, screen, frame_time)) catch Canceled(_) {
     Ending.interrupted
   }
 
-  bookmark = Bookmark {
-    keyboard: player.keyboard,
-    is_paused: player.is_paused,
-    until: player.until,
-  }
-
+  bookmark = Bookmark { keyboard: player.keyboard, is_paused: player.is_paused }
   ending
 }
 
-// Brings back the frame that was on the screen, for the rest of its time. Returns why there won't
-// be another, if there won't.
-fn Player.resume(edit self, reel: Reel, screen: Screen) -> Ending? {
+// Brings back the frame that was on the screen, for its whole time. Returns why there won't be
+// another, if there won't.
+fn Player.resume(edit self, reel: Reel, screen: Screen, frame_time: Duration?) -> Ending? {
   proved require @sender.unsent == 0
   claim if succeeds { @sender.unsent == 0 and result != :finished }
 
@@ -91,8 +82,7 @@ fn Player.resume(edit self, reel: Reel, screen: Screen) -> Ending? {
   claim before Player.draw(_, shown, direction) { shown.still_showing() == direction }
 
   direction = try reel.still_showing()
-  @draw(reel, direction, screen)
-  ending = @wait(reel, direction, screen)
+  ending = @show(reel, direction, screen, frame_time)
   @sender.flush()
   ending
 }
@@ -157,20 +147,17 @@ fn Player.show_frames(
       (print is :owed(_)) == (reel.shown() <= last) and (print is :owed(_) or Print.make returned _)
     }
 
-    started = Clock.monotonic()
     if @get_ready(edit reel, screen) is some(early) {
       @sender.flush()
       return early
     }
 
     direction = reel.next() else break
-    @until = started + time_to_show(reel, frame_time)
     if print is :owed(_) and reel.frame_number() == reel.schedule.last_frame {
-      @make_print(edit print, reel)
+      print.make(reel, reel.grids.current)
     }
 
-    @draw(reel, direction, screen)
-    if @wait(reel, direction, screen) is some(early) {
+    if @show(reel, direction, screen, frame_time) is some(early) {
       @sender.flush()
       return early
     }
@@ -209,11 +196,22 @@ fn Player.get_ready(edit self, edit reel: Reel, screen: Screen) -> Ending? {
   none
 }
 
-// A slow disk takes nothing from the frame's time on the screen.
-fn Player.make_print(edit self, edit print: Print, reel: Reel) {
-  started = Clock.monotonic()
-  print.make(reel, reel.grids.current)
-  @until += Clock.monotonic() - started
+// Puts the working frame on the screen for its time, or returns why there won't be another.
+fn Player.show(
+  edit self,
+  reel: Reel,
+  direction: Direction,
+  screen: Screen,
+  frame_time: Duration?,
+) -> Ending? {
+  proved require @sender.unsent <= most_unsent
+  claim if succeeds { @sender.unsent <= most_unsent and result != :finished }
+
+  @draw(reel, direction, screen)
+
+  // Its time only starts once it's been written, however long that and its steps took.
+  if frame_time is not none { @sender.flush() }
+  @wait(reel, direction, screen, Clock.monotonic() + time_to_show(reel, frame_time))
 }
 
 fn time_to_show(reel: Reel, frame_time: Duration?) -> Duration {
@@ -257,7 +255,13 @@ fn Player.draw(edit self, reel: Reel, direction: Direction, screen: Screen) {
 }
 
 // Handles keys until it's time for the next frame, or returns why there won't be one.
-fn Player.wait(edit self, reel: Reel, direction: Direction, screen: Screen) -> Ending? {
+fn Player.wait(
+  edit self,
+  reel: Reel,
+  direction: Direction,
+  screen: Screen,
+  until: MonotonicTime,
+) -> Ending? {
   proved require @sender.unsent <= most_unsent
   claim if succeeds { @sender.unsent <= most_unsent }
   claim if succeeds { result != :finished }
@@ -267,16 +271,16 @@ fn Player.wait(edit self, reel: Reel, direction: Direction, screen: Screen) -> E
       @check_keys(screen)
     } else {
       now = Clock.monotonic()
-      if not @is_paused and now >= @until and now < @keys_read_at + key_check {
+      if not @is_paused and now >= until and now < @keys_read_at + key_check {
         @frames_since_keys += 1
         return none
       }
 
-      @listen(screen, if @is_paused { forever } else { @until - now })
+      @listen(screen, if @is_paused { forever } else { until - now })
     }
 
     some(command) = @keyboard.next_command() else {
-      if not @is_paused and Clock.monotonic() >= @until { return none }
+      if not @is_paused and Clock.monotonic() >= until { return none }
       continue
     }
 
