@@ -41,13 +41,19 @@ class Run:
             searched = max(len(self.output) - len(text), 0)
             assert self.read_more(), f"never saw {text} in ...{self.output[-300:]}"
 
+    def send(self, keys_or_signal):
+        if isinstance(keys_or_signal, bytes):
+            os.write(self.terminal, keys_or_signal)
+        else:
+            os.kill(self.pid, keys_or_signal)
+
     def finish(self):
         """Returns the exit code, having checked that the terminal was put back."""
         while self.read_more():
             pass
         modes = termios.tcgetattr(self.terminal)[3]
         assert modes & termios.ECHO and modes & termios.ICANON
-        after_frames = self.output[self.output.rindex(FRAME_START):]
+        after_frames = self.output.split(FRAME_START)[-1]
         assert LEAVE_FULL_SCREEN in after_frames and SHOW_CURSOR in after_frames
         return self.wait()
 

@@ -19,6 +19,9 @@ for name, options in [("without-avx512", ["--no-avx512"]), ("usual", [])]:
     # It takes 0.2 s on a quiet machine. Other work can hold up any one run, so it has ten tries.
     assert any(seconds_to_reverse(80, 24) < 2 for _ in range(10)), f"the {name} build is too slow"
 
+# Only an optimized build gets far ahead of the terminal.
+subprocess.run([os.path.join(TESTS, "held_up.py")], check=True)
+
 # A run that's ten times as long takes no more memory, give or take a few pages. The baths have two
 # bands. A drawing varies by up to 200 KB, with how far the terminal happens to fall behind.
 assert 0 < peak_kb(40, 20, 20_000, DATA) < peak_kb(40, 20, 2_000, DATA) + 96

@@ -1,0 +1,33 @@
+#!/usr/bin/env python3
+"""Plays the built program, $PROGRAM, on a terminal that stops reading just before the print."""
+import signal
+import time
+
+from older_print import OLDER, enter_new_folder, listed_print, only_print, start
+
+signal.alarm(300)
+enter_new_folder()
+
+
+def held_up():
+    run = start("--fast", 120, 40)
+    run.read_until(b">>  980/1000")
+    time.sleep(1)
+    assert only_print() == OLDER
+    return run
+
+
+for stop, exit_code in [(b"q", 0), (signal.SIGTERM, -signal.SIGTERM)]:
+    run = held_up()
+    run.send(stop)
+    time.sleep(0.5)
+    assert run.finish() == exit_code and only_print() == OLDER, stop
+
+# A pause only puts the save off.
+run = held_up()
+run.send(b" ")
+run.read_until(b"[space] play")
+time.sleep(0.5)
+assert only_print() == OLDER
+run.send(b" ")
+assert run.finish() == 0 and only_print() == listed_print("--columns 120 --rows 38")
