@@ -584,6 +584,40 @@ test "however it's stopped, there's a new print just if it got to the last frame
   })
 }
 
+test "a stop that comes before the first frame keeps the older print, or none" with scenarios {
+  (steps, pace, has_older) = (each(0..=2), each("", "--fast"), each(false, true))
+  (keys, exit_code) = each(("q", 0), ("\x03", 130), (" q", 0), (" ..q", 0), ("\x0cx\x03", 130))
+  with_tool(() => {
+    if has_older { write_file("a.png", older) }
+    process = start_on_terminal("-n {steps} {pace} --print a.png")
+    process.type_text(keys)
+    expect process.wait_for_exit(1s) == exit_code
+    expect screen_lines(process).join("\n").contains("stopped at frame")
+    expect file_names().size == if has_older { 1 } else { 0 }
+    if has_older { expect read_file("a.png") == older }
+  })
+}
+
+test "a pause before the last frame puts the save off until it goes on" with scenarios {
+  (steps, pace) = each((0, ""), (1, ""), (0, "--fast"), (1, "--fast"), (2, "--fast"))
+  keys = each(" ", "..", "q")
+  with_tool(() => {
+    write_file("a.png", older)
+    process = start_on_terminal("-n {steps} {pace} --print a.png")
+    process.type_text(" ")
+    pass(5s)
+    expect read_file("a.png") == older
+    if steps > 0 { expect caption(process).contains("[space] play") }
+
+    process.type_text(keys)
+    pass(5s)
+    expect read_file_bytes("a.png")
+      == if keys == "q" { copy older.bytes } else { listed_print(steps) else [] }
+    process.type_text("q")
+    expect process.wait_for_exit(1s) == 0
+  })
+}
+
 // A simulated terminal doesn't hold the log back, so test/prints.py checks when the message comes.
 test "a drawing that loses its print goes on, says so once, and turns 0 into 1" with scenarios {
   (keys, exit_code) = each(("x", 1), ("q", 1), ("\x03", 130))

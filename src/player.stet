@@ -135,6 +135,17 @@ fn Player.show_frames(
     if was_owed and shown.shown() > last { Print.make returned _ }
   }
 
+  // The save only begins once every earlier picture has been written, and a look at the keys and
+  // the signals after that has found nothing to stop it.
+  claim before Print.make(_) {
+    Sender.flush returned _ and after Sender.send returned _ { Sender.flush returned _ }
+  }
+
+  claim before Print.make(_) {
+    after Sender.flush returned _ { Keyboard.listen returned _ }
+      and after Keyboard.listen returned _ { last Keyboard.next_urgent_command returned none }
+  }
+
   // It has only finished if the reel has, and all that it drew has been written.
   claim if succeeds { @sender.unsent == 0 }
   claim if succeeds and result is :finished {
