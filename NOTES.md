@@ -22,6 +22,8 @@ None.
 14. The print's file is only ever what it was before, or the whole new print.
 15. Unless I use `--fast` or a key, every frame stays on the screen for at least its time, in both
     directions.
+16. If I stop a drawing before its save begins, the print's file stays as it was. The save never begins
+    while an earlier frame is still unwritten.
 
 ## Other rules that a user would notice
 - A run has from 0 to 4,294,967,295 steps. A bath has from 1 to 1,000 columns and rows, so it doesn't
@@ -67,8 +69,11 @@ None.
 - A stroke has at most one way, so `rake left up` is refused. `any` takes no way and no ink.
 - Naming the way that the seed would have turned a whirl or eddies changes nothing, bit for bit.
 - A refusal calls standard input `-`. A file that's too large is refused for that, whatever its lines.
-- The print is saved as soon as the stirring gets to the last frame, and before that frame is drawn or
-  listed. With `--fast`, the screen may then be 32 frames behind. Keys wait for the save.
+- A listing saves its print as soon as the stirring gets to the last frame. Keys wait for a drawing's
+  save, once it has begun.
+- A pause that's typed while the last frame is being worked out puts the save off too, though the
+  caption can't show it. With no steps, the screen stays blank until the pause ends.
+- A drawing that's stopped before it has shown anything reports frame 0.
 - A listing says at once that its print couldn't be saved, and a drawing when it gives the terminal
   back. Neither tries again later. A listing that can't be written still saves a print that it got to.
 - `.png` has to be in lower case. The print's file is checked before the recipe is read.

@@ -149,8 +149,12 @@ fn list_frames(options: Options, recipe: Recipe) -> u8 {
   // A print is made once, of this run, when the reel has got to the last frame and before that's
   // listed. It only exits with 0 if any print was saved.
   claim Print.make.calls.size <= 1 and if options.print is none { io.save never called }
-  claim before Print.make(_, printed, grid) { printed.is_last_frame(grid) }
-  claim before Print.make(_, printed) {
+  claim before Print.make(_, contents) {
+    last printer.contents_for returned made and made == contents
+  }
+
+  claim before printer.contents_for(printed, grid) { printed.is_last_frame(grid) }
+  claim before printer.contents_for(printed) {
     printed.series.recipe == recipe
       and printed.schedule.last_frame == steps
       and printed.shown() > steps
@@ -205,7 +209,7 @@ fn list_frames(options: Options, recipe: Recipe) -> u8 {
 // if there were lines still to be written. Returns false if any of those were lost.
 fn print_between_lines(edit print: Print, reel: Reel, grid: GridNumber) -> Bool {
   flushed = Stdout.flush()
-  signals.put_off(() => print.make(reel, grid))
+  signals.put_off(() => print.make(printer.contents_for(reel, grid)))
   flushed is :done
 }
 

@@ -548,9 +548,10 @@ test "a drawing is the same with a print, which is the listing's on any terminal
   variables = each("COLORTERM=truecolor", "TERM=xterm-256color", "TERM=xterm", "NO_COLOR=1")
   with_tool(() => {
     arguments = "{variables} -s 5 --columns 12 --rows 2 -n 9 --fast"
-    usual = run_command(arguments, has_terminal: true)
-    expect usual.exit_code == 0 and file_names().is_empty()
-    expect run_command("{arguments} --print a.png", has_terminal: true) == usual
+    usual = start_command(arguments, has_terminal: true)
+    expect usual.wait_for_exit(1s) == 0 and file_names().is_empty()
+    printing = start_command("{arguments} --print a.png", has_terminal: true)
+    expect printing.wait_for_exit(1s) == 0 and printing.terminal_output() == usual.terminal_output()
     expect read_file_bytes("a.png") == listed_print(9)
   })
 }

@@ -1,5 +1,6 @@
 // Plays a reel on the terminal. No frame is ever skipped: if the terminal is slow, the reel is too.
 import sockets { SignalQueue }
+import tasks
 import terminal { Screen }
 import ./binomial { known_minimum, slot_count }
 import ./keys { Keyboard }
@@ -20,10 +21,17 @@ const rest_at_ends = 700ms
 // pauses.
 const key_check = 40ms
 
-// What a player needs, besides the reel and the print, to go on from where one was suspended.
-pub type Bookmark { keyboard: Keyboard, is_paused: Bool }
+// On a busy machine, the shortest wait can run out before it has read a key. This is for a look
+// that the next one can't make up for.
+const careful_look = 5ms
 
-pub fn Bookmark.new() -> Bookmark { Bookmark { keyboard: Keyboard.new(), is_paused: false } }
+// While it's stepping, it goes on to the next frame and then pauses.
+type Pace = playing | paused | stepping
+
+// What a player needs, besides the reel and the print, to go on from where one was suspended.
+pub type Bookmark { keyboard: Keyboard, pace: Pace }
+
+pub fn Bookmark.new() -> Bookmark { Bookmark { keyboard: Keyboard.new(), pace: :playing } }
 
 type Player {
   palette: Palette?,
@@ -31,7 +39,7 @@ type Player {
   keyboard: Keyboard,
   stops: read SignalQueue,
   keys_read_at: MonotonicTime,
-  is_paused: Bool,
+  pace: Pace,
   window: (Int, Int)? = none,  // the size that was last drawn for
 
   // It only gets ahead of the terminal by as many frames as went by between the last two looks for
@@ -53,28 +61,27 @@ pub fn play(
 ) -> Ending {
   proved require sender.unsent == 0
 
-  Bookmark { keyboard, is_paused } = bookmark
-  var player = Player {
-    palette,
-    sender,
-    keyboard,
-    stops,
-    keys_read_at: Clock.monotonic(),
-    is_paused,
-  }
+  Bookmark { keyboard, pace } = bookmark
+  var player = Player { palette, sender, keyboard, stops, keys_read_at: Clock.monotonic(), pace }
 
-  ending = (player.resume(reel, screen, frame_time)
+  ending = (player.resume(reel, print, screen, frame_time)
       else player.show_frames(edit reel, edit print, screen, frame_time)) catch Canceled(_) {
     Ending.interrupted
   }
 
-  bookmark = Bookmark { keyboard: player.keyboard, is_paused: player.is_paused }
+  bookmark = Bookmark { keyboard: player.keyboard, pace: player.pace }
   ending
 }
 
 // Brings back the frame that was on the screen, for its whole time. Returns why there won't be
 // another, if there won't.
-fn Player.resume(edit self, reel: Reel, screen: Screen, frame_time: Duration?) -> Ending? {
+fn Player.resume(
+  edit self,
+  reel: Reel,
+  print: Print,
+  screen: Screen,
+  frame_time: Duration?,
+) -> Ending? {
   proved require @sender.unsent == 0
   claim if succeeds { @sender.unsent == 0 and result != :finished }
 
@@ -82,7 +89,7 @@ fn Player.resume(edit self, reel: Reel, screen: Screen, frame_time: Duration?) -
   claim before Player.draw(_, shown, direction) { shown.still_showing() == direction }
 
   direction = try reel.still_showing()
-  ending = @show(reel, direction, screen, frame_time)
+  ending = @show(reel, direction, print, screen, frame_time)
   @sender.flush()
   ending
 }
@@ -122,13 +129,17 @@ fn Player.show_frames(
   // It never leaves the reel to take steps on its own, when no key or signal could get through.
   claim before Reel.next(asked) { asked.schedule.is_ready() }
 
-  // An owed print is made when the reel gets to the last frame, and before that's drawn. It's
-  // never made sooner, however the spell ends.
+  // An owed print is of the last frame. It's made when that's the next to be shown, and never
+  // sooner, however the spell ends.
   spec last = old reel.schedule.last_frame
   spec was_owed = (old print) is :owed(_) and (old reel).shown() <= last
   claim if was_owed { (print is :owed(_)) == (reel.shown() <= last) }
-  claim before Print.make(_, printed, grid) {
-    printed.is_last_frame(grid) and printed.shown() > last
+  claim before printer.contents_for(printed, grid) {
+    printed.is_last_frame(grid) and printed.shown() >= last
+  }
+
+  claim before Print.make(_, contents) {
+    last printer.contents_for returned made and made == contents
   }
 
   claim before Player.draw(_, shown) {
@@ -143,6 +154,7 @@ fn Player.show_frames(
 
   claim before Print.make(_) {
     after Sender.flush returned _ { Keyboard.listen returned _ }
+      and after printer.contents_for returned _ { Keyboard.listen returned _ }
       and after Keyboard.listen returned _ { last Keyboard.next_urgent_command returned none }
   }
 
@@ -163,12 +175,18 @@ fn Player.show_frames(
       return early
     }
 
-    direction = reel.next() else break
     if print is :owed(_) and reel.frame_number() == reel.schedule.last_frame {
-      print.make(reel, reel.grids.current)
+      contents = printer.contents_for(reel, reel.grids.current)
+      if @wait_to_save(reel, screen) is some(early) {
+        @sender.flush()
+        return early
+      }
+
+      print.make(contents)
     }
 
-    if @show(reel, direction, screen, frame_time) is some(early) {
+    direction = reel.next() else break
+    if @show(reel, direction, print, screen, frame_time) is some(early) {
       @sender.flush()
       return early
     }
@@ -196,15 +214,46 @@ fn Player.get_ready(edit self, edit reel: Reel, screen: Screen) -> Ending? {
 
   while not reel.schedule.is_ready() {
     @check_keys(screen)
-    match @keyboard.next_urgent_command() {
-      some(:quit) => return :quit
-      some(:interrupt) => return :interrupted
-      some(:suspend) => return :suspended
-      else => reel.move_toward_next()
-    }
+    if @urgent_ending() is some(early) { return early }
+    reel.move_toward_next()
   }
 
   none
+}
+
+fn Player.urgent_ending(edit self) -> Ending? {
+  match @keyboard.next_urgent_command() {
+    some(:quit) => :quit
+    some(:interrupt) => :interrupted
+    some(:suspend) => :suspended
+    else => none
+  }
+}
+
+// Waits for the screen, and then for any pause to end. Returns why the print isn't to be saved now,
+// if it isn't. The frame on the screen is no longer in the working grid, so nothing is drawn.
+fn Player.wait_to_save(edit self, reel: Reel, screen: Screen) -> Ending? {
+  proved require @sender.unsent <= most_unsent
+  claim if succeeds { @sender.unsent <= most_unsent and result != :finished }
+  claim Player.draw never called
+
+  @catch_up(screen)
+  if @pace is not :stepping and @wait(reel, none, screen, Clock.monotonic()) is some(early) {
+    return early
+  }
+
+  @urgent_ending()
+}
+
+// Waits until every picture has been written, and takes in any keys and signals that have come.
+fn Player.catch_up(edit self, screen: Screen) {
+  claim if succeeds { @sender.unsent == 0 }
+
+  @sender.flush()
+
+  // A signal is only noticed in a wait, and a key that's already there is read without one.
+  _ = tasks.sleep(careful_look)
+  @listen(screen, careful_look)
 }
 
 // Puts the working frame on the screen for its time, or returns why there won't be another.
@@ -212,13 +261,18 @@ fn Player.show(
   edit self,
   reel: Reel,
   direction: Direction,
+  print: Print,
   screen: Screen,
   frame_time: Duration?,
 ) -> Ending? {
   proved require @sender.unsent <= most_unsent
   claim if succeeds { @sender.unsent <= most_unsent and result != :finished }
 
+  if @pace is :stepping { @pace = :paused }
   @draw(reel, direction, screen)
+
+  // This is the last frame whose caption can show a pause that puts the save off.
+  if print is :owed(_) and reel.frame_number() + 1 == reel.schedule.last_frame { @catch_up(screen) }
 
   // Its time only starts once it's been written, however long that and its steps took.
   if frame_time is not none { @sender.flush() }
@@ -257,7 +311,7 @@ fn Player.draw(edit self, reel: Reel, direction: Direction, screen: Screen) {
   @window = (columns, rows)
   picture = Picture.of(reel.working(), reel.grids.bands(), @palette, bath_columns, bath_rows)
   lines = if has_status {
-    status.lines(reel, direction, @is_paused, bath_rows, bath_columns, columns)
+    status.lines(reel, direction, @pace is :paused, bath_rows, bath_columns, columns)
   } else {
     ""
   }
@@ -265,11 +319,12 @@ fn Player.draw(edit self, reel: Reel, direction: Direction, screen: Screen) {
   @sender.send(picture, Update { clears, status: lines }, @backlog)
 }
 
-// Handles keys until it's time for the next frame, or returns why there won't be one.
+// Handles keys until it's time for the next frame, or returns why there won't be one. With no
+// `direction`, the working frame isn't the one on the screen.
 fn Player.wait(
   edit self,
   reel: Reel,
-  direction: Direction,
+  direction: Direction?,
   screen: Screen,
   until: MonotonicTime,
 ) -> Ending? {
@@ -282,16 +337,16 @@ fn Player.wait(
       @check_keys(screen)
     } else {
       now = Clock.monotonic()
-      if not @is_paused and now >= until and now < @keys_read_at + key_check {
+      if @pace is :playing and now >= until and now < @keys_read_at + key_check {
         @frames_since_keys += 1
         return none
       }
 
-      @listen(screen, if @is_paused { forever } else { until - now })
+      @listen(screen, if @pace is :paused { forever } else { until - now })
     }
 
     some(command) = @keyboard.next_command() else {
-      if not @is_paused and Clock.monotonic() >= until { return none }
+      if @pace is :playing and Clock.monotonic() >= until { return none }
       continue
     }
 
@@ -299,13 +354,13 @@ fn Player.wait(
       :quit => return :quit
       :interrupt => return :interrupted
       :step => {
-        @is_paused = true
+        @pace = :stepping
         return none
       }
       :pause => {
-        @is_paused = not @is_paused
-        if not @is_paused { return none }
-        @draw(reel, direction, screen)
+        @pace = if @pace is :paused { :playing } else { :paused }
+        if @pace is :playing { return none }
+        if direction is some(way) { @draw(reel, way, screen) }
       }
       :suspend => return :suspended
       :redraw => @redraw(reel, direction, screen)
@@ -324,10 +379,10 @@ fn Player.listen(edit self, screen: Screen, patience: Duration) {
   @keyboard.listen(screen, @stops, patience)
 }
 
-fn Player.redraw(edit self, reel: Reel, direction: Direction, screen: Screen) {
+fn Player.redraw(edit self, reel: Reel, direction: Direction?, screen: Screen) {
   proved require @sender.unsent <= most_unsent
   claim if succeeds { @sender.unsent <= most_unsent }
 
   @window = none
-  @draw(reel, direction, screen)
+  if direction is some(way) { @draw(reel, way, screen) }
 }

@@ -34,11 +34,18 @@ pub fn objection_to(file: cli.File) -> Text? {
   none
 }
 
-// Saves a grid as the print if it's owed, or says why it couldn't.
-pub fn Print.make(edit self, reel: Reel, grid: GridNumber) {
-  // What's saved is a picture of that grid, in the run's own inks.
+// What a print of one of the reel's grids has in its file.
+pub fn contents_for(reel: Reel, grid: GridNumber) -> List<u8> {
+  // It's a picture of that grid, in the run's own inks.
   claim before png_of(bath, seed) { bath == reel.grids.all[grid] and seed == reel.series.seed }
-  claim before io.save(_, contents) { last png_of returned made and made == contents }
+  claim last png_of returned made and made == result
+
+  png_of(reel.grids.all[grid], reel.series.seed)
+}
+
+// Saves the print if it's owed, or says why it couldn't.
+pub fn Print.make(edit self, contents: [u8]) {
+  claim before io.save(_, saved) { saved == contents }
 
   // It's only saved if it's owed, and only counts as saved if that worked.
   claim if (old self) is :owed(_) {
@@ -48,7 +55,7 @@ pub fn Print.make(edit self, reel: Reel, grid: GridNumber) {
   }
 
   :owed(file) = self else return
-  save(file, png_of(reel.grids.all[grid], reel.series.seed)) catch e {
+  save(file, contents) catch e {
     // On the full screen, a line of the log is held back until that's been left.
     Log.line(system.unquoted_line("{file.text()}: the print couldn't be saved: {e.reason}"))
     self = :lost

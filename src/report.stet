@@ -53,7 +53,7 @@ pub fn Tally.of(reel: Reel) -> Tally {
     seed: reel.series.seed,
     shape: reel.shape(),
     last_frame: reel.schedule.last_frame,
-    frame: reel.last_shown(),
+    frame: max(reel.last_shown(), 0),  // It may be stopped before it has shown any.
     steps_taken: reel.schedule.steps_taken,
     is_complete: reel.schedule.due < 0,
   }
