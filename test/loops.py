@@ -41,5 +41,9 @@ def stop_first_drawing(line, key):
     return seeds, sorted(os.listdir()), exit_code
 
 
-assert stop_first_drawing(LOOP, b"\x03") == ([1], [], 130)
-assert stop_first_drawing(LOOP, b"q") == ([1, 2, 3], ["2.png", "3.png"], 0)
+# A script only stops if it gets SIGINT itself.
+for line in [LOOP, f"({LOOP})", f"bash -c '{LOOP}'", f"sh -c '{LOOP}'"]:
+    assert stop_first_drawing(line, b"\x03") == ([1], [], 130), line
+
+for line in [LOOP, f"sh -c '{LOOP}'"]:
+    assert stop_first_drawing(line, b"q") == ([1, 2, 3], ["2.png", "3.png"], 0), line

@@ -17,7 +17,7 @@ assert run.output.count(FRAME_START) == 2002
 assert b"Forward steps: 4,290 " in run.output
 
 # Keys and signals get through even when there are no pauses to read them in.
-for keys, expected in [(b"q", 0), (b"\x03", 130), (None, -signal.SIGTERM)]:
+for keys, expected in [(b"q", 0), (b"\x03", -signal.SIGINT), (None, -signal.SIGTERM)]:
     run = Run("--fast --steps 4294967295")
     run.read_until(b" 10/4294967295")
     if keys:
@@ -26,6 +26,21 @@ for keys, expected in [(b"q", 0), (b"\x03", 130), (None, -signal.SIGTERM)]:
         os.kill(run.pid, signal.SIGTERM)
     assert run.finish() == expected
     assert b"stopped at frame" in run.output
+
+# Ctrl-C ends it by SIGINT at any stage, even when its last frames are waiting for the terminal.
+for arguments, caption, keys in [
+    ("-n 2 --fps 1", b">> 0/2", b"\x03"),
+    ("-n 2 --fps 1", b">> 0/2", b" "),
+    ("-n 0 --fps 1", b"<< 0/0", b"\x03"),
+    ("-n 0 --fast", b"\x1b[2J", b"\x03"),
+]:
+    run = Run(arguments, 300, 200)
+    run.read_until(caption)
+    run.send(keys)
+    if keys == b" ":
+        run.read_until(b"[space] play")
+        run.send(b"\x03")
+    assert run.finish() == -signal.SIGINT and b"Forward steps" in run.output, (arguments, keys)
 
 # Frames wait their turn on the way to the terminal, but the report is of the last that got there.
 run = Run("--fast --steps 4294967295")
