@@ -60,10 +60,12 @@ None.
 - `q`, Ctrl-C and Ctrl-Z go ahead of any keys that are still waiting their turn. They and signals
   also get through while a frame is being worked out, which can take seconds on the way back. Other
   keys and a resize wait for that frame.
-- It exits with 0 at the end or after `q`, 130 after Ctrl-C, 2 for a bad option, recipe or print
-  file, and 1 if the terminal can't be used. A listing exits with 141 if its pipe is closed. If it can't
-  be written, as on a full disk, it stops within about 100 steps and exits with 101. A print that can't
-  be saved turns 0 into 1, and leaves the other codes alone.
+- After its report, Ctrl-C sends SIGINT to the rest of the job, if /proc/self/stat says that's in the
+  foreground of a terminal. It's the only signal that's sent to another program, but for Ctrl-Z's.
+- It exits with 0 at the end or after `q`, 130 if its keyboard closes, 2 for a bad option, recipe or
+  print file, and 1 if the terminal can't be used. A listing exits with 141 if its pipe is closed. If
+  it can't be written, as on a full disk, it stops within about 100 steps and exits with 101. A print
+  that can't be saved turns 0 into 1, and leaves the other codes alone.
 - A recipe's comments may hold any bytes, and its numbers may have leading zeros. A byte-order mark at
   its start is ignored. A CR only ends a line if an LF follows it.
 - A stroke has at most one way, so `rake left up` is refused. `any` takes no way and no ink.

@@ -86,7 +86,10 @@ on, gives FILE and the reason on standard error, and exits with 1 in place of 0.
 ## Stopping it
 `q`, Ctrl-C or a signal that would end it puts the terminal back and prints the report, which only
 calls its count the minimum if the run got back to frame 0. Ctrl-Z or SIGTSTP gives the terminal back
-until `fg`. There are three limits:
+until `fg`. Ctrl-C ends it by SIGINT, and passes that on to a script that started it, so it stops a
+shell's loop. `q` exits with 0, so a loop goes on. There are four limits:
+- **A script's loop** only stops on Linux with /proc, and if the script is in the terminal's foreground
+  with it. A loop at the prompt needs neither.
 - **Signals that it can't catch** leave the terminal as it is, so run `reset`. No program can catch
   SIGKILL or SIGSTOP. One in Stet also can't catch SIGTTIN, SIGTTOU, the two that the C library keeps
   (32 and 33), or the faults: SIGABRT, SIGBUS, SIGFPE, SIGILL, SIGSEGV, SIGSTKFLT, SIGSYS and SIGTRAP.

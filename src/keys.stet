@@ -9,6 +9,7 @@ import extra/tui
 pub table Command | is_urgent: Bool {
   quit            | true
   interrupt       | true
+  cut_off         | true
   suspend         | true
   redraw          | false
   pause           | false
@@ -52,8 +53,8 @@ pub fn Keyboard.next_urgent_command(edit self) -> Command? {
   if @waiting.first() is some(command) and command.is_urgent { @next_command() } else { none }
 }
 
-// Waits for something to happen, for no longer than `patience`. SIGTSTP counts as
-// Ctrl-Z, a fatal one or the terminal's going as an interrupt, and a resize or SIGCONT as a redraw.
+// Waits for something to happen, for no longer than `patience`. SIGTSTP counts as Ctrl-Z, and a
+// resize or SIGCONT as a redraw. A fatal signal or the terminal's going cuts the run off.
 pub fn Keyboard.listen(edit self, screen: Screen, stops: SignalQueue, patience: Duration) {
   limit = if @unfinished_until is some(time) {
     min(patience, time - Clock.monotonic())
@@ -67,7 +68,7 @@ pub fn Keyboard.listen(edit self, screen: Screen, stops: SignalQueue, patience: 
     () => stops.next(),
   )
 
-  if tasks.is_canceled() { return @add(:interrupt) }
+  if tasks.is_canceled() { return @add(:cut_off) }
   if stop is some(:tstp) { @add(:suspend) }
   if was_disturbed { @add(:redraw) }
   match typed {
@@ -79,7 +80,7 @@ pub fn Keyboard.listen(edit self, screen: Screen, stops: SignalQueue, patience: 
       @parser.flush()
       @decode()
     }
-    :closed | :failed(_) | :malformed => @add(:interrupt)
+    :closed | :failed(_) | :malformed => @add(:cut_off)
   }
 }
 

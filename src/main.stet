@@ -232,7 +232,8 @@ fn draw_frames(options: Options, recipe: Recipe, fatal: FatalSignals) -> u8 {
   reel = new_reel(options, recipe, seed, window)
   (ending, tally, print) = session.play(reel, print_for(options), palette, frame_time, fatal)
   Console.print(tally.summary())
-  if ending is :interrupted { 130 } else { print.exit_code() }  // A shell reports Ctrl-C as 130.
+  if ending is :interrupted { signals.interrupt() }
+  if ending is :interrupted | :cut_off { 130 } else { print.exit_code() }
 }
 
 fn main() -> u8 {

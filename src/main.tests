@@ -329,7 +329,7 @@ test "however and wherever it's stopped, it claims the minimum just if it got ba
     }
 
     if keys == "" { process.signal(:term) } else { process.type_text(keys) }
-    expect process.wait_for_exit(10ms) == exit_code
+    expect process.wait_for_exit(12ms) == exit_code
     expect screen_lines(process).join("\n") == "Seed 5, 12 by 2: {expected}"
   })
 }

@@ -12,7 +12,8 @@ import ./schedule { Direction }
 import ./sender { Backlog, Canceled, Sender, Update, most_unsent }
 import ./status
 
-pub type Ending = finished | quit | interrupted | suspended
+// Ctrl-C interrupts a run. A fatal signal or the terminal's going cuts it off.
+pub type Ending = finished | quit | interrupted | cut_off | suspended
 
 // How long the first and last pictures stay, unless it's playing without pauses.
 const rest_at_ends = 700ms
@@ -66,7 +67,7 @@ pub fn play(
 
   ending = (player.resume(reel, print, screen, frame_time)
       else player.show_frames(edit reel, edit print, screen, frame_time)) catch Canceled(_) {
-    Ending.interrupted
+    Ending.cut_off
   }
 
   bookmark = Bookmark { keyboard: player.keyboard, pace: player.pace }
@@ -192,8 +193,10 @@ fn Player.show_frames(
     }
   }
 
+  // There's nothing left to stop here, but a late Ctrl-C still has to stop a shell's loop.
   @sender.flush()
-  :finished
+  @listen(screen, 0s)
+  if @urgent_ending() is some(:interrupted) { :interrupted } else { :finished }
 }
 
 // Makes the moves that come before the next frame, or returns why there won't be one. On the way
@@ -225,6 +228,7 @@ fn Player.urgent_ending(edit self) -> Ending? {
   match @keyboard.next_urgent_command() {
     some(:quit) => :quit
     some(:interrupt) => :interrupted
+    some(:cut_off) => :cut_off
     some(:suspend) => :suspended
     else => none
   }
@@ -353,6 +357,7 @@ fn Player.wait(
     match command {
       :quit => return :quit
       :interrupt => return :interrupted
+      :cut_off => return :cut_off
       :step => {
         @pace = :stepping
         return none

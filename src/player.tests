@@ -124,7 +124,7 @@ test "a fatal signal is noticed within a few steps too"
     (ending, tally) = signals.until_fatal(_ => play_busily(100))
     expect tally.steps_taken - steps_before <= key_check.ms() / tick.ms()
     if ending is :finished { break }
-    expect ending is :interrupted and Signals.exit_signal == :usr1
+    expect ending is :cut_off and Signals.exit_signal == :usr1
     (steps_before, time) = (tally.steps_taken, time + 1ms)
   }
 }

@@ -42,7 +42,7 @@ pub fn play(
 
       if ending is not :suspended { return (ending, tally, Kept.take_out().1) }
       if not is_resumed and not signals.suspend(fatal) {
-        return (:interrupted, tally, Kept.take_out().1)
+        return (:cut_off, tally, Kept.take_out().1)
       }
     }
   }
@@ -77,5 +77,5 @@ fn play_spell(stops: SignalQueue, palette: Palette?, frame_time: Duration?) -> (
 
   signal = received else return (ending, tally)
   Signals.exit_with_signal(signal)
-  (:interrupted, tally)
+  (:cut_off, tally)
 }

@@ -4,7 +4,7 @@ import codec
 import io
 import sockets { SignalQueue }
 import tasks
-import unix { SignalKind }
+import unix { Process, SignalKind }
 
 pub type FatalSignals { queue: read SignalQueue }
 
@@ -70,6 +70,30 @@ pub fn suspend(fatal: FatalSignals) -> Bool {
   // It's busy if the shell has already taken the terminal, and then taking it back waits for `fg`.
   if Terminal.set_input_mode(:stopped) is :failed(reason) and reason is not :busy { fail reason }
   not fatal.has_come()
+}
+
+// Does what the terminal would have done at Ctrl-C, had it not been raw. The program ends by SIGINT
+// when main returns, and the rest of its job gets one too, or a script would go on to its next
+// line.
+pub fn interrupt() {
+  Signals.exit_with_signal(:int)
+
+  stat = io.read("/proc/self/stat") catch _ { return }
+  if foreground_group(stat, Process.pid()) is some(group) {
+    _ = ProcessControl.signal_group(group, :int)
+  }
+}
+
+// The group of process `pid`, if Linux's `stat` is of that process, and has the group in the
+// foreground of a terminal.
+fn foreground_group(stat: [u8], pid: Int) -> Int? {
+  claim if result is some(group) { group > 1 }
+
+  // The program's name comes second, in parentheses, and may have any bytes.
+  if stat.cut(' ').0.to_int() != pid { return none }
+  [_, _, own, _, _, foreground, ..] = (try stat.cut_last(')').1).words().list()[..] else return none
+  group = try own.to_int()
+  if own == foreground and group > 1 { group } else { none }
 }
 
 // Whoever started the program may have had it ignore a signal, which `receive_signals` would catch
