@@ -149,6 +149,34 @@ test "a refusal names the file, and leaves the terminal alone" with scenarios {
   })
 }
 
+test "a CR with no LF after it makes its line bad, even in a comment" with scenarios {
+  (options, text, place) = each(
+    ("r.txt", "rake # x\rcomb\r", "r.txt:1:"),
+    ("r.txt --print a.png", "rake steps 2\n# mine\rcomb steps 2\nwhirl steps 1\n", "r.txt:2:"),
+    ("-", "rake steps 1\r\n\r\ncomb steps 1 # last\r", "-:3:"),
+    ("r.txt", "# a\rb\nwhirl size 51\n", "r.txt:1:"),
+    ("r.txt", "rake\nwhirl size 51\n# a\rb\n", "r.txt:2:"),
+  )
+
+  with_tool(() => {
+    write_file("a.png", older)
+    write_file("r.txt", text)
+    result = run_command("-s 1 --recipe {options}", input: text)
+    expect result.exit_code == 2 and result.stdout == "" and result.stderr.starts_with(place)
+    expect read_file("a.png") == older
+  })
+}
+
+test "CR LF may end a comment" with scenarios {
+  with_tool(() => {
+    write_file("r.txt", "# mine\r\nrake steps 2 # x\r\ncomb steps 1 #\r\n")
+    result = run_command("-s 5 --columns 20 --rows 5 --recipe r.txt --print a.png")
+    expect_listing(result, "84f564bbe9563b09")
+    pixels = pixels_in("a.png")
+    expect pixels.size == 10 and pixels[0].size == 20
+  })
+}
+
 // The middle of the cells that are mostly dark ink.
 fn dark_middle(grid: Bath) -> (Int, Int) {
   var cells = List<(Int, Int)>()
