@@ -114,3 +114,44 @@ test "a recipe needs a stroke" {
   text = each("", "\n", " \t\r\n", "# any", "clear\n# no strokes\n")
   expect parse(text) fails Refusal { line: none, reason: "the recipe has no strokes" }
 }
+
+// These are all that Unicode has, and two that a careless conversion leaves.
+table LineEnd         | text: Str  | is_accepted: Bool {
+  lf                  | "\n"       | true
+  cr_lf               | "\r\n"     | true
+  cr                  | "\r"       | false
+  lf_cr               | "\n\r"     | false
+  cr_cr_lf            | "\r\r\n"   | false
+  vertical_tab        | "\x0b"     | false
+  form_feed           | "\x0c"     | false
+  next_line           | "\u{85}"   | false
+  line_separator      | "\u{2028}" | false
+  paragraph_separator | "\u{2029}" | false
+}
+
+table Line         | text: Str            | strokes: Int {
+  blank            | ""                   | 0
+  comment          | "# mine"             | 0
+  stroke           | "rake left"          | 1
+  commented_stroke | " any\tsteps 2 # é " | 1
+  bare_hash        | "comb#"              | 1
+}
+
+test "however its lines end, a recipe is refused or has every stroke" (
+  lines: List<(Line, LineEnd)>,
+) {
+  text = "whirl\n" + lines.map(((line, end)) => "{line.text}{end.text}").join("")
+  recipe = parse(text) catch _ {
+    expect lines.any(((_, end)) => not end.is_accepted)
+    return
+  }
+
+  expect recipe.instructions.size == 1 + lines.sum(((line, _)) => line.strokes)
+}
+
+test "no line end in a comment hides the line after it" {
+  (end, next) = (each(LineEnd.all).text, each("comb", "\tany steps 2", "dropper# x", "clear"))
+  gap = each("", "{end}# y")
+  recipe = parse("# x{gap}{end}{next}\nrake") catch _ { return }
+  expect recipe == parse("{next}\nrake")
+}
