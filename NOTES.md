@@ -24,6 +24,7 @@ None.
     directions.
 16. If I stop a drawing before its save begins, the print's file stays as it was. The save never begins
     while an earlier frame is still unwritten.
+17. No kind of line end ever drops a stroke from my recipe without a word.
 
 ## Other rules that a user would notice
 - A run has from 0 to 4,294,967,295 steps. A bath has from 1 to 1,000 columns and rows, so it doesn't
@@ -66,8 +67,10 @@ None.
   print file, and 1 if the terminal can't be used. A listing exits with 141 if its pipe is closed. If
   it can't be written, as on a full disk, it stops within about 100 steps and exits with 101. A print
   that can't be saved turns 0 into 1, and leaves the other codes alone.
-- A recipe's comments may hold any bytes, and its numbers may have leading zeros. A byte-order mark at
-  its start is ignored. A CR only ends a line if an LF follows it.
+- A recipe's comments needn't be UTF-8, and its numbers may have leading zeros. A byte-order mark at
+  its start is ignored.
+- Lines are counted by their LFs. A comment may have a VT, an FF, U+0085, U+2028 or U+2029, but its line
+  is bad if the next word after one is a tool, `any` or `clear`.
 - A stroke has at most one way, so `rake left up` is refused. `any` takes no way and no ink.
 - Naming the way that the seed would have turned a whirl or eddies changes nothing, bit for bit.
 - A refusal calls standard input `-`. A file that's too large is refused for that, whatever its lines.

@@ -44,6 +44,7 @@ from standard input. This is a nonpareil:
 A line has lower-case words, with spaces or tabs between them. Blank lines, and everything from a `#`,
 are ignored. First comes `rake`, `comb`, `stylus`, `whirl`, `eddies` or `dropper`, or `any` to leave
 the tool to the seed. Details follow in any order, each once at most, with numbers in plain digits.
+Lines end in LF or CR LF. Any other CR makes its line bad, even in a comment.
 
 | Detail | For | What it gives |
 |-|-|-|

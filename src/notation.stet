@@ -16,6 +16,7 @@ type BadLine { reason: Text }
 const most_quoted = 40
 
 const blanks = ascii_set(" \t")
+const other_line_ends = ["\x0b", "\x0c", "\u{85}", "\u{2028}", "\u{2029}"]
 const ink_names = ["paper", "dark", "cool", "warm", "bright"]
 
 pub fn parse(text: [u8]) -> Recipe {
@@ -25,8 +26,9 @@ pub fn parse(text: [u8]) -> Recipe {
   decoded = text.utf8_lossy()
   var instructions = List<Instruction>(), is_clear = false
   for index, line in decoded.lines() {
-    words = line.cut('#').0.split_in(blanks).filter(word => not word.is_empty())
+    words = words_of(line)
     {
+      check_line_ends(line)
       match words[..] {
         [] => {}
         ["clear"] => {
@@ -50,6 +52,24 @@ pub fn parse(text: [u8]) -> Recipe {
   }
 
   Recipe.new(instructions, is_clear)
+}
+
+fn words_of(line: Str) -> List<Str> {
+  line.cut('#').0.split_in(blanks).filter(word => not word.is_empty())
+}
+
+// Only an LF ends a line, but an editor may show another as ending where a comment runs on.
+fn check_line_ends(line: Str) {
+  if line.has('\r') { fail BadLine { reason: "a CR has to have an LF after it" } }
+
+  var comment = Text(line.cut('#').1 else return)
+  for end in other_line_ends { comment = comment.replace(end, "\n") }
+  for hidden in (comment.cut('\n').1 else return).lines() {
+    first = words_of(hidden).first() else continue
+    if first is "any" | "clear" or Tool.from_name(first) is not none {
+      fail BadLine { reason: "only an LF ends a comment, so {quoted(first)} would be lost" }
+    }
+  }
 }
 
 fn parse_stroke(name: Str, details: [Str]) -> Instruction {

@@ -54,6 +54,11 @@ test "a byte-order mark is ignored, and so is a comment that isn't UTF-8" {
   expect parse(concat(["\u{feff}any # caf", [u8(0xe9)], "\nany"])).instructions.size == 2
 }
 
+test "a comment may have any other bytes, and a rare line end that hides no stroke" {
+  bytes = List.filled_by(256, byte => u8(byte)).filter(byte => byte is not '\n' | '\r')
+  expect parse(concat(["any #", bytes, "\n# comb\x0c\n# a\u{2028}# comb\x0bit"])) == parse("any")
+}
+
 test "a way is only for the tools that can go that way" {
   tool = each("rake", "comb", "stylus", "whirl", "eddies", "dropper", "any")
   way = each("left", "right", "up", "down", "clockwise", "counterclockwise")
@@ -69,7 +74,8 @@ const bad_lines: List<(Text, List<Text>)> = [
   ("\"Rake\" isn't a tool", ["Rake"]),
   ("\"{"x".repeat(40)}...\" isn't a tool", ["x".repeat(41), "x".repeat(999)]),
   ("\"left\" isn't a tool", ["left rake"]),
-  ("\"rake\rcomb\" isn't a tool", ["rake\rcomb"]),
+  ("a CR has to have an LF after it", ["rake\rcomb", "\rrake", "# a\rb", "rake #\r\r"]),
+  ("only an LF ends a comment, so \"comb\" would be lost", ["rake # x\u{2028}comb left"]),
   ("\"rake\x0cleft\" isn't a tool", ["rake\x0cleft"]),
   ("\"comb\" isn't a way, or at, size, ink or steps", ["rake comb", "rake size 5 comb left"]),
   ("\"clear\" isn't a way, or at, size, ink or steps", ["rake clear"]),
@@ -107,7 +113,7 @@ test "the first bad line is refused by its number, counting every line" {
   }
 
   expect parse("clear\nclear\nany") fails Refusal { line: 2, reason: "clear is given twice" }
-  expect parse("any\nany\r") fails Refusal { line: 2, reason: "\"any\r\" isn't a tool" }
+  expect parse("any\nany\r") fails Refusal { line: 2, reason: "a CR has to have an LF after it" }
 }
 
 test "a recipe needs a stroke" {
