@@ -1,0 +1,69 @@
+#!/usr/bin/env python3
+"""Signals the built program, $PROGRAM, as it saves a print on a disk whose syncs strace slows."""
+import multiprocessing
+import os
+import signal
+import subprocess
+import sys
+import time
+from pathlib import Path
+
+from older_print import OLDER, PRINT, enter_new_folder, listed_print, only_print
+from on_terminal import FULL_COLOR, LEAVE_FULL_SCREEN, Run
+
+signal.alarm(300)
+
+if subprocess.run("strace -o /dev/null true", shell=True).returncode != 0:
+    Path(os.environ["SKIP_FILE"]).write_text("it needs strace")
+    sys.exit()
+
+REPORT = [b"Seed 1, 80 by 22: stopped at frame 3.", b"Forward steps so far: 3."]
+NOT_SAVED = b"a.png: the print couldn't be saved: it's busy"
+UNSURE = b"a.png: the print may not have been saved: the disk didn't finish in time"
+
+
+class SlowRun(Run):
+    def __init__(self, sync_seconds, arguments):
+        delay = f"inject=fsync:delay_enter={round(sync_seconds * 1e6)}"
+        strace = f"strace -I never -f --seccomp-bpf -o /dev/null -e trace=fsync -e {delay}"
+        line = f"""exec {strace} sh -c 'exec "$0" -s 1 -n 3 {arguments} 2>&1' "$0" 2> /dev/null"""
+        self.start_shell(["-c", line, os.environ["PROGRAM"]], 80, 24, {**FULL_COLOR, "PATH": os.environ["PATH"]})
+
+    def read_while(self, condition):
+        os.set_blocking(self.terminal, False)
+        while condition():
+            self.read_more()
+            time.sleep(0.01)
+        os.set_blocking(self.terminal, True)
+
+
+def check(sync_seconds, number, options, is_replaced):
+    """Sends the signal in the save's first sync, or in its second, when the file has been replaced."""
+    enter_new_folder()
+    run = SlowRun(sync_seconds, f"{options} --print {PRINT}")
+    run.read_while(lambda: PRINT.read_bytes() == OLDER if is_replaced else len(os.listdir()) == 1)
+    os.kill(int(Path(f"/proc/{run.pid}/task/{run.pid}/children").read_text()), number)
+    while run.read_more():
+        pass
+
+    lines = bytes(run.output).split(LEAVE_FULL_SCREEN)[-1].splitlines()
+    said = [line for line in lines if not line.startswith(b"forwards ")]
+    report = [] if options == "--list" else REPORT
+    case = (sync_seconds, number, options, is_replaced, said)
+    assert (run.wait() if options == "--list" else run.finish()) == -number, case
+    if only_print() == OLDER:
+        assert said == [NOT_SAVED, *report], case
+    else:
+        assert only_print() == listed_print("-n 3"), case
+        assert said == [UNSURE, *report] or (said == report and sync_seconds < 3), case
+
+
+CASES = [(seconds, signal.SIGTERM, "", False) for seconds in [1.4, 2, 2.7, 4]] + [
+    (2, signal.SIGUSR1, "", False),
+    (2, signal.SIGTERM, "--list", False),
+    (2.7, signal.SIGINT, "", True),
+    (7, signal.SIGTERM, "", True),
+]
+
+with multiprocessing.get_context("fork").Pool(len(CASES), maxtasksperchild=1) as pool:
+    pool.starmap(check, CASES, chunksize=1)
