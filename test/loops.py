@@ -8,6 +8,7 @@ import tempfile
 from on_terminal import FULL_COLOR, LEAVE_FULL_SCREEN, Run
 
 signal.alarm(300)
+signal.signal(signal.SIGINT, signal.SIG_DFL)  # A job in the background ignores it.
 
 LOOP = "for s in 1 2 3; do $PROGRAM -s $s -n 40 --print $s.png; done"
 PROMPT = b"ready> "

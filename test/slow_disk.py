@@ -12,6 +12,7 @@ from older_print import OLDER, PRINT, enter_new_folder, listed_print, only_print
 from on_terminal import FULL_COLOR, LEAVE_FULL_SCREEN, Run
 
 signal.alarm(300)
+signal.signal(signal.SIGINT, signal.SIG_DFL)  # A job in the background ignores it.
 
 if subprocess.run("strace -o /dev/null true", shell=True).returncode != 0:
     Path(os.environ["SKIP_FILE"]).write_text("it needs strace")
@@ -58,12 +59,10 @@ def check(sync_seconds, number, options, is_replaced):
         assert said == [UNSURE, *report] or (said == report and sync_seconds < 3), case
 
 
-CASES = [(seconds, signal.SIGTERM, "", False) for seconds in [1.4, 2, 2.7, 4]] + [
-    (2, signal.SIGUSR1, "", False),
-    (2, signal.SIGTERM, "--list", False),
-    (2.7, signal.SIGINT, "", True),
-    (7, signal.SIGTERM, "", True),
-]
+# A drawing takes SIGUSR1 by another route than SIGTERM.
+STOPS = [(signal.SIGTERM, ""), (signal.SIGUSR1, ""), (signal.SIGINT, "--list")]
+MOMENTS = [(seconds, False) for seconds in [1.4, 2, 2.7, 4, 7]] + [(seconds, True) for seconds in [2.7, 4, 7]]
+CASES = [(seconds, *stop, is_replaced) for seconds, is_replaced in MOMENTS for stop in STOPS]
 
 with multiprocessing.get_context("fork").Pool(len(CASES), maxtasksperchild=1) as pool:
     pool.starmap(check, CASES, chunksize=1)

@@ -7,6 +7,7 @@ from pathlib import Path
 from older_print import OLDER, enter_new_folder, only_print, start
 
 signal.alarm(300)
+signal.signal(signal.SIGINT, signal.SIG_DFL)  # A job in the background ignores it.
 enter_new_folder()
 
 
