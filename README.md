@@ -72,16 +72,24 @@ full-color terminal whatever yours is. For a large one, list a large bath:
 
     tmp/main --recipe nonpareil.txt --columns 1000 --rows 500 --print large.png > /dev/null
 
-The print is saved just before that frame is shown, and replaces an older FILE whole. So stopping sooner
-leaves FILE as it was, and stopping on the way back keeps the print. It isn't compressed: the largest is
-6 MB, and takes about 20 MB more memory to make.
+The print is saved just before that frame is shown, and replaces an older FILE whole. A drawing first
+waits until every earlier frame has been written to the terminal. So stopping sooner leaves FILE as it
+was, a pause or a suspension puts the save off, and stopping on the way back keeps the print. It isn't
+compressed: the largest is 6 MB, and takes about 20 MB more memory to make.
 
 A FILE that doesn't end in `.png`, is a folder, or is in a folder that doesn't exist is refused, with
 exit code 2 and before anything is shown. If the print can't be saved for another reason, the run goes
-on, gives FILE and the reason on standard error, and exits with 1 in place of 0. There are three limits:
-- **A signal in the middle of the save** gives the disk three more seconds, and then the print is lost.
-- **A power cut or a signal that it can't catch,** in the middle of the save, may leave a hidden file
-  beside FILE. The next print to FILE removes it.
+on, gives FILE and the reason on standard error, and exits with 1 in place of 0. There are four limits:
+- **A signal in the middle of the save** gives the disk three more seconds, however slow its syncs are.
+  Then the program says that the print "couldn't be saved", and FILE is as it was, or that it "may not
+  have been saved". FILE is then the new print, but a power cut could bring the older one back. A
+  listing only hurries for SIGINT, SIGTERM, SIGHUP, SIGQUIT and SIGXCPU, and otherwise finishes its save.
+- **A disk that hangs in anything but a sync,** such as a write or a rename, can't be given up on. Five
+  seconds after a signal, the program ends with "the grace period after a signal ran out", and no
+  report. Even after a report, the system may keep the process until the disk has finished a sync.
+- **A power cut, a signal that it can't catch, or such a disk,** in the middle of the save, may leave a
+  hidden file beside FILE. So may a second Ctrl-C or SIGINT, which may end the program at once. The next
+  print to FILE removes it.
 - **A FILE under /dev or /sys,** other than in /dev/shm, is written in place, as a device has to be.
 
 ## Stopping it

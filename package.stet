@@ -6,3 +6,4 @@ limits src/main.stet
   may read $--recipe, /proc/self/stat, /proc/self/status
   may edit $--print
   only src/signals may use ProcessControl
+  only src/printer may use system.any_path

@@ -65,8 +65,8 @@ const steps_per_check = 100
 
 // No file is changed but by a print's save, which replaces it whole. `with_parent` is only how the
 // print's folder is looked for.
-claim never uses files except [files.read, file_details.with_parent, io.save]
-claim never uses io.save except [Print.make]
+claim never uses files except [files.read, file_details.with_parent, printer.save]
+claim never uses printer.save except [Print.make]
 claim never uses Print.make except [list_frames, player.Player.show_frames]
 
 fn read_recipe(file: cli.FileOrDash) -> Recipe {
@@ -148,7 +148,7 @@ fn list_frames(options: Options, recipe: Recipe) -> u8 {
 
   // A print is made once, of this run, when the reel has got to the last frame and before that's
   // listed. It only exits with 0 if any print was saved.
-  claim Print.make.calls.size <= 1 and if options.print is none { io.save never called }
+  claim Print.make.calls.size <= 1 and if options.print is none { printer.save never called }
   claim before Print.make(_, contents) {
     last printer.contents_for returned made and made == contents
   }
@@ -161,11 +161,11 @@ fn list_frames(options: Options, recipe: Recipe) -> u8 {
   }
 
   claim before Console.print(_) {
-    if options.print is not none and Console.print.calls.size >= steps { io.save called }
+    if options.print is not none and Console.print.calls.size >= steps { printer.save called }
   }
 
   claim if result != 101 {
-    result == if options.print is none or io.save returned _ { 0 } else { 1 }
+    result == if options.print is none or printer.save returned _ { 0 } else { 1 }
   }
 
   // It only works on while its lines are getting through, and never leaves the reel to go through
@@ -182,8 +182,8 @@ fn list_frames(options: Options, recipe: Recipe) -> u8 {
     invariant reel.series.recipe == recipe and (print is :unwanted) == (options.print is none)
     invariant (print is :owed(_)) == (options.print is not none and reel.shown() <= steps)
     invariant Print.make.calls.size == if print is :saved | :lost { 1 } else { 0 }
-    invariant (print is :saved | :lost) == (io.save called)
-    invariant (print is :saved) == (io.save returned _)
+    invariant (print is :saved | :lost) == (printer.save called)
+    invariant (print is :saved) == (printer.save returned _)
 
     if reel.schedule.steps_taken >= next_check {
       if Stdout.flush() is not :done { return report_lost_output() }
@@ -246,7 +246,10 @@ fn main() -> u8 {
 
   // Nor is anything shown or saved if the print's file is refused.
   claim if succeeds and printer.objection_to returned some(_) {
-    result == 2 and list_frames never called and draw_frames never called and io.save never called
+    result == 2
+      and list_frames never called
+      and draw_frames never called
+      and printer.save never called
   }
 
   options = cli.read<Options>("marbling") catch e { return cli.report(e) }

@@ -698,6 +698,26 @@ test "a signal in the middle of a save ends the run, but only once the print is 
   })
 }
 
+// A simulated disk can't leave a folder's sync behind, so test/slow_disk.py tries the slower disks.
+test "after a signal, a stalled save is given up in time, and leaves the older print"
+    with scenarios {
+  (signal, has_terminal) =
+    each((SignalKind.term, true), (SignalKind.usr1, true), (SignalKind.int, false))
+  with_tool(() => {
+    write_file("a.png", older)
+    scenarios.set_disk_fault(:slow(1h))
+    process = start_command("{tiny} -n 1 --fast --print a.png", has_terminal: has_terminal)
+    pass(1m)
+    process.signal(signal)
+    expect process.wait_for_exit(3100ms) == Int(signal.exit_code())
+    expect read_file("a.png") == older and file_names() == ["a.png"]
+
+    said = if has_terminal { process.terminal_output() } else { process.stderr() }
+    expect said.contains("a.png: the print couldn't be saved: it's busy")
+    if has_terminal { expect said.trim_end().ends_with("Forward steps so far: 1.") }
+  })
+}
+
 test "two runs that print to one file at once leave a whole print of either's" with scenarios {
   with_tool(() => {
     prints = [listed_print(3), listed_print(4)]

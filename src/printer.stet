@@ -1,5 +1,7 @@
 // Takes a print of the finished marbling.
 import cli
+import cores
+import file_changes
 import file_details
 import io
 import system
@@ -45,19 +47,24 @@ pub fn contents_for(reel: Reel, grid: GridNumber) -> List<u8> {
 
 // Saves the print if it's owed, or says why it couldn't.
 pub fn Print.make(edit self, contents: [u8]) {
-  claim before io.save(_, saved) { saved == contents }
+  claim before replace_file(_, saved) { saved == contents }
 
   // It's only saved if it's owed, and only counts as saved if that worked.
   claim if (old self) is :owed(_) {
-    self is :saved | :lost and io.save called and (self is :saved) == (io.save returned _)
+    self is :saved | :lost and save called and (self is :saved) == (save returned _)
   } else {
-    identical(self, old self) and io.save never called
+    identical(self, old self) and save never called
   }
 
   :owed(file) = self else return
   save(file, contents) catch e {
+    problem = match e {
+      io.Error(error) => "couldn't be saved: {error.reason}"
+      cores.Interrupted(_) => "may not have been saved: the disk didn't finish in time"
+    }
+
     // On the full screen, a line of the log is held back until that's been left.
-    Log.line(system.unquoted_line("{file.text()}: the print couldn't be saved: {e.reason}"))
+    Log.line(system.unquoted_line("{file.text()}: the print {problem}"))
     self = :lost
     return
   }
@@ -65,11 +72,46 @@ pub fn Print.make(edit self, contents: [u8]) {
   self = :saved
 }
 
-// The run has got this far, so if a signal cancels the save, it's made again.
+// If a signal cancels the save, what's left of it gets one more try. `io.save` would do both
+// halves, but nothing can cut its second sync short.
 fn save(file: cli.File, contents: [u8]) {
-  io.save(file.path(), contents) catch io.Error { reason: :canceled, .. } {
-    tasks.uncanceled(time_after_signal, () => io.save(file.path(), contents))
+  claim if succeeds { replace_file returned _ and sync_name returned _ }
+
+  replace_file(file, contents) catch io.Error { reason: :canceled, .. } {
+    return tasks.uncanceled(time_after_signal, () => {
+      replace_file(file, contents)
+      sync_name(file)
+    })
   }
+
+  sync_name(file) catch cores.Interrupted(_) {
+    tasks.uncanceled(time_after_signal, () => sync_name(file))
+  }
+}
+
+// The contents are on the disk before they get the name. If it's canceled, it leaves no other file.
+fn replace_file(file: cli.File, contents: [u8]) {
+  claim before file_changes.Writer.add(_, added) { added == contents }
+  claim before io.save(_, saved) { saved == contents }
+  claim if succeeds { file_changes.save_by_writer returned _ or io.save returned _ }
+
+  file_changes.save_by_writer(file.path(), durable: false, out => {
+    out.add(contents)
+    out.sync()
+  }) catch io.Error { reason: :invalid, .. } {
+    io.save(file.path(), contents)  // It's a device, which has to be written in place.
+  }
+}
+
+// If it's canceled, it leaves the sync to another thread.
+fn sync_name(file: cli.File) {
+  cores.without_blocking(() => io.sync_parent(target_of(file.path())))
+}
+
+// A link may lead to another folder. If its path isn't UTF-8, the link's own has to do.
+fn target_of(path: Path) -> Path {
+  if io.stat_no_follow(path)?.kind != :link { return path }
+  system.any_path(io.real_path(path)) catch io.Error { reason: :not_utf8, .. } { path }
 }
 
 // For a run that has otherwise gone well.

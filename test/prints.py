@@ -139,3 +139,11 @@ expected = listed_print("-n 20")
 with open("/dev/full", "wb") as full:
     assert subprocess.run(command("-n 20"), stdout=full, stderr=subprocess.DEVNULL).returncode == 101
 assert take_print() == expected
+
+# A print goes where a link leads, and a device is written in place.
+for target, exit_code in [("../elsewhere.png", 0), ("/dev/null", 0), ("/dev/full", 1)]:
+    PRINT.symlink_to(target)
+    assert subprocess.run(command("-n 20"), capture_output=True).returncode == exit_code
+    assert os.readlink(PRINT) == target and os.listdir() == [PRINT.name]
+    PRINT.unlink()
+assert Path("../elsewhere.png").read_bytes() == expected
