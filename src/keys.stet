@@ -50,6 +50,8 @@ pub fn Keyboard.has_commands(self) -> Bool { not @waiting.is_empty() }
 pub fn Keyboard.next_command(edit self) -> Command? { @waiting.pop_front() }
 
 pub fn Keyboard.next_urgent_command(edit self) -> Command? {
+  claim if result is some(command) { command.is_urgent }
+
   if @waiting.first() is some(command) and command.is_urgent { @next_command() } else { none }
 }
 

@@ -225,6 +225,8 @@ fn Player.get_ready(edit self, edit reel: Reel, screen: Screen) -> Ending? {
 }
 
 fn Player.urgent_ending(edit self) -> Ending? {
+  claim (result is none) == (last Keyboard.next_urgent_command returned none)
+
   match @keyboard.next_urgent_command() {
     some(:quit) => :quit
     some(:interrupt) => :interrupted
