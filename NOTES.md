@@ -62,7 +62,7 @@ None.
   also get through while a frame is being worked out, which can take seconds on the way back. Other
   keys and a resize wait for that frame.
 - After its report, Ctrl-C sends SIGINT to the rest of the job, if /proc/self/stat says that's in the
-  foreground of a terminal. It's the only signal that's sent to another program, but for Ctrl-Z's.
+  foreground of a terminal. It ends the program even if SIGINT was being ignored.
 - It exits with 0 at the end or after `q`, 130 if its keyboard closes, 2 for a bad option, recipe or
   print file, and 1 if the terminal can't be used. A listing exits with 141 if its pipe is closed. If
   it can't be written, as on a full disk, it stops within about 100 steps and exits with 101. A print

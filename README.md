@@ -163,13 +163,14 @@ between them are only tested:
 **The print**
 - The print is made from the run's last frame, bit for bit, and from the run's seed, which picks its
   colors. Turning those into a PNG is only tested.
-- It isn't saved until the reel has got to that frame, and nothing else writes a file. That stopping
-  sooner keeps the reel from getting there is only tested. So is that the save goes to FILE, replaces
-  it whole, and leaves no other file. REVIEWS.md has cases of a stop that goes wrong.
+- It isn't saved until the reel has worked that frame out, and nothing else writes a file. That the
+  save goes to FILE, replaces it whole, and leaves no other file is only tested.
 - A listing tries the save once at most, only with `--print`, and before it lists the last frame. If
   it runs to its end with no output lost, it exits with 1 if the save failed, and otherwise with 0.
-- The player tries the save before it draws the last frame. Once the reel has got there, it doesn't
-  stop without trying.
+- The player tries the save before it draws the last frame, or counts it as shown.
+- It only begins the save once every earlier picture has been written, it has then looked for keys
+  and signals, and the next command isn't one that stops or suspends it. That the look finds all that
+  has come, that such a command goes first, and that a pause puts the save off are only tested.
 - If FILE is refused, nothing is listed, drawn or saved, and the exit code is 2. Which files are
   refused is only tested.
 
@@ -213,8 +214,8 @@ A failed check is a panic, which stops the program and never gives a wrong frame
 - That no more than 33 pictures are ever waiting, which is the 32 and the one to be written next.
 
 ## What's only tested
-- That a recipe's text gives the strokes that it says, that bad lines are refused, that the seed fills
-  in the rest, and that the caption names the tool.
+- That a recipe's text gives the strokes that it says, that bad lines are refused, that no kind of line
+  end drops a stroke, that the seed fills in the rest, and that the caption names the tool.
 - That an accepted recipe fails none of those checks, and so plays to the end. Strokes are tried at
   random, and at the limits of their details on the smallest, thinnest and largest baths.
 - The starting picture's inks, the curves, the hash, the pictures and the painter, each against a
@@ -227,15 +228,18 @@ A failed check is a panic, which stops the program and never gives a wrong frame
 - That the screen gets each frame just once unless it's redrawn, and that the report prints its
   count. The pictures are compared in both directions on an emulated terminal, and the sender and its
   thread are run in many orders, with a full backlog and with a write that fails.
+- That each frame gets its time, with slow steps, slow writes and suspensions. It's counted from when
+  the terminal has taken the frame, since a program can't tell when that's shown.
+- That Ctrl-C stops a loop at bash's prompt, in a subshell, and in a bash or an sh script.
 - The keys, resizing, and getting the terminal back after `q`, Ctrl-C or each signal that it can catch.
   That includes a `q` that follows any other keys, and a `q` or a signal that comes while a frame is
   being worked out.
 - That a print is a valid PNG, by zlib, with the pixels that a full-color terminal is sent, and is the
   same file drawn or listed, on any terminal. That FILE is the old one or the new after a kill, a power
   cut or a failing disk at each step of the save, and that a signal during it leaves no other file.
-  Giving up on a disk that has stalled was only tried by hand.
+  Signals are tried with syncs of 1.4 to 7 s, by test/slow_disk.py, which is skipped without strace.
 - That a suspended run goes on from where it was, with the same reel and no copy of it.
 - That a thousand steps at 80 by 24 reverse in under two seconds, and that a run ten times as long
   takes no more memory, by test/optimized.py. Larger baths and longer runs are left to
-  `PROGRAM=tmp/main slow/limits.py` and `slow/load.py`, which take a few minutes and need a quiet
-  machine.
+  `PROGRAM=tmp/main slow/limits.py`, `slow/load.py` and `slow/pace.py`, which take a few minutes and
+  need a quiet machine.
