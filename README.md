@@ -81,8 +81,8 @@ A FILE that doesn't end in `.png`, is a folder, or is in a folder that doesn't e
 exit code 2 and before anything is shown. If the print can't be saved for another reason, the run goes
 on, gives FILE and the reason on standard error, and exits with 1 in place of 0. There are four limits:
 - **A signal in the middle of the save** gives the disk three more seconds, however slow its syncs are.
-  Then the program says that the print "couldn't be saved", and FILE is as it was, or that it "may not
-  have been saved". FILE is then the new print, but a power cut could bring the older one back. A
+  If that's too little, the program says that the print "couldn't be saved", and FILE is as it was. Or it
+  says that it "may not have been saved": FILE is the new print, but a power cut could undo that. A
   listing only hurries for SIGINT, SIGTERM, SIGHUP, SIGQUIT and SIGXCPU, and otherwise finishes its save.
 - **A disk that hangs in anything but a sync,** such as a write or a rename, can't be given up on. Five
   seconds after a signal, the program ends with "the grace period after a signal ran out", and no
