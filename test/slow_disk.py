@@ -26,7 +26,7 @@ UNSURE = b"a.png: the print may not have been saved: the disk didn't finish in t
 class SlowRun(Run):
     def __init__(self, sync_seconds, arguments):
         delay = f"inject=fsync:delay_enter={round(sync_seconds * 1e6)}"
-        strace = f"strace -I never -f --seccomp-bpf -o /dev/null -e trace=fsync -e {delay}"
+        strace = f"strace -I never -f --seccomp-bpf -o ../{os.getpid()}.trace -e trace=fsync,kill -e {delay}"
         line = f"""exec {strace} sh -c 'exec "$0" -s 1 -n 3 {arguments} 2>&1' "$0" 2> /dev/null"""
         self.start_shell(["-c", line, os.environ["PROGRAM"]], 80, 24, {**FULL_COLOR, "PATH": os.environ["PATH"]})
 
@@ -43,7 +43,8 @@ def check(sync_seconds, number, options, is_replaced):
     enter_new_folder()
     run = SlowRun(sync_seconds, f"{options} --print {PRINT}")
     run.read_while(lambda: PRINT.read_bytes() == OLDER if is_replaced else len(os.listdir()) == 1)
-    os.kill(int(Path(f"/proc/{run.pid}/task/{run.pid}/children").read_text()), number)
+    pid = int(Path(f"/proc/{run.pid}/task/{run.pid}/children").read_text())
+    os.kill(pid, number)
     while run.read_more():
         pass
 
@@ -51,7 +52,10 @@ def check(sync_seconds, number, options, is_replaced):
     said = [line for line in lines if not line.startswith(b"forwards ")]
     report = [] if options == "--list" else REPORT
     case = (sync_seconds, number, options, is_replaced, said)
-    assert (run.wait() if options == "--list" else run.finish()) == -number, case
+
+    # It ends by sending itself the signal. Only under a tracer can the exit that follows get in first.
+    assert (run.wait() if options == "--list" else run.finish()) in [-number, 128 + number], case
+    assert f"kill({pid}, {number.name}" in Path(f"../{os.getpid()}.trace").read_text(), case
     if only_print() == OLDER:
         assert said == [NOT_SAVED, *report], case
     else:
