@@ -24,9 +24,9 @@ class Run:
             fcntl.ioctl(0, termios.TIOCSWINSZ, struct.pack("HHHH", rows, columns, 0, 0))
             os.execve("/bin/sh", ["sh", *arguments], variables)
 
-    def read_chunk(self):
+    def read_chunk(self, most=1 << 16):
         try:
-            return os.read(self.terminal, 1 << 16)
+            return os.read(self.terminal, most)
         except OSError:  # Linux reports the end of a terminal's output as an error.
             return b""
 

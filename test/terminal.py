@@ -10,6 +10,15 @@ from on_terminal import FRAME_START, Run
 
 signal.alarm(300)
 
+
+class SlowRun(Run):
+    """Its terminal takes at most 4 KB every 20 ms."""
+
+    def read_chunk(self, most=4096):
+        time.sleep(0.02)
+        return super().read_chunk(most)
+
+
 # No frame is skipped, however fast it goes.
 run = Run("--fast")
 assert run.finish() == 0
@@ -50,13 +59,18 @@ assert run.finish() == 0
 stopped_at = int(re.search(rb"stopped at frame ([0-9,]+)", run.output)[1].replace(b",", b""))
 assert run.output.count(FRAME_START) == stopped_at + 1
 
-# On a slow terminal, a key doesn't wait behind many frames.
-run = Run("--fast --steps 4294967295", 200, 50)
-while run.output.count(FRAME_START) < 5:
-    run.read_more()
-    time.sleep(0.02)
-os.write(run.terminal, b"q")
-assert run.finish() == 0 and run.output.count(FRAME_START) < 16
+# On a slow terminal, a key doesn't wait behind many frames. A frame takes about five reads, and the
+# key is typed after each in turn. The terminal stays slow to the end, since a fast one could take
+# twenty frames before the next look for a key.
+for reads_before_key in range(5):
+    run = SlowRun("--fast --steps 4294967295", 200, 50)
+    while run.output.count(FRAME_START) < 5:
+        assert run.read_more()
+    for _ in range(reads_before_key):
+        run.read_more()
+    os.write(run.terminal, b"q")
+    assert run.finish() == 0
+    assert run.output.count(FRAME_START) < 16, (reads_before_key, run.output.count(FRAME_START))
 
 # A signal gives the keyboard back even if the terminal has stopped reading.
 run = Run("--fast --steps 4294967295", 200, 50)
