@@ -1,7 +1,8 @@
 #!/usr/bin/env python3
 """Checks the bytes, the time and the memory of optimized builds, with AVX-512 and without it.
 
-The other scripts are given a development build, which has no vector code and is far slower.
+Without --thorough, the other scripts get a development build, which has no vector code and is far
+slower.
 """
 import os
 import subprocess
