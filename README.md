@@ -13,6 +13,8 @@ steps there and back take 4,290 forward steps in all, which is the known minimum
     tmp/main --print marbling.png     # keep the finished marbling
     tmp/main --seed 5 | tail -n 4     # in a pipe, it lists the frames instead
 
+The terminal needs UTF-8, whatever the locale says.
+
 Space pauses, `.` goes one frame at a time, and `q` quits. `--help` lists the other options. Under
 the bath is a timeline, on which `●` is the frame that you see and each `◆` is a snapshot. A listing
 has a line for each frame, with its direction, its number, a hash of all its ink, and the frames
@@ -79,7 +81,9 @@ compressed: the largest is 6 MB, and takes about 20 MB more memory to make.
 
 A FILE that doesn't end in `.png`, is a folder, or is in a folder that doesn't exist is refused, with
 exit code 2 and before anything is shown. If the print can't be saved for another reason, the run goes
-on, gives FILE and the reason on standard error, and exits with 1 in place of 0. There are four limits:
+on, gives FILE and the reason on standard error, and exits with 1 in place of 0. There are five limits:
+- **If the save's last sync fails,** the program says that the print "couldn't be saved", though FILE is
+  already the new print.
 - **A signal in the middle of the save** gives the disk three more seconds, however slow its syncs are.
   If that's too little, the program says that the print "couldn't be saved", and FILE is as it was. Or it
   says that it "may not have been saved": FILE is the new print, but a power cut could undo that. A
