@@ -67,7 +67,8 @@ const steps_per_check = 100
 // print's folder is looked for.
 claim never uses files except [files.read, file_details.with_parent, printer.save]
 claim never uses printer.save except [Print.make]
-claim never uses Print.make except [list_frames, player.Player.show_frames]
+claim never uses Print.make except [list_frames, player.Player.move_on_and_save]
+claim never uses player.Player.move_on_and_save except [player.Player.show_frames]
 
 fn read_recipe(file: cli.FileOrDash) -> Recipe {
   text = io.reader_or_stdin(file.path()).read_all(notation.max_bytes) catch e {

@@ -3,7 +3,7 @@ import sockets { SignalQueue }
 import tasks
 import terminal { Screen }
 import ./binomial { known_minimum, slot_count }
-import ./keys { Keyboard }
+import ./keys { Command, Keyboard }
 import ./palette { Palette }
 import ./picture { Picture }
 import ./printer { Print }
@@ -28,6 +28,9 @@ const careful_look = 5ms
 
 // While it's stepping, it goes on to the next frame and then pauses.
 type Pace = playing | paused | stepping
+
+// What's left to do about a command, once it has changed the player.
+type Reaction = go_on | redraw | end(Ending)
 
 // What a player needs, besides the reel and the print, to go on from where one was suspended.
 pub type Bookmark { keyboard: Keyboard, pace: Pace }
@@ -65,8 +68,7 @@ pub fn play(
   Bookmark { keyboard, pace } = bookmark
   var player = Player { palette, sender, keyboard, stops, keys_read_at: Clock.monotonic(), pace }
 
-  ending = (player.resume(reel, print, screen, frame_time)
-      else player.show_frames(edit reel, edit print, screen, frame_time)) catch Canceled(_) {
+  ending = player.play_to_ending(edit reel, edit print, screen, frame_time) catch Canceled(_) {
     Ending.cut_off
   }
 
@@ -74,27 +76,32 @@ pub fn play(
   ending
 }
 
-// Brings back the frame that was on the screen, for its whole time. Returns why there won't be
-// another, if there won't.
-fn Player.resume(
+fn Player.play_to_ending(
   edit self,
-  reel: Reel,
-  print: Print,
+  edit reel: Reel,
+  edit print: Print,
   screen: Screen,
   frame_time: Duration?,
-) -> Ending? {
-  proved require @sender.unsent == 0
-  claim if succeeds { @sender.unsent == 0 and result != :finished }
+) -> Ending {
+  proved require @sender.unsent <= most_unsent
 
-  // Nothing is drawn from a frame that's only on the way to the next.
-  claim before Player.draw(_, shown, direction) { shown.still_showing() == direction }
+  // It has only finished if the reel has, and all that it drew has been written.
+  claim if succeeds { @sender.unsent == 0 }
+  claim if succeeds and result is :finished {
+    reel.shown() == 2 * (reel.schedule.last_frame + 1)
+      and reel.schedule.steps_taken == known_minimum(reel.schedule.last_frame + 1, slot_count)
+  }
 
-  direction = try reel.still_showing()
-  ending = @show(reel, direction, print, screen, frame_time)
+  ending = @show_frames(edit reel, edit print, screen, frame_time)
   @sender.flush()
-  ending
+  if ending is not :finished { return ending }
+
+  // There's nothing left to stop here, but a late Ctrl-C still has to stop a shell's loop.
+  @listen(screen, 0s)
+  if @urgent_ending() is some(:interrupted) { :interrupted } else { :finished }
 }
 
+// The last pictures may still be unwritten when this returns.
 fn Player.show_frames(
   edit self,
   edit reel: Reel,
@@ -114,7 +121,7 @@ fn Player.show_frames(
   }
 
   claim before Player.draw(_, _, direction) {
-    last Reel.next returned some(latest) and latest == direction
+    Reel.next never called or (last Reel.next returned some(latest) and latest == direction)
   }
 
   // Nor does it leave one undrawn for the next player, after a suspension.
@@ -123,6 +130,7 @@ fn Player.show_frames(
   }
 
   // Nothing is drawn from a frame that's only on the way to the next.
+  claim before Player.draw(_, shown, direction) { shown.still_showing() == direction }
   claim before Player.draw(_) {
     after Player.get_ready returned _ { Reel.next returned some(_) }
   }
@@ -130,21 +138,61 @@ fn Player.show_frames(
   // It never leaves the reel to take steps on its own, when no key or signal could get through.
   claim before Reel.next(asked) { asked.schedule.is_ready() }
 
-  // An owed print is of the last frame. It's made when that's the next to be shown, and never
-  // sooner, however the spell ends.
+  // An owed print is made when the last frame is the next to be shown, and never sooner, however
+  // the spell ends.
   spec last = old reel.schedule.last_frame
   spec was_owed = (old print) is :owed(_) and (old reel).shown() <= last
   claim if was_owed { (print is :owed(_)) == (reel.shown() <= last) }
+  claim before Player.draw(_, shown) {
+    if was_owed and shown.shown() > last { Print.make returned _ }
+  }
+
+  claim if succeeds and result is :finished {
+    reel.shown() == 2 * (reel.schedule.last_frame + 1)
+      and reel.schedule.steps_taken == known_minimum(reel.schedule.last_frame + 1, slot_count)
+  }
+
+  // After a suspension, the frame that was on the screen comes back for its whole time.
+  if reel.still_showing() is some(direction) { @show(reel, direction, screen) }
+
+  loop {
+    invariant if was_owed {
+      (print is :owed(_)) == (reel.shown() <= last) and (print is :owed(_) or Print.make returned _)
+    }
+
+    early = if print is :owed(_) and reel.is_last_frame_next() {
+      @move_on_and_save(edit reel, edit print, screen, frame_time)
+    } else {
+      @move_on(edit reel, screen, frame_time)
+    }
+
+    if early is some(ending) { return ending }
+    direction = reel.next() else return :finished
+    @show(reel, direction, screen)
+  }
+}
+
+// This is the only place where a drawing saves its print. It moves on to the last frame, and saves
+// that before it's shown, once the screen has caught up and no command stops or pauses the run.
+// Otherwise it returns why the frame won't be shown, and the print is still owed.
+fn Player.move_on_and_save(
+  edit self,
+  edit reel: Reel,
+  edit print: Print,
+  screen: Screen,
+  frame_time: Duration?,
+) -> Ending? {
+  proved require @sender.unsent <= most_unsent and reel.is_last_frame_next()
+  claim if succeeds { @sender.unsent <= most_unsent and result != :finished }
+
+  // The print is of the last frame.
+  spec last = old reel.schedule.last_frame
   claim before printer.contents_for(printed, grid) {
     printed.is_last_frame(grid) and printed.shown() >= last
   }
 
   claim before Print.make(_, contents) {
     last printer.contents_for returned made and made == contents
-  }
-
-  claim before Player.draw(_, shown) {
-    if was_owed and shown.shown() > last { Print.make returned _ }
   }
 
   // The save only begins once every earlier picture has been written, and a look at the keys and
@@ -159,44 +207,71 @@ fn Player.show_frames(
       and after Keyboard.listen returned _ { last Keyboard.next_urgent_command returned none }
   }
 
-  // It has only finished if the reel has, and all that it drew has been written.
+  // The next step overwrites the frame that's on the screen, so this is the last chance for its
+  // caption to show a pause.
+  if reel.still_showing() is not none { @catch_up(screen) }
+  if @move_on(edit reel, screen, frame_time) is some(early) { return early }
+
+  // Making the file takes a while, so the look that decides comes after that.
+  contents = printer.contents_for(reel, reel.grids.current)
+  @catch_up(screen)
+  if (@sit_out_pause(screen) else @urgent_ending()) is some(early) { return early }
+
+  print.make(contents)
+  none
+}
+
+// Waits until every picture has been written, and takes in any keys and signals that have come.
+fn Player.catch_up(edit self, screen: Screen) {
   claim if succeeds { @sender.unsent == 0 }
-  claim if succeeds and result is :finished {
-    reel.shown() == 2 * (reel.schedule.last_frame + 1)
-      and reel.schedule.steps_taken == known_minimum(reel.schedule.last_frame + 1, slot_count)
-  }
 
-  loop {
-    invariant if was_owed {
-      (print is :owed(_)) == (reel.shown() <= last) and (print is :owed(_) or Print.make returned _)
-    }
-
-    if @get_ready(edit reel, screen) is some(early) {
-      @sender.flush()
-      return early
-    }
-
-    if print is :owed(_) and reel.frame_number() == reel.schedule.last_frame {
-      contents = printer.contents_for(reel, reel.grids.current)
-      if @wait_to_save(reel, screen) is some(early) {
-        @sender.flush()
-        return early
-      }
-
-      print.make(contents)
-    }
-
-    direction = reel.next() else break
-    if @show(reel, direction, print, screen, frame_time) is some(early) {
-      @sender.flush()
-      return early
-    }
-  }
-
-  // There's nothing left to stop here, but a late Ctrl-C still has to stop a shell's loop.
   @sender.flush()
-  @listen(screen, 0s)
-  if @urgent_ending() is some(:interrupted) { :interrupted } else { :finished }
+
+  // A signal is only noticed in a wait, and a key that's already there is read without one.
+  _ = tasks.sleep(careful_look)
+  @listen(screen, careful_look)
+}
+
+// Handles keys until it's free to go on, or returns why it won't. The frame on the screen is no
+// longer in the working grid, so a command that would draw it waits for the next.
+fn Player.sit_out_pause(edit self, screen: Screen) -> Ending? {
+  claim result != :finished and Player.draw never called
+
+  while @pace is not :stepping {
+    if @pace is :paused and not @keyboard.has_commands() {
+      @listen(screen, forever)
+    } else {
+      @check_keys(screen)
+    }
+
+    if @keyboard.next_command() is some(command) {
+      match @obey(command) {
+        :go_on => break
+        :redraw => {}
+        :end(early) => return early
+      }
+    } else if @pace is :playing {
+      break
+    }
+  }
+
+  none
+}
+
+// Leaves any frame on the screen for its time, and then gets the next one ready. Returns why there
+// won't be another, if there won't.
+fn Player.move_on(edit self, edit reel: Reel, screen: Screen, frame_time: Duration?) -> Ending? {
+  proved require @sender.unsent <= most_unsent
+  claim if succeeds { @sender.unsent <= most_unsent and result != :finished }
+
+  if reel.still_showing() is some(direction) {
+    // Its time only starts once it's been written, however long that and its steps took.
+    if frame_time is not none { @sender.flush() }
+    until = Clock.monotonic() + time_to_show(reel, frame_time)
+    if @wait(reel, direction, screen, until) is some(early) { return early }
+  }
+
+  @get_ready(edit reel, screen)
 }
 
 // Makes the moves that come before the next frame, or returns why there won't be one. On the way
@@ -224,71 +299,19 @@ fn Player.get_ready(edit self, edit reel: Reel, screen: Screen) -> Ending? {
   none
 }
 
-fn Player.urgent_ending(edit self) -> Ending? {
-  claim (result is none) == (last Keyboard.next_urgent_command returned none)
-
-  match @keyboard.next_urgent_command() {
-    some(:quit) => :quit
-    some(:interrupt) => :interrupted
-    some(:cut_off) => :cut_off
-    some(:suspend) => :suspended
-    else => none
-  }
-}
-
-// Waits for the screen, and then for any pause to end. Returns why the print isn't to be saved now,
-// if it isn't. The frame on the screen is no longer in the working grid, so nothing is drawn.
-fn Player.wait_to_save(edit self, reel: Reel, screen: Screen) -> Ending? {
-  proved require @sender.unsent <= most_unsent
-  claim if succeeds { @sender.unsent <= most_unsent and result != :finished }
-  claim Player.draw never called
-
-  @catch_up(screen)
-  if @pace is not :stepping and @wait(reel, none, screen, Clock.monotonic()) is some(early) {
-    return early
-  }
-
-  @urgent_ending()
-}
-
-// Waits until every picture has been written, and takes in any keys and signals that have come.
-fn Player.catch_up(edit self, screen: Screen) {
-  claim if succeeds { @sender.unsent == 0 }
-
-  @sender.flush()
-
-  // A signal is only noticed in a wait, and a key that's already there is read without one.
-  _ = tasks.sleep(careful_look)
-  @listen(screen, careful_look)
-}
-
-// Puts the working frame on the screen for its time, or returns why there won't be another.
-fn Player.show(
-  edit self,
-  reel: Reel,
-  direction: Direction,
-  print: Print,
-  screen: Screen,
-  frame_time: Duration?,
-) -> Ending? {
-  proved require @sender.unsent <= most_unsent
-  claim if succeeds { @sender.unsent <= most_unsent and result != :finished }
-
-  if @pace is :stepping { @pace = :paused }
-  @draw(reel, direction, screen)
-
-  // This is the last frame whose caption can show a pause that puts the save off.
-  if print is :owed(_) and reel.frame_number() + 1 == reel.schedule.last_frame { @catch_up(screen) }
-
-  // Its time only starts once it's been written, however long that and its steps took.
-  if frame_time is not none { @sender.flush() }
-  @wait(reel, direction, screen, Clock.monotonic() + time_to_show(reel, frame_time))
-}
-
 fn time_to_show(reel: Reel, frame_time: Duration?) -> Duration {
   usual = frame_time else return 0s
   is_an_end = reel.frame_number() == 0 or reel.frame_number() == reel.schedule.last_frame
   if is_an_end { max(usual, rest_at_ends) } else { usual }
+}
+
+// Draws a frame that has just come up, which is as far as the key for one frame goes.
+fn Player.show(edit self, reel: Reel, direction: Direction, screen: Screen) {
+  proved require @sender.unsent <= most_unsent
+  claim if succeeds { @sender.unsent <= most_unsent }
+
+  if @pace is :stepping { @pace = :paused }
+  @draw(reel, direction, screen)
 }
 
 fn Player.draw(edit self, reel: Reel, direction: Direction, screen: Screen) {
@@ -325,12 +348,11 @@ fn Player.draw(edit self, reel: Reel, direction: Direction, screen: Screen) {
   @sender.send(picture, Update { clears, status: lines }, @backlog)
 }
 
-// Handles keys until it's time for the next frame, or returns why there won't be one. With no
-// `direction`, the working frame isn't the one on the screen.
+// Handles keys until it's time for the next frame, or returns why there won't be one.
 fn Player.wait(
   edit self,
   reel: Reel,
-  direction: Direction?,
+  direction: Direction,
   screen: Screen,
   until: MonotonicTime,
 ) -> Ending? {
@@ -356,23 +378,44 @@ fn Player.wait(
       continue
     }
 
-    match command {
-      :quit => return :quit
-      :interrupt => return :interrupted
-      :cut_off => return :cut_off
-      :step => {
-        @pace = :stepping
-        return none
-      }
-      :pause => {
-        @pace = if @pace is :paused { :playing } else { :paused }
-        if @pace is :playing { return none }
-        if direction is some(way) { @draw(reel, way, screen) }
-      }
-      :suspend => return :suspended
-      :redraw => @redraw(reel, direction, screen)
+    match @obey(command) {
+      :go_on => return none
+      :redraw => @draw(reel, direction, screen)
+      :end(early) => return early
     }
   }
+}
+
+fn Player.obey(edit self, command: Command) -> Reaction {
+  claim (result is :end(_)) == command.is_urgent and result != :end(:finished)
+
+  match command {
+    :quit => :end(:quit)
+    :interrupt => :end(:interrupted)
+    :cut_off => :end(:cut_off)
+    :suspend => :end(:suspended)
+    :step => {
+      @pace = :stepping
+      :go_on
+    }
+    :pause => {
+      @pace = if @pace is :paused { :playing } else { :paused }
+      if @pace is :playing { :go_on } else { :redraw }
+    }
+    :redraw => {
+      @window = none
+      :redraw
+    }
+  }
+}
+
+// Obeys the next command only if it's one that can't wait for a frame.
+fn Player.urgent_ending(edit self) -> Ending? {
+  claim (result is none) == (last Keyboard.next_urgent_command returned none)
+
+  command = try @keyboard.next_urgent_command()
+  :end(ending) = @obey(command) else never
+  ending
 }
 
 // Reads what's been typed, unless it did that only a moment ago.
@@ -384,12 +427,4 @@ fn Player.listen(edit self, screen: Screen, patience: Duration) {
   @keys_read_at = Clock.monotonic()
   @backlog = min(replace(edit @frames_since_keys, 0), most_unsent)
   @keyboard.listen(screen, @stops, patience)
-}
-
-fn Player.redraw(edit self, reel: Reel, direction: Direction?, screen: Screen) {
-  proved require @sender.unsent <= most_unsent
-  claim if succeeds { @sender.unsent <= most_unsent }
-
-  @window = none
-  if direction is some(way) { @draw(reel, way, screen) }
 }

@@ -77,6 +77,13 @@ pub fn Reel.last_shown(self) -> Int {
   if @schedule.due == @schedule.last_frame { @schedule.unseen - 1 } else { @schedule.due + 1 }
 }
 
+// Whether the next frame to be shown is the one at which it turns back, for the first time.
+pub fn Reel.is_last_frame_next(self) -> Bool {
+  claim result == (@shown() == @schedule.last_frame)
+
+  @schedule.unseen == @schedule.last_frame
+}
+
 // Which way the last frame was shown, if it's still the working one.
 pub fn Reel.still_showing(self) -> Direction? {
   claim (result is not none) == (@frame_number() == @last_shown())
