@@ -125,7 +125,7 @@ A listing that can't be written, as on a full disk, stops and exits with 101.
 | model.stet | What a step does, in exact arithmetic. Only the proofs use it |
 | stirrer.stet, flow.stet | One step, as a band for each core and a sweep down each band |
 | strip.stet, blend.stet | A sweep's strips of 32 columns, and their arithmetic in 16-bit vectors |
-| fingerprint.stet, report.stet | The listing's hash, and its lines |
+| listing.stet, fingerprint.stet, report.stet | The listing, its hash, and its lines and the report |
 | palette.stet, picture.stet, painter.stet, status.stet | What the screen shows, and the bytes for it |
 | printer.stet, png.stet | Checking and saving the print, and its file's format |
 | keys.stet, player.stet, sender.stet | The keys, the pace, and the thread that writes to the terminal |

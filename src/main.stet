@@ -9,8 +9,7 @@ import io
 import system
 import terminal
 import ./bath { Shape, Side, max_side }
-import ./binomial { known_minimum, slot_count }
-import ./grids { GridNumber }
+import ./listing
 import ./notation { Refusal }
 import ./palette { Palette }
 import ./pattern { Pattern }
@@ -18,7 +17,6 @@ import ./player
 import ./printer { Print }
 import ./recipe { Recipe }
 import ./reel { Reel }
-import ./report { Tally }
 import ./schedule { Steps }
 import ./session
 import ./signals { FatalSignals }
@@ -59,15 +57,11 @@ const usual_window = (80, 24)
 // them too, every step would wait for whichever band had been interrupted.
 const cores_for_terminal = 2
 
-// A listing asks whether its lines have been written after this many steps. Asking takes a write,
-// which would slow a small bath down if it came after every line.
-const steps_per_check = 100
-
 // No file is changed but by a print's save, which replaces it whole. `with_parent` is only how the
 // print's folder is looked for.
 claim never uses files except [files.read, file_details.with_parent, printer.save]
 claim never uses printer.save except [Print.make]
-claim never uses Print.make except [list_frames, player.Player.move_on_and_save]
+claim never uses Print.make except [listing.play, player.Player.move_on_and_save]
 claim never uses player.Player.move_on_and_save except [player.Player.show_frames]
 
 fn read_recipe(file: cli.FileOrDash) -> Recipe {
@@ -122,103 +116,18 @@ fn new_reel(options: Options, recipe: Recipe, seed: u64, window: (Int, Int)) -> 
   )
 }
 
-// How often the output has been checked, leaving out the extra check before a print.
-spec fn regular_checks() -> Int { Stdout.flush.calls.size - Print.make.calls.size }
-
-// Whether the checks of the output have kept up with the steps, and found nothing lost.
-spec fn is_output_sound(reel: Reel) -> Bool {
-  reel.schedule.steps_taken < steps_per_check * (regular_checks() + 1)
-    and every Stdout.flush returned outcome { outcome is :done }
-}
-
 fn list_frames(options: Options, recipe: Recipe) -> u8 {
-  spec steps = run_length(options, recipe)
-
-  // It only gives up if output was lost, and then it doesn't exit with 0.
-  claim (result != 101) == every Stdout.flush returned outcome { outcome is :done }
-
-  // There's a line for each frame each way, and then the report, which has the minimum.
-  claim if result != 101 { Console.print.calls.size == 2 * (steps + 1) + 1 }
-  claim before report.frame_lines(_, frames) {
-    every i in 0..frames.size { frames[i].comes_after(Console.print.calls.size + i, steps) }
+  // The listing's own claims are about the reel and the print that it's given. Nothing is added to
+  // its lines, and its exit code is passed on.
+  claim never uses Console.print except [listing.play]
+  claim listing.play.calls.size == 1 and last listing.play returned code and code == result
+  claim before listing.play(reel, print) {
+    reel.series.recipe == recipe
+      and reel.schedule.last_frame == run_length(options, recipe)
+      and (print is :owed(_)) == (options.print is not none)
   }
 
-  claim before Tally.summary(tally) {
-    tally.is_complete and tally.steps_taken == known_minimum(steps + 1, slot_count)
-  }
-
-  // A print is made once, of this run, when the reel has got to the last frame and before that's
-  // listed. It only exits with 0 if any print was saved.
-  claim Print.make.calls.size <= 1 and if options.print is none { printer.save never called }
-  claim before Print.make(_, contents) {
-    last printer.contents_for returned made and made == contents
-  }
-
-  claim before printer.contents_for(printed, grid) { printed.is_last_frame(grid) }
-  claim before printer.contents_for(printed) {
-    printed.series.recipe == recipe
-      and printed.schedule.last_frame == steps
-      and printed.shown() > steps
-  }
-
-  claim before Console.print(_) {
-    if options.print is not none and Console.print.calls.size >= steps { printer.save called }
-  }
-
-  claim if result != 101 {
-    result == if options.print is none or printer.save returned _ { 0 } else { 1 }
-  }
-
-  // It only works on while its lines are getting through, and never leaves the reel to go through
-  // a stretch on its own.
-  claim before Reel.next_frames(asked) { is_output_sound(asked) and asked.schedule.is_ready() }
-  claim before Reel.move_toward_next(asked) { is_output_sound(asked) }
-
-  var reel = new_reel(options, recipe, choose_seed(options), usual_window)
-  var next_check = steps_per_check, print = print_for(options)
-  loop {
-    invariant reel.schedule.last_frame == steps and Console.print.calls.size == reel.shown()
-    invariant next_check == steps_per_check * (regular_checks() + 1)
-    invariant every Stdout.flush returned outcome { outcome is :done }
-    invariant reel.series.recipe == recipe and (print is :unwanted) == (options.print is none)
-    invariant (print is :owed(_)) == (options.print is not none and reel.shown() <= steps)
-    invariant Print.make.calls.size == if print is :saved | :lost { 1 } else { 0 }
-    invariant (print is :saved | :lost) == (printer.save called)
-    invariant (print is :saved) == (printer.save returned _)
-
-    if reel.schedule.steps_taken >= next_check {
-      if Stdout.flush() is not :done { return report_lost_output() }
-      next_check += steps_per_check
-    } else if not reel.schedule.is_ready() {
-      reel.move_toward_next()
-    } else {
-      frames = reel.next_frames()
-      if frames.is_empty() { break }
-      if print is :owed(_) and reel.turn_among(frames) is some(grid) {
-        if not print_between_lines(edit print, reel, grid) { return report_lost_output() }
-      }
-
-      for line in report.frame_lines(reel, frames) { Console.print(line) }
-    }
-  }
-
-  Console.print(Tally.of(reel).summary())
-  print.exit_code()
-}
-
-// A signal in the middle of the save would leave its temporary file behind. So would a closed pipe,
-// if there were lines still to be written. Returns false if any of those were lost.
-fn print_between_lines(edit print: Print, reel: Reel, grid: GridNumber) -> Bool {
-  flushed = Stdout.flush()
-  signals.put_off(() => print.make(printer.contents_for(reel, grid)))
-  flushed is :done
-}
-
-// If output is lost after the last check, the runtime gives this message and this code itself.
-fn report_lost_output() -> u8 {
-  claim result == 101
-
-  io.report(101, "The program couldn't write its standard output.")
+  listing.play(new_reel(options, recipe, choose_seed(options), usual_window), print_for(options))
 }
 
 fn draw_frames(options: Options, recipe: Recipe, fatal: FatalSignals) -> u8 {
