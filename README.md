@@ -116,6 +116,7 @@ A listing that can't be written, as on a full disk, stops and exits with 101.
 ## How it works
 | In src/ | What it has |
 |-|-|
+| main.stet, exit_code.stet | The options, the choice of a listing or a drawing, and the exit codes |
 | binomial.stet | The minimum, and where the next snapshot goes |
 | schedule.stet | The moves: step, save, restore and show |
 | reel.stet, grids.stet | The making of those moves, and the eight slots and the working frame |

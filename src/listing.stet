@@ -1,6 +1,7 @@
 // Plays a reel as text, with a line for each frame and then the report.
 import io
 import ./binomial { known_minimum, slot_count }
+import ./exit_code
 import ./grids { GridNumber }
 import ./printer { Print }
 import ./reel { Reel }
@@ -28,10 +29,11 @@ pub fn play(take reel: Reel, take print: Print) -> u8 {
   proved require reel.shown() == 0 and print is :unwanted | :owed(_)
 
   // It only gives up if output was lost, and then it doesn't exit with 0.
-  claim (result != 101) == every Stdout.flush returned outcome { outcome is :done }
+  claim (result != exit_code.output_lost)
+    == every Stdout.flush returned outcome { outcome is :done }
 
   // There's a line for each frame each way, and then the report, which has the minimum.
-  claim if result != 101 { Console.print.calls.size == 2 * (steps + 1) + 1 }
+  claim if result != exit_code.output_lost { Console.print.calls.size == 2 * (steps + 1) + 1 }
   claim before report.frame_lines(_, frames) {
     every i in 0..frames.size { frames[i].comes_after(Console.print.calls.size + i, steps) }
   }
@@ -56,7 +58,7 @@ pub fn play(take reel: Reel, take print: Print) -> u8 {
     if is_wanted and Console.print.calls.size >= steps { printer.save called }
   }
 
-  claim if result != 101 {
+  claim if result != exit_code.output_lost {
     result == if not is_wanted or printer.save returned _ { 0 } else { 1 }
   }
 
@@ -106,7 +108,8 @@ fn print_between_lines(edit print: Print, reel: Reel, grid: GridNumber) -> Bool 
 
 // If output is lost after the last check, the runtime gives this message and this code itself.
 fn report_lost_output() -> u8 {
+  // The other claims go by the code's name, so this one gives the number that README.md does.
   claim result == 101
 
-  io.report(101, "The program couldn't write its standard output.")
+  io.report(exit_code.output_lost, "The program couldn't write its standard output.")
 }

@@ -9,8 +9,9 @@ import io
 import system
 import terminal
 import ./bath { Shape, Side, max_side }
+import ./exit_code
 import ./listing
-import ./notation { Refusal }
+import ./notation
 import ./palette { Palette }
 import ./pattern { Pattern }
 import ./player
@@ -64,24 +65,7 @@ claim never uses printer.save except [Print.make]
 claim never uses Print.make except [listing.play, player.Player.move_on_and_save]
 claim never uses player.Player.move_on_and_save except [player.Player.show_frames]
 
-fn read_recipe(file: cli.FileOrDash) -> Recipe {
-  text = io.reader_or_stdin(file.path()).read_all(notation.max_bytes) catch e {
-    reason = if e.reason is :too_large {
-      "the recipe is over {notation.max_bytes.with_commas()} bytes"
-    } else {
-      "{e.reason}"
-    }
-
-    fail Refusal { line: none, reason }
-  }
-
-  notation.parse(text)
-}
-
-fn refuse(name: Str, refusal: Refusal) -> u8 {
-  place = if refusal.line is some(number) { "{name}:{number}" } else { name }
-  io.report(2, system.unquoted_line("{place}: {refusal.reason}"))
-}
+fn refuse(message: Str) -> u8 { io.report(exit_code.refused, system.unquoted_line(message)) }
 
 fn choose_seed(options: Options) -> u64 { options.seed else u64(Random.below(fresh_seeds)) }
 
@@ -143,14 +127,14 @@ fn draw_frames(options: Options, recipe: Recipe, fatal: FatalSignals) -> u8 {
   (ending, tally, print) = session.play(reel, print_for(options), palette, frame_time, fatal)
   Console.print(tally.summary())
   if ending is :interrupted { signals.interrupt() }
-  if ending is :interrupted | :cut_off { 130 } else { print.exit_code() }
+  if ending is :interrupted | :cut_off { exit_code.interrupted } else { print.exit_code() }
 }
 
 fn main() -> u8 {
   // A recipe is read once, and nothing is shown unless it's accepted.
-  claim read_recipe.calls.size <= 1
-  claim before read_recipe(_) { list_frames never called and draw_frames never called }
-  claim if succeeds and read_recipe failed {
+  claim notation.read_recipe.calls.size <= 1
+  claim before notation.read_recipe(_) { list_frames never called and draw_frames never called }
+  claim if succeeds and notation.read_recipe failed {
     result == 2 and list_frames never called and draw_frames never called
   }
 
@@ -164,11 +148,11 @@ fn main() -> u8 {
 
   options = cli.read<Options>("marbling") catch e { return cli.report(e) }
   if options.print is some(file) and printer.objection_to(file) is some(reason) {
-    return refuse(file.text(), Refusal { line: none, reason })
+    return refuse("{file.text()}: {reason}")
   }
 
   recipe = if options.recipe is some(file) {
-    read_recipe(file) catch e { return refuse(file.text(), e) }
+    notation.read_recipe(file) catch e { return refuse(e.message(file.text())) }
   } else {
     Recipe.usual()
   }
@@ -176,6 +160,6 @@ fn main() -> u8 {
   if options.list or terminal.palette(:output) is :plain { return list_frames(options, recipe) }
 
   signals.until_fatal(fatal => draw_frames(options, recipe, fatal)) catch e {
-    io.report(1, "marbling: can't use the terminal: {e}")
+    io.report(exit_code.no_terminal, "marbling: can't use the terminal: {e}")
   }
 }

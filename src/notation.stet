@@ -1,14 +1,20 @@
-// Reads a recipe from its text, which has a line such as "comb down size 7 steps 80" for each
+// Reads a recipe from its file, which has a line such as "comb down size 7 steps 80" for each
 // stroke.
+import cli
+import io
 import ./bath { Ink }
 import ./recipe { Instruction, Length, MarkSize, Percent, Place, Recipe, Way }
 import ./strokes { Tool }
 
 // A stroke takes at least four bytes, so no recipe of this size has more steps than a run may.
-pub const max_bytes = 1_000_000
+const max_bytes = 1_000_000
 
 // Lines are counted from 1. There's none if the fault is the whole file's.
 pub data Refusal { line: Int?, reason: Text }
+
+pub fn Refusal.message(self, file_name: Str) -> Text {
+  if @line is some(number) { "{file_name}:{number}: {@reason}" } else { "{file_name}: {@reason}" }
+}
 
 type BadLine { reason: Text }
 
@@ -18,6 +24,20 @@ const most_quoted = 40
 const blanks = ascii_set(" \t")
 const other_line_ends = ["\x0b", "\x0c", "\u{85}", "\u{2028}", "\u{2029}"]
 const ink_names = ["paper", "dark", "cool", "warm", "bright"]
+
+pub fn read_recipe(file: cli.FileOrDash) -> Recipe {
+  text = io.reader_or_stdin(file.path()).read_all(max_bytes) catch e {
+    reason = if e.reason is :too_large {
+      "the recipe is over {max_bytes.with_commas()} bytes"
+    } else {
+      "{e.reason}"
+    }
+
+    fail Refusal { line: none, reason }
+  }
+
+  parse(text)
+}
 
 pub fn parse(text: [u8]) -> Recipe {
   require text.size <= max_bytes

@@ -7,6 +7,7 @@ import io
 import system
 import tasks
 import ./bath { Bath }
+import ./exit_code
 import ./grids { GridNumber }
 import ./palette
 import ./picture { Picture, lower_pen, upper_pen }
@@ -116,7 +117,7 @@ fn target_of(path: Path) -> Path {
 
 // For a run that has otherwise gone well.
 pub fn Print.exit_code(self) -> u8 {
-  if self is :lost { 1 } else { 0 }
+  if self is :lost { exit_code.print_lost } else { exit_code.success }
 }
 
 // What a full-color terminal would show of the whole bath. It's read as one band, so that nothing
