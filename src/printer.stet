@@ -13,10 +13,8 @@ import ./palette
 import ./picture { Picture, lower_pen, upper_pen }
 import ./png
 import ./reel { Reel }
+import ./signals { time_to_save }
 import ./stirrer { Bands }
-
-// A signal ends the program within five seconds, and the rest are for putting the terminal back.
-const time_after_signal = 3s
 
 // What has become of a run's print.
 pub type Print = unwanted | owed(cli.File) | saved | lost
@@ -79,14 +77,14 @@ fn save(file: cli.File, contents: [u8]) {
   claim if succeeds { replace_file returned _ and sync_name returned _ }
 
   replace_file(file, contents) catch io.Error { reason: :canceled, .. } {
-    return tasks.uncanceled(time_after_signal, () => {
+    return tasks.uncanceled(time_to_save, () => {
       replace_file(file, contents)
       sync_name(file)
     })
   }
 
   sync_name(file) catch cores.Interrupted(_) {
-    tasks.uncanceled(time_after_signal, () => sync_name(file))
+    tasks.uncanceled(time_to_save, () => sync_name(file))
   }
 }
 

@@ -7,10 +7,7 @@ import ./printer { Print }
 import ./reel { Reel }
 import ./report { Tally }
 import ./sender { Notice, Notices, Pictures, Receipt, Receipts, Shelf }
-import ./signals { FatalSignals }
-
-// How long the program has to put the terminal back after a signal such as SIGTERM.
-const time_to_stop = 5s
+import ./signals { FatalSignals, time_to_stop }
 
 // The player runs as a task, which can't edit what it captures. So what has to outlast a spell is
 // kept here, and moved out while it's in use.

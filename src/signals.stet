@@ -6,10 +6,22 @@ import sockets { SignalQueue }
 import tasks
 import unix { Process, SignalKind }
 
+// How long the program may run on after a fatal signal. For one that `until_fatal` catches, it's
+// Stet's runtime that sets the limit, and this has to match that.
+pub const time_to_stop = 5s
+
+// A save that's under way gets what's left, after enough to put the terminal back and report.
+const time_to_report = 2s
+pub const time_to_save = time_to_stop - time_to_report
+
+// These are all that `sockets.until_signal` accepts, so only they can cancel what `put_off` runs.
+// With :term among them, it also holds back a closed pipe's signal.
+const stop_requests: List<SignalKind> = [:term, :int, :hup, :quit, :xcpu]
+
 pub type FatalSignals { queue: read SignalQueue }
 
 // Runs `body`, and cancels it at a signal that would have ended the program. The program then ends
-// by that signal, when main returns or after five seconds.
+// by that signal, when main returns or after `time_to_stop`.
 pub fn until_fatal<R: Owned, E>(body: fn(FatalSignals) -> R fails E) -> R {
   sockets.receive_signals(fatal_kinds(), queue => {
     fatal = FatalSignals { queue }
@@ -19,10 +31,11 @@ pub fn until_fatal<R: Owned, E>(body: fn(FatalSignals) -> R fails E) -> R {
   })
 }
 
-// Runs `body`, and only then ends the program by any signal that came meanwhile. A request to stop
-// waits for five seconds at most, and isn't dropped if it comes just as the queue closes.
+// Runs `body`, and only then ends the program by any signal that came meanwhile. One of the
+// `stop_requests` cancels `body`, waits for `time_to_stop` at most, and isn't dropped if it comes
+// just as the queue closes. Any other waits for as long as `body` takes.
 pub fn put_off(body: fn()) {
-  (queued, request) = sockets.until_signal([:term, :int, :hup, :quit, :xcpu], 5s, () => {
+  (queued, request) = sockets.until_signal(stop_requests, time_to_stop, () => {
     sockets.receive_signals(fatal_kinds(), queue => {
       body()
       queue.next(wait: 0s)
