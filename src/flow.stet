@@ -10,7 +10,7 @@ import ./model {
   across_row, amount_at, carried, carried_row, is_ink, moved_across, moved_down, row_at, wrapped,
 }
 import ./strip {
-  Place, Recent, Seam, Width, agree, are_seams_of, find_seams, half, max_width, min_width,
+  Span, Recent, Seam, Width, agree, are_seams_of, find_seams, half, max_width, min_width,
   written_to,
 }
 
@@ -65,10 +65,10 @@ type Sweep {
   claim @strips.size == @peaks.size == @width.ceil_div(lanes) and @seams.size == ink_count
   claim @across_columns.size == @down_columns.size == @width and @rows.size == @rows_read
   claim every n in 0..@strips.size {
-    place = Place { number: n, width: @width }
-    is_ready(@strips[n].across, @peaks[n].across, place, @across_columns, @across)
-      and is_ready(@strips[n].down, @peaks[n].down, place, @down_columns, @down)
-      and place.remembers(@strips[n].recent, @rows)
+    span = Span { number: n, width: @width }
+    is_ready(@strips[n].across, @peaks[n].across, span, @across_columns, @across)
+      and is_ready(@strips[n].down, @peaks[n].down, span, @down_columns, @down)
+      and span.remembers(@strips[n].recent, @rows)
   }
 
 // What a band of whole rows was before the step, and the two rows on each side of it. It has no
@@ -188,8 +188,8 @@ simd fn Sweep.for_columns(across: [Fraction], down: [Fraction], take strips: Lis
 
   var peaks = List.filled(strips.size, Peaks { across: 0, down: 0 })
   for number, edit strip in strips {
-    strip.across.by_column = Place { number, width }.entries_in(across)
-    strip.down.by_column = Place { number, width }.entries_in(down)
+    strip.across.by_column = Span { number, width }.entries_in(across)
+    strip.down.by_column = Span { number, width }.entries_in(down)
     peaks[number] = Peaks { across: peak(strip.across.by_column), down: peak(strip.down.by_column) }
   }
 
@@ -310,22 +310,22 @@ simd fn Sweep.read_wide(edit self, row: [i16], across: Fraction) {
   find_seams(row, width, edit seams)
   for number in 1..strips.size {
     invariant every n in 0..strips.size {
-      place = Place { number: n, width }
-      is_ready(strips[n].across, peaks[n].across, place, columns, across)
-        and is_ready(strips[n].down, peaks[n].down, place, @down_columns, @down)
+      span = Span { number: n, width }
+      is_ready(strips[n].across, peaks[n].across, span, columns, across)
+        and is_ready(strips[n].down, peaks[n].down, span, @down_columns, @down)
         and if 0 < n < number {
-          place.remembers(strips[n].recent, rows)
+          span.remembers(strips[n].recent, rows)
         } else {
-          place.remembers(strips[n].recent, rows[..count])
+          span.remembers(strips[n].recent, rows[..count])
         }
     }
 
-    place = Place { number, width }
-    moved = place.move_across(row, strips[number].across, peaks[number].across, across, columns)
-    place.remember(edit strips[number].recent, moved, count, rows)
+    span = Span { number, width }
+    moved = span.move_across(row, strips[number].across, peaks[number].across, across, columns)
+    span.remember(edit strips[number].recent, moved, count, rows)
   }
 
-  seam = Place { number: 0, width }
+  seam = Span { number: 0, width }
   moved = seam.move_seam_across(seams, strips[0].across, peaks[0].across, across, row, columns)
   seam.remember(edit strips[0].recent, moved, count, rows)
   (@rows, @rows_read) = (rows, count + 1)
@@ -359,20 +359,20 @@ simd fn Sweep.advance_wide(
     // The strips to the left have written their columns and taken in the new row.
     invariant agree(out, goal, width, half, written_to(number, width))
     invariant every n in 0..strips.size {
-      place = Place { number: n, width }
-      is_ready(strips[n].across, peaks[n].across, place, columns, across)
-        and is_ready(strips[n].down, peaks[n].down, place, down_columns, down)
+      span = Span { number: n, width }
+      is_ready(strips[n].across, peaks[n].across, span, columns, across)
+        and is_ready(strips[n].down, peaks[n].down, span, down_columns, down)
         and if 0 < n < number {
-          place.remembers(strips[n].recent, rows)
+          span.remembers(strips[n].recent, rows)
         } else {
-          place.remembers(strips[n].recent, rows[..count])
+          span.remembers(strips[n].recent, rows[..count])
         }
     }
 
-    place = Place { number, width }
+    span = Span { number, width }
     edit strip = strips[number]
-    moved = place.move_across(row, strip.across, peaks[number].across, across, columns)
-    next = place.move_down(
+    moved = span.move_across(row, strip.across, peaks[number].across, across, columns)
+    next = span.move_down(
       strip.recent,
       moved,
       count,
@@ -382,11 +382,11 @@ simd fn Sweep.advance_wide(
       rows,
       down_columns,
     )
-    place.remember(edit strip.recent, moved, count, rows)
-    place.store(next, edit out, goal)
+    span.remember(edit strip.recent, moved, count, rows)
+    span.store(next, edit out, goal)
   }
 
-  seam = Place { number: 0, width }
+  seam = Span { number: 0, width }
   edit strip = strips[0]
   moved = seam.move_seam_across(seams, strip.across, peaks[0].across, across, row, columns)
   next =

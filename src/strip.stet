@@ -13,28 +13,28 @@ pub const min_width = 2 * lanes
 pub const max_width = max_side * cells_per_column
 pub type Width = Int where min_width <= it <= max_width
 
-// Where a strip is, in a bath of some width.
-pub data Place { number: Size, width: Width }
+// The columns that a strip covers, in a bath of some width.
+pub data Span { number: Size, width: Width }
 
 // Where a strip other than the seam begins.
-inline fn Place.left(self) -> Int { min(@number * lanes - half, @width - lanes - half) }
+inline fn Span.left(self) -> Int { min(@number * lanes - half, @width - lanes - half) }
 
 // The column that's in a lane.
-pub spec fn Place.column(self, k: Int) -> Int {
+pub spec fn Span.column(self, k: Int) -> Int {
   claim if 0 <= k < lanes { 0 <= result < @width }
 
   if @number > 0 { @left() + k } else if k < half { @width - half + k } else { k - half }
 }
 
 // Whether these are the strip's entries in a current.
-pub spec fn Place.has_entries(self, entries: Lanes, by_column: [Fraction]) -> Bool {
+pub spec fn Span.has_entries(self, entries: Lanes, by_column: [Fraction]) -> Bool {
   opaque
 
   by_column.size == @width and every k in 0..lanes { entries[k] == by_column[@column(k)] }
 }
 
 // Whether these are the strip's amounts in a row.
-pub spec fn Place.has_amounts(self, inks: Inks, row: [i16]) -> Bool {
+pub spec fn Span.has_amounts(self, inks: Inks, row: [i16]) -> Bool {
   opaque
 
   every ink in 0..ink_count {
@@ -42,7 +42,7 @@ pub spec fn Place.has_amounts(self, inks: Inks, row: [i16]) -> Bool {
   }
 }
 
-pub inline fn Place.entries_in(self, by_column: [Fraction]) -> Lanes {
+pub inline fn Span.entries_in(self, by_column: [Fraction]) -> Lanes {
   proved require by_column.size == @width
   claim never panics
   claim @has_entries(result, by_column) and every k in 0..lanes { result[k] > -32768 }
@@ -91,7 +91,7 @@ inline fn find_seam(row: [i16], start: Int, width: Width, edit seam: Seam) {
 }
 
 // Moves the amounts of a strip other than the seam across.
-pub inline fn Place.move_across(
+pub inline fn Span.move_across(
   self,
   row: [i16],
   stream: Stream,
@@ -125,7 +125,7 @@ pub inline fn Place.move_across(
 }
 
 // Does the same for the seam.
-pub inline fn Place.move_seam_across(
+pub inline fn Span.move_seam_across(
   self,
   seams: [Seam],
   stream: Stream,
@@ -189,7 +189,7 @@ inline fn load(amounts: [i16], at: Int) -> Lanes {
 // A strip's amounts in the last four rows, each at its number modulo four.
 pub type Recent = [Inks; 4]
 
-pub spec fn Place.remembers(self, recent: Recent, rows: [List<i16>]) -> Bool {
+pub spec fn Span.remembers(self, recent: Recent, rows: [List<i16>]) -> Bool {
   opaque
 
   every y in max(rows.size - 4, 0)..rows.size {
@@ -198,7 +198,7 @@ pub spec fn Place.remembers(self, recent: Recent, rows: [List<i16>]) -> Bool {
 }
 
 // Adds the amounts of the last of `rows`, which has `count` before it.
-pub inline fn Place.remember(
+pub inline fn Span.remember(
   self,
   edit recent: Recent,
   newest: Inks,
@@ -215,7 +215,7 @@ pub inline fn Place.remember(
 }
 
 // Gives the strip's amounts in the row that's two above the newest, once they've moved down.
-pub inline fn Place.move_down(
+pub inline fn Span.move_down(
   self,
   recent: Recent,
   newest: Inks,
@@ -284,7 +284,7 @@ spec fn agree_between(a: [i16], b: [i16], from: Int, to: Int) -> Bool {
 }
 
 // Writes the amounts of a strip other than the seam to their row.
-pub inline fn Place.store(self, inks: Inks, edit out: [i16], row: ProofOnly<List<i16>>) {
+pub inline fn Span.store(self, inks: Inks, edit out: [i16], row: ProofOnly<List<i16>>) {
   proved require @number > 0 and out.size == ink_count * @width and @has_amounts(inks, row)
   proved require agree(out, row, @width, half, written_to(@number, @width))
   claim never panics
@@ -299,7 +299,7 @@ pub inline fn Place.store(self, inks: Inks, edit out: [i16], row: ProofOnly<List
 }
 
 // Finishes the row with the seam's amounts.
-pub inline fn Place.store_seam(self, inks: Inks, edit out: [i16], row: ProofOnly<List<i16>>) {
+pub inline fn Span.store_seam(self, inks: Inks, edit out: [i16], row: ProofOnly<List<i16>>) {
   proved require @number == 0 and out.size == ink_count * @width == row.size
   proved require @has_amounts(inks, row) and agree(out, row, @width, half, @width - half)
   claim never panics

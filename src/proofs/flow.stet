@@ -8,11 +8,11 @@ const most_rows = bath.max_side * bath.cells_per_row + 4
 spec fn is_ready(
   stream: Stream,
   most: u16,
-  place: Place,
+  span: Span,
   by_column: [Fraction],
   factor: Fraction?,
 ) -> Bool {
-  place.has_entries(stream.by_column, by_column)
+  span.has_entries(stream.by_column, by_column)
     and is_within(stream.by_column, most)
     and if factor is some(entry) { stream.is_weighed(most, entry) } else { true }
 }

@@ -2,11 +2,11 @@
 part of strip
 
 // Whether these are the strip's amounts of one ink.
-spec fn Place.has_line(self, line: Lanes, row: [i16], ink: Int) -> Bool {
+spec fn Span.has_line(self, line: Lanes, row: [i16], ink: Int) -> Bool {
   every k in 0..lanes { line[k] == amount_at(row, ink * @width + @column(k)) }
 }
 
-spec fn Place.has_lines(self, near: Near, rows: [List<i16>], ink: Int) -> Bool {
+spec fn Span.has_lines(self, near: Near, rows: [List<i16>], ink: Int) -> Bool {
   rows.size == 5 and every i in 0..5 { @has_line(near[i], rows[i], ink) }
 }
 
@@ -17,7 +17,7 @@ spec fn only_mends(before: [i16], after: [i16], right: [i16]) -> Bool {
 }
 
 proof fn line_moves_across(
-  place: Place,
+  span: Span,
   row: [i16],
   stream: Stream,
   factor: Int,
@@ -26,40 +26,39 @@ proof fn line_moves_across(
   near: Near,
   line: Lanes,
 ) {
-  require 0 <= ink < ink_count and place.has_entries(stream.by_column, by_column)
+  require 0 <= ink < ink_count and span.has_entries(stream.by_column, by_column)
   require stream.is_blend(line, factor, near)
   require every i in 0..5 {
     every k in 0..lanes {
-      near[i][k]
-        == amount_at(row, ink * place.width + wrapped(place.column(k) + i - 2, place.width))
+      near[i][k] == amount_at(row, ink * span.width + wrapped(span.column(k) + i - 2, span.width))
     }
   }
 
-  claim place.has_line(line, moved_across(row, by_column, factor), ink)
+  claim span.has_line(line, moved_across(row, by_column, factor), ink)
 
   prove every k in 0..lanes {
-    line[k] == amount_at(moved_across(row, by_column, factor), ink * place.width + place.column(k))
+    line[k] == amount_at(moved_across(row, by_column, factor), ink * span.width + span.column(k))
   } by {
-    model.cell_moves_across(row, by_column, factor, ink, place.column(k))
+    model.cell_moves_across(row, by_column, factor, ink, span.column(k))
   }
 }
 
 proof fn recent_lines_are_near(
-  place: Place,
+  span: Span,
   recent: Recent,
   newest: Inks,
   count: Size,
   rows: [List<i16>],
   ink: Ink,
 ) {
-  require count >= 4 and rows.size == count + 1 and place.remembers(recent, rows[..count])
-  require is_ink(rows[count]) and place.has_amounts(newest, rows[count])
-  claim place.has_lines(near_rows(recent, newest, count, ink), rows[count - 4..], ink)
+  require count >= 4 and rows.size == count + 1 and span.remembers(recent, rows[..count])
+  require is_ink(rows[count]) and span.has_amounts(newest, rows[count])
+  claim span.has_lines(near_rows(recent, newest, count, ink), rows[count - 4..], ink)
   claim are_ink(near_rows(recent, newest, count, ink))
 }
 
 proof fn line_moves_down(
-  place: Place,
+  span: Span,
   rows: [List<i16>],
   stream: Stream,
   factor: Int,
@@ -68,7 +67,7 @@ proof fn line_moves_down(
   near: Near,
   line: Lanes,
 ) {
-  require 0 <= ink < ink_count and place.has_entries(stream.by_column, by_column)
-  require stream.is_blend(line, factor, near) and place.has_lines(near, rows, ink)
-  claim place.has_line(line, moved_down(rows, by_column, factor), ink)
+  require 0 <= ink < ink_count and span.has_entries(stream.by_column, by_column)
+  require stream.is_blend(line, factor, near) and span.has_lines(near, rows, ink)
+  claim span.has_line(line, moved_down(rows, by_column, factor), ink)
 }
