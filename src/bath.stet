@@ -36,27 +36,8 @@ pub spec fn Bath.is_sound(self) -> Bool {
 // A bath with no ink at all, not even paper.
 pub fn Bath.empty(shape: Shape) -> Bath { Bath { shape, amounts: List.filled(shape.size(), 0) } }
 
-// A bath of ink 0, which is the color of the paper.
-pub fn Bath.clear(shape: Shape) -> Bath {
-  width = shape.width()
-  amounts = List.filled_by(shape.height() * ink_count * width, at => {
-    if at / width % ink_count == 0 { i16(full) } else { 0 }
-  })
-
-  Bath { shape, amounts }
-}
-
 // Where one ink's amounts for a row begin.
 pub fn Shape.start_of(self, y: Int, ink: Ink) -> Int { (y * ink_count + ink) * @width() }
-
-// Replaces whatever is in a cell with one pure ink.
-pub fn Bath.set_ink(edit self, x: Int, y: Int, pure: Ink) {
-  require 0 <= x < @shape.width() and 0 <= y < @shape.height()
-
-  for ink in 0..ink_count {
-    @amounts[@shape.start_of(y, ink) + x] = if ink == pure { full } else { 0 }
-  }
-}
 
 // Finds the ink that each of a row's first cells has most of. A tie goes to the first ink.
 pub simd fn Bath.find_strongest_inks(self, y: Int, edit strongest: [u8]) {

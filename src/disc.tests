@@ -1,5 +1,5 @@
 import ./bath { Bath }
-import ./helpers { plain_lay }
+import ./helpers { paper_bath, plain_lay }
 
 type Few = Int where 1 <= it <= 5
 
@@ -12,7 +12,7 @@ test "a disc of any size is the plain version's" (
 ) {
   shape = Shape { columns, rows }
   disc = Disc { x: Int(x) % shape.width(), y: Int(y) % shape.height(), radius_squared, ink: 2 }
-  var grid = Bath.clear(shape), expected = Bath.clear(shape)
+  var grid = paper_bath(shape), expected = paper_bath(shape)
   plain_lay(disc, edit expected)
   disc.lay(edit grid.amounts, 0, shape, proof_only(grid.amounts))
   expect grid == expected

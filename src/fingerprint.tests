@@ -1,6 +1,6 @@
 import random
 import ./bath { Shape, full }
-import ./helpers { plain_fingerprint }
+import ./helpers { bath_of, paper_bath, plain_fingerprint }
 import ./pattern { Pattern }
 
 type FewColumns = Int where 1 <= it <= 40
@@ -15,7 +15,7 @@ test "it's the library's XXH64, however the baths are cut" (
   seed: u64,
 ) {
   shape = Shape { columns, rows }
-  var rng = random.new(seed), grids = List.filled(rng.between(1, 3), Bath.clear(shape))
+  var rng = random.new(seed), grids = List.filled(rng.between(1, 3), paper_bath(shape))
   for edit grid in grids {
     for edit amount in grid.amounts { amount = i16(rng.between(0, full)) }
   }
@@ -26,7 +26,7 @@ test "it's the library's XXH64, however the baths are cut" (
 }
 
 test "the fingerprint notices the lowest bit of any amount" (position: u16) {
-  original = Pattern.sprinkled(Shape { columns: 12, rows: 4 }, 1).bath()
+  original = bath_of(Pattern.sprinkled(Shape { columns: 12, rows: 4 }, 1))
   var changed = copy original
   changed.amounts[Int(position) % changed.amounts.size] ^= 1
   expect of(changed) != of(original)

@@ -1,7 +1,7 @@
 import random
 import ./bath { Shape, full }
 import ./blend { blur, sixth, slow_speed, twenty_fourth }
-import ./helpers { carry, strongest_ink }
+import ./helpers { carry, paper_bath, set_ink, strongest_ink }
 
 // The plain version works a cell at a time, from one whole grid into another, in Ints that can't
 // wrap.
@@ -72,7 +72,7 @@ type FewRows = Int where 1 <= it <= 3
 
 test "it gives the plain version's bits" (columns: FewColumns, rows: FewRows, seed: u64) {
   shape = Shape { columns, rows }
-  var rng = random.new(seed), grid = Bath.clear(shape)
+  var rng = random.new(seed), grid = paper_bath(shape)
   for edit amount in grid.amounts { amount = harsh(edit rng, 0, full) }
   flow = Flow { across: harsh_current(edit rng, shape), down: harsh_current(edit rng, shape) }
 
@@ -96,7 +96,7 @@ fn gentle_current(edit rng: random.Rng, shape: Shape) -> Current {
 
 test "so do wide baths, in fast and slow water" (columns: ManyColumns, seed: u64) {
   shape = Shape { columns, rows: 1 }
-  var rng = random.new(seed), grid = Bath.clear(shape)
+  var rng = random.new(seed), grid = paper_bath(shape)
   for edit amount in grid.amounts { amount = harsh(edit rng, 0, full) }
   (harsh_one, gentle_one) = (harsh_current(edit rng, shape), gentle_current(edit rng, shape))
   flow = if rng.chance(0.5) {
@@ -129,8 +129,8 @@ test "the weights fit in 16 bits at every speed" {
 
 test "a current carries a spot of ink downstream, and over the edges" {
   shape = Shape { columns: 4, rows: 2 }
-  var grid = Bath.clear(shape)
-  grid.set_ink(6, 1, 2)
+  var grid = paper_bath(shape)
+  set_ink(edit grid, 6, 1, 2)
   flow = Flow { across: steady(shape, 32767), down: steady(shape, -32767) }
   for _ in 0..3 { carry(edit grid, flow) }
   expect strongest_ink(grid, 1, 6) == 2 and strongest_ink(grid, 6, 1) == 0
@@ -139,13 +139,13 @@ test "a current carries a spot of ink downstream, and over the edges" {
 test "ink bleeds in still water, and a step loses information" {
   shape = Shape { columns: 4, rows: 2 }
   still = Flow { across: steady(shape, 0), down: steady(shape, 0) }
-  var spot = Bath.clear(shape)
-  spot.set_ink(3, 3, 1)
+  var spot = paper_bath(shape)
+  set_ink(edit spot, 3, 3, 1)
   carry(edit spot, still)
   expect ink_at(spot, 4, 3, 1) > 0 and ink_at(spot, 3, 3, 1) < full
 
   // These two differ, and yet have the same next frame, so no arithmetic could undo the step.
-  var first = Bath.clear(shape), second = Bath.clear(shape)
+  var first = paper_bath(shape), second = paper_bath(shape)
   start = shape.start_of(3, 1)
   first.amounts[start..start + 3].copy_from([0, 129, 0])
   second.amounts[start..start + 3].copy_from([1, 127, 1])

@@ -1,13 +1,39 @@
 import xxh
 import extra/tui
-import ./bath { Bath, Ink, ink_count }
+import ./bath { Bath, Ink, Shape, full, ink_count }
 import ./disc { Disc }
 import ./flow { Flow, Scratch, Source }
+import ./pattern { Pattern }
 import ./recipe { Recipe }
 import ./strokes { Series }
 
 // The strokes of a run that's given no recipe.
 pub fn seeded(seed: u64) -> Series { Series { seed, recipe: Recipe.usual() } }
+
+// A bath of ink 0, which is the color of the paper.
+pub fn paper_bath(shape: Shape) -> Bath {
+  width = shape.width()
+  amounts = List.filled_by(shape.height() * ink_count * width, at => {
+    if at / width % ink_count == 0 { i16(full) } else { 0 }
+  })
+
+  Bath { shape, amounts }
+}
+
+pub fn bath_of(pattern: Pattern) -> Bath {
+  var poured = Bath.empty(pattern.shape)
+  pattern.pour(edit poured)
+  poured
+}
+
+// Replaces whatever is in a cell with one pure ink.
+pub fn set_ink(edit grid: Bath, x: Int, y: Int, pure: Ink) {
+  require 0 <= x < grid.shape.width() and 0 <= y < grid.shape.height()
+
+  for ink in 0..ink_count {
+    grid.amounts[grid.shape.start_of(y, ink) + x] = if ink == pure { full } else { 0 }
+  }
+}
 
 // Moves a whole bath as one band, with nothing left from an earlier step.
 pub fn carry(edit grid: Bath, currents: Flow) {
@@ -32,7 +58,7 @@ pub fn plain_lay(disc: Disc, edit grid: Bath) {
   for dy in -reach..=reach {
     for dx in -reach..=reach {
       if dx * dx + dy * dy > disc.radius_squared { continue }
-      grid.set_ink((disc.x + dx).floor_mod(width), (disc.y + dy).floor_mod(height), disc.ink)
+      set_ink(edit grid, (disc.x + dx).floor_mod(width), (disc.y + dy).floor_mod(height), disc.ink)
     }
   }
 }
@@ -57,7 +83,7 @@ pub fn strongest_ink(grid: Bath, x: Int, y: Int) -> Ink {
   strongest
 }
 
-// The plain version of `fingerprint.of`.
+// The plain version of `fingerprint.of_each`, for one bath.
 pub fn plain_fingerprint(grid: Bath) -> u64 {
   var bytes = List<u8>()
   for amount in grid.amounts { bytes.put_le16(u16(amount)) }

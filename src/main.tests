@@ -9,7 +9,9 @@ import server/scenarios {
   write_file,
 }
 import ./bath { Bath }
-import ./helpers { looks, plain_fingerprint, png_pixels, screen_pixels, strongest_ink }
+import ./helpers {
+  bath_of, looks, paper_bath, plain_fingerprint, png_pixels, screen_pixels, strongest_ink,
+}
 
 const tiny = "--columns 4 --rows 1"
 
@@ -40,7 +42,7 @@ test "it lists the frames both ways, and reports the steps" with scenarios {
 
 test "a run of no steps shows the starting picture once each way" with scenarios {
   with_tool(() => {
-    start = plain_fingerprint(Pattern.sprinkled(Shape { columns: 4, rows: 1 }, 5).bath()).hex(16)
+    start = plain_fingerprint(bath_of(Pattern.sprinkled(Shape { columns: 4, rows: 1 }, 5))).hex(16)
     expect run_command("-s 5 -n 0 {tiny}").stdout.lines() == [
       "forwards 0 {start} slots 0",
       "backwards 0 {start} slots 0",
@@ -208,7 +210,7 @@ fn drop_travel(dropper: Str, stroke: Str, seed: u64) -> (Int, Int) {
     (120, 40),
   )
   _ = reel.next()
-  expect reel.working() == Bath.clear(Shape { columns: 120, rows: 38 })
+  expect reel.working() == paper_bath(Shape { columns: 120, rows: 38 })
 
   for _ in 0..10 { _ = reel.next() }
   before = dark_middle(reel.working())

@@ -2,7 +2,7 @@ import colors { ColorSupport }
 import random
 import extra/tui
 import ./bath { Bath, Shape }
-import ./helpers { looks, strongest_ink }
+import ./helpers { bath_of, looks, paper_bath, set_ink, strongest_ink }
 import ./pattern { Pattern }
 import ./stirrer { Bands }
 
@@ -44,7 +44,7 @@ fn plain_pixel(grid: Bath, x: Int, y: Int) -> tui.Color {
 }
 
 test "each pixel on the terminal is the average of its cells' strongest inks" {
-  grid = Pattern.sprinkled(small, u64(each(0..4))).bath()
+  grid = bath_of(Pattern.sprinkled(small, u64(each(0..4))))
   for row, runs in screen_of(grid, :true_color, 16, 4).runs() {
     var column = 0
     for run in runs {
@@ -62,20 +62,20 @@ test "each pixel on the terminal is the average of its cells' strongest inks" {
 }
 
 test "without color each ink is a character, and a small window crops the bath" {
-  var grid = Bath.clear(small)
-  for ink in 0..5 { grid.set_ink(2 * ink, 1, ink) }
-  grid.set_ink(2, 5, 1)
+  var grid = paper_bath(small)
+  for ink in 0..5 { set_ink(edit grid, 2 * ink, 1, ink) }
+  set_ink(edit grid, 2, 5, 1)
   expect screen_of(grid, :no_color, 16, 4).text().trim_end() == " @+#.\n @"
   expect screen_of(grid, :no_color, 3, 1).text().trim_end() == " @+"
 }
 
 test "a flat row sends its color once, and then only what changes" {
-  var painter = new_painter(:ansi16, 4, 1), grid = Bath.clear(small)
+  var painter = new_painter(:ansi16, 4, 1), grid = paper_bath(small)
   expect painted(edit painter, grid) == "\x1b[1;1H\x1b[47m    \x1b[m"
   expect painted(edit painter, grid) == "\x1b[m"
 
   for x in [2, 3, 6, 7] {
-    for y in [2, 3] { grid.set_ink(x, y, 3) }
+    for y in [2, 3] { set_ink(edit grid, x, y, 3) }
   }
 
   expect painted(edit painter, grid) == "\x1b[1;2H\x1b[47;31m▄\x1b[1C▄\x1b[m"
@@ -85,7 +85,7 @@ test "a frame looks the same whatever was on the screen before it" {
   support = each(ColorSupport.true_color, :ansi256, :ansi16, :no_color)
   var painter = new_painter(support, 16, 4)
   var pane = new_pane()
-  var grid = Pattern.sprinkled(small, 3).bath()
+  var grid = bath_of(Pattern.sprinkled(small, 3))
   for step in 30..50 {
     helpers.stir(edit grid, helpers.seeded(3), step)
     _ = pane.push(painted(edit painter, grid))
@@ -146,13 +146,18 @@ type ManyColumns = Int where 1 <= it <= 140
 
 test "it writes the plain version's bytes" (columns: ManyColumns, seed: u64) {
   var rng = random.new(seed), before: Bath? = none
-  var grid = Bath.clear(Shape { columns: columns + rng.below(2), rows: rng.between(1, 4) })
+  var grid = paper_bath(Shape { columns: columns + rng.below(2), rows: rng.between(1, 4) })
   rows = rng.between(1, grid.shape.rows)
   support = [ColorSupport.true_color, :ansi256, :ansi16, :no_color][rng.below(4)]
   var easel = new_painter(support, columns, rows)
   for changes in [grid.amounts.size / 5, 100, 3] {
     for _ in 0..changes {
-      grid.set_ink(rng.below(grid.shape.width()), rng.below(grid.shape.height()), rng.below(5))
+      set_ink(
+        edit grid,
+        rng.below(grid.shape.width()),
+        rng.below(grid.shape.height()),
+        rng.below(5),
+      )
     }
 
     expect painted(edit easel, grid) == plain_painted(grid, before, easel.palette, columns, rows)

@@ -132,9 +132,3 @@ proof fn line_is_poured(pattern: Pattern, y: Int, ink: Int) {
     pattern.poured().amounts[start + x] == pure(pattern.inks[y * width + x], ink)
   }
 }
-
-pub fn Pattern.bath(self) -> Bath {
-  var poured = Bath.empty(@shape)
-  @pour(edit poured)
-  poured
-}

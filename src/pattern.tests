@@ -1,3 +1,5 @@
+import ./helpers { bath_of, paper_bath, set_ink }
+
 // The plain version follows one point, and stops as soon as it's inside a drop.
 fn ink_under(drops: [Drop], cell_x: F64, cell_y: F64) -> Ink {
   var x = cell_x, y = cell_y
@@ -14,9 +16,9 @@ fn ink_under(drops: [Drop], cell_x: F64, cell_y: F64) -> Ink {
 
 fn plain_sprinkled(shape: Shape, seed: u64) -> Bath {
   drops = sprinkle(shape, seed)
-  var grid = Bath.clear(shape)
+  var grid = paper_bath(shape)
   for y in 0..shape.height() {
-    for x in 0..shape.width() { grid.set_ink(x, y, ink_under(drops, F64(x), F64(y))) }
+    for x in 0..shape.width() { set_ink(edit grid, x, y, ink_under(drops, F64(x), F64(y))) }
   }
 
   grid
@@ -27,7 +29,7 @@ type FewRows = Int where 1 <= it <= 4
 
 test "it pours the plain version's picture" (columns: FewColumns, rows: FewRows, seed: u64) {
   shape = Shape { columns, rows }
-  var grid = Pattern.sprinkled(shape, seed ^ 1).bath()
+  var grid = bath_of(Pattern.sprinkled(shape, seed ^ 1))
   Pattern.sprinkled(shape, seed).pour(edit grid)
   expect grid == plain_sprinkled(shape, seed)
 }
@@ -47,7 +49,7 @@ test "a later drop pushes an earlier one out into a ring of the same area" {
 
 test "a bare one is all paper" (columns: FewColumns, rows: FewRows) {
   shape = Shape { columns, rows }
-  expect Pattern.bare(shape).bath() == Bath.clear(shape)
+  expect bath_of(Pattern.bare(shape)) == paper_bath(shape)
 }
 
 test "the seed decides the starting picture" {

@@ -1,6 +1,6 @@
 import extra/tui
 import ./bath { Shape }
-import ./helpers { png_pixels, screen_pixels, seeded }
+import ./helpers { bath_of, paper_bath, png_pixels, screen_pixels, seeded, set_ink }
 import ./painter { Painter }
 import ./palette { Palette }
 import ./pattern { Pattern }
@@ -24,7 +24,7 @@ test "a print has just the pixels that a full-color terminal shows" (
   rows: Few,
 ) {
   set_time_limit(120s)
-  var grid = Pattern.sprinkled(Shape { columns, rows }, seed).bath()
+  var grid = bath_of(Pattern.sprinkled(Shape { columns, rows }, seed))
   for step in 0..2 { helpers.stir(edit grid, seeded(seed), step) }
   pixels = png_pixels(png_of(grid, seed))
   expect pixels.size == 2 * rows and pixels.all(row => row.size == columns)
@@ -32,8 +32,11 @@ test "a print has just the pixels that a full-color terminal shows" (
 }
 
 test "the top left of the bath is the top left of the print" {
-  var grid = Bath.clear(Shape { columns: 2, rows: 1 })
-  for (x, y) in [(0, 0), (1, 0), (0, 1), (1, 1), (2, 2), (3, 2), (2, 3)] { grid.set_ink(x, y, 1) }
+  var grid = paper_bath(Shape { columns: 2, rows: 1 })
+  for (x, y) in [(0, 0), (1, 0), (0, 1), (1, 1), (2, 2), (3, 2), (2, 3)] {
+    set_ink(edit grid, x, y, 1)
+  }
+
   paper = tui.Color.rgb(245, 237, 214)
   expect png_pixels(png_of(grid, 0)) == [[:rgb(24, 44, 88), paper], [paper, :rgb(79, 92, 119)]]
 }

@@ -1,4 +1,4 @@
-import ./helpers { seeded, stir }
+import ./helpers { bath_of, seeded, stir }
 import ./recipe { Instruction, Recipe }
 
 const tiny = Bands { shape: Shape { columns: 3, rows: 1 }, rows: 1 }
@@ -19,7 +19,7 @@ fn film(start: Bath, series: Series, steps: Steps) -> List<Bath> {
 
 fn expect_the_film_both_ways(bands: Bands, series: Series, steps: Steps) {
   start = Pattern.sprinkled(bands.shape, series.seed)
-  frames = film(start.bath(), series, steps)
+  frames = film(bath_of(start), series, steps)
   var reel = Reel.new(start, series, steps, bands)
   for number, expected in frames {
     expect reel.next() == :forwards and reel.frame_number() == number
@@ -82,7 +82,7 @@ test "what comes after some strokes doesn't change their frames" (
   added: FewInstructions,
   seed: u64,
 ) {
-  start = Pattern.sprinkled(tiny.shape, seed).bath()
+  start = bath_of(Pattern.sprinkled(tiny.shape, seed))
   (shorter, longer) = (Recipe.new(brief(kept)), Recipe.new(brief(kept) + added))
   expect film(start, Series { seed, recipe: shorter }, shorter.length())
     == film(start, Series { seed, recipe: longer }, shorter.length())

@@ -1,11 +1,11 @@
-import ./helpers { seeded, stir }
+import ./helpers { bath_of, seeded, stir }
 import ./pattern { Pattern }
 
 type FewColumns = Int where 1 <= it <= 36
 type FewRows = Int where 1 <= it <= 5
 
 fn expect_plain_steps(bands: Bands, seed: u64, first: Int, count: Int) {
-  var expected = Pattern.sprinkled(bands.shape, seed).bath(), grid = copy expected
+  var expected = bath_of(Pattern.sprinkled(bands.shape, seed)), grid = copy expected
   var stirrer = Stirrer.new(bands)
   stirrer.take_up(grid)
   for step in first..first + count {

@@ -1,5 +1,5 @@
 import ./bath { Bath }
-import ./helpers { seeded, stir, strongest_ink }
+import ./helpers { bath_of, paper_bath, seeded, stir, strongest_ink }
 import ./pattern { Pattern }
 import ./recipe { Instruction, MarkSize, Place, usual_length }
 
@@ -18,7 +18,7 @@ test "any step can be taken on any bath" (
   seed: u64,
   step: u32,
 ) {
-  var grid = Bath.clear(Shape { columns, rows })
+  var grid = paper_bath(Shape { columns, rows })
   stir(edit grid, seeded(seed), step)
   expect grid.amounts.all(amount => 0 <= amount <= bath.full)
 }
@@ -52,7 +52,7 @@ fn strongest_inks(grid: Bath) -> List<Ink> {
 
 test "every tool visibly moves the ink" {
   first = each(0..Tool.all.size) * usual_length
-  var grid = Pattern.sprinkled(small, 1).bath()
+  var grid = bath_of(Pattern.sprinkled(small, 1))
   before = strongest_inks(grid)
   for step in first..first + 10 { stir(edit grid, seeded(1), step) }
   after = strongest_inks(grid)
