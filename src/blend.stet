@@ -174,6 +174,9 @@ pub inline fn Stream.blend(self, most: u16, factor: Fraction, near: fn(Ink) -> N
 // It adds up differences from the middle one, so flat color stays exactly flat. Amounts have 14
 // bits, which leaves room for the quartic to overshoot at a sharp edge without wrapping, and the
 // overshoot is then cut off.
+//
+// The weights already have all that the arithmetic needs. Here and in `blend_slow`, `_most` and
+// `_factor` are only for the claims, which have to say what row the stream was weighed for.
 inline fn Stream.blend_fast(self, _most: u16, _factor: Fraction, near: Near) -> Lanes {
   proved require @is_weighed(_most, _factor) and not is_slow(_most, _factor) and are_ink(near)
   claim @is_blend(result, _factor, near)

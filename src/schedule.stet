@@ -10,8 +10,8 @@ pub type Direction = forwards | backwards
 
 pub type Move =
   | step             // take the working frame one step on
-  | save(Size)       // copy the working frame to this slot
-  | restore(Size)    // copy this slot to the working frame
+  | save(Size)       // make the working frame this slot's snapshot
+  | restore(Size)    // make this slot's snapshot the working frame
   | show(Direction)  // show the working frame
 
 pub type Schedule {

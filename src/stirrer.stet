@@ -144,6 +144,8 @@ fn Stirrer.stir_bands(
   swap(edit @edges, edit @next_edges)
 }
 
+// Only the proof reads `_start`, which is where the band begins. As in `stir_bands`, the prover
+// needs it in the terms that the bath was cut in, and gives up if it's written `@start(number)`.
 fn Bands.stir_band(
   self,
   number: Int,
