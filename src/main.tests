@@ -14,6 +14,7 @@ import ./helpers {
 }
 
 const tiny = "--columns 4 --rows 1"
+const small_run = "-s 5 --columns 12 --rows 2"
 
 fn with_tool(scene: fn()) { scenarios.run(main, autostart: false, scene) }
 
@@ -71,16 +72,9 @@ test "a number that's out of range is refused" with scenarios {
   })
 }
 
-test "--help says that --fps is a limit" with scenarios {
-  with_tool(() => {
-    expect run_command("--help").stdout.contains("the limit on frames per second")
-  })
-}
-
-test "--help mentions recipes" with scenarios {
-  with_tool(() => {
-    expect run_command("--help").stdout.contains("--recipe FILE")
-  })
+test "--help mentions recipes and prints, and says that --fps is a limit" with scenarios {
+  phrase = each("--recipe FILE", "--print FILE", "the limit on frames per second")
+  with_tool(() => { expect run_command("--help").stdout.contains(phrase) })
 }
 
 // Each has the arguments, the recipe, and the start of the SHA-256 of the owner's listing.
@@ -109,9 +103,7 @@ test "a recipe gives the listing that the owner expects" with scenarios {
   with_tool(() => {
     is_piped = arguments.ends_with("-")
     if not is_piped { write_file("r.txt", text) }
-    result = run_command(arguments, input: if is_piped { text } else { "" })
-    expect result.exit_code == 0 and result.stderr == ""
-    expect codec.hex(sha256.sha256(result.stdout)).first_bytes(16) == digest
+    expect_listing(run_command(arguments, input: if is_piped { text } else { "" }), digest)
   })
 }
 
@@ -242,7 +234,7 @@ const frame_start = "\x1b[?2026h"
 const leave_full_screen = "\x1b[?1049l"
 
 fn start_on_terminal(arguments: Str) -> HostProcess {
-  start_command("-s 5 --columns 12 --rows 2 {arguments}", has_terminal: true)
+  start_command("{small_run} {arguments}", has_terminal: true)
 }
 
 fn screen_lines(process: HostProcess) -> List<Text> {
@@ -252,6 +244,21 @@ fn screen_lines(process: HostProcess) -> List<Text> {
 }
 
 fn caption(process: HostProcess) -> Text { screen_lines(process).last() else "" }
+
+// The ways to stop a drawing.
+table Stop | exit_code: Int {
+  q        | 0
+  ctrl_c   | 130
+  sigterm  | 143
+}
+
+fn Stop.send_to(self, process: HostProcess) {
+  match self {
+    :q => process.type_text("q")
+    :ctrl_c => process.type_text("\x03")
+    :sigterm => process.signal(:term)
+  }
+}
 
 fn pass(time: Duration) { _ = tasks.sleep(time) }
 
@@ -309,11 +316,11 @@ test "space pauses, a period goes a frame at a time, and space plays on" with sc
 
 test "stopping early puts the terminal back, and doesn't claim the minimum" with scenarios {
   with_tool(() => {
-    for (keys, exit_code) in [("q", 0), ("\x03", 130), ("", 143)] {
+    for stop in Stop.all {
       process = start_on_terminal("--fps 10")
       pass(950ms)
-      if keys == "" { process.signal(:term) } else { process.type_text(keys) }
-      expect process.wait_for_exit(1s) == exit_code
+      stop.send_to(process)
+      expect process.wait_for_exit(1s) == stop.exit_code
       expect process.terminal_output().contains(leave_full_screen)
       expect screen_lines(process)
         == ["Seed 5, 12 by 2: stopped at frame 3.", "Forward steps so far: 3."]
@@ -343,7 +350,7 @@ test "however and wherever it's stopped, it claims the minimum just if it got ba
   )
 
   frames_before = each(0..=2 * steps + 1)
-  (keys, exit_code) = each(("q", 0), ("\x03", 130), ("", 143))
+  stop = each(Stop.all)
   is_paused = each(false, true)
   with_tool(() => {
     process = start_on_terminal("-n {steps} --fps 1")
@@ -358,8 +365,8 @@ test "however and wherever it's stopped, it claims the minimum just if it got ba
       "stopped at frame {frame}.\nForward steps so far: {min(frames_before, steps)}."
     }
 
-    if keys == "" { process.signal(:term) } else { process.type_text(keys) }
-    expect process.wait_for_exit(12ms) == exit_code
+    stop.send_to(process)
+    expect process.wait_for_exit(12ms) == stop.exit_code
     expect screen_lines(process).join("\n") == "Seed 5, 12 by 2: {expected}"
   })
 }
@@ -469,10 +476,6 @@ fn shown_pixels(arguments: Str, number: Int, columns: Int, rows: Int) -> List<Li
   screen_pixels(pane.frame(0))
 }
 
-test "--help mentions prints" with scenarios {
-  with_tool(() => { expect run_command("--help").stdout.contains("--print FILE") })
-}
-
 test "a print of bare paper is all paper" with scenarios {
   with_tool(() => {
     arguments = "-s 4 -n 0 --columns 3 --rows 2 --recipe - --print a.png"
@@ -568,16 +571,16 @@ test "a kill, a power cut or a failing disk leaves the older print or the new on
   })
 }
 
-// The file that a listing gives for `start_on_terminal`'s bath.
+// The file that a listing gives for `small_run`.
 fn listed_print(steps: Int) -> List<u8>? {
-  expect run_command("-s 5 --columns 12 --rows 2 -n {steps} --print listed.png").exit_code == 0
+  expect run_command("{small_run} -n {steps} --print listed.png").exit_code == 0
   read_file_bytes("listed.png")
 }
 
 test "a drawing is the same with a print, which is the listing's on any terminal" with scenarios {
   variables = each("COLORTERM=truecolor", "TERM=xterm-256color", "TERM=xterm", "NO_COLOR=1")
   with_tool(() => {
-    arguments = "{variables} -s 5 --columns 12 --rows 2 -n 9 --fast"
+    arguments = "{variables} {small_run} -n 9 --fast"
     usual = start_command(arguments, has_terminal: true)
     expect usual.wait_for_exit(1s) == 0 and file_names().is_empty()
     printing = start_command("{arguments} --print a.png", has_terminal: true)
@@ -598,7 +601,7 @@ test "a print has the whole bath, even in a smaller window" with scenarios {
 test "however it's stopped, there's a new print just if it got to the last frame" with scenarios {
   steps = each(0, 2)
   frames_before = each(0..=2 * steps + 1)
-  (keys, exit_code) = each(("q", 0), ("\x03", 130), ("", 143))
+  stop = each(Stop.all)
   with_tool(() => {
     write_file("a.png", older)
     process = start_on_terminal("-n {steps} --fps 1 --print a.png")
@@ -608,8 +611,8 @@ test "however it's stopped, there's a new print just if it got to the last frame
     expected = if frames_before < steps { copy older.bytes } else { listed_print(steps) else [] }
     expect read_file_bytes("a.png") == expected
 
-    if keys == "" { process.signal(:term) } else { process.type_text(keys) }
-    expect process.wait_for_exit(10ms) == exit_code
+    stop.send_to(process)
+    expect process.wait_for_exit(10ms) == stop.exit_code
     expect read_file_bytes("a.png") == expected
     expect file_names().all(name => name == "a.png" or name == "listed.png")
   })
@@ -680,10 +683,7 @@ test "a signal in the middle of a save ends the run, but only once the print is 
   with_tool(() => {
     write_file("a.png", older)
     scenarios.set_disk_fault(:slow(1s))
-    process = start_command(
-      "-s 5 --columns 12 --rows 2 -n 9 --fast --print a.png",
-      has_terminal: has_terminal,
-    )
+    process = start_command("{small_run} -n 9 --fast --print a.png", has_terminal: has_terminal)
     pass(500ms)
     expect read_file("a.png") == older and file_names().size == 2
 
@@ -724,7 +724,7 @@ test "two runs that print to one file at once leave a whole print of either's" w
   with_tool(() => {
     prints = [listed_print(3), listed_print(4)]
     scenarios.set_disk_fault(:slow(1s))
-    runs = [3, 4].map(steps => start_command("-s 5 --columns 12 --rows 2 -n {steps} --print a.png"))
+    runs = [3, 4].map(steps => start_command("{small_run} -n {steps} --print a.png"))
     for process in runs { expect process.wait_for_exit(10s) == 0 }
     expect prints.has(read_file_bytes("a.png")) and file_names() == ["a.png", "listed.png"]
   })
