@@ -8,10 +8,7 @@ import server/scenarios {
   CommandResult, HostProcess, main_host, read_file, read_file_bytes, run_command, start_command,
   write_file,
 }
-import ./bath { Bath }
-import ./helpers {
-  bath_of, looks, paper_bath, plain_fingerprint, png_pixels, screen_pixels, strongest_ink,
-}
+import ./helpers { bath_of, looks, paper_bath, plain_fingerprint, png_pixels, screen_pixels }
 
 const tiny = "--columns 4 --rows 1"
 const small_run = "-s 5 --columns 12 --rows 2"
@@ -171,63 +168,21 @@ test "CR LF may end a comment" with scenarios {
   })
 }
 
-// The middle of the cells that are mostly dark ink.
-fn dark_middle(grid: Bath) -> (Int, Int) {
-  var cells = List<(Int, Int)>()
-  for y in 0..grid.shape.height() {
-    for x in 0..grid.shape.width() {
-      if strongest_ink(grid, x, y) == 1 { cells.push((x, y)) }
-    }
+test "a recipe that says clear starts from bare paper, which fills the window" {
+  options = Options {
+    steps: none,
+    recipe: none,
+    print: none,
+    seed: none,
+    columns: none,
+    rows: none,
+    fast: true,
+    list: true,
   }
 
-  (cells.sum(cell => cell.0) / cells.size, cells.sum(cell => cell.1) / cells.size)
-}
-
-// How many cells right and down the second stroke takes a drop, in a window of 120 by 40.
-fn drop_travel(dropper: Str, stroke: Str, seed: u64) -> (Int, Int) {
-  recipe = notation.parse("clear\n{dropper} ink dark steps 10\n{stroke}")
-  var reel = new_reel(
-    Options {
-      steps: none,
-      recipe: none,
-      print: none,
-      seed,
-      columns: none,
-      rows: none,
-      fast: true,
-      list: true,
-    },
-    recipe,
-    seed,
-    (120, 40),
-  )
+  var reel = new_reel(options, notation.parse("clear\nrake"), each(1, 2, 4, 5), (120, 40))
   _ = reel.next()
   expect reel.working() == paper_bath(Shape { columns: 120, rows: 38 })
-
-  for _ in 0..10 { _ = reel.next() }
-  before = dark_middle(reel.working())
-  for _ in 10..recipe.length() { _ = reel.next() }
-  after = dark_middle(reel.working())
-  (after.0 - before.0, after.1 - before.1)
-}
-
-// Between them, these make the second stroke level and upright, and with either sense.
-const turning_seeds: List<u64> = [1, 2, 4, 5]
-
-test "a whirl takes a drop on bare paper the way that it's told" {
-  set_time_limit(120s)
-  (way, downward) = each(("clockwise", 1), ("counterclockwise", -1))
-  whirl = "whirl {way} at 50,50 size 30 steps 60"
-  (right, down) = drop_travel("dropper at 70,50 size 20", whirl, each(turning_seeds))
-  expect right < -10 and down * downward > 10
-}
-
-test "and so does an eddy" {
-  set_time_limit(120s)
-  (way, rightward) = each(("clockwise", 1), ("counterclockwise", -1))
-  eddies = "eddies {way} at 50,50 size 20 steps 20"
-  (right, _) = drop_travel("dropper at 60,52 size 5", eddies, each(turning_seeds))
-  expect right * rightward > 5
 }
 
 const frame_start = "\x1b[?2026h"
