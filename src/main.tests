@@ -14,6 +14,14 @@ test "a number that's out of range is refused" with scenarios {
   })
 }
 
+test "the refusal says what's out of range" with scenarios {
+  (arguments, phrase) = each(("-n 4294967296", "4294967295"), ("-n 0 --columns 1001", "columns"))
+  with_tool(() => {
+    result = run_command("-s 1 {arguments}")
+    expect result.exit_code == 2 and result.stdout == "" and result.stderr.contains(phrase)
+  })
+}
+
 test "--help mentions recipes and prints, and says that --fps is a limit" with scenarios {
   phrase = each("--recipe FILE", "--print FILE", "the limit on frames per second")
   with_tool(() => { expect run_command("--help").stdout.contains(phrase) })

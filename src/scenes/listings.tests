@@ -3,7 +3,7 @@ import server/scenarios { run_command }
 import /src/bath { Shape }
 import /src/helpers { bath_of, plain_fingerprint }
 import /src/pattern { Pattern }
-import ./stage { tiny, with_tool }
+import ./stage { expect_listing, tiny, with_tool }
 
 // Leaves out the slots, which differ between the two directions.
 fn frames_going(direction: Str, output: Str) -> List<Text> {
@@ -37,6 +37,13 @@ test "a run of no steps shows the starting picture once each way" with scenarios
       "Seed 5, 4 by 1: 1 frame each way.",
       "Forward steps: 0 (0 to stir, 0 to unstir), the minimum for 8 slots.",
     ]
+  })
+}
+
+test "the largest seed stirs the smallest bath" with scenarios {
+  with_tool(() => {
+    arguments = "-s 18446744073709551615 -n 10 --columns 1 --rows 1"
+    expect_listing(run_command(arguments), "234eea25b1ac4f7d")
   })
 }
 

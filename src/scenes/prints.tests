@@ -96,6 +96,7 @@ test "a refused run names the file, and neither shows nor changes anything" with
     for (arguments, message) in [
       ("--recipe r.txt --print r.txt", "r.txt: a print's name has to end in .png"),
       ("--print A.PNG", "A.PNG: a print's name has to end in .png"),
+      ("--recipe missing.txt --print a.PNG", "a.PNG: a print's name has to end in .png"),
       ("--print new.png/", "new.png/: a print's name has to end in .png"),
       ("--print missing/a.png", "missing/a.png: its folder doesn't exist"),
       ("--print r.txt/a.png", "r.txt/a.png: its folder doesn't exist"),

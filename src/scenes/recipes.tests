@@ -21,6 +21,16 @@ const recipe_listings: List<(Text, Text, Text)> = [
     "7e72025f5669d268",
   ),
   ("-s 6 -n 6 --recipe -", "any steps 1\ncomb left size 3\nrake steps 10000\n", "63b8ebe0039afa67"),
+  (
+    "-s 8 --columns 1000 --rows 1 --recipe r.txt",
+    "\u{feff}whirl clockwise at 099,00 size 050 steps 03\neddies counterclockwise size 3 steps 2\n",
+    "4e203a0af3fc1dec",
+  ),
+  (
+    "-s 2 --columns 20 --rows 5 --recipe -",
+    "rake steps 2 # one page\x0c# the next\ncomb steps 1 # a\u{2028}note\n",
+    "d212d217efc8569f",
+  ),
 ]
 
 test "a recipe gives the listing that the owner expects" with scenarios {
@@ -48,12 +58,16 @@ test "a refusal names the file, and leaves the terminal alone" with scenarios {
     )
     write_file("empty.txt", "clear\n# no strokes\n")
     write_file("large.txt", "any #".pad_end(1_000_001))
+    write_file("hidden.txt", "rake steps 2\ncomb # fine teeth\u{2028}whirl steps 1\n")
+    write_file("late.txt", "rake steps 1\n\nclear\ncomb\n")
     write_file("odd one.txt", "\x1b[2J")
     for (name, message) in [
       ("r.txt", "r.txt:4: only a dropper takes ink"),
       ("empty.txt", "empty.txt: the recipe has no strokes"),
       ("missing.txt", "missing.txt: no such file or folder"),
       ("large.txt", "large.txt: the recipe is over 1,000,000 bytes"),
+      ("hidden.txt", `hidden.txt:2: only an LF ends a comment, so "whirl" would be lost`),
+      ("late.txt", "late.txt:3: clear has to come before any stroke"),
       ("odd one.txt", `odd one.txt:1: "\x1b[2J" isn't a tool`),
     ] {
       arguments = "-s 1 -n 1 --recipe '{name}'"
