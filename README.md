@@ -242,7 +242,7 @@ A failed check is a panic, which stops the program and never gives a wrong frame
 - That a print is a valid PNG, by zlib, with the pixels that a full-color terminal is sent, and is the
   same file drawn or listed, on any terminal. That FILE is the old one or the new after a kill, a power
   cut or a failing disk at each step of the save, and that a signal during it leaves no other file.
-  Signals are tried with syncs of 1.4 to 7 s, by test/slow_disk.py, which is skipped without strace.
+  Signals are tried with syncs of 1.4 to 7 s, by test/print_slow_disk.py, which is skipped without strace.
 - That a suspended run goes on from where it was, with the same reel and no copy of it.
 - That a thousand steps at 80 by 24 reverse in under two seconds, and that a run ten times as long
   takes no more memory, by test/optimized.py. Larger baths and longer runs are left to

@@ -4,7 +4,7 @@ import os
 import sys
 
 sys.path.insert(0, os.path.join(os.path.dirname(__file__), "..", "test"))
-from measures import peak_kb, seconds_to_reverse
+from helpers.measures import peak_kb, seconds_to_reverse
 
 for columns, rows in [(80, 24), (120, 40), (200, 50)]:
     seconds = seconds_to_reverse(columns, rows)

@@ -5,7 +5,7 @@ import sys
 import time
 
 sys.path.insert(0, os.path.join(os.path.dirname(__file__), "..", "test"))
-from outputs import digest, drawn, listed
+from helpers.outputs import digest, drawn, listed
 
 # These are digests of all that the first, untuned version wrote.
 EXPECTED = {

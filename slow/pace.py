@@ -4,7 +4,7 @@ import os
 import sys
 
 sys.path.insert(0, os.path.join(os.path.dirname(__file__), "..", "test"))
-from measures import shortest_stay
+from helpers.measures import shortest_stay
 
 for arguments, columns, rows, frame_time in [
     ("-n 100 --fps 10 --columns 1000 --rows 1000", 80, 24, 0.1),

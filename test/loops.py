@@ -5,7 +5,7 @@ import re
 import signal
 import tempfile
 
-from on_terminal import FULL_COLOR, LEAVE_FULL_SCREEN, Run
+from helpers.terminal import FULL_COLOR, LEAVE_FULL_SCREEN, Run
 
 signal.alarm(300)
 signal.signal(signal.SIGINT, signal.SIG_DFL)  # A job in the background ignores it.

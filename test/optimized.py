@@ -7,7 +7,7 @@ slower.
 import os
 import subprocess
 
-from measures import DATA, drawn_peak_kb, peak_kb, seconds_to_reverse
+from helpers.measures import DATA, drawn_peak_kb, peak_kb, seconds_to_reverse
 
 TESTS = os.path.dirname(os.path.abspath(__file__))
 
@@ -21,7 +21,7 @@ for name, options in [("without-avx512", ["--no-avx512"]), ("usual", [])]:
     assert any(seconds_to_reverse(80, 24) < 2 for _ in range(10)), f"the {name} build is too slow"
 
 # Only an optimized build gets far ahead of the terminal.
-subprocess.run([os.path.join(TESTS, "held_up.py")], check=True)
+subprocess.run([os.path.join(TESTS, "print_held_up.py")], check=True)
 
 # A run that's ten times as long takes no more memory, give or take a few pages. The baths have two
 # bands. A drawing varies by up to 200 KB, with how far the terminal happens to fall behind.

@@ -2,7 +2,7 @@
 """Times the frames of the built program, $PROGRAM, on a real pseudo-terminal."""
 import signal
 
-from measures import shortest_stay
+from helpers.measures import shortest_stay
 
 signal.alarm(300)
 

@@ -6,8 +6,8 @@ import signal
 import subprocess
 from pathlib import Path
 
-from on_terminal import FULL_COLOR, Run
-from outputs import digest, listed
+from helpers.outputs import digest, listed
+from helpers.terminal import FULL_COLOR, Run
 
 signal.alarm(300)
 

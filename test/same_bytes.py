@@ -3,8 +3,8 @@
 import os
 import signal
 
-from on_terminal import FULL_COLOR
-from outputs import digest, drawn, listed
+from helpers.outputs import digest, drawn, listed
+from helpers.terminal import FULL_COLOR
 
 signal.alarm(300)
 

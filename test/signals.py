@@ -7,7 +7,7 @@ import signal
 import termios
 import time
 
-from on_terminal import LEAVE_FULL_SCREEN, Run
+from helpers.terminal import LEAVE_FULL_SCREEN, Run
 
 signal.alarm(300)
 resource.setrlimit(resource.RLIMIT_CORE, (0, 0))

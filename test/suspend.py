@@ -9,8 +9,8 @@ import termios
 import time
 from pathlib import Path
 
-from measures import ALL, memory_kb
-from on_terminal import FRAME_START, FULL_COLOR, LEAVE_FULL_SCREEN, SHOW_CURSOR, Run
+from helpers.measures import ALL, memory_kb
+from helpers.terminal import FRAME_START, FULL_COLOR, LEAVE_FULL_SCREEN, SHOW_CURSOR, Run
 
 signal.alarm(300)
 

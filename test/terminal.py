@@ -6,7 +6,7 @@ import signal
 import termios
 import time
 
-from on_terminal import FRAME_START, Run
+from helpers.terminal import FRAME_START, Run
 
 signal.alarm(300)
 

@@ -87,7 +87,8 @@ test "on a full disk the listing is whole, the older print stays, and it exits w
   })
 }
 
-// A simulated terminal doesn't hold the log back, so test/prints.py checks when the message comes.
+// A simulated terminal doesn't hold the log back, so test/print_files.py checks when the message
+// comes.
 test "a drawing that loses its print goes on, says so once, and turns 0 into 1" with scenarios {
   (keys, exit_code) = each(("x", 1), ("q", 1), ("\x03", 130))
   with_tool(() => {
@@ -133,7 +134,8 @@ test "a signal in the middle of a save ends the run, but only once the print is 
   })
 }
 
-// A simulated disk can't leave a folder's sync behind, so test/slow_disk.py tries the slower disks.
+// A simulated disk can't leave a folder's sync behind, so test/print_slow_disk.py tries the slower
+// disks.
 test "after a signal, a stalled save is given up in time, and leaves the older print"
     with scenarios {
   (signal, has_terminal) =

@@ -4,7 +4,7 @@ import subprocess
 import tempfile
 from pathlib import Path
 
-from on_terminal import Run
+from helpers.terminal import Run
 
 OLDER = b"an older print\n"
 PRINT = Path("a.png")

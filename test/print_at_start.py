@@ -4,7 +4,7 @@ import signal
 import time
 from pathlib import Path
 
-from older_print import OLDER, enter_new_folder, only_print, start
+from helpers.prints import OLDER, enter_new_folder, only_print, start
 
 signal.alarm(300)
 signal.signal(signal.SIGINT, signal.SIG_DFL)  # A job in the background ignores it.

@@ -8,8 +8,8 @@ import sys
 import time
 from pathlib import Path
 
-from older_print import OLDER, PRINT, enter_new_folder, listed_print, only_print
-from on_terminal import FULL_COLOR, LEAVE_FULL_SCREEN, Run
+from helpers.prints import OLDER, PRINT, enter_new_folder, listed_print, only_print
+from helpers.terminal import FULL_COLOR, LEAVE_FULL_SCREEN, Run
 
 signal.alarm(300)
 signal.signal(signal.SIGINT, signal.SIG_DFL)  # A job in the background ignores it.

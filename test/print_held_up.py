@@ -3,7 +3,7 @@
 import signal
 import time
 
-from older_print import OLDER, enter_new_folder, listed_print, only_print, start
+from helpers.prints import OLDER, enter_new_folder, listed_print, only_print, start
 
 signal.alarm(300)
 enter_new_folder()

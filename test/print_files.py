@@ -8,7 +8,7 @@ import subprocess
 import zlib
 from pathlib import Path
 
-from on_terminal import FRAME_START, FULL_COLOR, LEAVE_FULL_SCREEN, Run
+from helpers.terminal import FRAME_START, FULL_COLOR, LEAVE_FULL_SCREEN, Run
 
 signal.alarm(600)
 

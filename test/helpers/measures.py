@@ -6,8 +6,8 @@ import subprocess
 import time
 from math import comb
 
-from on_terminal import FRAME_END, FRAME_START, Run
-from outputs import drawn
+from helpers.outputs import drawn
+from helpers.terminal import FRAME_END, FRAME_START, Run
 
 # The pages of code that get loaded vary from run to run, so DATA leaves them out.
 ALL = "VmHWM"

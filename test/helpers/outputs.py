@@ -3,7 +3,7 @@ import hashlib
 import os
 import subprocess
 
-from on_terminal import Run
+from helpers.terminal import Run
 
 
 def listed(arguments):
