@@ -5,41 +5,27 @@ import re
 import signal
 import tempfile
 
-from helpers.terminal import FULL_COLOR, LEAVE_FULL_SCREEN, Run
+from helpers.shell import BASH, PROMPT, Shell
+from helpers.terminal import LEAVE_FULL_SCREEN
 
 signal.alarm(300)
 signal.signal(signal.SIGINT, signal.SIG_DFL)  # A job in the background ignores it.
 
 LOOP = "for s in 1 2 3; do $PROGRAM -s $s -n 40 --print $s.png; done"
-PROMPT = b"ready> "
-
-
-class Shell(Run):
-    def __init__(self):
-        variables = {**FULL_COLOR, **{name: os.environ[name] for name in ["PATH", "PROGRAM"]}}
-        line = f"PS1='{PROMPT.decode()}' HISTFILE= exec bash --norc -i"
-        self.start_shell(["-c", line], 80, 24, variables)
-        self.read_until(PROMPT)
-
-    def enter(self, line):
-        self.output.clear()
-        self.send(f"{line}\n".encode())
 
 
 def stop_first_drawing(line, key):
     """Returns the seeds that were reported, the prints that were saved and the exit code."""
     os.chdir(tempfile.mkdtemp(dir="."))
-    shell = Shell()
+    shell = Shell(BASH)
     shell.enter(line)
-    shell.read_until(b">> 10/40")
+    shell.read_next(b">> 10/40")
     shell.send(key)
-    shell.read_until(PROMPT)
-    seeds = [int(seed) for seed in re.findall(re.escape(LEAVE_FULL_SCREEN) + rb"Seed (.)", shell.output)]
+    reports = re.findall(re.escape(LEAVE_FULL_SCREEN) + rb"Seed (.)", shell.read_next(PROMPT))
     shell.enter("echo exit $?.")
-    shell.read_until(PROMPT)
-    exit_code = int(re.search(rb"exit ([0-9]+)\.", shell.output)[1])
+    exit_code = int(re.search(rb"exit ([0-9]+)\.", shell.read_next(PROMPT))[1])
     shell.wait()
-    return seeds, sorted(os.listdir()), exit_code
+    return [int(seed) for seed in reports], sorted(os.listdir()), exit_code
 
 
 # A script only stops if it gets SIGINT itself.

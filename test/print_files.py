@@ -8,7 +8,7 @@ import subprocess
 import zlib
 from pathlib import Path
 
-from helpers.terminal import FRAME_START, FULL_COLOR, LEAVE_FULL_SCREEN, Run
+from helpers.terminal import FRAME_START, FULL_COLOR, LEAVE_FULL_SCREEN, Command, Run
 
 signal.alarm(600)
 
@@ -85,25 +85,19 @@ for variables in [FULL_COLOR, {"TERM": "xterm", "STET_CORES": "1"}, {"TERM": "xt
 
 run = Run("-n 100 --print a.png", 120, 40, seed=5)
 run.read_until(b" 20/100")
-os.write(run.terminal, b"q")
+run.send(b"q")
 assert run.finish() == 0 and os.listdir() == []
 
-
-class Cramped(Run):
-    """A run that may only write 512 bytes to a file."""
-
-    def __init__(self):
-        line = 'ulimit -f 1; exec "$0" -s 5 -n 2 --fps 1 --print a.png'
-        self.start_shell(["-c", line, os.environ["PROGRAM"]], 80, 24, FULL_COLOR)
-
+# This run may only write 512 bytes to a file.
+CRAMPED = 'ulimit -f 1; exec "$PROGRAM" -s 5 -n 2 --fps 1 --print a.png'
 
 # However a drawing ends, the reason comes after the full screen, where it can be read.
 for number, exit_code in [(None, 1), (signal.SIGTERM, -signal.SIGTERM), (signal.SIGUSR1, -signal.SIGUSR1)]:
     PRINT.write_bytes(OLDER)
-    run = Cramped()
+    run = Command(CRAMPED)
     run.read_until(b">> 2/2")
     if number:
-        os.kill(run.pid, number)
+        run.send(number)
     assert run.finish() == exit_code and take_print() == OLDER
     on_screen, afterwards = run.output.split(LEAVE_FULL_SCREEN)
     assert b"a.png" not in on_screen

@@ -25,8 +25,7 @@ for stop, exit_code in [(b"q", 0), (signal.SIGTERM, -signal.SIGTERM)]:
 
 # A pause only puts the save off.
 run = held_up()
-run.send(b" ")
-run.read_until(b"[space] play")
+run.pause()
 time.sleep(0.5)
 assert only_print() == OLDER
 run.send(b" ")

@@ -9,7 +9,7 @@ import time
 from pathlib import Path
 
 from helpers.prints import OLDER, PRINT, enter_new_folder, listed_print, only_print
-from helpers.terminal import FULL_COLOR, LEAVE_FULL_SCREEN, Run
+from helpers.terminal import LEAVE_FULL_SCREEN, Command
 
 signal.alarm(300)
 signal.signal(signal.SIGINT, signal.SIG_DFL)  # A job in the background ignores it.
@@ -23,26 +23,25 @@ NOT_SAVED = b"a.png: the print couldn't be saved: it's busy"
 UNSURE = b"a.png: the print may not have been saved: the disk didn't finish in time"
 
 
-class SlowRun(Run):
-    def __init__(self, sync_seconds, arguments):
-        delay = f"inject=fsync:delay_enter={round(sync_seconds * 1e6)}"
-        strace = f"strace -I never -f --seccomp-bpf -o ../{os.getpid()}.trace -e trace=fsync,kill -e {delay}"
-        line = f"""exec {strace} sh -c 'exec "$0" -s 1 -n 3 {arguments} 2>&1' "$0" 2> /dev/null"""
-        self.start_shell(["-c", line, os.environ["PROGRAM"]], 80, 24, {**FULL_COLOR, "PATH": os.environ["PATH"]})
+def start_on_slow_disk(sync_seconds, arguments):
+    delay = f"inject=fsync:delay_enter={round(sync_seconds * 1e6)}"
+    strace = f"strace -I never -f --seccomp-bpf -o ../{os.getpid()}.trace -e trace=fsync,kill -e {delay}"
+    return Command(f"""exec {strace} sh -c 'exec "$PROGRAM" -s 1 -n 3 {arguments} 2>&1' 2> /dev/null""")
 
-    def read_while(self, condition):
-        os.set_blocking(self.terminal, False)
-        while condition():
-            self.read_more()
-            time.sleep(0.01)
-        os.set_blocking(self.terminal, True)
+
+def read_while(run, condition):
+    os.set_blocking(run.terminal, False)
+    while condition():
+        run.read_more()
+        time.sleep(0.01)
+    os.set_blocking(run.terminal, True)
 
 
 def check(sync_seconds, number, options, is_replaced):
     """Sends the signal in the save's first sync, or in its second, when the file has been replaced."""
     enter_new_folder()
-    run = SlowRun(sync_seconds, f"{options} --print {PRINT}")
-    run.read_while(lambda: PRINT.read_bytes() == OLDER if is_replaced else len(os.listdir()) == 1)
+    run = start_on_slow_disk(sync_seconds, f"{options} --print {PRINT}")
+    read_while(run, lambda: PRINT.read_bytes() == OLDER if is_replaced else len(os.listdir()) == 1)
     pid = int(Path(f"/proc/{run.pid}/task/{run.pid}/children").read_text())
     os.kill(pid, number)
     while run.read_more():

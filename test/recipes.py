@@ -7,7 +7,7 @@ import subprocess
 from pathlib import Path
 
 from helpers.outputs import digest, listed
-from helpers.terminal import FULL_COLOR, Run
+from helpers.terminal import Command, Run
 
 signal.alarm(300)
 
@@ -29,25 +29,18 @@ backwards = [(b"<<", b"%d" % n, verb) for n, verb in enumerate([b"still", *(b"un
 assert re.findall(rb"(>>|<<) +([0-9]+)/320 ([a-z]+)", run.output) == forwards + backwards[::-1]
 
 
-class Piped(Run):
-    def __init__(self):
-        command = 'cat nonpareil | "$0" --seed 1 --recipe -'
-        self.start_shell(["-c", command, os.environ["PROGRAM"]], 120, 40, FULL_COLOR)
-
-
 def check_keys_work(run):
     run.read_until(b"raking")
-    os.write(run.terminal, b" ")
-    run.read_until(b"[space] play")
-    os.write(run.terminal, b"q")
+    run.pause()
+    run.send(b"q")
     assert run.finish() == 0 and b"stopped at frame" in run.output
 
 
 # Keys come from the terminal, whether the recipe was piped, redirected or typed there.
-check_keys_work(Piped())
+check_keys_work(Command('cat nonpareil | "$PROGRAM" --seed 1 --recipe -', 120, 40))
 check_keys_work(Run("--recipe - < nonpareil", 120, 40))
 run = Run("--recipe -", 120, 40)
-os.write(run.terminal, b"rake steps 320\n\x04")
+run.send(b"rake steps 320\n\x04")
 check_keys_work(run)
 
 # These are the recipes of the largest size that have the most strokes and the most steps.
@@ -58,7 +51,7 @@ assert digest(listed(f"{SMALL} --recipe most-strokes")[1]) == digest(listed(SMAL
 Path("most-steps").write_text("any steps 10000\n" * 62_500)
 run = Run("--fast --recipe most-steps")
 run.read_until(b" 10/625000000")
-os.write(run.terminal, b"q")
+run.send(b"q")
 assert run.finish() == 0
 
 # One more byte is refused, and so is a file that never ends or isn't one.

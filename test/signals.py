@@ -34,21 +34,16 @@ def start(arguments, number, handling=signal.SIG_DFL):
     return run
 
 
-def pause(run):
-    os.write(run.terminal, b" ")
-    run.read_until(b"[space] play")
-
-
 def check_ends(run, number, report):
-    os.kill(run.pid, number)
+    run.send(number)
     assert run.finish() == -number, number
     assert re.fullmatch(report, run.output.split(LEAVE_FULL_SCREEN)[-1]), number
 
 
 def check_plays_on(run, number):
-    os.kill(run.pid, number)
-    pause(run)
-    os.write(run.terminal, b"q")
+    run.send(number)
+    run.pause()
+    run.send(b"q")
     assert run.finish() == 0 and run.output.count(LEAVE_FULL_SCREEN) == 1, number
 
 
@@ -56,14 +51,14 @@ for number in sorted(FATAL):
     for arguments, is_paused in [("", False), ("", True), ("--fast -n 4294967295", False)]:
         run = start(arguments, number)
         if is_paused:
-            pause(run)
+            run.pause()
         check_ends(run, number, SHORT_REPORT)
 
     run = start("-n 2 --fps 1", number)
-    pause(run)
+    run.pause()
     for caption in [b">> 1/2", b">> 2/2", b"<< 2/2", b"<< 1/2", b"<< 0/2"]:
         if caption not in run.output:
-            os.write(run.terminal, b".")
+            run.send(b".")
             run.read_until(caption)
     check_ends(run, number, rb"Seed 1, 80 by 22: 3 frames each way\.\r\n.*the minimum for 8 slots\.\r\n")
 
@@ -78,6 +73,6 @@ for number in FATAL | {signal.SIGTSTP}:
 run = Run("--fast -n 4294967295", 200, 50)
 run.read_until(b" 30/4294967295")
 time.sleep(1)
-os.kill(run.pid, signal.SIGUSR1)
+run.send(signal.SIGUSR1)
 assert os.waitstatus_to_exitcode(os.waitpid(run.pid, 0)[1]) == -signal.SIGUSR1
-assert termios.tcgetattr(run.terminal)[3] & termios.ECHO
+assert run.has_mode(termios.ECHO)

@@ -5,44 +5,28 @@ import os
 import re
 import signal
 import subprocess
-import termios
 import time
 from pathlib import Path
 
 from helpers.measures import ALL, memory_kb
-from helpers.terminal import FRAME_START, FULL_COLOR, LEAVE_FULL_SCREEN, SHOW_CURSOR, Run
+from helpers.shell import PROMPT, SH, Shell
 
 signal.alarm(300)
 
 CLEAR_SCREEN = b"\x1b[2J"
-PROMPT = b"ready> "
 
 
-class Job(Run):
-    def __init__(self, command):
-        variables = {**FULL_COLOR, "PS1": PROMPT, "PROGRAM": os.environ["PROGRAM"]}
-        self.start_shell(["-i"], 80, 24, variables)
-        self.seen = 0
-        self.read_next(PROMPT)
-        self.type(f"{command}\n")
+class Job(Shell):
+    """A shell whose job has drawn its first frame."""
+
+    def __init__(self, line):
+        super().__init__(SH)
+        self.enter(line)
         self.read_next(b"slots")
         self.group = os.tcgetpgrp(self.terminal)
 
-    def type(self, text):
-        os.write(self.terminal, text.encode())
-
-    def read_next(self, text):
-        """Reads on to the next place that has the text, and returns what led up to it."""
-        while (found := self.output.find(text, self.seen)) < 0:
-            assert self.read_more()
-        start, self.seen = self.seen, found + len(text)
-        return self.output[start:found]
-
     def check_shell_is_back(self):
-        after_frames = self.read_next(PROMPT).split(FRAME_START)[-1]
-        assert LEAVE_FULL_SCREEN in after_frames and SHOW_CURSOR in after_frames
-        modes = termios.tcgetattr(self.terminal)[3]
-        assert modes & termios.ECHO and modes & termios.ICANON
+        self.check_put_back(self.read_next(PROMPT))
 
     def frames(self):
         """Returns the direction and number of each frame that was shown, leaving out redraws."""
@@ -50,7 +34,7 @@ class Job(Run):
 
 
 def by_key(job):
-    job.type("\x1a")
+    job.send(b"\x1a")
 
 
 def by_signal(job):
@@ -67,7 +51,7 @@ for suspend in [by_key, by_signal]:
         job.read_until(caption)
         suspend(job)
         job.check_shell_is_back()
-        job.type("fg\n")
+        job.enter("fg")
         job.read_next(CLEAR_SCREEN)
     job.check_shell_is_back()
     assert job.frames() == FRAMES and REPORT in job.output
@@ -75,12 +59,12 @@ for suspend in [by_key, by_signal]:
 
     # A paused run comes back paused, with all of the same picture.
     job = Job("$PROGRAM -s 1")
-    job.type(" \x0c")
+    job.send(b" \x0c")
     job.read_next(CLEAR_SCREEN)
     picture = job.read_next(b"[space] play")
     suspend(job)
     job.check_shell_is_back()
-    job.type("fg\n")
+    job.enter("fg")
     job.read_next(CLEAR_SCREEN)
     assert job.read_next(b"[space] play") == picture
     job.wait()
@@ -91,7 +75,7 @@ for suspend in [by_key, by_signal]:
         suspend(job)
         job.check_shell_is_back()
         os.killpg(job.group, number)
-        job.type(f"{resume}; echo exit $?\n")
+        job.enter(f"{resume}; echo exit $?")
         said = job.read_next(PROMPT)
         assert b"stopped at frame" in said and b"exit %d" % (128 + number) in said, said[-300:]
         job.wait()
@@ -102,13 +86,13 @@ job = Job("$PROGRAM -s 1 -n 20 --fps 10 --print drawn.png")
 by_key(job)
 job.check_shell_is_back()
 assert not Path("drawn.png").exists()
-job.type("fg\n")
+job.enter("fg")
 job.read_next(b">> 20/")
 by_key(job)
 job.check_shell_is_back()
 assert Path("drawn.png").read_bytes() == Path("listed.png").read_bytes()
 Path("drawn.png").unlink()
-job.type("fg\n")
+job.enter("fg")
 job.read_next(b"the minimum")
 assert not Path("drawn.png").exists()
 job.wait()
@@ -121,19 +105,19 @@ job.read_next(PROMPT)
 child = Path(f"/proc/{job.group}/task/{job.group}/children").read_text().strip()
 while "State:\tT" not in Path(f"/proc/{child}/status").read_text():
     time.sleep(0.01)
-job.type("fg\n")
+job.enter("fg")
 job.check_shell_is_back()
 assert job.frames() == FRAMES and REPORT in job.output
 job.wait()
 
 # The reel is moved from one spell to the next, and not copied. Each of its grids is 7,000 KB.
 job = Job("$PROGRAM -s 1 -n 1000 --fps 1 --columns 300 --rows 300")
-job.type("....")
+job.send(b"....")
 job.read_next(b">>    4/")
 peak_before = memory_kb(job.group, ALL)
 by_signal(job)
 job.check_shell_is_back()
-job.type("fg\n")
+job.enter("fg")
 job.read_next(b"slots")
 assert memory_kb(job.group, ALL) < peak_before + 3000
 job.wait()

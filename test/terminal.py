@@ -1,6 +1,5 @@
 #!/usr/bin/env python3
 """Plays the built program on a real pseudo-terminal, and stops it in each way."""
-import os
 import re
 import signal
 import termios
@@ -11,7 +10,7 @@ from helpers.terminal import FRAME_START, Run
 signal.alarm(300)
 
 
-class SlowRun(Run):
+class RunOnSlowTerminal(Run):
     """Its terminal takes at most 4 KB every 20 ms."""
 
     def read_chunk(self, most=4096):
@@ -26,35 +25,31 @@ assert run.output.count(FRAME_START) == 2002
 assert b"Forward steps: 4,290 " in run.output
 
 # Keys and signals get through even when there are no pauses to read them in.
-for keys, expected in [(b"q", 0), (b"\x03", -signal.SIGINT), (None, -signal.SIGTERM)]:
+for stop, expected in [(b"q", 0), (b"\x03", -signal.SIGINT), (signal.SIGTERM, -signal.SIGTERM)]:
     run = Run("--fast --steps 4294967295")
     run.read_until(b" 10/4294967295")
-    if keys:
-        os.write(run.terminal, keys)
-    else:
-        os.kill(run.pid, signal.SIGTERM)
+    run.send(stop)
     assert run.finish() == expected
     assert b"stopped at frame" in run.output
 
 # Ctrl-C ends it by SIGINT at any stage, even when its last frames are waiting for the terminal.
-for arguments, caption, keys in [
-    ("-n 2 --fps 1", b">> 0/2", b"\x03"),
-    ("-n 2 --fps 1", b">> 0/2", b" "),
-    ("-n 0 --fps 1", b"<< 0/0", b"\x03"),
-    ("-n 0 --fast", b"\x1b[2J", b"\x03"),
+for arguments, caption, is_paused in [
+    ("-n 2 --fps 1", b">> 0/2", False),
+    ("-n 2 --fps 1", b">> 0/2", True),
+    ("-n 0 --fps 1", b"<< 0/0", False),
+    ("-n 0 --fast", b"\x1b[2J", False),
 ]:
     run = Run(arguments, 300, 200)
     run.read_until(caption)
-    run.send(keys)
-    if keys == b" ":
-        run.read_until(b"[space] play")
-        run.send(b"\x03")
-    assert run.finish() == -signal.SIGINT and b"Forward steps" in run.output, (arguments, keys)
+    if is_paused:
+        run.pause()
+    run.send(b"\x03")
+    assert run.finish() == -signal.SIGINT and b"Forward steps" in run.output, (arguments, is_paused)
 
 # Frames wait their turn on the way to the terminal, but the report is of the last that got there.
 run = Run("--fast --steps 4294967295")
 run.read_until(b" 500/4294967295")
-os.write(run.terminal, b"q")
+run.send(b"q")
 assert run.finish() == 0
 stopped_at = int(re.search(rb"stopped at frame ([0-9,]+)", run.output)[1].replace(b",", b""))
 assert run.output.count(FRAME_START) == stopped_at + 1
@@ -63,12 +58,12 @@ assert run.output.count(FRAME_START) == stopped_at + 1
 # key is typed after each in turn. The terminal stays slow to the end, since a fast one could take
 # twenty frames before the next look for a key.
 for reads_before_key in range(5):
-    run = SlowRun("--fast --steps 4294967295", 200, 50)
+    run = RunOnSlowTerminal("--fast --steps 4294967295", 200, 50)
     while run.output.count(FRAME_START) < 5:
         assert run.read_more()
     for _ in range(reads_before_key):
         run.read_more()
-    os.write(run.terminal, b"q")
+    run.send(b"q")
     assert run.finish() == 0
     assert run.output.count(FRAME_START) < 16, (reads_before_key, run.output.count(FRAME_START))
 
@@ -76,8 +71,8 @@ for reads_before_key in range(5):
 run = Run("--fast --steps 4294967295", 200, 50)
 run.read_until(b" 300/4294967295")
 time.sleep(0.5)
-os.kill(run.pid, signal.SIGTERM)
-while not termios.tcgetattr(run.terminal)[3] & termios.ECHO:
+run.send(signal.SIGTERM)
+while not run.has_mode(termios.ECHO):
     time.sleep(0.1)
 assert run.finish() == -signal.SIGTERM
 

@@ -12,17 +12,16 @@ SHOW_CURSOR = b"\x1b[?25h"
 FULL_COLOR = {"TERM": "xterm-256color", "COLORTERM": "truecolor"}
 
 
-class Run:
-    def __init__(self, arguments, columns=80, rows=24, seed=1, variables=FULL_COLOR):
-        command = f'exec "$0" --seed {seed} {arguments}'
-        self.start_shell(["-c", command, os.environ["PROGRAM"]], columns, rows, variables)
+class Command:
+    """A shell's line, on a terminal of its own. Its environment is `variables`, PATH and PROGRAM."""
 
-    def start_shell(self, arguments, columns, rows, variables):
+    def __init__(self, line, columns=80, rows=24, variables=FULL_COLOR):
+        environment = {**variables, **{name: os.environ[name] for name in ["PATH", "PROGRAM"]}}
         self.output = bytearray()
         self.pid, self.terminal = pty.fork()
         if self.pid == 0:
             fcntl.ioctl(0, termios.TIOCSWINSZ, struct.pack("HHHH", rows, columns, 0, 0))
-            os.execve("/bin/sh", ["sh", *arguments], variables)
+            os.execve("/bin/sh", ["sh", "-c", line], environment)
 
     def read_chunk(self, most=1 << 16):
         try:
@@ -35,11 +34,12 @@ class Run:
         self.output += chunk
         return chunk != b""
 
-    def read_until(self, text):
-        searched = 0
-        while self.output.find(text, searched) < 0:
-            searched = max(len(self.output) - len(text), 0)
+    def read_until(self, text, start=0):
+        """Returns the first place in the output, from `start` on, that has the text."""
+        while (found := self.output.find(text, start)) < 0:
+            start = max(len(self.output) - len(text), start)
             assert self.read_more(), f"never saw {text} in ...{self.output[-300:]}"
+        return found
 
     def send(self, keys_or_signal):
         if isinstance(keys_or_signal, bytes):
@@ -47,16 +47,33 @@ class Run:
         else:
             os.kill(self.pid, keys_or_signal)
 
+    def pause(self):
+        self.send(b" ")
+        self.read_until(b"[space] play")
+
+    def has_mode(self, mode):
+        return termios.tcgetattr(self.terminal)[3] & mode
+
+    def check_put_back(self, output):
+        """Checks that the keyboard is back now, and that this output gave the screen back."""
+        assert self.has_mode(termios.ECHO) and self.has_mode(termios.ICANON)
+        after_frames = output.split(FRAME_START)[-1]
+        assert LEAVE_FULL_SCREEN in after_frames and SHOW_CURSOR in after_frames
+
     def finish(self):
         """Returns the exit code, having checked that the terminal was put back."""
         while self.read_more():
             pass
-        modes = termios.tcgetattr(self.terminal)[3]
-        assert modes & termios.ECHO and modes & termios.ICANON
-        after_frames = self.output.split(FRAME_START)[-1]
-        assert LEAVE_FULL_SCREEN in after_frames and SHOW_CURSOR in after_frames
+        self.check_put_back(self.output)
         return self.wait()
 
     def wait(self):
         os.close(self.terminal)
         return os.waitstatus_to_exitcode(os.waitpid(self.pid, 0)[1])
+
+
+class Run(Command):
+    """The program by itself, so that a signal goes straight to it."""
+
+    def __init__(self, arguments, columns=80, rows=24, seed=1, variables=FULL_COLOR):
+        super().__init__(f'exec "$PROGRAM" --seed {seed} {arguments}', columns, rows, variables)
