@@ -5,6 +5,7 @@ import sys
 import time
 
 sys.path.insert(0, os.path.join(os.path.dirname(__file__), "..", "test"))
+from helpers.measures import ALL, memory_kb
 from helpers.outputs import digest, drawn, listed
 
 # These are digests of all that the first, untuned version wrote.
@@ -34,8 +35,7 @@ def seconds(kind, seed):
 def watching_memory(pid, chunks, peaks):
     for number, chunk in enumerate(chunks):
         if number % 4 == 0:
-            with open(f"/proc/{pid}/status") as status:
-                peaks += [int(row.split()[1]) for row in status if row.startswith("VmHWM")]
+            peaks.append(memory_kb(pid, ALL))
         yield chunk
 
 

@@ -4,7 +4,7 @@ import signal
 import time
 from pathlib import Path
 
-from helpers.prints import OLDER, enter_new_folder, only_print, start
+from helpers.prints import OLDER, draw_over_older, enter_new_folder, only_print
 
 signal.alarm(300)
 signal.signal(signal.SIGINT, signal.SIG_DFL)  # A job in the background ignores it.
@@ -21,7 +21,7 @@ def catches_signals(run):
 for steps in ["-n 0", "-f -n 2"]:
     arguments = f"{steps} --columns 1000 --rows 1000"
     for stop, exit_code in [(b"q", 0), (b"\x03", -signal.SIGINT), (signal.SIGTERM, -signal.SIGTERM)]:
-        run = start(arguments)
+        run = draw_over_older(arguments)
         while not catches_signals(run):
             time.sleep(0.001)
         time.sleep(0.05)
@@ -29,4 +29,4 @@ for steps in ["-n 0", "-f -n 2"]:
         assert run.finish() == exit_code and only_print() == OLDER, (steps, stop)
         assert b"stopped at frame 0." in run.output or b"stopped at frame 1." in run.output
 
-    assert start(arguments).finish() == 0 and len(only_print()) == 6_012_063
+    assert draw_over_older(arguments).finish() == 0 and len(only_print()) == 6_012_063

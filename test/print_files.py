@@ -8,29 +8,18 @@ import subprocess
 import zlib
 from pathlib import Path
 
+from helpers.prints import OLDER, PRINT, enter_new_folder, listed_print, only_print, printing
 from helpers.terminal import FRAME_START, FULL_COLOR, LEAVE_FULL_SCREEN, Command, Run
 
 signal.alarm(600)
-
-OLDER = b"an older print\n"
-PRINT = Path("a.png")
-
-
-def command(arguments):
-    return [os.environ["PROGRAM"], "-s", "5", *arguments.split(), "--print", PRINT]
+enter_new_folder()
 
 
 def take_print():
-    """Removes the print and returns it, having checked that there's no other file."""
-    assert os.listdir() == [PRINT.name], os.listdir()
-    contents = PRINT.read_bytes()
+    """Removes the only print, so that the next run can't pass on this one's, and returns it."""
+    contents = only_print()
     PRINT.unlink()
     return contents
-
-
-def listed_print(arguments):
-    subprocess.run(command(arguments), stdout=subprocess.DEVNULL, check=True)
-    return take_print()
 
 
 def pixels_of(png):
@@ -71,11 +60,8 @@ def pixels_shown(output, number):
     return pixels
 
 
-os.mkdir("prints")
-os.chdir("prints")
-
 # Any terminal, on any number of cores, gives the listing's file.
-expected = listed_print("-n 100 --columns 120 --rows 38 --list")
+expected = listed_print("-s 5 -n 100 --columns 120 --rows 38 --list")
 for variables in [FULL_COLOR, {"TERM": "xterm", "STET_CORES": "1"}, {"TERM": "xterm", "NO_COLOR": "1"}]:
     pace = "" if variables is FULL_COLOR else "--fast"
     run = Run(f"-n 100 --print a.png {pace}", 120, 40, seed=5, variables=variables)
@@ -104,18 +90,18 @@ for number, exit_code in [(None, 1), (signal.SIGTERM, -signal.SIGTERM), (signal.
     assert b"a.png: the print couldn't be saved: it's too large" in afterwards.splitlines()
 
 for columns, rows in [(1, 1), (1000, 1), (1, 1000), (1000, 1000)]:
-    pixels = pixels_of(listed_print(f"-n 1 --columns {columns} --rows {rows}"))
+    pixels = pixels_of(listed_print(f"-s 5 -n 1 --columns {columns} --rows {rows}"))
     assert max(pixels) == (columns - 1, 2 * rows - 1)
 
 # Once the last frame is listed, nothing loses the print. A pipe holds under 2,000 lines, so the run
 # can't get from one of these to the turn or the end while it isn't read.
-LONG = "-n 5000 --columns 4 --rows 1"
+LONG = "-s 5 -n 5000 --columns 4 --rows 1"
 expected = listed_print(LONG)
 for start, contents in [(b"forwards 20 ", OLDER), (b"forwards 5000 ", expected), (b"backwards 4990 ", expected)]:
     for number in [signal.SIGINT, signal.SIGTERM, signal.SIGKILL, signal.SIGPIPE]:
         PRINT.write_bytes(OLDER)
         default_interrupt = lambda: signal.signal(signal.SIGINT, signal.SIG_DFL)
-        process = subprocess.Popen(command(LONG), stdout=subprocess.PIPE, preexec_fn=default_interrupt)
+        process = subprocess.Popen(printing(LONG), stdout=subprocess.PIPE, preexec_fn=default_interrupt)
         assert any(line.startswith(start) for line in process.stdout)
         if number == signal.SIGPIPE:
             process.stdout.close()
@@ -126,18 +112,18 @@ for start, contents in [(b"forwards 20 ", OLDER), (b"forwards 5000 ", expected),
 # A pipe that's closed doesn't end it in the middle of the save.
 reading, writing = os.pipe()
 os.close(reading)
-assert subprocess.run(command("-n 20"), stdout=writing).returncode == -signal.SIGPIPE and os.listdir() == []
+assert subprocess.run(printing("-s 5 -n 20"), stdout=writing).returncode == -signal.SIGPIPE and os.listdir() == []
 
 # A listing that can't be written still exits with 101, and keeps a print that it got to.
-expected = listed_print("-n 20")
+expected = listed_print("-s 5 -n 20")
 with open("/dev/full", "wb") as full:
-    assert subprocess.run(command("-n 20"), stdout=full, stderr=subprocess.DEVNULL).returncode == 101
+    assert subprocess.run(printing("-s 5 -n 20"), stdout=full, stderr=subprocess.DEVNULL).returncode == 101
 assert take_print() == expected
 
 # A print goes where a link leads, and a device is written in place.
 for target, exit_code in [("../elsewhere.png", 0), ("/dev/null", 0), ("/dev/full", 1)]:
     PRINT.symlink_to(target)
-    assert subprocess.run(command("-n 20"), capture_output=True).returncode == exit_code
+    assert subprocess.run(printing("-s 5 -n 20"), capture_output=True).returncode == exit_code
     assert os.readlink(PRINT) == target and os.listdir() == [PRINT.name]
     PRINT.unlink()
 assert Path("../elsewhere.png").read_bytes() == expected

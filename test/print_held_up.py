@@ -3,14 +3,14 @@
 import signal
 import time
 
-from helpers.prints import OLDER, enter_new_folder, listed_print, only_print, start
+from helpers.prints import OLDER, draw_over_older, enter_new_folder, listed_print, only_print
 
 signal.alarm(300)
 enter_new_folder()
 
 
 def held_up():
-    run = start("--fast", 120, 40)
+    run = draw_over_older("--fast", 120, 40)
     run.read_until(b">>  980/1000")
     time.sleep(1)
     assert only_print() == OLDER
@@ -29,4 +29,4 @@ run.pause()
 time.sleep(0.5)
 assert only_print() == OLDER
 run.send(b" ")
-assert run.finish() == 0 and only_print() == listed_print("--columns 120 --rows 38")
+assert run.finish() == 0 and only_print() == listed_print("-s 1 --columns 120 --rows 38 --list")

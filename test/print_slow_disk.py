@@ -40,6 +40,7 @@ def read_while(run, condition):
 def check(sync_seconds, number, options, is_replaced):
     """Sends the signal in the save's first sync, or in its second, when the file has been replaced."""
     enter_new_folder()
+    PRINT.write_bytes(OLDER)
     run = start_on_slow_disk(sync_seconds, f"{options} --print {PRINT}")
     read_while(run, lambda: PRINT.read_bytes() == OLDER if is_replaced else len(os.listdir()) == 1)
     pid = int(Path(f"/proc/{run.pid}/task/{run.pid}/children").read_text())
@@ -58,7 +59,7 @@ def check(sync_seconds, number, options, is_replaced):
     if only_print() == OLDER:
         assert said == [NOT_SAVED, *report], case
     else:
-        assert only_print() == listed_print("-n 3"), case
+        assert only_print() == listed_print("-s 1 -n 3 --list"), case
         assert said == [UNSURE, *report] or (said == report and sync_seconds < 3), case
 
 

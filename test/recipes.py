@@ -1,12 +1,11 @@
 #!/usr/bin/env python3
 """Plays recipes with the built program, $PROGRAM: on a real pseudo-terminal, and at their largest."""
-import os
 import re
 import signal
 import subprocess
 from pathlib import Path
 
-from helpers.outputs import digest, listed
+from helpers.outputs import command, digest, listed
 from helpers.terminal import Command, Run
 
 signal.alarm(300)
@@ -60,5 +59,5 @@ for name, piped, reason in [
     ("/dev/zero", b"", "the recipe is over 1,000,000 bytes"),
     (".", b"", "it's a folder"),
 ]:
-    refused = subprocess.run([os.environ["PROGRAM"], "--recipe", name], input=piped, capture_output=True)
+    refused = subprocess.run(command(f"--recipe {name}"), input=piped, capture_output=True)
     assert (refused.returncode, refused.stdout, refused.stderr.decode()) == (2, b"", f"{name}: {reason}\n")

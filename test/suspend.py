@@ -4,11 +4,11 @@ import itertools
 import os
 import re
 import signal
-import subprocess
 import time
 from pathlib import Path
 
 from helpers.measures import ALL, memory_kb
+from helpers.prints import listed_print
 from helpers.shell import PROMPT, SH, Shell
 
 signal.alarm(300)
@@ -81,7 +81,6 @@ for suspend in [by_key, by_signal]:
         job.wait()
 
 # A print is still owed after a suspension, and isn't saved again after another.
-subprocess.run([os.environ["PROGRAM"], *"-s 1 -n 20 --print listed.png".split()], capture_output=True, check=True)
 job = Job("$PROGRAM -s 1 -n 20 --fps 10 --print drawn.png")
 by_key(job)
 job.check_shell_is_back()
@@ -90,7 +89,7 @@ job.enter("fg")
 job.read_next(b">> 20/")
 by_key(job)
 job.check_shell_is_back()
-assert Path("drawn.png").read_bytes() == Path("listed.png").read_bytes()
+assert Path("drawn.png").read_bytes() == listed_print("-s 1 -n 20")
 Path("drawn.png").unlink()
 job.enter("fg")
 job.read_next(b"the minimum")

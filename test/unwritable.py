@@ -7,12 +7,10 @@ import subprocess
 import tempfile
 import time
 
-ENDLESS = "-n 4294967295"
+from helpers.outputs import command
+
+ENDLESS = "-s 1 -n 4294967295"
 LOST = (101, b"The program couldn't write its standard output.\n")
-
-
-def command(arguments):
-    return [os.environ["PROGRAM"], "-s", "1", *arguments.split()]
 
 
 def list_to(output, arguments, **options):
@@ -22,11 +20,11 @@ def list_to(output, arguments, **options):
 
 
 with open("/dev/full", "wb") as full:
-    for arguments in ["-n 0", ENDLESS]:
+    for arguments in ["-s 1 -n 0", ENDLESS]:
         assert list_to(full, arguments) == LOST
 
 # Wherever the room runs out, even in the report's last byte, it keeps what fitted and says so.
-SHORT = "-n 1000 --columns 4 --rows 1"
+SHORT = "-s 1 -n 1000 --columns 4 --rows 1"
 whole = subprocess.check_output(command(SHORT))
 for room in [*range(0, len(whole), 9973), len(whole) - 1, len(whole)]:
     with tempfile.TemporaryFile() as file:

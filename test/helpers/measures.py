@@ -1,12 +1,11 @@
 """Measures the time and memory of an optimized build, $PROGRAM."""
-import os
 import re
 import select
 import subprocess
 import time
 from math import comb
 
-from helpers.outputs import drawn
+from helpers.outputs import command, drawn
 from helpers.terminal import FRAME_END, FRAME_START, Run
 
 # The pages of code that get loaded vary from run to run, so DATA leaves them out.
@@ -37,8 +36,8 @@ def memory_kb(pid, kind):
 
 def peak_kb(columns, rows, steps, kind=ALL):
     """Checks a whole listing, and returns the most memory that the run had taken."""
-    arguments = f"--seed 1 --columns {columns} --rows {rows} --steps {steps}".split()
-    process = subprocess.Popen([os.environ["PROGRAM"], *arguments], stdout=subprocess.PIPE, text=True)
+    arguments = f"--seed 1 --columns {columns} --rows {rows} --steps {steps}"
+    process = subprocess.Popen(command(arguments), stdout=subprocess.PIPE, text=True)
     lines, peak = [], 0
     for line in process.stdout:
         if len(lines) % 50 == 0:

@@ -6,9 +6,13 @@ import subprocess
 from helpers.terminal import Run
 
 
+def command(arguments):
+    return [os.environ["PROGRAM"], *arguments.split()]
+
+
 def listed(arguments):
     """Returns the process's id, and what it writes to a pipe."""
-    process = subprocess.Popen([os.environ["PROGRAM"], *arguments.split()], stdout=subprocess.PIPE)
+    process = subprocess.Popen(command(arguments), stdout=subprocess.PIPE)
 
     def chunks():
         yield from iter(lambda: os.read(process.stdout.fileno(), 1 << 16), b"")
