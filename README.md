@@ -5,13 +5,13 @@ blurs the ink and can't be undone, so each frame on the way back is made by rest
 snapshot and stepping forward again. Binomial checkpointing chooses the snapshots, so a thousand
 steps there and back take 4,290 forward steps in all, which is the known minimum.
 
-    stet build                        # writes tmp/main
-    tmp/main                          # a new marbling that fills the terminal
-    tmp/main --seed 5 --steps 300     # the same one every time, at the same size
-    tmp/main --fast                   # without pauses
-    tmp/main --recipe nonpareil.txt   # your own strokes
-    tmp/main --print marbling.png     # keep the finished marbling
-    tmp/main --seed 5 | tail -n 4     # in a pipe, it lists the frames instead
+    stet build                               # writes tmp/main
+    tmp/main                                 # a new marbling that fills the terminal
+    tmp/main --seed 5 --steps 300            # the same one every time, at the same size
+    tmp/main --fast                          # without pauses
+    tmp/main --recipe recipes/nonpareil.txt  # strokes from a file
+    tmp/main --print tmp/marbling.png        # keep the finished marbling
+    tmp/main --seed 5 | tail -n 4            # in a pipe, it lists the frames instead
 
 The terminal needs UTF-8, whatever the locale says.
 
@@ -37,7 +37,7 @@ Under a like load, a thousand steps reversed in 0.2 s at 80 by 24, 0.5 s at 120 
 
 ## Recipes
 `--recipe FILE` stirs your strokes, one to a line, and unstirs them as usual. `--recipe -` reads them
-from standard input. This is a nonpareil:
+from standard input. This is recipes/nonpareil.txt, which combs the ink into rows of small arches:
 
     rake right at 50,50 size 10 steps 120
     rake left at 50,56 size 10 steps 120  # and back
@@ -70,9 +70,14 @@ read, has no strokes or is over 1,000,000 bytes. The message gives the first bad
 ## Prints
 `--print FILE` saves the frame at which the run turns back as a PNG, whether the run is drawn or listed.
 It has the whole bath, one pixel wide for each column and two high for each row, in the colors of a
-full-color terminal whatever yours is. For a large one, list a large bath:
+full-color terminal whatever yours is.
 
-    tmp/main --recipe nonpareil.txt --columns 1000 --rows 500 --print large.png > /dev/null
+For a large print, list a large bath. A stroke's marks grow with the bath, but a step moves ink by one
+cell at most, and a pixel is two cells wide. So a larger bath needs more steps for the same pattern.
+This nonpareil has strokes of 500, 500 and 340 steps, and gives 400 by 400 pixels in a few seconds:
+
+    tmp/main --seed 5 --recipe recipes/large-nonpareil.txt --columns 400 --rows 200 \
+      --print tmp/large.png > /dev/null
 
 The print is saved just before that frame is shown, and replaces an older FILE whole. A drawing first
 waits until every earlier frame has been written to the terminal. So stopping sooner leaves FILE as it

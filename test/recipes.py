@@ -10,11 +10,7 @@ from helpers.terminal import Command, Run
 
 signal.alarm(300)
 
-Path("nonpareil").write_text("""\
-rake right at 50,50 size 10 steps 120
-rake left at 50,56 size 10 steps 120  # and back
-comb down size 7 steps 80
-""")
+Path("nonpareil").write_text((Path(__file__).parents[1] / "recipes/nonpareil.txt").read_text())
 
 # The caption names the tool that made each frame. The file isn't needed once a frame is shown.
 Path("copy").write_text(Path("nonpareil").read_text())
