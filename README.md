@@ -1,9 +1,15 @@
 # Marbling in Reverse
 
-A terminal toy that swirls ink, and then plays the swirls backwards from eight snapshots. A step
-blurs the ink and can't be undone, so each frame on the way back is made by restoring an earlier
-snapshot and stepping forward again. Binomial checkpointing chooses the snapshots, so a thousand
-steps there and back take 4,290 forward steps in all, which is the known minimum.
+This is a terminal toy that swirls ink, and then plays the swirls backwards. It's for anyone who likes
+marbling, or wants to watch checkpointing at work.
+
+A step blurs the ink and can't be undone, and the program only keeps eight snapshots. So it makes each
+frame on the way back by restoring an earlier snapshot and stepping forward again. Binomial
+checkpointing chooses the snapshots, so a thousand steps there and back take 4,290 forward steps in
+all, which is the known minimum.
+
+## Running it
+Run these from the project's folder. The terminal needs UTF-8, whatever the locale says.
 
     stet build                               # writes tmp/main
     tmp/main                                 # a new marbling that fills the terminal
@@ -13,27 +19,20 @@ steps there and back take 4,290 forward steps in all, which is the known minimum
     tmp/main --print tmp/marbling.png        # keep the finished marbling
     tmp/main --seed 5 | tail -n 4            # in a pipe, it lists the frames instead
 
-The terminal needs UTF-8, whatever the locale says.
+Space pauses, `.` goes one frame at a time, and `q` quits. `--help` lists the other options.
 
-Space pauses, `.` goes one frame at a time, and `q` quits. `--help` lists the other options. Under
-the bath is a timeline, on which `●` is the frame that you see and each `◆` is a snapshot. A listing
-has a line for each frame, with its direction, its number, a hash of all its ink, and the frames
-that are in the slots. Either way, it ends with a report:
+The grid of ink is called the *bath*. Under it is a timeline, on which `●` is the frame that you see
+and each `◆` is a snapshot. A *listing* takes the place of that drawing in a pipe, or with `--list`. It
+has a line for each frame, with its direction, its number, a hash of all its ink, and the frames that
+are in the snapshots' slots. Either way, the run ends with a report:
 
     Seed 5, 80 by 22: 1,001 frames each way.
     Forward steps: 4,290 (1,000 to stir, 3,290 to unstir), the minimum for 8 slots.
 
-These times are for 5,000 steps there and back at 200 by 50, on four cores with AVX-512. Other work
-was loading the machine, and the version before tuning was timed in the same few minutes.
-
-| | Now | Before tuning |
-|-|-|-|
-| Drawn on a pseudo-terminal that's read at once | 4.8 s, 10.9 MB | 14 s, 8.6 MB |
-| Listed into a pipe | 3.4 s, 9.5 MB | 10.7 s, 8.5 MB |
-
-Under a like load, a thousand steps reversed in 0.2 s at 80 by 24, 0.5 s at 120 by 40 and 1.1 s at
-200 by 50. No frame is skipped, so a slow terminal adds its own time. The long run sends it about
-450 MB.
+With `--fast`, on four cores with AVX-512, a thousand steps reverse in about 0.1 s on a terminal of 80 by
+24, and 0.3 s at 200 by 50. At that size, 5,000 steps there and back take about 3.5 s to draw or 2 s to
+list, and 11 MB of memory. No frame is skipped, and that drawing is about 450 MB of output, so a slow
+terminal adds its own time.
 
 ## Recipes
 `--recipe FILE` stirs your strokes, one to a line, and unstirs them as usual. `--recipe -` reads them
@@ -119,6 +118,9 @@ shell's loop. `q` exits with 0, so a loop goes on. There are four limits:
 A listing that can't be written, as on a full disk, stops and exits with 101.
 
 ## How it works
+The *reel* is the part that works out the frames, and the *player* is the part that draws them. With
+`--fast`, the reel can be ahead of the screen.
+
 | In src/ | What it has |
 |-|-|
 | main.stet, exit_code.stet | The options, the choice of a listing or a drawing, and the exit codes |
@@ -137,119 +139,65 @@ A listing that can't be written, as on a full disk, stops and exits with 101.
 | keys.stet, player.stet, sender.stet | The keys, the pace, and the thread that writes to the terminal |
 | session.stet, signals.stet | Taking the terminal and giving it back, suspending, and the signals |
 
+A module's tests are beside it, and those in src/scenes/ run the whole program on a simulated machine.
+The scripts in test/ run it on a real terminal and disk, and share the code in test/helpers/.
+
 ## What's proved
-These hold for every seed, recipe, size and length of run, and any number of cores. They assume the
-claims of Stet's libraries, that the compiler is right, and that memory doesn't run out.
+`stet prove` proves these for every seed, recipe, size and length of run, and any number of cores. It
+assumes the claims of Stet's libraries, that the compiler is right, and that memory doesn't run out.
+Each is about one part of the program, and none rules out a panic unless it says so.
 
-The *reel* is the part that works out the frames, and the *player* is the part that draws them. With
-`--fast`, the reel can be ahead of the screen. The parts are proved one at a time, and these joins
-between them are only tested:
-- That your options and recipe are the ones that get played, and that a listing's exit code becomes
-  the program's.
-- That the player is given the run's reel and print, even after a suspension, and that a drawing's
-  report and exit code come from them.
-- That pictures get from the player to the thread that writes them, and word of that gets back.
-
-**The frames**
-- Frame n is, bit for bit, what n steps make of the starting picture, so it's the same in both
-  directions. Each snapshot holds its frame too. A step is defined in exact arithmetic, in model.stet.
-- The fast code for a step gives just that answer, however the work is shared among the cores, and
-  even just after a restore. It never panics, and no overflow changes the ink.
-- The reel gives the frames first to last and then last to first, each exactly once each way. It
-  always gets to the next one, unless one of the checks below fails.
-- That the strokes and the starting inks are the right ones is only tested. What's proved is that each
-  step gets the same stroke every time.
-
-**The recipe**
-- Each step, whether it's stirred or recomputed, is at the right point of the right stroke, going
-  through the recipe in order, over and over.
-- A stroke is given the tool, the length, the place and the ink that the recipe says. Its way, its
-  size and what it then does to the bath, such as where a drop lands and in what ink, are only tested.
-- Two recipes that begin with the same strokes give the same frames until those strokes end, from the
-  same seed and starting picture. That picture depends only on the seed, the bath's size and `clear`.
-- A recipe is read at most once, before any listing or drawing. If it's refused, neither begins, and
-  the exit code is 2. Turning its text into strokes, and which recipes are refused, are only tested.
-
-**The print**
-- The print is made from the run's last frame, bit for bit, and from the run's seed, which picks its
-  colors. Turning those into a PNG is only tested.
-- It isn't saved until the reel has worked that frame out, and nothing else writes a file. That the
-  save goes to FILE, replaces it whole, and leaves no other file is only tested.
-- A listing tries the save once at most, only with `--print`, and before it lists the last frame. If
-  it runs to its end with no output lost, it exits with 1 if the save failed, and otherwise with 0.
-- The player tries the save before it draws the last frame, or counts it as shown.
-- It only begins the save once every earlier picture has been written, it has then looked for keys
-  and signals, and the next command isn't one that stops or suspends it. That the look finds all that
-  has come, that such a command goes first, and that a pause puts the save off are only tested.
-- If FILE is refused, nothing is listed, drawn or saved, and the exit code is 2. Which files are
-  refused is only tested.
-
-**The steps and the slots**
-- The reel counts every step that it takes, and the count ends at Griewank's minimum,
-  r × frames − C(8 + r, 9), where r is the least number with C(8 + r, 8) ≥ frames.
-- A run counts as complete if, and only if, the reel is back at frame 0, and its count is then that
-  minimum. The report's words, and that a stopped drawing prints one, are only tested.
-- Moving any one snapshot to another of the frames that it was chosen from wouldn't save a step. That
-  no other kind of schedule does better either is Griewank's theorem, which isn't proved again here.
-- There are at most eight snapshots. They and the frame that's being stirred fit in the starting
-  picture and eight grids of the bath's size. A step's scratch space has limits that don't depend on
-  the run's length. The whole program's memory is only tested.
-- Saving a frame in a slot or restoring it never allocates memory. Noting its number may, and so
-  does a step, for a while.
-
-**The listing**
-- Unless it finds that output was lost, it prints one line for each frame each way, and then a report
-  whose count is the minimum.
-- It checks for lost output about every 100 steps, even while it's recomputing. If it finds any, it
-  takes no more steps and doesn't exit with 0. The exit code for a loss after the last check is only
-  tested.
-- The lines are made in the frames' order, and each has the hash that's taken of its own frame. The
-  hash itself, the lines' wording and their printing in order are only tested.
-
-**The terminal**
-- The player sends a picture of each frame before the reel moves on, and any caption with it is made
-  from the same frame. It sends none of a frame that's only recomputed on the way to the next. What a
-  picture and a caption look like is only tested.
-- Pictures wait in order, each with its own caption. Each gets one try at being written, before the
-  next is taken.
-- The player doesn't go on while more than 32 pictures are unwritten. Unless a write fails or a signal
-  comes, it doesn't stop until they've all been written.
-- Before every step, the player asks whether it's time to read the keys. That it then reads them every
-  40 ms is only tested.
-
-## What's checked as it runs
-A failed check is a panic, which stops the program and never gives a wrong frame.
-- The indexes and the sums in the schedule, the recipe, the strokes, the starting picture, the hash,
-  the drawing and the print, and that no stroke moves ink more than a cell in a step.
-- That no more than 33 pictures are ever waiting, which is the 32 and the one to be written next.
+- **The frames.** Frame n is, bit for bit, what n steps make of the starting picture, so it's the same
+  in both directions. The fast code for a step gives just the answer that model.stet defines, and
+  never panics. The reel gives the frames first to last and then last to first, once each way, and
+  never runs forever between two of them.
+- **The count.** The reel counts every step, and ends at Griewank's minimum, r × frames − C(8 + r, 9),
+  where r is the least number with C(8 + r, 8) ≥ frames. A run counts as complete if, and only if, the
+  reel is back at frame 0. Moving any one snapshot within its stretch wouldn't save a step. That no
+  other kind of schedule does better is Griewank's theorem, which isn't proved again here.
+- **The slots.** There are at most eight snapshots. They and the frame that's being stirred fit in the
+  starting picture and eight grids, and a step's scratch space doesn't grow with the run. Saving a
+  frame in a slot or restoring it never allocates memory, though noting its number may.
+- **The recipe.** Each step, stirred or recomputed, is at the right point of the right stroke, which has
+  the tool, length, place and ink that the recipe gives. Two recipes that begin with the same strokes
+  give the same frames until those end, from the same seed and starting picture.
+- **Refusals.** If the recipe or the print's file is refused, nothing is listed or drawn, and the exit
+  code is 2.
+- **The listing.** Unless it finds that output was lost, it makes a line for each frame each way, in
+  order and with that frame's hash, and then a report whose count is the minimum. It checks for lost
+  output about every 100 steps. If it finds any, it takes no more steps and returns the code 101.
+- **The drawing.** The player sends a picture of each frame before the reel moves on, with any caption
+  made from the same frame, and none of a frame that's only being recomputed. Pictures wait in order,
+  and the player doesn't go on while more than 32 are unwritten. Unless a write fails or a signal
+  comes, it doesn't stop until they've all been written. Before every step, it asks whether it's time
+  to read the keys.
+- **The print.** It's made from the reel's last frame and its seed, and nothing else writes a file. The
+  save is tried before that frame is listed or drawn. A listing tries once at most, and only with
+  `--print`. If it loses no output, its code is 1 if the save failed and otherwise 0. The player only
+  begins the save once every earlier picture has been written, it has then looked for keys and signals,
+  and the next command isn't one that stops or suspends it.
 
 ## What's only tested
-- That a recipe's text gives the strokes that it says, that bad lines are refused, that no kind of line
-  end drops a stroke, that the seed fills in the rest, and that the caption names the tool.
-- That an accepted recipe fails none of those checks, and so plays to the end. Strokes are tried at
-  random, and at the limits of their details on the smallest, thinnest and largest baths.
-- The starting picture's inks, the curves, the hash, the pictures and the painter, each against a
-  plain version.
-- That the curves' estimates stay inside their margin, by putting cells a hair from a boundary. If
-  one didn't, a seed would give another marbling than it used to, but still the same both ways.
-- That a few runs on one, three and four cores write every byte that they did before any tuning. It's
-  checked on a build with no vector code, one without AVX-512, and the usual one, which only uses
-  AVX-512 if the machine has it. No other kind of processor has been tried.
-- That the screen gets each frame just once unless it's redrawn, and that the report prints its
-  count. The pictures are compared in both directions on an emulated terminal, and the sender and its
-  thread are run in many orders, with a full backlog and with a write that fails.
-- That each frame gets its time, with slow steps, slow writes and suspensions. It's counted from when
-  the terminal has taken the frame, since a program can't tell when that's shown.
-- That Ctrl-C stops a loop at bash's prompt, in a subshell, and in a bash or an sh script.
-- The keys, resizing, and getting the terminal back after `q`, Ctrl-C or each signal that it can catch.
-  That includes a `q` that follows any other keys, and a `q` or a signal that comes while a frame is
-  being worked out.
-- That a print is a valid PNG, by zlib, with the pixels that a full-color terminal is sent, and is the
-  same file drawn or listed, on any terminal. That FILE is the old one or the new after a kill, a power
-  cut or a failing disk at each step of the save, and that a signal during it leaves no other file.
-  Signals are tried with syncs of 1.4 to 7 s, by test/print_slow_disk.py, which is skipped without strace.
-- That a suspended run goes on from where it was, with the same reel and no copy of it.
-- That a thousand steps at 80 by 24 reverse in under two seconds, and that a run ten times as long
-  takes no more memory, by test/optimized.py. Larger baths and longer runs are left to
-  `PROGRAM=tmp/main slow/limits.py`, `slow/load.py` and `slow/pace.py`, which take a few minutes and
-  need a quiet machine.
+`stet test --scripts` checks these on examples and generated cases, so a mistake could get past it.
+
+- **The joins between the proved parts.** These take your options and recipe to the reel, the reel and
+  the print to the player and back across a suspension, the pictures to the thread that writes them,
+  and a run's outcome to its report and exit code.
+- **Recipes and strokes.** Tests cover how text becomes strokes, which recipes are refused, what the
+  seed fills in, each stroke's way and size, and what it does to the bath.
+- **That an accepted recipe plays to the end.** Indexes and sums outside a step, a stroke's speed and
+  the number of waiting pictures are checked as the program runs, and a failed check stops it. Strokes
+  are tried at random, and at their limits on the smallest, thinnest and largest baths.
+- **What you see.** The starting picture, the curves, the hash and the drawing are each compared with a
+  plain version. Tests also cover the wording and order of the output, and that the screen gets each
+  frame once each way, for its whole time. A few runs have to give fixed bytes on one, three and four
+  cores, with AVX-512, without it and with no vector code. No other kind of processor has been tried.
+- **Keys and signals.** Tests cover each key and how soon it's read, resizing, suspending, stopping a
+  shell's loop, and getting the terminal back after each signal that the program can catch.
+- **The print's file.** Tests cover which files are refused, that a print is a valid PNG with a
+  full-color terminal's pixels, and that a stop or a pause comes before the save. They check that FILE
+  is the old one or the new after a kill, a power cut or a failing disk. The test of signals on a slow
+  disk is skipped without strace.
+- **Time and memory.** A thousand steps at 80 by 24 have to reverse in under two seconds, and a run ten
+  times as long may take no more memory. Larger runs are left to the scripts in slow/, as in
+  `PROGRAM=tmp/main slow/limits.py`, which take a few minutes and need a quiet machine.
